@@ -1,0 +1,149 @@
+// What the technician can say about one probe, which questions apply there, and what her answers
+// amount to.
+import json { Json }
+
+type Tenths = Decimal(1)
+
+// Methane as a percentage by volume, to the one decimal place that a field meter shows.
+pub type Percent = Tenths where 0 <= it <= 100
+
+// The site's own trigger. A reading is high when it's above this, and not when it equals it.
+pub const trigger: Percent = 1.0
+
+// A building counts as nearby within this many meters of a probe.
+pub const nearby_meters = 50
+
+pub type Meters = Int where 0 <= it <= nearby_meters
+
+pub type Access = sampled | skipped
+pub type Obstacle = overgrown | damaged | locked | unsafe
+pub type Water = dry | flooded
+pub type Building = nothing | home | school | workplace
+pub type Ground = healthy | dead_grass | cracked
+
+// The form asks these in the order that they're written.
+pub type Question = access | obstacle | methane | repeat | water | building | distance | ground
+
+pub table Answer     | question: Question {
+  access(Access)     | :access
+  obstacle(Obstacle) | :obstacle
+  methane(Percent)   | :methane
+  repeat(Percent)    | :repeat
+  water(Water)       | :water
+  building(Building) | :building
+  distance(Meters)   | :distance
+  ground(Ground)     | :ground
+}
+
+// A reading at or below the trigger is `unchecked` until the probe is known to be dry. Only then is
+// it a `sound_low`, which can close a stretch.
+pub type Status = unread | skipped | flooded | high | unchecked | sound_low
+
+pub data Entry {
+  access: Access? = none,
+  obstacle: Obstacle? = none,
+  methane: Percent? = none,
+  repeat: Percent? = none,
+  water: Water? = none,
+  building: Building? = none,
+  distance: Meters? = none,
+  ground: Ground? = none,
+}
+
+pub Entry is Json
+
+pub fn Entry.answer(self, question: Question) -> Answer? {
+  claim if result is some(answer) { answer.question == question }
+
+  match question {
+    :access => Answer.access(try @access)
+    :obstacle => Answer.obstacle(try @obstacle)
+    :methane => Answer.methane(try @methane)
+    :repeat => Answer.repeat(try @repeat)
+    :water => Answer.water(try @water)
+    :building => Answer.building(try @building)
+    :distance => Answer.distance(try @distance)
+    :ground => Answer.ground(try @ground)
+  }
+}
+
+pub fn Entry.record(edit self, answer: Answer) {
+  // A correction replaces one answer and erases no other.
+  claim every question: Question {
+    @answer(question)
+      == if question == answer.question { some(answer) } else { (old self).answer(question) }
+  }
+
+  match answer {
+    :access(access) => @access = access
+    :obstacle(obstacle) => @obstacle = obstacle
+    :methane(percent) => @methane = percent
+    :repeat(percent) => @repeat = percent
+    :water(water) => @water = water
+    :building(building) => @building = building
+    :distance(meters) => @distance = meters
+    :ground(ground) => @ground = ground
+  }
+}
+
+// Gas that has been seen once isn't explained away, so a probe stays high even if it's flooded or
+// its repeat reading is low.
+pub fn Entry.status(self) -> Status {
+  spec is_sampled = @access == :sampled
+  claim (result == :high) == (is_sampled and @methane is some(percent) and percent > 1.0)
+  claim (result == :sound_low)
+    == (is_sampled and @water == :dry and @methane is some(percent) and percent <= 1.0)
+
+  // A flooded or skipped probe never counts as low, whatever was typed there.
+  claim if @water == :flooded or @access == :skipped { result is not (:sound_low | :unchecked) }
+
+  access = @access else return :unread
+  if access == :skipped { return :skipped }
+  methane = @methane else return :unread
+  if methane > trigger { return :high }
+
+  match @water {
+    none => :unchecked
+    some(:dry) => :sound_low
+    some(:flooded) => :flooded
+  }
+}
+
+// `is_traced` says whether the search outward from a high reading has reached this probe.
+pub fn Entry.asks(self, question: Question, is_traced: Bool) -> Bool {
+  claim if @status() == :high and question is (:repeat | :water | :building) { result }
+  claim if @status() != :high and question is (:repeat | :building | :distance) { not result }
+  claim if @access == :skipped { result == (question is (:access | :obstacle)) }
+
+  status = @status()
+  match question {
+    :access => true
+    :obstacle => status == :skipped
+    :methane | :ground => @access == :sampled
+    :repeat | :building => status == :high
+    :distance => status == :high and @building is some(building) and building != :nothing
+    :water => asks_about_water(status, is_traced)
+  }
+}
+
+// Once water has been found, that answer applies even if the reason for asking goes away. Dropping
+// it would make a flooded probe look low.
+table asks_about_water(status: Status, is_traced: Bool) -> Bool {
+  :high or :flooded        | _ => true
+  :unchecked or :sound_low | _ => is_traced
+  :unread or :skipped      | _ => false
+}
+
+// A copy with only the answers whose questions apply.
+pub fn Entry.applicable(self, is_traced: Bool) -> Entry {
+  claim every question: Question {
+    result.answer(question) == if @asks(question, is_traced) { @answer(question) } else { none }
+  }
+
+  var kept = Entry {}
+  for question in Question.all {
+    if @asks(question, is_traced) and @answer(question) is some(answer) { kept.record(answer) }
+  }
+
+  kept
+}
