@@ -1,0 +1,85 @@
+// Following high readings outward along the boundary, to find how far each may reach.
+import ./entry { Status }
+import ./ring { Probe, next, previous, probe_count, steps_clockwise }
+
+pub type Statuses = [Status; probe_count]
+
+// A run of neighboring probes, clockwise from `first` to `last`, where gas hasn't been ruled out.
+// Its two ends are the probes just outside it.
+pub data Stretch { first: Probe, last: Probe }
+
+pub fn Stretch.size(self) -> Int { steps_clockwise(@first, @last) + 1 }
+pub fn Stretch.is_whole_ring(self) -> Bool { @size() == probe_count }
+pub fn Stretch.has(self, probe: Probe) -> Bool { steps_clockwise(@first, probe) < @size() }
+pub fn Stretch.before(self) -> Probe { previous(@first) }
+pub fn Stretch.after(self) -> Probe { next(@last) }
+
+// Whether the probe is in the stretch or at one of its ends.
+pub fn Stretch.reaches(self, probe: Probe) -> Bool {
+  @has(probe) or probe == @before() or probe == @after()
+}
+
+pub fn Stretch.is_bounded(self, statuses: Statuses) -> Bool {
+  statuses[@before()] == :sound_low and statuses[@after()] == :sound_low
+}
+
+// The search goes on past any probe that can never close a stretch. It waits at one that still may.
+fn is_passed(status: Status) -> Bool { status is (:high | :flooded | :skipped) }
+
+// A stretch has a high reading in it, holds no probe that might be low, and is as long as it can
+// be.
+pub spec fn is_stretch(stretch: Stretch, statuses: Statuses) -> Bool {
+  (any probe: Probe { stretch.has(probe) and statuses[probe] == :high })
+    and (every probe: Probe {
+      if stretch.has(probe) { statuses[probe] is (:high | :flooded | :skipped) }
+    })
+    and (stretch.is_whole_ring()
+      or statuses[stretch.before()] is (:unread | :unchecked | :sound_low))
+    and (stretch.is_whole_ring()
+      or statuses[stretch.after()] is (:unread | :unchecked | :sound_low))
+}
+
+fn stretch_around(high: Probe, statuses: Statuses) -> Stretch {
+  proved require statuses[high] == :high
+  claim result.has(high) and is_stretch(result, statuses)
+
+  var stretch = Stretch { first: high, last: high }
+  while not stretch.is_whole_ring() {
+    invariant stretch.has(high)
+    invariant every probe: Probe {
+      if stretch.has(probe) { is_passed(statuses[probe]) }
+    }
+
+    if is_passed(statuses[stretch.before()]) {
+      stretch.first = stretch.before()
+    } else if is_passed(statuses[stretch.after()]) {
+      stretch.last = stretch.after()
+    } else {
+      break
+    }
+  }
+
+  stretch
+}
+
+pub fn find_stretches(statuses: Statuses) -> List<Stretch> {
+  claim every stretch in result { is_stretch(stretch, statuses) }
+
+  // No high reading is left out, and no stretch is counted twice.
+  claim every probe: Probe {
+    if statuses[probe] == :high { result.any(stretch => stretch.has(probe)) }
+  }
+
+  claim every later in 0..result.size {
+    every earlier in 0..later { result[earlier] != result[later] }
+  }
+
+  var found = List<Stretch>()
+  for probe in 0..probe_count {
+    if statuses[probe] == :high and not found.any(stretch => stretch.has(probe)) {
+      found.push(stretch_around(probe, statuses))
+    }
+  }
+
+  found
+}
