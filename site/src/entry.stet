@@ -2,7 +2,7 @@
 // amount to.
 import json { Json }
 
-type Tenths = Decimal(1)
+pub type Tenths = Decimal(1)
 
 // Methane as a percentage by volume, to the one decimal place that a field meter shows.
 pub type Percent = Tenths where 0 <= it <= 100

@@ -1,0 +1,132 @@
+// One round of the probes: all that was typed, and the report of what applies.
+import json { Json }
+import ./entry { Answer, Entry, Question, Status }
+import ./ring { Probe, probe_count }
+import ./stretch { Statuses, Stretch, find_stretches, is_stretch }
+
+pub type Entries = [Entry; probe_count]
+
+// Nothing is ever removed from `typed`. What applies is worked out from it afresh each time, so
+// changing an answer back brings back everything that hung on it.
+pub type Round { pub readonly typed: Entries }
+pub Round is Json
+
+pub fn Round.new() -> Round { Round { typed: [Entry {}; probe_count] } }
+
+pub fn Round.record(edit self, probe: Probe, answer: Answer) {
+  claim @typed[probe].answer(answer.question) == answer
+  claim every other: Probe {
+    every question: Question {
+      (other == probe and question == answer.question)
+        or @typed[other].answer(question) == (old @typed)[other].answer(question)
+    }
+  }
+
+  @typed[probe].record(answer)
+}
+
+pub proof fn changing_back_restores_the_round(
+  round: Round,
+  probe: Probe,
+  first: Answer,
+  second: Answer,
+) {
+  require round.typed[probe].answer(second.question) == first
+  claim with_answer(with_answer(round, probe, second), probe, first) == round
+}
+
+spec fn with_answer(round: Round, probe: Probe, answer: Answer) -> Round {
+  var changed = round
+  changed.record(probe, answer)
+  changed
+}
+
+fn statuses_of(entries: Entries) -> Statuses {
+  claim every probe: Probe { result[probe] == entries[probe].status() }
+
+  var statuses = [Status.unread; probe_count]
+  for probe, entry in entries { statuses[probe] = entry.status() }
+
+  statuses
+}
+
+// The headline, the drawings and the table are all made from a Report, so none of them can show an
+// answer that no longer applies.
+pub type Report { pub readonly entries: Entries, pub readonly stretches: List<Stretch> }
+
+fn is_traced(probe: Probe, stretches: [Stretch]) -> Bool {
+  stretches.any(stretch => stretch.reaches(probe))
+}
+
+// These say again what the brief means, without any of the code that decides it.
+pub spec fn is_valid_low(entry: Entry) -> Bool {
+  entry.access == :sampled
+    and entry.water == :dry
+    and entry.methane is some(percent)
+    and percent <= 1.0
+}
+
+pub spec fn is_high(entry: Entry) -> Bool {
+  entry.access == :sampled and entry.methane is some(percent) and percent > 1.0
+}
+
+pub fn Round.report(self) -> Report {
+  // The report has exactly the answers whose questions apply.
+  claim every probe: Probe {
+    every question: Question {
+      result.entries[probe].answer(question)
+        == if result.asks(probe, question) { @typed[probe].answer(question) } else { none }
+    }
+  }
+
+  // A stretch is bounded exactly when valid low readings close both ends, and the report shows
+  // them.
+  claim every stretch in result.stretches {
+    result.is_bounded(stretch)
+      == (is_valid_low(@typed[stretch.before()]) and is_valid_low(@typed[stretch.after()]))
+  }
+
+  claim every stretch in result.stretches { is_stretch(stretch, statuses_of(@typed)) }
+
+  // No high reading goes missing.
+  claim every probe: Probe {
+    if is_high(@typed[probe]) {
+      is_high(result.entries[probe]) and result.stretches.any(stretch => stretch.has(probe))
+    }
+  }
+
+  stretches = find_stretches(statuses_of(@typed))
+  var entries = [Entry {}; probe_count]
+  for probe, typed in @typed {
+    invariant every done in 0..probe {
+      entries[done] == @typed[done].applicable(is_traced(done, stretches))
+    }
+
+    entries[probe] = typed.applicable(is_traced(probe, stretches))
+  }
+
+  Report { entries, stretches }
+}
+
+pub fn Report.status(self, probe: Probe) -> Status { @entries[probe].status() }
+
+// Whether the search outward from some high reading has reached this probe.
+pub fn Report.is_traced(self, probe: Probe) -> Bool { is_traced(probe, @stretches) }
+
+pub fn Report.asks(self, probe: Probe, question: Question) -> Bool {
+  @entries[probe].asks(question, @is_traced(probe))
+}
+
+pub fn Report.is_bounded(self, stretch: Stretch) -> Bool {
+  claim result
+    == (is_valid_low(@entries[stretch.before()]) and is_valid_low(@entries[stretch.after()]))
+
+  stretch.is_bounded(statuses_of(@entries))
+}
+
+// What was typed at a probe and has since been dropped from the report.
+pub fn Round.set_aside(self, probe: Probe, report: Report) -> List<Answer> {
+  Question.all
+    .filter(question => not report.asks(probe, question))
+    .filter_map(question => @typed[probe].answer(question))
+}
