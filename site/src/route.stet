@@ -1,0 +1,61 @@
+// What the form asks next, and where it sends the technician after that.
+import ./entry { Question }
+import ./ring { Probe, probe_count, steps_clockwise }
+import ./round { Report, Round, is_high }
+
+pub fn next_question(report: Report, probe: Probe) -> Question? {
+  claim (result is none) == every question: Question { not is_waiting(report, probe, question) }
+  claim if result is some(question) { is_waiting(report, probe, question) }
+
+  Question.all.first_where(question => is_waiting(report, probe, question))
+}
+
+fn is_waiting(report: Report, probe: Probe, question: Question) -> Bool {
+  report.asks(probe, question) and report.entries[probe].answer(question) is none
+}
+
+pub fn is_finished(report: Report, probe: Probe) -> Bool { next_question(report, probe) is none }
+
+// This is none when the round is over.
+pub fn next_stop(report: Report, from: Probe) -> Probe? {
+  claim (result is none) == every probe: Probe { is_finished(report, probe) }
+  claim if result is some(stop) { not is_finished(report, stop) }
+
+  // The routine round waits until the search has nothing left to ask.
+  claim if result is some(stop) and not report.is_traced(stop) {
+    every probe: Probe {
+      if report.is_traced(probe) { is_finished(report, probe) }
+    }
+  }
+
+  var best: Probe? = none
+  for probe in 0..probe_count {
+    if is_finished(report, probe) { continue }
+    if best is some(rival) and rank(report, from, rival) <= rank(report, from, probe) { continue }
+    best = probe
+  }
+
+  best
+}
+
+// The lowest rank goes first. The search takes the nearest probe, and of two it takes the one
+// behind her, so that she ends up ahead, where the round goes on clockwise.
+fn rank(report: Report, from: Probe, probe: Probe) -> Int {
+  (ahead, behind) = (steps_clockwise(from, probe), steps_clockwise(probe, from))
+  if report.is_traced(probe) { min(2 * behind, 2 * ahead + 1) } else { 2 * probe_count + ahead }
+}
+
+// When the form says that the round is over, every high reading has had its follow-ups, and every
+// stretch is bounded unless there's no probe left outside it to try.
+pub proof fn never_stops_a_probe_short(round: Round, from: Probe) {
+  spec report = round.report()
+
+  require next_stop(round.report(), from) is none
+
+  claim every stretch in report.stretches { report.is_bounded(stretch) or stretch.is_whole_ring() }
+  claim every entry in report.entries {
+    if is_high(entry) {
+      entry.repeat is not none and entry.water is not none and entry.building is not none
+    }
+  }
+}
