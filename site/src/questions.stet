@@ -1,0 +1,132 @@
+// The words of the form: how each question is put, what can be answered, and how it reads back.
+import ./entry {
+  Answer, Building, Ground, Meters, Obstacle, Percent, Question, Status, Tenths, nearby_meters,
+  trigger,
+}
+
+pub table topic(question: Question) -> Str {
+  :access   => "Access"
+  :obstacle => "Reason"
+  :methane  => "Methane"
+  :repeat   => "Repeat"
+  :water    => "Water"
+  :building => "Building"
+  :distance => "Distance"
+  :ground   => "Ground"
+}
+
+pub table prompt(question: Question) -> Text {
+  :access   => "Can you take a sample here?"
+  :obstacle => "What stopped you?"
+  :methane  => "What does the meter read for methane?"
+  :repeat   => "What does a repeat reading show?"
+  :water    => "Has water flooded the probe?"
+  :building => "Does a building stand within {nearby_meters} m?"
+  :distance => "How far away is the building?"
+  :ground   => "How does the ground look?"
+}
+
+pub table hint(question: Question) -> Text {
+  :access   => "Find the marker post, lift the cover and connect the meter."
+  :obstacle => "A skipped probe never counts as low."
+  :methane  => "Pump until the figure steadies. Above {trigger}% is high."
+  :repeat   => "That was above the trigger. Purge the meter in fresh air and sample again."
+  :water    => "Dip the pipe. Water over the slots keeps gas out, so it can fake a low reading."
+  :building => "Look outside the fence. If there are several, give the nearest."
+  :distance => "Pace it out from the probe to the nearest wall."
+  :ground   => "Gas in the soil can kill the grass above it."
+}
+
+// A question with no choices takes a number.
+pub fn choices(question: Question) -> List<Answer> {
+  match question {
+    :access => [:access(:sampled), :access(:skipped)]
+    :obstacle => Obstacle.all.map(obstacle => Answer.obstacle(obstacle))
+    :water => [:water(:dry), :water(:flooded)]
+    :building => Building.all.map(building => Answer.building(building))
+    :ground => Ground.all.map(ground => Answer.ground(ground))
+    :methane | :repeat | :distance => []
+  }
+}
+
+pub fn answer_text(answer: Answer) -> Text {
+  match answer {
+    :access(:sampled) => "Sampled"
+    :access(:skipped) => "Skipped"
+    :obstacle(:overgrown) => "Overgrown"
+    :obstacle(:damaged) => "Probe damaged"
+    :obstacle(:locked) => "Gate locked"
+    :obstacle(:unsafe) => "Unsafe to reach"
+    :methane(percent) | :repeat(percent) => "{percent}%"
+    :water(:dry) => "Dry"
+    :water(:flooded) => "Flooded"
+    :building(:nothing) => "No building"
+    :building(building) => "A {building.name}"
+    :distance(meters) => "{meters} m"
+    :ground(:healthy) => "Healthy"
+    :ground(:dead_grass) => "Dead grass"
+    :ground(:cracked) => "Cracked soil"
+  }
+}
+
+pub fn choice_text(answer: Answer) -> Text {
+  match answer {
+    :access(:sampled) => "Yes, sample it"
+    :access(:skipped) => "No, skip it"
+    else => answer_text(answer)
+  }
+}
+
+pub table status_text(status: Status) -> Str {
+  :unread    => "Not read"
+  :skipped   => "Skipped"
+  :flooded   => "Flooded"
+  :high      => "High"
+  :unchecked => "Low"
+  :sound_low => "Low and dry"
+}
+
+// Reads what was typed for a question that takes a number.
+pub fn parse_answer(question: Question, text: Str) -> Answer? {
+  claim if result is some(answer) { answer.question == question }
+
+  match question {
+    :methane => Answer.methane(try parse_percent(text))
+    :repeat => Answer.repeat(try parse_percent(text))
+    :distance => Answer.distance(try Meters.of(try without_unit(text, "m").to_int()))
+    :access | :obstacle | :water | :building | :ground => none
+  }
+}
+
+// Nothing is rounded, since rounding 1.04 would turn a high reading into a low one.
+fn parse_percent(text: Str) -> Percent? {
+  number = without_unit(text, "%")
+
+  // A comma is a decimal mark, except that 1,000 may be a reading in parts per million.
+  if number.cut(',').1 is some(fraction) and fraction.size >= 3 { return none }
+  Percent.of(try Tenths.read(number.replace(",", ".")))
+}
+
+fn without_unit(text: Str, unit: Str) -> Text {
+  trimmed = text.trim()
+  (trimmed.strip_suffix(unit) else trimmed).trim()
+}
+
+// What a number's field starts with when its answer is being changed.
+pub fn field_text(answer: Answer?) -> Text {
+  match answer {
+    some(:methane(percent) | :repeat(percent)) => "{percent}"
+    some(:distance(meters)) => "{meters}"
+    else => ""
+  }
+}
+
+pub fn unit(question: Question) -> Str {
+  if question == :distance { "m" } else { "% vol" }
+}
+
+// What to say when `parse_answer` finds no answer.
+pub fn complaint(question: Question) -> Text {
+  if question == :distance { return "Enter whole meters, from 0 to {nearby_meters}." }
+  "Enter a reading from 0 to 100 with at most one decimal place, such as 0.4."
+}
