@@ -3,6 +3,8 @@ import ./entry {
   Answer, Building, Ground, Meters, Obstacle, Percent, Question, Status, Tenths, nearby_meters,
   trigger,
 }
+import ./landfill { place }
+import ./ring { Probe, label }
 
 pub table topic(question: Question) -> Str {
   :access   => "Access"
@@ -129,4 +131,16 @@ pub fn unit(question: Question) -> Str {
 pub fn complaint(question: Question) -> Text {
   if question == :distance { return "Enter whole meters, from 0 to {nearby_meters}." }
   "Enter a reading from 0 to 100 with at most one decimal place, such as 0.4."
+}
+
+// Why the form is sending her to this probe.
+pub fn directions(probe: Probe, status: Status, is_traced: Bool) -> Text {
+  name = "{label(probe)}, {place(probe)}"
+  match (status, is_traced) {
+    (:unread, true) => "The gas has no known edge on one side. Work outward to {name}."
+    (:unread, false) => "Next on the round is {name}."
+    (:unchecked, true) =>
+      "Go back to {name}. Its low reading can close this side only if the probe is dry."
+    else => "Questions are still waiting at {name}."
+  }
 }

@@ -1,0 +1,129 @@
+// The form: one probe at a time, one question at a time, and then where to go next.
+import icons { Icon }
+import ./entry { Answer, Question }
+import ./landfill { place }
+import ./notebook
+import ./question_card { QuestionCard }
+import ./questions { answer_text, status_text, topic }
+import ./ring { Probe, label, probe_count }
+import ./route
+
+pub fn open_probe(probe: Probe) {
+  notebook.go_to(probe)
+  Window.focus("next-step")
+}
+
+pub view FieldForm() {
+  <section class="field-form" aria-label="Field form">
+    <ProbeStrip/>
+    <ProbeSheet key={notebook.at} probe={notebook.at}/>
+  </section>
+}
+
+view ProbeStrip() {
+  <nav class="strip" aria-label="Probes">
+    for probe in 0..probe_count {
+      status = notebook.report.status(probe)
+      is_due = not route.is_finished(notebook.report, probe)
+        and (status != :unread or notebook.report.is_traced(probe))
+      <button
+        type="button"
+        class="plain"
+        class.due={is_due}
+        data-status={status}
+        aria-current={if probe == notebook.at { "step" }}
+        aria-label="{label(probe)}: {status_text(status)}{if is_due { ", questions waiting" } else { "" }}"
+        on.click={open_probe(probe)}
+      >
+        "{probe + 1}"
+      </button>
+    }
+  </nav>
+}
+
+view ProbeSheet(probe: Probe) {
+  var changing: Question? = none
+
+  live asked = Question.all.filter(question => notebook.report.asks(probe, question))
+  live open_question = if @changing is some(question) and @asked.has(question) {
+    some(question)
+  } else {
+    route.next_question(notebook.report, probe)
+  }
+
+  fn change(question: Question?) {
+    if @changing is some(abandoned) { notebook.discard_draft(probe, abandoned) }
+    @changing = question
+    Window.focus("next-step")
+  }
+
+  fn record(answer: Answer) {
+    notebook.record(probe, answer)
+    change(none)
+  }
+
+  <h2>{label(probe)} " " <small>{place(probe)}</small></h2>
+  <ol class="steps">
+    for question in @asked {
+      given = notebook.report.entries[probe].answer(question)
+      <li class.follow-up={question is (:repeat | :water | :building | :distance)}>
+        if @open_question == question {
+          <QuestionCard
+            probe={probe}
+            question={question}
+            given={given}
+            on.answer={record(value)}
+            on.keep={change(none)}
+          />
+        } else if given is some(answer) {
+          <button
+            type="button"
+            class="plain step answered"
+            aria-label="Change {topic(question)}"
+            aria-describedby="answer-{question.name}"
+            on.click={change(question)}
+          >
+            <span>{topic(question)}</span>
+            <b id="answer-{question.name}">{answer_text(answer)}</b>
+            <Icon name={icons.pencil}/>
+          </button>
+        } else {
+          <div class="step waiting"><span>{topic(question)}</span><i>"to come"</i></div>
+        }
+      </li>
+    }
+  </ol>
+  <SetAside answers={notebook.current_round.set_aside(probe, notebook.report)}/>
+  if @open_question is none { <NextStop from={probe}/> }
+}
+
+view SetAside(answers: [Answer]) {
+  if answers.is_empty() { return }
+
+  <aside class="set-aside">
+    <p>"Left out of the report, and kept in case you change back:"</p>
+    <ul>
+      for answer in answers key answer.question {
+        <li>"{topic(answer.question)}: {answer_text(answer)}"</li>
+      }
+    </ul>
+  </aside>
+}
+
+view NextStop(from: Probe) {
+  stop = route.next_stop(notebook.report, from)
+
+  if stop is some(probe) {
+    is_search = notebook.report.is_traced(probe)
+    <div class="next-stop" class.search={is_search}>
+      <p>{questions.directions(probe, notebook.report.status(probe), is_search)}</p>
+      <button type="button" id="next-step" class="primary" on.click={open_probe(probe)}>
+        "Go to {label(probe)}" <Icon name={icons.arrow_right}/>
+      </button>
+    </div>
+  } else {
+    <div class="next-stop" id="next-step" tabindex="-1">
+      <p>"The round is complete. No probe has a question waiting."</p>
+    </div>
+  }
+}

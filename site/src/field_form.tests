@@ -1,0 +1,104 @@
+import test_tabs { BrowserTab, css, open_tab, role }
+import ./steps { correct_methane, enter, read_high, read_low, skip, visit }
+
+with test_tabs
+
+fn answers(tab: BrowserTab) -> List<Text> { tab.texts(css(".answered b")) }
+
+test "a low probe takes three answers, and the round moves on" {
+  tab = open_tab("/")
+  read_low(tab, "1.0")
+  expect answers(tab) == ["Sampled", "1.0%", "Healthy"]
+  expect tab.is_focused("Go to GP2")
+}
+
+test "a high reading grows the form" {
+  tab = open_tab("/")
+  tab.click("Yes, sample it")
+  expect tab.texts(css(".waiting span")) == ["Ground"]
+  enter(tab, "Methane", "1.1")
+  expect tab.is_focused(css("input"))
+  expect tab.texts(css(".waiting span")) == ["Water", "Building", "Ground"]
+}
+
+test "the form sends her outward, past flooded and skipped probes, until both sides are closed" {
+  tab = open_tab("/")
+  read_high(tab, "4.2", "4.0")
+  tab.click("Go to GP12")
+  read_low(tab, "0", water: "Flooded")
+  expect tab.is_visible(
+    "The gas has no known edge on one side. Work outward to GP11, at the top of Hag Wood."
+  )
+  tab.click("Go to GP11")
+  read_low(tab, "0.2", water: "Dry")
+  tab.click("Go to GP2")
+  skip(tab)
+  tab.click("Go to GP3")
+  read_low(tab, "0.3", water: "Dry")
+  expect tab.is_visible("Next on the round is GP4, halfway down Orchard Road.")
+}
+
+test "a neighbor that was read earlier has to be checked for water" {
+  tab = open_tab("/")
+  read_low(tab, "0.2")
+  tab.click("Go to GP2")
+  read_high(tab, "4.2", "4.0")
+  expect tab.is_visible("GP1: Low, questions waiting")
+  tab.click("Go to GP1")
+  tab.press("enter")
+  expect tab.is_visible("GP1: Low, questions waiting")
+  tab.click("Dry")
+  expect tab.is_visible("GP1: Low and dry") and tab.is_visible("Go to GP3")
+}
+
+test "a correction sets follow-ups aside, and changing back restores them, even after a reload" {
+  tab = open_tab("/")
+  read_high(tab, "4.2", "4.0", meters_to_home: "30")
+  correct_methane(tab, "0.4")
+  expect answers(tab) == ["Sampled", "0.4%", "Dead grass"]
+  expect tab.texts(css(".set-aside li"))
+    == ["Repeat: 4.0%", "Water: Dry", "Building: A home", "Distance: 30 m"]
+  tab.reload()
+  correct_methane(tab, "4.2")
+  expect answers(tab) == ["Sampled", "4.2%", "4.0%", "Dry", "A home", "30 m", "Dead grass"]
+  expect tab.count(css(".set-aside")) == 0
+}
+
+test "a number that can't be read is refused, and stays in its field" {
+  tab = open_tab("/")
+  tab.click("Yes, sample it")
+  enter(tab, "Methane", "420")
+  expect tab.has_text(role(:alert), "from 0 to 100") and tab.value("Methane") == "420"
+  expect answers(tab) == ["Sampled"]
+}
+
+test "a half-typed number stays with its own probe" {
+  tab = open_tab("/")
+  tab.click("Yes, sample it")
+  tab.type("Methane", "2.")
+  visit(tab, 2)
+  tab.click("Yes, sample it")
+  expect tab.value("Methane") == ""
+  visit(tab, 1)
+  expect tab.value("Methane") == "2."
+}
+
+test "a change can be abandoned" {
+  tab = open_tab("/")
+  read_low(tab, "0.2")
+  tab.click("Change Methane")
+  tab.type("Methane", "9")
+  tab.press("escape")
+  tab.click("Change Methane")
+  expect tab.value("Methane") == "0.2"
+  tab.click("Keep “0.2%”")
+  expect answers(tab) == ["Sampled", "0.2%", "Healthy"]
+}
+
+test "two tabs add to the same round" {
+  (first, second) = (open_tab("/"), open_tab("/"))
+  first.click("Yes, sample it")
+  enter(second, "Methane", "0.3")
+  first.click("Healthy")
+  expect answers(second) == ["Sampled", "0.3%", "Healthy"]
+}

@@ -1,0 +1,42 @@
+// What a technician does on the page, for the page tests to share.
+import test_tabs { BrowserTab, css }
+
+pub fn enter(tab: BrowserTab, field: Str, text: Str) {
+  tab.type(field, text)
+  tab.click("Record")
+}
+
+// Opens a probe by the number on its post, whatever the form suggests.
+pub fn visit(tab: BrowserTab, number: Int) { tab.click(css(".strip button:nth-child({number})")) }
+
+pub fn read_low(tab: BrowserTab, methane: Str, water: Str? = none) {
+  tab.click("Yes, sample it")
+  enter(tab, "Methane", methane)
+  if water is some(choice) { tab.click(choice) }
+  tab.click("Healthy")
+}
+
+pub fn read_high(tab: BrowserTab, methane: Str, repeat: Str, meters_to_home: Str? = none) {
+  tab.click("Yes, sample it")
+  enter(tab, "Methane", methane)
+  enter(tab, "Repeat", repeat)
+  tab.click("Dry")
+  if meters_to_home is some(meters) {
+    tab.click("A home")
+    enter(tab, "Distance", meters)
+  } else {
+    tab.click("No building")
+  }
+
+  tab.click("Dead grass")
+}
+
+pub fn skip(tab: BrowserTab) {
+  tab.click("No, skip it")
+  tab.click("Gate locked")
+}
+
+pub fn correct_methane(tab: BrowserTab, methane: Str) {
+  tab.click("Change Methane")
+  enter(tab, "Methane", methane)
+}
