@@ -1,5 +1,6 @@
 // A field form that follows a high gas reading along a landfill's boundary until its extent is
 // known.
+import ./explainer { Explainer }
 import ./field_form { FieldForm }
 import ./landfill { site_name }
 
@@ -10,6 +11,7 @@ view Page() {
     </header>
     <main>
       <FieldForm/>
+      <Explainer/>
     </main>
   </div>
 }

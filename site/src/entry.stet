@@ -109,6 +109,12 @@ pub fn Entry.status(self) -> Status {
   }
 }
 
+// The higher of the first reading and its repeat.
+pub fn Entry.highest(self) -> Percent? {
+  first = try @methane
+  max(first, @repeat else first)
+}
+
 // `is_traced` says whether the search outward from a high reading has reached this probe.
 pub fn Entry.asks(self, question: Question, is_traced: Bool) -> Bool {
   claim if @status() == :high and question is (:repeat | :water | :building) { result }

@@ -1,19 +1,30 @@
 // The made-up site that the round is walked on.
-import ./ring { Probe }
+import ./ring { Probe, next, probe_count }
 
 pub const site_name = "Hollin Pit"
 
-pub table place(probe: Probe) -> Str {
-  0  => "at the main gate"
-  1  => "at the Kiln Lane corner"
-  2  => "at the top of Orchard Road"
-  3  => "halfway down Orchard Road"
-  4  => "at the foot of Orchard Road"
-  5  => "by the footbridge"
-  6  => "on the brook bank"
-  7  => "by the water meadow"
-  8  => "below Hag Wood"
-  9  => "by the woodland stile"
-  10 => "at the top of Hag Wood"
-  11 => "on Kiln Lane"
+// A probe's marker post, in meters east and south of the map's corner.
+pub data Post { x: F64, y: F64, place: Text }
+
+pub const posts: [Post; probe_count] = [
+  Post { x: 530.0, y: 96.0, place: "at the main gate" },
+  Post { x: 618.0, y: 118.0, place: "at the Kiln Lane corner" },
+  Post { x: 668.0, y: 196.0, place: "at the top of Orchard Road" },
+  Post { x: 676.0, y: 288.0, place: "halfway down Orchard Road" },
+  Post { x: 632.0, y: 372.0, place: "at the foot of Orchard Road" },
+  Post { x: 546.0, y: 416.0, place: "by the footbridge" },
+  Post { x: 448.0, y: 424.0, place: "on the brook bank" },
+  Post { x: 356.0, y: 396.0, place: "by the water meadow" },
+  Post { x: 296.0, y: 324.0, place: "below Hag Wood" },
+  Post { x: 288.0, y: 230.0, place: "by the woodland stile" },
+  Post { x: 338.0, y: 146.0, place: "at the top of Hag Wood" },
+  Post { x: 432.0, y: 104.0, place: "on Kiln Lane" },
+]
+
+pub fn place(probe: Probe) -> Text { posts[probe].place }
+
+// The length of fence from this probe to the next one clockwise.
+pub fn meters_to_next(probe: Probe) -> F64 {
+  (from, to) = (posts[probe], posts[next(probe)])
+  (to.x - from.x).hypot(to.y - from.y)
 }

@@ -5,6 +5,8 @@ pub const probe_count = 12
 // A probe's place in the ring, counted clockwise from zero.
 pub type Probe = Int where 0 <= it < probe_count
 
+pub const all_probes: List<Probe> = List.filled_by(probe_count, probe => probe)
+
 // The name on the probe's marker post.
 pub fn label(probe: Probe) -> Text { "GP{probe + 1}" }
 

@@ -88,6 +88,12 @@ pub fn Round.report(self) -> Report {
 
   claim every stretch in result.stretches { is_stretch(stretch, statuses_of(@typed)) }
 
+  // Dropping an answer can take away a low reading's water check, and changes no other status.
+  claim every probe: Probe {
+    result.status(probe) == @typed[probe].status()
+      or (@typed[probe].status() == :sound_low and result.status(probe) == :unchecked)
+  }
+
   // No high reading goes missing.
   claim every probe: Probe {
     if is_high(@typed[probe]) {

@@ -14,6 +14,17 @@ pub fn Stretch.has(self, probe: Probe) -> Bool { steps_clockwise(@first, probe) 
 pub fn Stretch.before(self) -> Probe { previous(@first) }
 pub fn Stretch.after(self) -> Probe { next(@last) }
 
+// Its probes, in clockwise order.
+pub fn Stretch.probes(self) -> List<Probe> {
+  List.filled_by(@size(), steps => (@first + steps) % probe_count)
+}
+
+// The probes that could close it. If it takes in all but one, both ends are at that one.
+pub fn Stretch.ends(self) -> List<Probe> {
+  if @is_whole_ring() { return [] }
+  if @before() == @after() { [@before()] } else { [@before(), @after()] }
+}
+
 // Whether the probe is in the stretch or at one of its ends.
 pub fn Stretch.reaches(self, probe: Probe) -> Bool {
   @has(probe) or probe == @before() or probe == @after()

@@ -1,0 +1,24 @@
+// The newspaper explainer that the answers draw.
+import ./notebook
+import ./story
+
+pub view Explainer() {
+  live report = notebook.report
+
+  <article class="explainer">
+    <header>
+      <p class="kicker">{story.progress(@report)}</p>
+      <h1 aria-live="polite">{story.headline(@report)}</h1>
+      if @report.stretches.is_empty() { <p class="summary">{story.quiet_summary(@report)}</p> }
+      for stretch in @report.stretches key stretch.first {
+        is_bounded = @report.is_bounded(stretch)
+        <p class="summary">
+          <b class="verdict" class.bounded={is_bounded}>
+            if is_bounded { "Bounded" } else { "Not bounded" }
+          </b>
+          " {story.stretch_summary(@report, stretch)}"
+        </p>
+      }
+    </header>
+  </article>
+}

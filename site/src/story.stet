@@ -1,0 +1,121 @@
+// The explainer's headline, and the sentences under it.
+import ./entry { Status, trigger }
+import ./finding { finding, nearest_building, peak, probes_with }
+import ./landfill { meters_to_next, site_name }
+import ./ring { Probe, all_probes, label, probe_count }
+import ./round { Report }
+import ./route { is_finished }
+import ./stretch { Stretch }
+
+// A stretch can be bounded while other probes are still unread, so this goes above the headline.
+pub fn progress(report: Report) -> Text {
+  finished = all_probes.count(probe => is_finished(report, probe))
+  if finished == probe_count { return "Round complete" }
+  "Round in progress · {finished} of {probe_count} probes finished"
+}
+
+pub fn headline(report: Report) -> Text {
+  match finding(report) {
+    :not_started => "Is gas escaping from {site_name}? No probe has been read yet"
+    :quiet_so_far => "No high methane so far, with {probes_with(report, :unread).size.with_noun("probe", "probes")} still to read"
+    :quiet_with_gaps =>
+      gaps_headline(probes_with(report, :flooded).size + probes_with(report, :skipped).size)
+    :all_clear => "Methane is at or below the trigger at all {probe_count} probes"
+    :unbounded => unbounded_headline(report)
+    :bounded => bounded_headline(report)
+  }
+}
+
+fn gaps_headline(gaps: Int) -> Text {
+  if gaps == probe_count { return "No probe gave a usable reading" }
+  "No high methane found, but {gaps.with_noun("probe", "probes")} gave no usable reading"
+}
+
+fn bounded_headline(report: Report) -> Text {
+  [only] = report.stretches
+    else return "{subject(report)} is bounded, in {report.stretches.size} separate stretches"
+  if only.before() == only.after() {
+    return "{subject(report)} is bounded only by {label(only.before())}"
+  }
+
+  "{subject(report)} is bounded between {label(only.before())} and {label(only.after())}"
+}
+
+fn unbounded_headline(report: Report) -> Text {
+  if report.stretches is [only] {
+    if only.is_whole_ring() { return "{subject(report)} may run right round the site" }
+    return "{subject(report)} has been found, and its extent is not yet known"
+  }
+
+  open = report.stretches.count(stretch => not report.is_bounded(stretch))
+  "{subject(report)} has been found, with {open} of {report.stretches.size} stretches still open"
+}
+
+fn subject(report: Report) -> Text {
+  neighbor = nearest_building(report, all_probes) else return "High methane"
+  "High methane {neighbor.meters} m from a {neighbor.building.name}"
+}
+
+// What goes under the headline while there's no stretch to describe.
+pub fn quiet_summary(report: Report) -> Text {
+  if finding(report) == :not_started {
+    return "Buried waste gives off methane for decades, so {probe_count} probes watch the soil along the fence. If one reads above {trigger}%, the form follows the gas until it finds both edges. Your answers draw this page."
+  }
+
+  var sentences = gap_sentences(report, all_probes)
+  if peak(report, probes_with(report, :unchecked)) is some(top) {
+    sentences.insert(
+      0,
+      "The highest usable reading is {top.percent}%, at {label(top.probe)}. The site's trigger is {trigger}%.",
+    )
+  }
+
+  sentences.join(" ")
+}
+
+pub fn stretch_summary(report: Report, stretch: Stretch) -> Text {
+  highs = stretch.probes().filter(probe => report.status(probe) == :high)
+  top = peak(report, highs) else panic("a stretch has a high reading")
+  place = if highs.size > 1 { " at {label(top.probe)}" } else { "" }
+  var sentences: List<Text> = [
+    "{listed(highs)} read above the {trigger}% trigger, reaching {top.percent}%{place}.",
+  ]
+  if nearest_building(report, highs) is some(it) {
+    sentences.push("A {it.building.name} stands {it.meters} m from {label(it.probe)}.")
+  }
+
+  sentences.append(gap_sentences(report, stretch.probes()))
+  sentences.push(ends_sentence(report, stretch))
+  sentences.join(" ")
+}
+
+fn gap_sentences(report: Report, probes: [Probe]) -> List<Text> {
+  [Status.flooded, Status.skipped].filter_map(status => {
+    gaps = probes.filter(probe => report.status(probe) == status)
+    if gaps.is_empty() { return none }
+    "{listed(gaps)} {if gaps.size == 1 { "was" } else { "were" }} {status.name}, and can't count as low."
+  })
+}
+
+fn ends_sentence(report: Report, stretch: Stretch) -> Text {
+  if stretch.is_whole_ring() { return "No probe is left that could close it." }
+  ends = stretch.ends()
+  if report.is_bounded(stretch) {
+    return "Both ends are closed by a low, dry reading, at {listed(ends)}, with about {fence_meters(stretch)} m of fence between."
+  }
+
+  open = ends.filter(probe => report.status(probe) != :sound_low)
+  "It still needs a low, dry reading at or beyond {listed(open)}."
+}
+
+// The length of fence from one end of a stretch to the other, to the nearest ten meters.
+pub fn fence_meters(stretch: Stretch) -> Int {
+  meters = meters_to_next(stretch.before()) + stretch.probes().sum(meters_to_next)
+  10 * ((meters / 10.0).round().to_int() else panic("a fence has a finite length"))
+}
+
+fn listed(probes: [Probe]) -> Text {
+  var names = probes.map(label)
+  last = names.pop() else return ""
+  if names.is_empty() { last } else { "{names.join(", ")} and {last}" }
+}

@@ -1,0 +1,58 @@
+import ./sketches { sketched }
+
+fn headline_of(sketch: Str) -> Text { headline(sketched(sketch).report()) }
+
+fn summaries(report: Report) -> List<Text> {
+  report.stretches.map(stretch => stretch_summary(report, stretch))
+}
+
+test "a quiet round is only called clear when every probe was read" {
+  expect headline_of("uuuuuuuuuuu.") == "No high methane so far, with 1 probe still to read"
+  expect headline_of("uuuuuuuuuuuu") == "Methane is at or below the trigger at all 12 probes"
+  expect headline_of("uuSuuuuFuuuu") == "No high methane found, but 2 probes gave no usable reading"
+  expect headline_of("SSSSSSSSSSSS") == "No probe gave a usable reading"
+}
+
+test "the headline says whether the extent is known" {
+  expect headline_of("LHF") == "High methane has been found, and its extent is not yet known"
+  expect headline_of("LHFL") == "High methane is bounded between GP1 and GP4"
+  expect headline_of("HL........LH") == "High methane is bounded between GP11 and GP2"
+  expect headline_of("LHLHLH") == "High methane has been found, with 1 of 3 stretches still open"
+  expect headline_of("LHLHL") == "High methane is bounded, in 2 separate stretches"
+  expect headline_of("HHHHLHHHHHHH") == "High methane is bounded only by GP5"
+  expect headline_of("HHHHSHHHHHHH") == "High methane may run right round the site"
+}
+
+test "the story gives the nearest building, and the highest reading even if it's a repeat" {
+  var round = sketched("LHHFSL")
+  round.record(1, :building(:home))
+  round.record(1, :distance(40))
+  round.record(1, :repeat(6.5))
+  round.record(2, :building(:school))
+  round.record(2, :distance(15))
+  expect headline(round.report())
+    == "High methane 15 m from a school is bounded between GP1 and GP6"
+
+  // The five lengths of fence are 91, 93, 92, 95 and 97 m.
+  expect summaries(round.report()) == [
+    "GP2 and GP3 read above the 1.0% trigger, reaching 6.5% at GP2. A school stands 15 m from GP3. "
+      + "GP4 was flooded, and can't count as low. GP5 was skipped, and can't count as low. "
+      + "Both ends are closed by a low, dry reading, at GP1 and GP6, with about 470 m of fence between.",
+  ]
+}
+
+test "an open stretch names the ends that it still needs" {
+  expect summaries(sketched("uH").report())[0].ends_with("at or beyond GP1 and GP3.")
+  expect summaries(sketched("LH").report())[0].ends_with("at or beyond GP3.")
+}
+
+test "a flooded probe's reading is not given as the highest" {
+  var round = sketched("uF")
+  round.record(1, :methane(0.9))
+  expect quiet_summary(round.report()).starts_with("The highest usable reading is 0.2%, at GP1.")
+}
+
+test "a probe that the search reopens no longer counts as finished" {
+  expect progress(sketched("uuH").report()) == "Round in progress · 2 of 12 probes finished"
+  expect progress(sketched("uLHLuuSuuuuu").report()) == "Round complete"
+}
