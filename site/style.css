@@ -29,6 +29,8 @@
 
 body { background: var(--paper); color: var(--ink) }
 
+h1, h2, h3, p, figure { margin: 0 }
+
 .page { max-width: 92rem; margin: 0 auto; padding: 0 clamp(0.75rem, 2.5vw, 2rem) 4rem; background: none }
 
 .masthead {

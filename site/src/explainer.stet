@@ -1,4 +1,6 @@
 // The newspaper explainer that the answers draw.
+import ./boundary_map { BoundaryMap }
+import ./field_form { open_probe }
 import ./notebook
 import ./story
 
@@ -20,5 +22,6 @@ pub view Explainer() {
         </p>
       }
     </header>
+    <BoundaryMap report={@report} at={notebook.at} on.choose={open_probe(value)}/>
   </article>
 }

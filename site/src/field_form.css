@@ -39,7 +39,7 @@
   line-height: 1.1rem;
 }
 
-h2 { font-size: 2rem; font-weight: 700; line-height: 1.1 }
+h2 { font: 700 2rem/1.1 var(--font-heading) }
 h2 small { font: italic 1rem var(--font-heading); letter-spacing: 0; color: var(--soft-ink) }
 
 .steps { margin: 0; padding: 0; list-style: none; border-bottom: 1px solid var(--rule) }

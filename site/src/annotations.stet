@@ -1,0 +1,64 @@
+// What the drawings say about each probe, and about each length of fence.
+import ./entry { Entry, trigger }
+import ./questions { answer_text }
+import ./ring { Probe, label, next }
+import ./round { Report }
+
+// The fence from a probe to the next one clockwise is `gas` between two high readings, `open` where
+// a stretch runs out toward an end that isn't closed, and `possible` elsewhere in a stretch.
+pub type Span = quiet | gas | possible | open
+
+pub fn span_after(report: Report, probe: Probe) -> Span {
+  if not report.stretches.any(it => it.has(probe) or it.has(next(probe))) { return :quiet }
+
+  match (report.status(probe), report.status(next(probe))) {
+    (:high, :high) => :gas
+    (:unread | :unchecked, _) | (_, :unread | :unchecked) => :open
+    else => :possible
+  }
+}
+
+// A flooded probe's reading means nothing, so the drawings leave it out.
+pub fn reading_text(entry: Entry) -> Text? {
+  if entry.status() == :flooded { return none }
+  "{try entry.highest()}%"
+}
+
+pub data Note { title: Text, text: Text }
+
+// Only a probe that matters to the story has a note.
+pub fn note_for(report: Report, probe: Probe) -> Note? {
+  entry = report.entries[probe]
+  status = entry.status()
+  if not report.is_traced(probe) and status is not (:flooded | :skipped) { return none }
+
+  figure = reading_text(entry) else if status == :unread { "not read" } else { status.name }
+  Note { title: "{label(probe)} · {figure}", text: explain(entry) }
+}
+
+fn explain(entry: Entry) -> Text {
+  match entry.status() {
+    :unread => "The gas could reach past here, so this side is still open."
+    :unchecked => "Low, but it closes nothing until it's checked for water."
+    :sound_low => "Low and dry. This reading closes the stretch here."
+    :flooded => "Water may be hiding gas, so it can't count as low."
+    :skipped =>
+      "{entry.answer(:obstacle).map(answer_text) else "Not sampled"}, so it can't count as low."
+    :high => explain_high(entry)
+  }
+}
+
+fn explain_high(entry: Entry) -> Text {
+  var text: Text = match entry.repeat {
+    none => "High, and yet to be repeated."
+    some(repeat) if repeat > trigger => "High on both readings."
+    some(repeat) => "The repeat fell to {repeat}%."
+  }
+
+  if entry.water == :flooded { text.add(" Flooded.") }
+  if entry.building is some(building) and building != :nothing {
+    text.add(" A {building.name} stands {entry.distance.map(it => "{it} m away") else "nearby"}.")
+  }
+
+  text
+}

@@ -1,0 +1,136 @@
+// The map of the boundary, with a note in the margin for each probe that matters.
+import ./annotations { note_for, reading_text, span_after }
+import ./entry { Entry, Status }
+import ./landfill { posts, site_name }
+import ./questions { status_text }
+import ./ring { Probe, all_probes, next, probe_count }
+import ./round { Report }
+import ./symbols { BuildingSymbol, cloud_size }
+import ./terrain { Terrain, center_x, center_y, map_height, map_width }
+
+const margin_width = 182.0
+
+// The point that's this far from a probe, straight out from the middle of the tip.
+fn outward(probe: Probe, distance: F64) -> (F64, F64) {
+  angle = bearing(probe)
+  (posts[probe].x + angle.cos() * distance, posts[probe].y + angle.sin() * distance)
+}
+
+fn bearing(probe: Probe) -> F64 { (posts[probe].y - center_y).atan2(posts[probe].x - center_x) }
+
+fn is_east(probe: Probe) -> Bool { probe < probe_count / 2 }
+
+// Each probe has a place of its own in the margin, so notes never collide or move.
+fn note_top(probe: Probe) -> F64 {
+  row = if is_east(probe) { probe } else { probe_count - 1 - probe }
+  14.0 + F64(row) * 84.0
+}
+
+pub view BoundaryMap(report: Report, at: Probe, on.choose: Probe) {
+  <figure class="map">
+    <div class="sheet">
+      <div class="frame">
+        <svg
+          viewBox="0 0 {map_width} {map_height}"
+          role="img"
+          aria-label="Map of the probes round {site_name}"
+        >
+          <radialGradient id="cloud">
+            <stop offset="0.15" stop-opacity="0.7"/>
+            <stop offset="1" stop-opacity="0"/>
+          </radialGradient>
+          <Terrain/>
+          for probe in all_probes { <Traces report={report} probe={probe}/> }
+          for probe in all_probes {
+            <Marker
+              probe={probe}
+              entry={report.entries[probe]}
+              is_current={probe == at}
+              on.choose={on.choose(probe)}
+            />
+          }
+        </svg>
+      </div>
+      <Notes report={report}/>
+    </div>
+    <Key/>
+  </figure>
+}
+
+// All that's drawn under the markers.
+view Traces(report: Report, probe: Probe) {
+  (post, onward, entry) = (posts[probe], posts[next(probe)], report.entries[probe])
+
+  if entry.status() == :high and entry.highest() is some(percent) {
+    <circle
+      class="cloud"
+      cx={post.x}
+      cy={post.y}
+      r={40.0 + 70.0 * cloud_size(percent)}
+      fill="url(#cloud)"
+    />
+  }
+  <line
+    class="span"
+    data-after={probe + 1}
+    data-span={span_after(report, probe)}
+    x1={post.x}
+    y1={post.y}
+    x2={onward.x}
+    y2={onward.y}
+  />
+  if note_for(report, probe) is not none {
+    edge = if is_east(probe) { map_width - margin_width } else { margin_width }
+    <line class="leader" x1={post.x} y1={post.y} x2={edge} y2={note_top(probe)}/>
+  }
+}
+
+view Marker(probe: Probe, entry: Entry, is_current: Bool, on.choose) {
+  post = posts[probe]
+
+  <g class="marker" data-probe={probe + 1} data-status={entry.status()} on.click={on.choose()}>
+    if entry.status() == :sound_low {
+      ((x1, y1), (x2, y2)) = (outward(probe, -22.0), outward(probe, 30.0))
+      <line class="closure" x1={x1} y1={y1} x2={x2} y2={y2}/>
+    }
+    if entry.building is some(building) {
+      (x, y) = outward(probe, 50.0 + 0.6 * F64(entry.distance else 25))
+      <g transform="translate({x} {y + 11.0})"><BuildingSymbol building={building}/></g>
+    }
+    <g transform="translate({post.x} {post.y})">
+      <circle r="30" fill="transparent"/>
+      if is_current { <circle class="here" r="20"/> }
+      <circle class="dot" r="14"/>
+      <text class="post-number" y="5">"{probe + 1}"</text>
+    </g>
+    if reading_text(entry) is some(reading) {
+      (x, y) = outward(probe, -34.0 - 12.0 * bearing(probe).cos().abs())
+      <text class="figure" x={x} y={y + 5.0}>{reading}</text>
+    }
+  </g>
+}
+
+view Notes(report: Report) {
+  <ul class="notes">
+    for probe in all_probes {
+      note = note_for(report, probe) else continue
+      <li
+        class.east={is_east(probe)}
+        data-status={report.status(probe)}
+        style.top="{100.0 * note_top(probe) / map_height}%"
+      >
+        <b>{note.title}</b> " {note.text}"
+      </li>
+    }
+  </ul>
+}
+
+view Key() {
+  <figcaption>
+    for status in [Status.high, :sound_low, :unchecked, :flooded, :skipped, :unread] {
+      <span><i data-status={status}></i>{status_text(status)}</span>
+    }
+    <span><i class="band"></i>"Gas not ruled out"</span>
+    <span><i class="ring"></i>"You are here"</span>
+  </figcaption>
+}

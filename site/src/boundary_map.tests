@@ -1,0 +1,61 @@
+import test_tabs { BrowserTab, css, open_tab }
+import ./steps { correct_methane, read_high, read_low, skip, visit }
+
+with test_tabs
+
+// How the fence is drawn after each of these probes.
+fn spans(tab: BrowserTab, numbers: [Int]) -> List<Text> {
+  numbers.map(number => tab.attribute(css(".map [data-after='{number}']"), "data-span") else "")
+}
+
+fn chase(tab: BrowserTab) {
+  read_high(tab, "4.2", "5.5", meters_to_home: "30")
+  tab.click("Go to GP12")
+  read_low(tab, "0.1", water: "Flooded")
+  tab.click("Go to GP11")
+  read_low(tab, "0.3", water: "Dry")
+  tab.click("Go to GP2")
+  read_high(tab, "2.0", "0.8")
+  tab.click("Go to GP3")
+  skip(tab)
+}
+
+test "the map shows each reading, and an end that stays open until it's closed" {
+  tab = open_tab("/")
+  chase(tab)
+  expect tab.texts(css(".map .figure")) == ["5.5%", "2.0%", "0.3%"]
+  expect tab.texts(css(".map .notes li")) == [
+    "GP1 · 5.5% High on both readings. A home stands 30 m away.",
+    "GP2 · 2.0% The repeat fell to 0.8%.",
+    "GP3 · skipped Gate locked, so it can't count as low.",
+    "GP4 · not read The gas could reach past here, so this side is still open.",
+    "GP11 · 0.3% Low and dry. This reading closes the stretch here.",
+    "GP12 · flooded Water may be hiding gas, so it can't count as low.",
+  ]
+  expect spans(tab, [10, 11, 12, 1, 2, 3, 4])
+    == ["quiet", "possible", "possible", "gas", "possible", "open", "quiet"]
+  expect tab.count(css(".map .cloud")) == 2 and tab.count(css(".map .closure")) == 1
+  expect tab.count(css(".map [data-probe='1'] [data-building=home]")) == 1
+  expect tab.texts(css(".verdict")) == ["Not bounded"]
+
+  tab.click("Go to GP4")
+  read_low(tab, "1.0", water: "Dry")
+  expect spans(tab, [3, 4]) == ["possible", "quiet"] and tab.count(css(".map .closure")) == 2
+  expect tab.texts(css("h1")) == ["High methane 30 m from a home is bounded between GP11 and GP4"]
+  expect tab.texts(css(".verdict")) == ["Bounded"]
+}
+
+test "a correction takes its gas and its building off the map" {
+  tab = open_tab("/")
+  read_high(tab, "4.2", "5.5", meters_to_home: "30")
+  correct_methane(tab, "0.4")
+  expect tab.texts(css(".map .figure")) == ["0.4%"]
+  expect tab.count(css(".map .cloud, .map .building, .map .notes li")) == 0
+}
+
+test "a probe on the map opens its form" {
+  tab = open_tab("/")
+  tab.click(css(".map [data-probe='7']"))
+  expect tab.texts(css(".field-form h2")) == ["GP7 on the brook bank"]
+  expect tab.count(css(".map [data-probe='7'] .here")) == 1
+}

@@ -1,0 +1,2 @@
+.building { fill: #38332d }
+.windows { fill: #ffe9b0 }
