@@ -130,7 +130,7 @@ view Key() {
     for status in [Status.high, :sound_low, :unchecked, :flooded, :skipped, :unread] {
       <span><i data-status={status}></i>{status_text(status)}</span>
     }
-    <span><i class="band"></i>"Gas not ruled out"</span>
+    <span><i class="band"></i>"Gas may reach here"</span>
     <span><i class="ring"></i>"You are here"</span>
   </figcaption>
 }

@@ -24,3 +24,7 @@ h1 {
 }
 
 .verdict.bounded { background: var(--low) }
+
+.panel { display: grid; grid-template-columns: minmax(0, 1fr); gap: 0.3rem; padding-top: 0.7rem; border-top: 1px solid var(--ink) }
+.panel h2 { font: 700 1.35rem var(--font-heading) }
+.panel > p { font-size: 0.9rem; color: var(--soft-ink) }

@@ -1,5 +1,6 @@
 // The newspaper explainer that the answers draw.
 import ./boundary_map { BoundaryMap }
+import ./fence_cutaway { FenceCutaway }
 import ./field_form { open_probe }
 import ./notebook
 import ./story
@@ -23,5 +24,12 @@ pub view Explainer() {
       }
     </header>
     <BoundaryMap report={@report} at={notebook.at} on.choose={open_probe(value)}/>
+    <section class="panel">
+      <h2>"Under the fence"</h2>
+      <p>
+        "The whole boundary, unrolled clockwise. Hatching shows how far a high reading has been followed."
+      </p>
+      <FenceCutaway report={@report}/>
+    </section>
   </article>
 }

@@ -52,7 +52,7 @@ pub view Terrain() {
     <text class="site" x={center_x} y={center_y}>{site_name}</text>
     <text class="place" x={center_x} y={center_y + 18.0}>"capped in 1994"</text>
     <text class="place" x="385" y="46">"Kiln Lane"</text>
-    <text class="place" transform="translate(719 228) rotate(82)">"Orchard Road"</text>
+    <text class="place" transform="translate(705 366) rotate(-60)">"Orchard Road"</text>
     <text class="place wood" x="236" y="250">"Hag Wood"</text>
     <text class="place water" x="400" y="505">"Hollin Brook"</text>
     <FadedEdges/>
