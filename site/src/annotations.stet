@@ -1,5 +1,5 @@
 // What the drawings say about each probe, and about each length of fence.
-import ./entry { Entry, trigger }
+import ./entry { Building, Entry, Meters, trigger }
 import ./questions { answer_text }
 import ./ring { Probe, label, next }
 import ./round { Report }
@@ -57,8 +57,12 @@ fn explain_high(entry: Entry) -> Text {
 
   if entry.water == :flooded { text.add(" Flooded.") }
   if entry.building is some(building) and building != :nothing {
-    text.add(" A {building.name} stands {entry.distance.map(it => "{it} m away") else "nearby"}.")
+    text.add(" {building_sentence(building, entry.distance)}")
   }
 
   text
+}
+
+pub fn building_sentence(building: Building, distance: Meters?) -> Text {
+  "A {building.name} stands {distance.map(meters => "{meters} m away") else "nearby"}."
 }

@@ -1,8 +1,12 @@
 // The newspaper explainer that the answers draw.
 import ./boundary_map { BoundaryMap }
+import ./captions { featured_probe }
+import ./cross_section { CrossSection }
 import ./fence_cutaway { FenceCutaway }
 import ./field_form { open_probe }
+import ./landfill { place }
 import ./notebook
+import ./ring { label }
 import ./story
 
 pub view Explainer() {
@@ -30,6 +34,12 @@ pub view Explainer() {
         "The whole boundary, unrolled clockwise. Hatching shows how far a high reading has been followed."
       </p>
       <FenceCutaway report={@report}/>
+    </section>
+    <section class="panel">
+      featured = featured_probe(@report, notebook.at)
+      <h2>"Across the fence at {label(featured)}"</h2>
+      <p>"A cut through the ground {place(featured)}. It is not to scale."</p>
+      <CrossSection probe={featured} entry={@report.entries[featured]}/>
     </section>
   </article>
 }

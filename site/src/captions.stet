@@ -1,0 +1,46 @@
+// Which probe the cross-section is cut through, and its three captions.
+import ./annotations { Note, building_sentence }
+import ./entry { Entry, Percent, nearby_meters, trigger }
+import ./finding { nearest_building, peak, probes_with }
+import ./ring { Probe, all_probes }
+import ./round { Report }
+
+// The probe that she's at if it's high, or else the one that most needs attention.
+pub fn featured_probe(report: Report, at: Probe) -> Probe {
+  if report.status(at) == :high { return at }
+  if nearest_building(report, all_probes) is some(neighbor) { return neighbor.probe }
+  peak(report, probes_with(report, :high))?.probe else at
+}
+
+pub fn captions(entry: Entry) -> List<Note> {
+  [
+    Note {
+      title: "The source",
+      text: "Rotting waste makes methane. The clay cap stops it rising, so it can push sideways through the gravel.",
+    },
+    Note { title: "The probe", text: probe_caption(entry) },
+    Note { title: "Beyond the fence", text: building_caption(entry) },
+  ]
+}
+
+fn probe_caption(entry: Entry) -> Text {
+  match (entry.status(), entry.highest()) {
+    (:skipped, _) => "It was skipped, so nothing is known about the soil here."
+    (:unread, _) | (_, none) =>
+      "Its slots let in the air from the gravel. It has not been read yet."
+    (:flooded, _) => "Water covers its slots, so its reading says nothing about the soil."
+    (:unchecked | :sound_low, some(percent)) =>
+      "It read {percent}%, which is not above the {trigger}% trigger."
+    (:high, some(percent)) => "It reached {percent}%, which is {times_trigger(percent)} times the trigger. Methane can ignite in air from about 5%."
+  }
+}
+
+fn times_trigger(percent: Percent) -> Text { (F64(percent) / F64(trigger)).to_fixed(1) }
+
+fn building_caption(entry: Entry) -> Text {
+  match entry.building {
+    none => "Gas can collect in cellars and under floors, so the form asks about buildings wherever it reads high."
+    some(:nothing) => "No building stands within {nearby_meters} m of this probe."
+    some(building) => "{building_sentence(building, entry.distance)} A probe can't tell whether any gas has reached it."
+  }
+}
