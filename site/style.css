@@ -57,3 +57,10 @@ main {
 @media screen and (min-width: 56rem) {
   main { grid-template-columns: 23rem minmax(0, 1fr) }
 }
+
+@media print {
+  :root { --paper: #fff; print-color-adjust: exact }
+  .screen-only, .viewer button { display: none !important }
+  .page { padding: 0 }
+  .panel, figure { break-inside: avoid }
+}

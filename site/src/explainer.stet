@@ -6,6 +6,7 @@ import ./fence_cutaway { FenceCutaway }
 import ./field_form { open_probe }
 import ./landfill { place }
 import ./notebook
+import ./report_table { ReportTable }
 import ./ring { label }
 import ./story
 
@@ -40,6 +41,11 @@ pub view Explainer() {
       <h2>"Across the fence at {label(featured)}"</h2>
       <p>"A cut through the ground {place(featured)}. It is not to scale."</p>
       <CrossSection probe={featured} entry={@report.entries[featured]}/>
+    </section>
+    <section class="panel">
+      <h2>"The report"</h2>
+      <p>"Every answer that applies. A correction drops the follow-ups that no longer do."</p>
+      <ReportTable report={@report}/>
     </section>
   </article>
 }

@@ -14,7 +14,7 @@ pub fn open_probe(probe: Probe) {
 }
 
 pub view FieldForm() {
-  <section class="field-form" aria-label="Field form">
+  <section class="field-form screen-only" aria-label="Field form">
     <ProbeStrip/>
     <ProbeSheet key={notebook.at} probe={notebook.at}/>
   </section>

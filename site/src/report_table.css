@@ -1,0 +1,7 @@
+.report { margin: 0.5rem 0 0.7rem; white-space: nowrap }
+.report :global(tr:has(.high)) { --row-background: var(--high-wash) }
+.high { color: #7d2206; font-weight: 700 }
+
+@media print {
+  .report :global(:is(th, td)) { padding: 0.3rem; font-size: 0.72rem }
+}

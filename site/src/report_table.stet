@@ -1,0 +1,33 @@
+// Every answer that applies, as a table to read, download or print.
+import browser
+import icons { Icon }
+import extra/data_table
+import ./report_rows { Heading, report_csv, report_rows }
+import ./round { Report }
+
+pub view ReportTable(report: Report) {
+  // The rows stay in the order of the fence, so that each stretch stays together.
+  live columns = Heading.all.map(
+    heading => data_table.column(
+      heading.name,
+      heading.text,
+      sortable: false,
+      numeric: heading.is_numeric,
+    )
+  )
+  live table = data_table.table(report_rows(report), row => row.probe, @columns)
+
+  <data_table.Table table={@table} label="Report" class="report" cards={false}>
+    view cell(row, field) {
+      <span class.high={row.is_high}>{@table.cell_text(row, field)}</span>
+    }
+  </data_table.Table>
+  <div class="row screen-only">
+    <button type="button" on.click={Files.download(File([report_csv(report)], "probe-round.csv"))}>
+      <Icon name={icons.download}/>"Download as CSV"
+    </button>
+    <button type="button" on.click={Window.print()}>
+      <Icon name={icons.printer}/>"Print the report"
+    </button>
+  </div>
+}

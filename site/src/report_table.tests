@@ -1,0 +1,40 @@
+import test_tabs { BrowserTab, css, open_tab }
+import ./steps { correct_methane, read_high, read_low, skip, visit }
+
+with test_tabs
+
+fn line(tab: BrowserTab, number: Int) -> Text {
+  tab.texts(css(".report tbody tr:nth-child({number}) > *")).join("|")
+}
+
+test "the report lists what applies, and drops the follow-ups of a corrected reading" {
+  tab = open_tab("/")
+  read_high(tab, "4.2", "3.9", meters_to_home: "30")
+  tab.click("Go to GP12")
+  read_low(tab, "0.3", water: "Dry")
+  tab.click("Go to GP2")
+  skip(tab)
+  expect line(tab, 1) == "GP1|High|4.2|3.9|Dry|A home|30|Dead grass|Not bounded"
+  expect line(tab, 2) == "GP2|Skipped: gate locked|||||||Not bounded"
+  expect line(tab, 3) == "GP3|Not read|||||||Open end"
+  expect line(tab, 12) == "GP12|Low and dry|0.3||Dry|||Healthy|Closed end"
+
+  visit(tab, 1)
+  correct_methane(tab, "0.4")
+  expect line(tab, 1) == "GP1|Low|0.4|||||Dead grass|"
+  expect line(tab, 12) == "GP12|Low|0.3|||||Healthy|"
+}
+
+test "the downloaded file has the report's rows, and nothing that was set aside" {
+  tab = open_tab("/")
+  read_high(tab, "4.2", "3.9", meters_to_home: "30")
+  tab.click("Download as CSV")
+  correct_methane(tab, "0.4")
+  tab.click("Download as CSV")
+  files = tab.downloads().map(file => file.text().replace("\"", "").replace("\r", ""))
+  expect files[0].lines()[0]
+    == "Probe,Result,Methane %,Repeat %,Water,Building,Meters,Ground,Stretch"
+  expect files[0].lines()[1] == "GP1,High,4.2,3.9,Dry,A home,30,Dead grass,Not bounded"
+  expect files[1].lines()[1] == "GP1,Low,0.4,,,,,Dead grass,"
+  expect files[1].lines().size == 13
+}
