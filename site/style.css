@@ -44,7 +44,9 @@ h1, h2, h3, p, figure { margin: 0 }
 }
 
 .masthead .title { font: 700 1.45rem var(--font-heading) }
-.masthead small { margin-left: 0.4rem; font: 0.8rem var(--font-sans); color: var(--soft-ink) }
+.masthead small { display: inline-block; font: 0.8rem var(--font-sans); color: var(--soft-ink) }
+
+.example-notice { padding: 0.5rem 0.8rem; background: #ffeeb8; font-size: 0.88rem }
 
 main {
   display: grid;

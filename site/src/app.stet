@@ -1,17 +1,66 @@
 // A field form that follows a high gas reading along a landfill's boundary until its extent is
 // known.
+import locale
+import widgets/dialog
+import ./entry { trigger }
 import ./explainer { Explainer }
 import ./field_form { FieldForm }
 import ./landfill { site_name }
+import ./notebook
 
 view Page() {
   <div class="page light">
-    <header class="masthead">
-      <p class="title">"Gas Probe Round " <small>"{site_name} closed landfill"</small></p>
-    </header>
+    <Masthead/>
+    if notebook.is_example {
+      <p class="example-notice">
+        <b>"This is a worked example, and nothing in it is saved."</b>
+        " Give GP7 a low reading to close the stretch, or a high one to go on."
+      </p>
+    }
     <main>
-      <FieldForm/>
+      // The key stops a correction that was begun in one round from carrying over to another.
+      <FieldForm key={(notebook.is_example, notebook.begun_on is none)}/>
       <Explainer/>
     </main>
+    <dialog.ConfirmDialog/>
   </div>
+}
+
+view Masthead() {
+  <header class="masthead">
+    <p class="title">
+      "Gas Probe Round "
+      <small>
+        "{site_name} closed landfill · trigger {trigger}%"
+        if notebook.begun_on is some(day) { " · " <time>{locale.date(day)}</time> }
+      </small>
+    </p>
+    <div class="row screen-only">
+      <button
+        type="button"
+        on.click={
+          if notebook.is_example { notebook.close_example() } else { notebook.open_example() }
+        }
+      >
+        if notebook.is_example { "Back to my round" } else { "See a worked example" }
+      </button>
+      if notebook.begun_on is not none and not notebook.is_example {
+        <button type="button" class="ghost" on.click={offer_new_round()}>"New round"</button>
+      }
+    </div>
+  </header>
+}
+
+action offer_new_round() {
+  skip if running
+
+  detail = "This erases every answer. Download or print the report first if you need it."
+  if await dialog.confirm(
+    "Start a new round?",
+    detail: detail,
+    accept: "Erase and start",
+    is_destructive: true,
+  ) {
+    notebook.start_new_round()
+  }
 }

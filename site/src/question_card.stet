@@ -50,7 +50,7 @@ pub view QuestionCard(
 
 view NumberField(probe: Probe, question: Question, given: Answer?, on.answer: Answer) {
   var is_refused = false
-  live text = notebook.drafts.get((probe, question)) else questions.field_text(given)
+  live text = notebook.draft(probe, question) else questions.field_text(given)
 
   fn submit() {
     if questions.parse_answer(question, @text) is some(answer) {
@@ -72,7 +72,7 @@ view NumberField(probe: Probe, question: Question, given: Answer?, on.answer: An
         autocomplete="off"
         value={@text}
         on.input={
-          notebook.draft(probe, question, value)
+          notebook.set_draft(probe, question, value)
           @is_refused = false
         }
       />
