@@ -1,5 +1,6 @@
 // What the drawings say about each probe, and about each length of fence.
 import ./entry { Building, Entry, Meters, trigger }
+import ./finding { finding }
 import ./questions { answer_text }
 import ./ring { Probe, label, next }
 import ./round { Report }
@@ -28,12 +29,22 @@ pub data Note { title: Text, text: Text }
 
 // Only a probe that matters to the story has a note.
 pub fn note_for(report: Report, probe: Probe) -> Note? {
+  if finding(report) == :not_started { return opening_note(probe) }
   entry = report.entries[probe]
   status = entry.status()
   if not report.is_traced(probe) and status is not (:flooded | :skipped) { return none }
 
   figure = reading_text(entry) else if status == :unread { "not read" } else { status.name }
   Note { title: "{label(probe)} · {figure}", text: explain(entry) }
+}
+
+// Until there's a reading, the margins explain how the round works.
+table opening_note(probe: Probe) -> Note? {
+  0    => Note { title: "Start at the gate", text: "The round goes clockwise. Most probes take three answers." }
+  3    => Note { title: "If one reads high", text: "The form asks more, and then sends you to its neighbors." }
+  7    => Note { title: "Flooded or skipped?", text: "That probe proves nothing, so you go on to the next." }
+  10   => Note { title: "When to stop", text: "A low, dry reading on each side bounds the stretch." }
+  else => none
 }
 
 fn explain(entry: Entry) -> Text {

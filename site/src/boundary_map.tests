@@ -59,3 +59,10 @@ test "a probe on the map opens its form" {
   expect tab.texts(css(".field-form h2")) == ["GP7 on the brook bank"]
   expect tab.count(css(".map [data-probe='7'] .here")) == 1
 }
+
+test "the margins explain the round until there is a reading" {
+  tab = open_tab("/")
+  expect tab.is_visible("Start at the gate")
+  read_low(tab, "0.1")
+  expect not tab.is_visible("Start at the gate")
+}

@@ -93,6 +93,11 @@ view ProbeSheet(probe: Probe) {
       </li>
     }
   </ol>
+  if notebook.report.status(probe) == :flooded and not notebook.report.is_traced(probe) {
+    <p class="still-flooded">
+      "The flood stays in the report, since a flooded probe never counts as low."
+    </p>
+  }
   <SetAside answers={notebook.current_round.set_aside(probe, notebook.report)}/>
   if @open_question is none { <NextStop from={probe}/> }
 }

@@ -102,3 +102,15 @@ test "two tabs add to the same round" {
   first.click("Healthy")
   expect answers(second) == ["Sampled", "0.3%", "Healthy"]
 }
+
+test "a flood outlasts the high reading that led to it, and the form says why" {
+  tab = open_tab("/")
+  read_high(tab, "4.2", "4.0")
+  tab.click("Change Water")
+  tab.click("Flooded")
+  correct_methane(tab, "0.4")
+  expect tab.is_visible("GP1: Flooded") and tab.count(css(".still-flooded")) == 1
+  tab.click("Change Water")
+  tab.click("Dry")
+  expect tab.is_visible("GP1: Low") and tab.count(css(".still-flooded")) == 0
+}
