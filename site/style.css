@@ -43,8 +43,10 @@ h1, h2, h3, p, figure { margin: 0 }
   border-bottom: 3px double var(--ink);
 }
 
-.masthead .title { font: 700 1.45rem var(--font-heading) }
-.masthead small { display: inline-block; font: 0.8rem var(--font-sans); color: var(--soft-ink) }
+.masthead .title { display: flex; flex-wrap: wrap; gap: 0 0.8rem; align-items: baseline; font: 700 1.45rem var(--font-heading) }
+.masthead small { font: 0.8rem var(--font-sans); color: var(--soft-ink) }
+
+.row > button:not(.ghost) { border: 1px solid var(--ink); background: #fff }
 
 .example-notice { padding: 0.5rem 0.8rem; background: #ffeeb8; font-size: 0.88rem }
 

@@ -1,4 +1,4 @@
-import test_tabs { css, open_tab, wait }
+import test_tabs { BrowserTab, css, open_tab, wait }
 import ./steps { enter, read_low, visit }
 
 with test_tabs
@@ -64,4 +64,43 @@ test "no run of clicks and typing breaks the page" {
   tab = open_tab("/")
   tab.click("See a worked example")
   tab.run_random_steps(150)
+}
+
+// Every probe gets the longest note that there is.
+fn fill_with_worst_case(tab: BrowserTab) {
+  for number in 1..=12 {
+    visit(tab, number)
+    tab.click("Yes, sample it")
+    enter(tab, "Methane", "{number * 8}")
+    enter(tab, "Repeat", "0.8")
+    tab.click("Flooded")
+    tab.click("A workplace")
+    enter(tab, "Distance", "50")
+  }
+}
+
+test "the page fits a phone" {
+  tab = open_tab("/")
+  tab.resize(340, 700)
+  tab.click("See a worked example")
+  expect not tab.overflows_horizontally(css("html"))
+}
+
+test "the map's notes don't overlap, even at their longest" {
+  set_time_limit(120s)
+  tab = open_tab("/")
+  tab.resize(1280, 800)
+  fill_with_worst_case(tab)
+  for number in 1..6 {
+    upper = tab.bounding_box(css(".notes li:nth-child({number})"))
+    lower = tab.bounding_box(css(".notes li:nth-child({number + 1})"))
+    expect upper.y + upper.height <= lower.y
+  }
+}
+
+test "a printout has the explainer and not the form" {
+  tab = open_tab("/")
+  expect tab.is_visible("Yes, sample it")
+  tab.set_printing(true)
+  expect tab.is_visible("The report") and not tab.is_visible("Yes, sample it")
 }

@@ -52,10 +52,12 @@ figcaption .band { width: 1.4rem; height: 0.5rem; border-radius: 0; background: 
 figcaption .ring { border: 2px solid var(--ink) }
 
 /* With no room for margins, they're cropped off, and the notes go under the map. */
-@container (width < 46rem) {
-  svg { width: 166%; max-width: none; margin-left: -33% }
-  .leader { display: none }
-  .figure, .post-number { font-size: 17px }
-  .notes { display: grid; grid-template-columns: repeat(auto-fill, minmax(9.5rem, 1fr)); gap: 0 1rem }
-  .notes li { position: static; width: auto; margin-top: 0.8rem; font-size: 0.82rem }
+@media screen {
+  @container (width < 46rem) {
+    svg { width: 166%; max-width: none; margin-left: -33% }
+    .leader { display: none }
+    .figure, .post-number { font-size: 17px }
+    .notes { display: grid; grid-template-columns: repeat(auto-fill, minmax(9.5rem, 1fr)); gap: 0 1rem }
+    .notes li { position: static; width: auto; margin-top: 0.8rem; font-size: 0.82rem }
+  }
 }

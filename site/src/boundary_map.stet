@@ -90,7 +90,7 @@ view Marker(probe: Probe, entry: Entry, is_current: Bool, on.choose) {
 
   <g class="marker" data-probe={probe + 1} data-status={entry.status()} on.click={on.choose()}>
     if entry.status() == :sound_low {
-      ((x1, y1), (x2, y2)) = (outward(probe, -22.0), outward(probe, 30.0))
+      ((x1, y1), (x2, y2)) = (outward(probe, -18.0), outward(probe, 30.0))
       <line class="closure" x1={x1} y1={y1} x2={x2} y2={y2}/>
     }
     if entry.building is some(building) {

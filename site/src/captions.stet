@@ -1,6 +1,6 @@
 // Which probe the cross-section is cut through, and its three captions.
 import ./annotations { Note, building_sentence }
-import ./entry { Entry, Percent, nearby_meters, trigger }
+import ./entry { Entry, nearby_meters, trigger }
 import ./finding { nearest_building, peak, probes_with }
 import ./ring { Probe, all_probes }
 import ./round { Report }
@@ -31,11 +31,9 @@ fn probe_caption(entry: Entry) -> Text {
     (:flooded, _) => "Water covers its slots, so its reading says nothing about the soil."
     (:unchecked | :sound_low, some(percent)) =>
       "It read {percent}%, which is not above the {trigger}% trigger."
-    (:high, some(percent)) => "It reached {percent}%, which is {times_trigger(percent)} times the trigger. Methane can ignite in air from about 5%."
+    (:high, some(percent)) => "It reached {percent}%, against a trigger of {trigger}%. Methane can ignite in air from about 5%."
   }
 }
-
-fn times_trigger(percent: Percent) -> Text { (F64(percent) / F64(trigger)).to_fixed(1) }
 
 fn building_caption(entry: Entry) -> Text {
   match entry.building {

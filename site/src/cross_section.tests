@@ -10,7 +10,7 @@ test "the cross-section shows the high probe she's at, or else the one nearest a
   visit(tab, 2)
   read_high(tab, "9.0", "9.5")
   expect tab.texts(labels) == ["GP2", "9.5%"]
-  expect tab.has_text(css(".cross-section"), "It reached 9.5%, which is 9.5 times the trigger.")
+  expect tab.has_text(css(".cross-section"), "It reached 9.5%, against a trigger of 1.0%.")
   expect tab.has_text(css(".cross-section"), "No building stands within 50 m")
   visit(tab, 3)
   expect tab.texts(labels) == ["GP1", "4.2%", "30 m"]

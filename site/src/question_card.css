@@ -7,12 +7,13 @@ h3 { font: 700 1.3rem/1.2 var(--font-heading) }
 .link { justify-self: start }
 
 .choices { display: grid; grid-template-columns: 1fr 1fr; gap: 0.5rem }
-.choices button { min-height: 3rem; border: 1px solid var(--ink); font-size: 0.95rem }
+.choices button { min-height: 3rem; border: 1px solid var(--ink); background: #fff; font-size: 0.95rem; font-weight: 700 }
+.choices button:hover { background: #f0ebe0 }
 .choices button:first-child:nth-last-child(odd) { grid-column: span 2 }
 .choices button[aria-pressed="true"] { background: var(--ink); color: #fff }
 
 .reading { display: grid; grid-template-columns: minmax(0, 1fr) auto; gap: 0.5rem; align-items: stretch }
-.reading button { height: auto; padding-inline: 1.1rem; font-size: 1rem }
+.reading button { height: 100%; padding-inline: 1.1rem; font-size: 1rem }
 
 /* The field looks like the display of a gas meter. */
 .meter {

@@ -137,7 +137,7 @@ pub fn complaint(question: Question) -> Text {
 pub fn directions(probe: Probe, status: Status, is_traced: Bool) -> Text {
   name = "{label(probe)}, {place(probe)}"
   match (status, is_traced) {
-    (:unread, true) => "The gas has no known edge on one side. Work outward to {name}."
+    (:unread, true) => "The gas has no known edge on this side. Work outward to {name}."
     (:unread, false) => "Next on the round is {name}."
     (:unchecked, true) =>
       "Go back to {name}. Its low reading can close this side only if the probe is dry."

@@ -1,5 +1,6 @@
 .report { margin: 0.5rem 0 0.7rem; white-space: nowrap }
 .report :global(tr:has(.high)) { --row-background: var(--high-wash) }
+.report :global(td) { height: auto; padding-block: 0.4rem }
 .high { color: #7d2206; font-weight: 700 }
 
 @media print {

@@ -44,11 +44,11 @@ fn bounded_headline(report: Report) -> Text {
 fn unbounded_headline(report: Report) -> Text {
   if report.stretches is [only] {
     if only.is_whole_ring() { return "{subject(report)} may run right round the site" }
-    return "{subject(report)} has been found, and its extent is not yet known"
+    return "{subject(report)} has not yet been traced to its edges"
   }
 
   open = report.stretches.count(stretch => not report.is_bounded(stretch))
-  "{subject(report)} has been found, with {open} of {report.stretches.size} stretches still open"
+  "{subject(report)} is not yet bounded, with {open} of {report.stretches.size} stretches still open"
 }
 
 fn subject(report: Report) -> Text {

@@ -14,10 +14,11 @@ test "a quiet round is only called clear when every probe was read" {
 }
 
 test "the headline says whether the extent is known" {
-  expect headline_of("LHF") == "High methane has been found, and its extent is not yet known"
+  expect headline_of("LHF") == "High methane has not yet been traced to its edges"
   expect headline_of("LHFL") == "High methane is bounded between GP1 and GP4"
   expect headline_of("HL........LH") == "High methane is bounded between GP11 and GP2"
-  expect headline_of("LHLHLH") == "High methane has been found, with 1 of 3 stretches still open"
+  expect headline_of("LHLHLH")
+    == "High methane is not yet bounded, with 1 of 3 stretches still open"
   expect headline_of("LHLHL") == "High methane is bounded, in 2 separate stretches"
   expect headline_of("HHHHLHHHHHHH") == "High methane is bounded only by GP5"
   expect headline_of("HHHHSHHHHHHH") == "High methane may run right round the site"

@@ -11,6 +11,5 @@ stop { stop-color: var(--paper) }
 text { text-anchor: middle; fill: var(--soft-ink) }
 .site { font: 700 21px var(--font-heading); fill: #574a30 }
 .place { font: italic 14px var(--font-heading) }
-.wood { paint-order: stroke; stroke: #e4ead2; stroke-width: 5; stroke-linejoin: round }
 .water { fill: #47759b }
 .scale-text { font-size: 11px }

@@ -51,10 +51,10 @@ pub view Terrain() {
     }
     <text class="site" x={center_x} y={center_y}>{site_name}</text>
     <text class="place" x={center_x} y={center_y + 18.0}>"capped in 1994"</text>
-    <text class="place" x="385" y="46">"Kiln Lane"</text>
-    <text class="place" transform="translate(705 366) rotate(-60)">"Orchard Road"</text>
-    <text class="place wood" x="236" y="250">"Hag Wood"</text>
-    <text class="place water" x="400" y="505">"Hollin Brook"</text>
+    <text class="place" x="345" y="46">"Kiln Lane"</text>
+    <text class="place" transform="translate(711 369) rotate(-60)">"Orchard Road"</text>
+    <text class="place" x="246" y="346">"Hag Wood"</text>
+    <text class="place water" x="368" y="503">"Hollin Brook"</text>
     <FadedEdges/>
     <path class="scale" d="M640 503v5h100v-5M226 508v-22l-4 9m4-9 4 9"/>
     <text class="scale-text" x="690" y="502">"100 m"</text>
