@@ -62,6 +62,7 @@ h2 small { font: italic 1rem var(--font-heading); letter-spacing: 0; color: var(
 .still-flooded { font-size: 0.85rem; color: var(--water) }
 
 .set-aside { padding: 0.7rem; border: 1px dashed #9a9183; font-size: 0.82rem; color: var(--soft-ink) }
+.set-aside .caution { margin-top: 0.5rem; color: var(--high) }
 .set-aside ul { display: flex; flex-wrap: wrap; gap: 0.3rem; margin: 0.4rem 0 0; padding: 0; list-style: none }
 .set-aside li { margin: 0; padding: 0.1rem 0.45rem; background: #f0ebe0 }
 

@@ -1,6 +1,6 @@
 // The form: one probe at a time, one question at a time, and then where to go next.
 import icons { Icon }
-import ./entry { Answer, Question }
+import ./entry { Answer, Question, trigger }
 import ./landfill { place }
 import ./notebook
 import ./question_card { QuestionCard }
@@ -112,6 +112,9 @@ view SetAside(answers: [Answer]) {
         <li>"{topic(answer.question)}: {answer_text(answer)}"</li>
       }
     </ul>
+    if answers.any(answer => answer is :repeat(percent) and percent > trigger) {
+      <p class="caution">"That repeat was above the trigger, so be sure of your correction."</p>
+    }
   </aside>
 }
 

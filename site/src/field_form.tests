@@ -114,3 +114,20 @@ test "a flood outlasts the high reading that led to it, and the form says why" {
   tab.click("Dry")
   expect tab.is_visible("GP1: Low") and tab.count(css(".still-flooded")) == 0
 }
+
+test "the form warns when a correction sets aside a high repeat" {
+  (repeat, warnings) = each(("1.1", 1), ("1.0", 0))
+  tab = open_tab("/")
+  read_high(tab, "4.2", repeat)
+  correct_methane(tab, "0.4")
+  expect tab.count(css(".caution")) == warnings
+}
+
+test "a double click answers only one question" {
+  tab = open_tab("/")
+  tab.click("Yes, sample it")
+  enter(tab, "Methane", "4")
+  enter(tab, "Repeat", "4")
+  tab.double_click("Dry")
+  expect answers(tab) == ["Sampled", "4.0%", "4.0%", "Dry"]
+}
