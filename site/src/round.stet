@@ -114,6 +114,28 @@ pub fn Round.report(self) -> Report {
   Report { entries, stretches }
 }
 
+// This says which follow-ups may be in a report, without going by the code that asks them.
+pub proof fn no_stale_follow_ups(round: Round, probe: Probe) {
+  spec report = round.report()
+  spec (typed, shown) = (round.typed[probe], report.entries[probe])
+  spec is_reached =
+    report.stretches.any(it => it.has(probe) or it.before() == probe or it.after() == probe)
+
+  claim if is_high(typed) {
+    shown.repeat == typed.repeat and shown.water == typed.water and shown.building == typed.building
+  } else {
+    shown.repeat is none and shown.building is none and shown.distance is none
+  }
+
+  claim if shown.building == :nothing { shown.distance is none }
+  claim if shown.water == :dry { is_reached }
+  claim if typed.access == :skipped {
+    shown.methane is none and shown.water is none and shown.ground is none
+  } else {
+    shown.obstacle is none
+  }
+}
+
 pub fn Report.status(self, probe: Probe) -> Status { @entries[probe].status() }
 
 // Whether the search outward from some high reading has reached this probe.

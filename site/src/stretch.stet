@@ -34,6 +34,13 @@ pub fn Stretch.is_bounded(self, statuses: Statuses) -> Bool {
   statuses[@before()] == :sound_low and statuses[@after()] == :sound_low
 }
 
+// The other claims rest on these methods, so this ties them to plain counting round the ring.
+pub proof fn a_stretch_is_an_unbroken_run(stretch: Stretch, steps: Probe) {
+  claim stretch.has((stretch.first + steps) % probe_count) == (steps < stretch.size())
+  claim (stretch.before() + 1) % probe_count == stretch.first
+  claim (stretch.first + stretch.size()) % probe_count == stretch.after()
+}
+
 // The search goes on past any probe that can never close a stretch. It waits at one that still may.
 fn is_passed(status: Status) -> Bool { status is (:high | :flooded | :skipped) }
 
