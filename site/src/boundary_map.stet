@@ -88,7 +88,14 @@ view Traces(report: Report, probe: Probe) {
 view Marker(probe: Probe, entry: Entry, is_current: Bool, on.choose) {
   post = posts[probe]
 
-  <g class="marker" data-probe={probe + 1} data-status={entry.status()} on.click={on.choose()}>
+  // The form's row of probes does the same for the keyboard.
+  <g
+    role="presentation"
+    class="marker"
+    data-probe={probe + 1}
+    data-status={entry.status()}
+    on.click={on.choose()}
+  >
     if entry.status() == :sound_low {
       ((x1, y1), (x2, y2)) = (outward(probe, -18.0), outward(probe, 30.0))
       <line class="closure" x1={x1} y1={y1} x2={x2} y2={y2}/>

@@ -32,6 +32,12 @@ pub live begun_on = @open_notebook.begun_on
 // The probe that the form is showing.
 pub live at = @open_notebook.at
 
+pub live file_name = match @begun_on {
+  _ if @is_example => "probe-round-example.csv"
+  some(day) => "probe-round-{day}.csv"
+  none => "probe-round.csv"
+}
+
 fn change(make_change: pure fn(edit Notebook)) {
   if edit @example is some(notebook) {
     make_change(edit notebook)

@@ -5,7 +5,7 @@ import extra/data_table
 import ./report_rows { Heading, report_csv, report_rows }
 import ./round { Report }
 
-pub view ReportTable(report: Report) {
+pub view ReportTable(report: Report, file_name: Str) {
   // The rows stay in the order of the fence, so that each stretch stays together.
   live columns = Heading.all.map(
     heading => data_table.column(
@@ -23,7 +23,7 @@ pub view ReportTable(report: Report) {
     }
   </data_table.Table>
   <div class="row screen-only">
-    <button type="button" on.click={Files.download(File([report_csv(report)], "probe-round.csv"))}>
+    <button type="button" on.click={Files.download(File([report_csv(report)], file_name))}>
       <Icon name={icons.download}/>"Download as CSV"
     </button>
     <button type="button" on.click={Window.print()}>

@@ -38,3 +38,13 @@ test "the downloaded file has the report's rows, and nothing that was set aside"
   expect files[1].lines()[1] == "GP1,Low,0.4,,,,,Dead grass,"
   expect files[1].lines().size == 13
 }
+
+test "a downloaded example can't be taken for a real round" {
+  tab = open_tab("/")
+  read_low(tab, "0.1")
+  tab.click("Download as CSV")
+  tab.click("See a worked example")
+  tab.click("Download as CSV")
+  names = tab.downloads().map(file => file.name)
+  expect names[0].starts_with("probe-round-20") and names[1] == "probe-round-example.csv"
+}
