@@ -66,3 +66,14 @@ test "the margins explain the round until there is a reading" {
   read_low(tab, "0.1")
   expect not tab.is_visible("Start at the gate")
 }
+
+test "a low neighbor is drawn as an open end until it's checked for water" {
+  tab = open_tab("/")
+  read_low(tab, "0.1")
+  tab.click("Go to GP2")
+  read_high(tab, "4.2", "4.0")
+  expect spans(tab, [1]) == ["open"] and tab.count(css(".map .closure")) == 0
+  tab.click("Go to GP1")
+  tab.click("Dry")
+  expect spans(tab, [1]) == ["possible"] and tab.count(css(".map .closure")) == 1
+}

@@ -26,3 +26,12 @@ test "gas and a building are drawn only while the reading is high" {
   expect tab.count(drawn) == 0
   expect tab.has_text(css(".cross-section"), "It read 0.4%, which is not above the 1.0% trigger.")
 }
+
+test "with no building about, it shows the highest reading" {
+  tab = open_tab("/")
+  read_high(tab, "4.2", "4.0")
+  visit(tab, 2)
+  read_high(tab, "9.0", "9.5")
+  visit(tab, 3)
+  expect tab.is_visible("Across the fence at GP2")
+}

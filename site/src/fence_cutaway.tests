@@ -19,6 +19,8 @@ test "a stretch across the first probe is drawn in one piece, with each end as i
 
   // GP11 is in the tenth column, and GP2 in the last.
   expect tab.texts(css(".bracket")) == ["Not bounded"]
+  expect tab.count(css(".fence-cutaway [data-span=possible]")) == 2
+  expect tab.attribute(css(".fence-cutaway [data-span=open]"), "x") == "810"
   expect tab.attribute(css(".bracket .closed"), "transform") == "translate(672 -68) scale(-1 1)"
   expect tab.attribute(css(".bracket .open"), "transform") == "translate(878 -68) scale(1 1)"
 

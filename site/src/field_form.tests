@@ -130,4 +130,6 @@ test "a double click answers only one question" {
   enter(tab, "Repeat", "4")
   tab.double_click("Dry")
   expect answers(tab) == ["Sampled", "4.0%", "4.0%", "Dry"]
+  tab.double_click("No building")
+  expect answers(tab) == ["Sampled", "4.0%", "4.0%", "Dry", "No building"]
 }

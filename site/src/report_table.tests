@@ -19,6 +19,10 @@ test "the report lists what applies, and drops the follow-ups of a corrected rea
   expect line(tab, 3) == "GP3|Not read|||||||Open end"
   expect line(tab, 12) == "GP12|Low and dry|0.3||Dry|||Healthy|Closed end"
 
+  tab.click("Go to GP3")
+  read_low(tab, "0", water: "Dry")
+  expect line(tab, 2) == "GP2|Skipped: gate locked|||||||Bounded"
+
   visit(tab, 1)
   correct_methane(tab, "0.4")
   expect line(tab, 1) == "GP1|Low|0.4|||||Dead grass|"
