@@ -29,12 +29,7 @@ pub view QuestionCard(
     } else {
       <div class="choices">
         for i, choice in choices key i {
-          // The second half of a double click would land on the next question's choices.
-          <button
-            type="button"
-            aria-pressed={given == choice}
-            on.click={if event.click_count <= 1 { on.answer(choice) }}
-          >
+          <button type="button" aria-pressed={given == choice} on.click={on.answer(choice)}>
             {questions.choice_text(choice)}
           </button>
         }
