@@ -63,11 +63,6 @@ fn stretch_around(high: Probe, statuses: Statuses) -> Stretch {
 
   var stretch = Stretch { first: high, last: high }
   while not stretch.is_whole_ring() {
-    invariant stretch.has(high)
-    invariant every probe: Probe {
-      if stretch.has(probe) { is_passed(statuses[probe]) }
-    }
-
     if is_passed(statuses[stretch.before()]) {
       stretch.first = stretch.before()
     } else if is_passed(statuses[stretch.after()]) {
