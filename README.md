@@ -11,18 +11,14 @@ It's written in Stet, whose pages are experimental. It has no server, and has be
     stet test           # runs the tests, a few of them in Chromium
     stet release        # writes the site to site/dist
 
-## Open questions
-
-The brief leaves these open, and the page does as follows.
-
-- **Does a flood still apply once the high reading that led to it is corrected?** Yes. A "Dry" answer is dropped, but "Flooded" stays in the report, or the probe would look low.
-- **Does a low repeat, or water, cancel a high reading?** No. The probe stays high, and the drawings show the higher of its readings. Correcting the first reading does drop the repeat, with a warning if that was high.
-- **Is every low probe checked for water?** Only those that a search reaches. The rest show as "Low", and close nothing.
-- **Can one probe close both ends?** Yes, if the stretch takes in the other eleven. The headline then says "bounded only by" it.
-
 ## The rules
 
 A *valid low* reading is at or below the trigger, from a probe that was sampled and found dry. A *stretch* is an unbroken run of high, flooded and skipped probes with a high one among them. It can run from GP12 on to GP1.
+
+- **A flood still applies once the high reading that led to it is corrected.** A "Dry" answer is dropped, but "Flooded" stays in the report, or the probe would look low.
+- **Neither a low repeat nor water cancels a high reading.** The probe stays high, and the drawings show the higher of its readings. Correcting the first reading does drop the repeat, with a warning if that was high.
+- **A low probe is checked for water only when a search reaches it.** The rest show as "Low", and close nothing.
+- **One probe can close both ends,** if the stretch takes in the other eleven. The headline then says "bounded only by" it.
 
 These are proved, for any answers at all:
 
