@@ -1,0 +1,96 @@
+import test_tabs { BrowserTab, css, open_tab }
+import ./steps { enter, read_high, read_low, visit }
+
+with test_tabs
+
+fn headline(tab: BrowserTab) -> Text { tab.texts(css("h1")).join("|") }
+
+fn correct_water(tab: BrowserTab, number: Int, water: Str) {
+  visit(tab, number)
+  tab.click("Change Water")
+  tab.click(water)
+}
+
+fn correct_distance(tab: BrowserTab, number: Int, meters: Str) {
+  visit(tab, number)
+  tab.click("Change Distance")
+  enter(tab, "Distance", meters)
+}
+
+// GP2 is bounded, 20 m from a home. GP5 is open, with no building.
+fn open_two_stretches() -> BrowserTab {
+  tab = open_tab("/")
+  read_low(tab, "0.1")
+  tab.click("Go to GP2")
+  read_high(tab, "6.0", "6.2", meters_to_home: "20")
+  tab.click("Go to GP1")
+  tab.click("Dry")
+  tab.click("Go to GP3")
+  read_low(tab, "0.2", water: "Dry")
+  tab.click("Go to GP4")
+  read_low(tab, "0.0")
+  expect headline(tab) == "High methane 20 m from a home is bounded between GP1 and GP3"
+  tab.click("Go to GP5")
+  read_high(tab, "1.5", "1.4")
+  tab
+}
+
+// The same, with a workplace 40 m from GP5.
+fn open_with_workplace() -> BrowserTab {
+  tab = open_two_stretches()
+  tab.click("Change Building")
+  tab.click("A workplace")
+  enter(tab, "Distance", "40")
+  tab
+}
+
+test "the headline leaves out a home by a bounded stretch while another is open" {
+  tab = open_two_stretches()
+  expect headline(tab) == "High methane is not yet bounded, with 1 of 2 stretches still open"
+  expect tab.has_text(css(".summary:has(.bounded)"), "A home stands 20 m from GP2.")
+}
+
+test "the headline names a building by the open stretch once it has a distance" {
+  tab = open_two_stretches()
+  tab.click("Change Building")
+  tab.click("A workplace")
+  expect headline(tab) == "High methane is not yet bounded, with 1 of 2 stretches still open"
+  enter(tab, "Distance", "40")
+  expect headline(tab)
+    == "High methane 40 m from a workplace is not yet bounded, with 1 of 2 stretches still open"
+}
+
+test "the headline names the nearest of all only while every stretch is bounded" {
+  tab = open_with_workplace()
+  tab.click("Go to GP4")
+  tab.click("Dry")
+  tab.click("Go to GP6")
+  read_low(tab, "0.3", water: "Dry")
+  expect headline(tab) == "High methane 20 m from a home is bounded, in 2 separate stretches"
+
+  correct_distance(tab, 5, "5")
+  expect headline(tab) == "High methane 5 m from a workplace is bounded, in 2 separate stretches"
+  correct_water(tab, 1, "Flooded")
+  expect headline(tab)
+    == "High methane 20 m from a home is not yet bounded, with 1 of 2 stretches still open"
+}
+
+test "the headline follows a stretch that's reopened and closed again" {
+  tab = open_with_workplace()
+  correct_water(tab, 3, "Flooded")
+  expect headline(tab)
+    == "High methane 20 m from a home is not yet bounded, with 2 of 2 stretches still open"
+  correct_water(tab, 3, "Dry")
+  expect headline(tab)
+    == "High methane 40 m from a workplace is not yet bounded, with 1 of 2 stretches still open"
+}
+
+test "at equal distances, the headline takes the lower probe of those in open stretches" {
+  tab = open_with_workplace()
+  correct_distance(tab, 5, "20")
+  expect headline(tab)
+    == "High methane 20 m from a workplace is not yet bounded, with 1 of 2 stretches still open"
+  correct_water(tab, 3, "Flooded")
+  expect headline(tab)
+    == "High methane 20 m from a home is not yet bounded, with 2 of 2 stretches still open"
+}
