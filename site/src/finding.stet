@@ -1,7 +1,7 @@
 // What a report amounts to. The headline is chosen by this.
 import ./entry { Building, Meters, Percent, Status }
 import ./ring { Probe, all_probes }
-import ./round { Report, Round, is_high, is_valid_low }
+import ./round { Report, Round, is_high, is_valid_low, no_stale_follow_ups }
 
 pub type Finding = not_started | quiet_so_far | quiet_with_gaps | all_clear | unbounded | bounded
 
@@ -55,12 +55,77 @@ pub fn peak(report: Report, probes: [Probe]) -> Peak? {
 
 pub data Neighbor { probe: Probe, building: Building, meters: Meters }
 
-// The building that's nearest to a high reading, of those that have been paced out.
+// The building by a probe, if it has been paced out.
+fn neighbor_at(report: Report, probe: Probe) -> Neighbor? {
+  entry = report.entries[probe]
+  Neighbor { probe, building: try entry.building, meters: try entry.distance }
+}
+
+spec fn is_in_order(probes: [Probe]) -> Bool {
+  every later in 0..probes.size {
+    every earlier in 0..later { probes[earlier] <= probes[later] }
+  }
+}
+
+// The building that's nearest to a high reading, of those that have been paced out. A tie goes to
+// the probe that's listed first.
 pub fn nearest_building(report: Report, probes: [Probe]) -> Neighbor? {
-  probes
-    .filter_map(probe => {
-      entry = report.entries[probe]
-      Neighbor { probe, building: try entry.building, meters: try entry.distance }
-    })
-    .min_by(it => it.meters)
+  claim if result is some(found) {
+    probes.has(found.probe) and neighbor_at(report, found.probe) == found
+  }
+
+  claim every probe in probes {
+    if neighbor_at(report, probe) is some(other) {
+      result is some(found)
+        and found.meters <= other.meters
+        and if is_in_order(probes) and found.meters == other.meters { found.probe <= probe }
+    }
+  }
+
+  probes.filter_map(probe => neighbor_at(report, probe)).min_by(it => it.meters)
+}
+
+// A building with a distance may be named if its stretch is open, or if every stretch is bounded.
+spec fn may_be_named(report: Report, probe: Probe) -> Bool {
+  report.entries[probe].building is not none
+    and report.entries[probe].distance is not none
+    and ((every stretch in report.stretches { report.is_bounded(stretch) })
+      or any stretch in report.stretches { stretch.has(probe) and not report.is_bounded(stretch) })
+}
+
+// The building that the headline names.
+pub fn headline_building(report: Report) -> Neighbor? {
+  claim if result is some(named) {
+    may_be_named(report, named.probe)
+      and report.entries[named.probe].building == named.building
+      and report.entries[named.probe].distance == named.meters
+  }
+
+  // It's the nearest that may be named, and a tie goes to the lower probe number.
+  claim every other: Probe {
+    if may_be_named(report, other) and report.entries[other].distance is some(meters) {
+      result is some(named)
+        and (named.meters < meters or (named.meters == meters and named.probe <= other))
+    }
+  }
+
+  nearest_building(report, all_probes)
+}
+
+// Nobody is sent to the wrong part of the fence: the finding is true of the stretch beside the
+// building that's named.
+pub proof fn the_finding_is_true_beside_its_building(round: Round) {
+  spec report = round.report()
+
+  claim if headline_building(report) is some(named) {
+    report.stretches.any(stretch => stretch.has(named.probe))
+      and every stretch in report.stretches {
+        if stretch.has(named.probe) {
+          finding(report)
+            == if report.is_bounded(stretch) { Finding.bounded } else { Finding.unbounded }
+        }
+      }
+  }
+
+  if headline_building(report) is some(named) { no_stale_follow_ups(round, named.probe) }
 }

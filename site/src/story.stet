@@ -1,6 +1,6 @@
 // The explainer's headline, and the sentences under it.
 import ./entry { Status, trigger }
-import ./finding { finding, nearest_building, peak, probes_with }
+import ./finding { finding, headline_building, nearest_building, peak, probes_with }
 import ./landfill { meters_to_next, site_name }
 import ./ring { Probe, all_probes, label, probe_count }
 import ./round { Report }
@@ -52,7 +52,7 @@ fn unbounded_headline(report: Report) -> Text {
 }
 
 fn subject(report: Report) -> Text {
-  neighbor = nearest_building(report, all_probes) else return "High methane"
+  neighbor = headline_building(report) else return "High methane"
   "High methane {neighbor.meters} m from a {neighbor.building.name}"
 }
 

@@ -1,3 +1,4 @@
+import ./entry { Building }
 import ./sketches { sketched }
 
 fn headline_of(sketch: Str) -> Text { headline(sketched(sketch).report()) }
@@ -40,6 +41,68 @@ test "the story gives the nearest building, and the highest reading even if it's
       + "GP4 was flooded, and can't count as low. GP5 was skipped, and can't count as low. "
       + "Both ends are closed by a low, dry reading, at GP1 and GP6, with about 470 m of fence between.",
   ]
+}
+
+// Dry lows and highs come up twice as often, so that open and bounded stretches share a round.
+table Spot  | letter: Str {
+  dry       | "L"
+  also_dry  | "L"
+  high      | "H"
+  also_high | "H"
+  unchecked | "u"
+  flooded   | "F"
+  skipped   | "S"
+  unread    | "."
+}
+
+// With so few distances, ties are common.
+type Paces = Int where 0 <= it <= 2
+data Stop { spot: Spot, building: Building, meters: Paces? }
+
+// Walks out both ways from a probe, to see if the first readings that aren't passed are low and
+// dry.
+fn is_closed(sketch: Str, probe: Int) -> Bool {
+  [1, 11].all(step => {
+    var at = probe
+    for _ in 0..12 {
+      if sketch[at] is ('H' | 'F' | 'S') { at = (at + step) % 12 }
+    }
+
+    sketch[at] == 'L'
+  })
+}
+
+test "the headline's words agree with a walk round the fence" (stops: [Stop; 12]) {
+  sketch = stops.map(stop => stop.spot.letter).join("")
+  highs = all_probes.filter(probe => sketch[probe] == 'H')
+  open = highs.filter(probe => not is_closed(sketch, probe))
+  var round = sketched(sketch), opening = "High methane", nearest = 99
+  for probe, stop in stops {
+    round.record(probe, :building(stop.building))
+    meters = stop.meters else continue
+    round.record(probe, :distance(meters))
+    counts = if open.is_empty() { highs.has(probe) } else { open.has(probe) }
+    if counts and stop.building != :nothing and meters < nearest {
+      nearest = meters
+      opening = "High methane {meters} m from a {stop.building.name}"
+    }
+  }
+
+  said = headline(round.report())
+  expect said.starts_with("{opening} is bounded") == (open.is_empty() and not highs.is_empty())
+  expect ["is not yet bounded", "has not yet been traced", "may run right round"].any(
+    verdict => said.starts_with("{opening} {verdict}")
+  ) == not open.is_empty()
+}
+
+test "a tie goes to GP1 in a stretch that runs on from GP12" {
+  var round = sketched(each("HL.........H", "HL........LH"))
+  for (probe, building) in [(11, Building.school), (0, Building.home)] {
+    round.record(probe, :building(building))
+    round.record(probe, :distance(20))
+  }
+
+  expect headline(round.report()).starts_with("High methane 20 m from a home ")
 }
 
 test "an open stretch names the ends that it still needs" {
