@@ -19,6 +19,7 @@ A *valid low* reading is at or below the trigger, from a probe that was sampled 
 - **Neither a low repeat nor water cancels a high reading.** The probe stays high, and the drawings show the higher of its readings. Correcting the first reading does drop the repeat, with a warning if that was high.
 - **A low probe is checked for water only when a search reaches it.** The rest show as "Low", and close nothing.
 - **One probe can close both ends,** if the stretch takes in the other eleven. The headline then says "bounded only by" it.
+- **The headline names the nearest building at the open stretches,** and none if they have none with a distance. Once every stretch is bounded, it names the nearest of all. At equal distances, the lower probe number wins.
 
 These are proved, for any answers at all:
 
@@ -32,6 +33,7 @@ These are proved, for any answers at all:
 | The form suggests a routine probe only when the search has nothing left to ask. | route.stet |
 | When no probe is left to visit, every high reading has had its follow-ups, and every stretch is bounded or goes right round the site. | route.stet |
 | The finding is "bounded" exactly when there's a high reading and every stretch is bounded. It's "all clear" exactly when all twelve probes were read at or below the trigger and none was found flooded. | finding.stet |
+| The headline's building is chosen by the rule above. The finding, bounded or not, is true of the stretch beside that building. | finding.stet |
 
 The rest is only tested: the words of the headline and the notes, the figures in them, what the drawings, the table and the CSV show, which of several waiting probes comes first, reading typed numbers, saving, and the form's controls.
 

@@ -93,7 +93,7 @@ spec fn may_be_named(report: Report, probe: Probe) -> Bool {
       or any stretch in report.stretches { stretch.has(probe) and not report.is_bounded(stretch) })
 }
 
-// The building that the headline names.
+// The building that the headline names. While any stretch is open, the headline is about those.
 pub fn headline_building(report: Report) -> Neighbor? {
   claim if result is some(named) {
     may_be_named(report, named.probe)
@@ -109,7 +109,20 @@ pub fn headline_building(report: Report) -> Neighbor? {
     }
   }
 
-  nearest_building(report, all_probes)
+  open = report.stretches.filter(stretch => not report.is_bounded(stretch))
+  probes = all_probes.filter(probe => open.is_empty() or open.any(stretch => stretch.has(probe)))
+  prove every probe: Probe { all_probes.has(probe) }
+
+  prove every probe: Probe {
+    if may_be_named(report, probe) { probes.has(probe) }
+  }
+
+  prove is_in_order(probes)
+  prove every probe in probes {
+    if neighbor_at(report, probe) is not none { may_be_named(report, probe) }
+  }
+
+  nearest_building(report, probes)
 }
 
 // Nobody is sent to the wrong part of the fence: the finding is true of the stretch beside the
