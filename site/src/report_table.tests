@@ -52,3 +52,17 @@ test "a downloaded example can't be taken for a real round" {
   names = tab.downloads().map(file => file.name)
   expect names[0].starts_with("probe-round-20") and names[1] == "probe-round-example.csv"
 }
+
+// Whether all of the report can be read without scrolling it, or the page, sideways.
+fn is_in_sight(tab: BrowserTab) -> Bool {
+  not tab.overflows_horizontally(css("html, .report, .report :is(th, td)"))
+}
+
+test "a phone shows all of each probe's answers" {
+  tab = open_tab("/")
+  tab.resize(each(340, 390), 800)
+  tab.click("See a worked example")
+  expect is_in_sight(tab)
+  expect line(tab, 4) == "GP4|High|7.4|7.9|Dry|A home|25|Dead grass|Not bounded"
+  expect line(tab, 7) == "GP7|Not read|Open end"
+}
