@@ -1,5 +1,5 @@
 import test_tabs { BrowserTab, css, open_tab }
-import ./steps { correct_methane, read_high, read_low, skip, visit }
+import ./steps { correct_methane, enter, read_high, read_low, skip, visit }
 
 with test_tabs
 
@@ -65,4 +65,67 @@ test "a phone shows all of each probe's answers" {
   expect is_in_sight(tab)
   expect line(tab, 4) == "GP4|High|7.4|7.9|Dry|A home|25|Dead grass|Not bounded"
   expect line(tab, 7) == "GP7|Not read|Open end"
+}
+
+// The worked example has every kind of row, and this adds each column's longest answer.
+fn open_widest_report() -> BrowserTab {
+  tab = open_tab("/")
+  tab.click("See a worked example")
+  enter(tab, "Methane", "100")
+  enter(tab, "Repeat", "100")
+  tab.click("Flooded")
+  tab.click("A workplace")
+  enter(tab, "Distance", "50")
+  tab.click("Cracked soil")
+  tab.click("Go to GP8")
+  tab.click("No, skip it")
+  tab.click("Unsafe to reach")
+  tab
+}
+
+// The file's cells, with its headings first.
+fn download(tab: BrowserTab) -> List<List<Text>> {
+  tab.click("Download as CSV")
+  text = tab.downloads()[0].text().replace("\"", "")
+  text.lines().map(row => row.split(',').list().map(cell => Text(cell)))
+}
+
+fn without_blanks(cells: [Text]) -> List<Text> { cells.filter(cell => not cell.is_empty()) }
+
+test "from 340 pixels up, every answer in the CSV is in sight" {
+  set_time_limit(120s)
+  tab = open_widest_report()
+  rows = download(tab)[1..].map(row => without_blanks(row).join(" "))
+
+  // The page stops growing at 1,472 pixels.
+  for width in 340..=1480 by 10 {
+    tab.resize(width, 800)
+    expect (width, is_in_sight(tab)) == (width, true)
+    expect tab.texts(css(".report tbody tr")) == rows
+  }
+}
+
+test "a card labels each answer with its heading in the CSV" {
+  set_time_limit(120s)
+  tab = open_widest_report()
+  sheet = download(tab)
+  tab.resize(340, 800)
+  for column, heading in sheet[0] {
+    expect tab.texts(css(".report td[data-label='{heading}']"))
+      == without_blanks(sheet[1..].map(row => row[column]))
+  }
+}
+
+test "a wide screen and paper have the CSV's table, cell for cell" {
+  set_time_limit(120s)
+  tab = open_widest_report()
+  cells = download(tab).flat_map(row => row)
+
+  // A sheet of A4 is narrow enough that a screen would show cards.
+  for (width, is_printing) in [(1280, false), (700, true)] {
+    tab.resize(width, 800)
+    tab.set_printing(is_printing)
+    expect tab.texts(css(".report :is(th, td)")) == cells
+    expect is_in_sight(tab)
+  }
 }
