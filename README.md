@@ -20,6 +20,7 @@ A *valid low* reading is at or below the trigger, from a probe that was sampled 
 - **A low probe is checked for water only when a search reaches it.** The rest show as "Low", and close nothing.
 - **One probe can close both ends,** if the stretch takes in the other eleven. The headline then says "bounded only by" it.
 - **The headline names the nearest building at the open stretches,** and none if they have none with a distance. Once every stretch is bounded, it names the nearest of all. At equal distances, the lower probe number wins.
+- **The report has the same answers on a phone, on a wide screen, on paper and in the CSV.** From 340 pixels up, it never scrolls sideways. Where a screen has no room for the table, each probe is a card that labels its answers and leaves out the blank ones. Paper always gets the table.
 
 These are proved, for any answers at all:
 
@@ -35,7 +36,7 @@ These are proved, for any answers at all:
 | The finding is "bounded" exactly when there's a high reading and every stretch is bounded. It's "all clear" exactly when all twelve probes were read at or below the trigger and none was found flooded. | finding.stet |
 | The headline's building is chosen by the rule above. The finding, bounded or not, is true of the stretch beside that building. | finding.stet |
 
-The rest is only tested: the words of the headline and the notes, the figures in them, what the drawings, the table and the CSV show, which of several waiting probes comes first, reading typed numbers, saving, and the form's controls.
+The rest is only tested: the words of the headline and the notes, the figures in them, what the drawings, the table and the CSV show, that the report fits the screen, which of several waiting probes comes first, reading typed numbers, saving, and the form's controls.
 
 ## How it's built
 

@@ -3,6 +3,13 @@
 .report :global(td) { height: auto; padding-block: 0.4rem }
 .high { color: #7d2206; font-weight: 700 }
 
+/* All nine columns have to fit at the narrowest width that isn't shown as cards.
+   The padding at a cell's start stays, since a card draws its label there. */
+@media screen {
+  .report :global(:is(th, td)) { padding-inline-end: 0 }
+  .report :global(td) { white-space: normal }
+}
+
 @media print {
   .report :global(:is(th, td)) { padding: 0.3rem; font-size: 0.72rem }
 }

@@ -17,9 +17,12 @@ pub view ReportTable(report: Report, file_name: Str) {
   )
   live table = data_table.table(report_rows(report), row => row.probe, @columns)
 
-  <data_table.Table table={@table} label="Report" class="report" cards={false}>
+  // With in-pane, the rows become cards wherever the table is narrow, as it can be beside the form.
+  <data_table.Table table={@table} label="Report" class="report in-pane">
     view cell(row, field) {
-      <span class.high={row.is_high}>{@table.cell_text(row, field)}</span>
+      // A card leaves out a cell that has nothing in it.
+      text = @table.cell_text(row, field)
+      if not text.is_empty() { <span class.high={row.is_high}>{text}</span> }
     }
   </data_table.Table>
   <div class="row screen-only">

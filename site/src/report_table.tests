@@ -114,6 +114,12 @@ test "a card labels each answer with its heading in the CSV" {
     expect tab.texts(css(".report td[data-label='{heading}']"))
       == without_blanks(sheet[1..].map(row => row[column]))
   }
+
+  // A style draws each label to the left of its answer, and it vanishes if it has no room there.
+  cells = tab.bounding_boxes(css(".report td:not(:first-child)"))
+  for at, answer in tab.bounding_boxes(css(".report td:not(:first-child) span")) {
+    expect answer.x - cells[at].x >= 80.0
+  }
 }
 
 test "a wide screen and paper have the CSV's table, cell for cell" {
