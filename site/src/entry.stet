@@ -74,6 +74,10 @@ pub fn Entry.record(edit self, answer: Answer) {
       == if question == answer.question { some(answer) } else { (old self).answer(question) }
   }
 
+  // These two have the same type, so nothing else stops one from being kept as the other.
+  claim if answer is :methane(percent) { @methane == percent }
+  claim if answer is :repeat(percent) { @repeat == percent }
+
   match answer {
     :access(access) => @access = access
     :obstacle(obstacle) => @obstacle = obstacle

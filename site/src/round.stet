@@ -70,6 +70,24 @@ pub spec fn is_high(entry: Entry) -> Bool {
   entry.access == :sampled and entry.methane is some(percent) and percent > 1.0
 }
 
+// A search reaches each probe in a stretch, and the two next to it.
+pub spec fn is_reached(probe: Probe, stretches: [Stretch]) -> Bool {
+  stretches.any(it => it.has(probe) or it.before() == probe or it.after() == probe)
+}
+
+spec fn applies(question: Question, typed: Entry, is_in_search: Bool) -> Bool {
+  match question {
+    :access => true
+    :obstacle => typed.access == :skipped
+    :methane | :ground => typed.access == :sampled
+    :repeat | :building => is_high(typed)
+    :distance => is_high(typed) and typed.building is some(:home | :school | :workplace)
+    :water => typed.access == :sampled
+      and typed.methane is not none
+      and (is_high(typed) or is_in_search or typed.water == :flooded)
+  }
+}
+
 pub fn Round.report(self) -> Report {
   // The report has exactly the answers whose questions apply.
   claim every probe: Probe {
@@ -114,12 +132,19 @@ pub fn Round.report(self) -> Report {
   Report { entries, stretches }
 }
 
+// The form asks just the questions that apply, and the report has just their answers.
+pub proof fn asks_and_reports_what_applies(round: Round, probe: Probe, question: Question) {
+  spec (report, typed) = (round.report(), round.typed[probe])
+  spec is_due = applies(question, typed, is_reached(probe, report.stretches))
+
+  claim report.asks(probe, question) == is_due
+  claim report.entries[probe].answer(question) == if is_due { typed.answer(question) } else { none }
+}
+
 // This says which follow-ups may be in a report, without going by the code that asks them.
 pub proof fn no_stale_follow_ups(round: Round, probe: Probe) {
   spec report = round.report()
   spec (typed, shown) = (round.typed[probe], report.entries[probe])
-  spec is_reached =
-    report.stretches.any(it => it.has(probe) or it.before() == probe or it.after() == probe)
 
   claim if is_high(typed) {
     shown.repeat == typed.repeat and shown.water == typed.water and shown.building == typed.building
@@ -128,7 +153,7 @@ pub proof fn no_stale_follow_ups(round: Round, probe: Probe) {
   }
 
   claim if shown.building == :nothing { shown.distance is none }
-  claim if shown.water == :dry { is_reached }
+  claim if shown.water == :dry { is_reached(probe, report.stretches) }
   claim if typed.access == :skipped {
     shown.methane is none and shown.water is none and shown.ground is none
   } else {
@@ -154,6 +179,16 @@ pub fn Report.is_bounded(self, stretch: Stretch) -> Bool {
 
 // What was typed at a probe and has since been dropped from the report.
 pub fn Round.set_aside(self, probe: Probe, report: Report) -> List<Answer> {
+  claim every answer in result {
+    @typed[probe].answer(answer.question) == answer and not report.asks(probe, answer.question)
+  }
+
+  claim every question: Question {
+    if @typed[probe].answer(question) is some(answer) {
+      report.asks(probe, question) or result.has(answer)
+    }
+  }
+
   Question.all
     .filter(question => not report.asks(probe, question))
     .filter_map(question => @typed[probe].answer(question))

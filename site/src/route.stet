@@ -59,3 +59,15 @@ pub proof fn never_stops_a_probe_short(round: Round, from: Probe) {
     }
   }
 }
+
+// She never finds at her desk that a finished probe lacks an answer.
+pub proof fn a_finished_probe_has_no_blanks(round: Round, probe: Probe) {
+  spec entry = round.report().entries[probe]
+
+  require is_finished(round.report(), probe)
+
+  claim entry.access is not none
+  claim if entry.access == :skipped { entry.obstacle is not none }
+  claim if entry.access == :sampled { entry.methane is not none and entry.ground is not none }
+  claim if entry.building is some(:home | :school | :workplace) { entry.distance is not none }
+}
