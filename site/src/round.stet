@@ -2,7 +2,7 @@
 import json { Json }
 import ./entry { Answer, Entry, Question, Status }
 import ./ring { Probe, probe_count }
-import ./stretch { Statuses, Stretch, find_stretches, is_stretch }
+import ./stretch { Statuses, Stretch, are_apart, find_stretches, is_stretch }
 
 pub type Entries = [Entry; probe_count]
 
@@ -53,6 +53,15 @@ fn statuses_of(entries: Entries) -> Statuses {
 // The headline, the drawings and the table are all made from a Report, so none of them can show an
 // answer that no longer applies.
 pub type Report { pub readonly entries: Entries, pub readonly stretches: List<Stretch> }
+  // Its stretches are those of its own entries, so whatever is made from it can rely on that.
+  claim every stretch in @stretches { is_stretch(stretch, statuses_of(@entries)) }
+  claim are_apart(@stretches)
+  claim every probe: Probe {
+    if is_high(@entries[probe]) { @stretches.any(stretch => stretch.has(probe)) }
+  }
+  claim every probe: Probe {
+    if is_valid_low(@entries[probe]) { is_reached(probe, @stretches) }
+  }
 
 fn is_traced(probe: Probe, stretches: [Stretch]) -> Bool {
   stretches.any(stretch => stretch.reaches(probe))
@@ -129,7 +138,20 @@ pub fn Round.report(self) -> Report {
     entries[probe] = typed.applicable(is_traced(probe, stretches))
   }
 
+  prove every stretch in stretches { is_stretch(stretch, statuses_of(entries)) } by {
+    dropping_answers_keeps_a_stretch(stretch, statuses_of(@typed), statuses_of(entries))
+  }
+
   Report { entries, stretches }
+}
+
+proof fn dropping_answers_keeps_a_stretch(stretch: Stretch, typed: Statuses, shown: Statuses) {
+  require is_stretch(stretch, typed)
+  require every probe: Probe {
+    shown[probe] == typed[probe] or (typed[probe] == :sound_low and shown[probe] == :unchecked)
+  }
+
+  claim is_stretch(stretch, shown)
 }
 
 // The form asks just the questions that apply, and the report has just their answers.

@@ -58,6 +58,20 @@ pub proof fn never_stops_a_probe_short(round: Round, from: Probe) {
       entry.repeat is not none and entry.water is not none and entry.building is not none
     }
   }
+
+  // A finished end can't be unread or unchecked, and the search didn't pass it, so it's low and
+  // dry.
+  prove every stretch in report.stretches {
+    report.is_bounded(stretch) or stretch.is_whole_ring()
+  } by {
+    the_search_settles_a_probe(report, stretch.before())
+    the_search_settles_a_probe(report, stretch.after())
+  }
+}
+
+proof fn the_search_settles_a_probe(report: Report, probe: Probe) {
+  require report.is_traced(probe), is_finished(report, probe)
+  claim report.status(probe) is not (:unread | :unchecked)
 }
 
 // She never finds at her desk that a finished probe lacks an answer.

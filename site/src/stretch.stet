@@ -57,6 +57,14 @@ pub spec fn is_stretch(stretch: Stretch, statuses: Statuses) -> Bool {
       or statuses[stretch.after()] is (:unread | :unchecked | :sound_low))
 }
 
+pub spec fn are_apart(stretches: [Stretch]) -> Bool {
+  every one in stretches {
+    every other in stretches {
+      one == other or every probe: Probe { not (one.has(probe) and other.has(probe)) }
+    }
+  }
+}
+
 fn stretch_around(high: Probe, statuses: Statuses) -> Stretch {
   proved require statuses[high] == :high
   claim result.has(high) and is_stretch(result, statuses)
@@ -78,7 +86,7 @@ fn stretch_around(high: Probe, statuses: Statuses) -> Stretch {
 pub fn find_stretches(statuses: Statuses) -> List<Stretch> {
   claim every stretch in result { is_stretch(stretch, statuses) }
 
-  // No high reading is left out, and no stretch is counted twice.
+  // No high reading is left out, no stretch is counted twice, and no probe is in two.
   claim every probe: Probe {
     if statuses[probe] == :high { result.any(stretch => stretch.has(probe)) }
   }
@@ -86,6 +94,8 @@ pub fn find_stretches(statuses: Statuses) -> List<Stretch> {
   claim every later in 0..result.size {
     every earlier in 0..later { result[earlier] != result[later] }
   }
+
+  claim are_apart(result)
 
   var found = List<Stretch>()
   for probe in 0..probe_count {
