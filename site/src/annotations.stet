@@ -1,9 +1,9 @@
 // What the drawings say about each probe, and about each length of fence.
-import ./entry { Building, Entry, Meters, trigger }
-import ./finding { finding }
+import ./entry { Building, Entry, Meters, Percent, trigger }
+import ./finding { finding, read_above, was_read }
 import ./questions { answer_text }
 import ./ring { Probe, label, next }
-import ./round { Report }
+import ./round { Report, is_high }
 
 // The fence from a probe to the next one clockwise is `gas` between two high readings, `open` where
 // a stretch runs out toward an end that isn't closed, and `possible` elsewhere in a stretch.
@@ -21,6 +21,12 @@ pub fn span_after(report: Report, probe: Probe) -> Span {
 
 // A flooded probe's reading means nothing, so the drawings leave it out.
 pub fn reading_text(entry: Entry) -> Text? {
+  claim every percent: Percent {
+    if is_high(entry) and was_read(entry, percent) and not read_above(entry, percent) {
+      result == "{percent}%"
+    }
+  }
+
   if entry.status() == :flooded { return none }
   "{try entry.highest()}%"
 }

@@ -1,7 +1,8 @@
 // What a report amounts to. The headline is chosen by this.
-import ./entry { Building, Meters, Percent, Status }
+import ./entry { Building, Entry, Meters, Percent, Status }
 import ./ring { Probe, all_probes }
 import ./round { Report, Round, is_high, is_valid_low, no_stale_follow_ups }
+import ./stretch { Stretch }
 
 pub type Finding = not_started | quiet_so_far | quiet_with_gaps | all_clear | unbounded | bounded
 
@@ -28,6 +29,9 @@ pub proof fn bounded_exactly_when_every_end_is_closed(round: Round) {
     == (round.typed.any(is_high) and every stretch in round.report().stretches {
       is_valid_low(round.typed[stretch.before()]) and is_valid_low(round.typed[stretch.after()])
     })
+
+  // Without this, the proof takes a long search.
+  only_a_high_reading_makes_a_stretch(round)
 }
 
 // This goes by all that was typed, so no correction can hide a flood behind an all-clear.
@@ -38,6 +42,13 @@ pub proof fn no_false_all_clear(round: Round) {
       and entry.methane is some(percent)
       and percent <= 1.0
   }
+
+  // Without this, the proof takes a long search.
+  only_a_high_reading_makes_a_stretch(round)
+}
+
+proof fn only_a_high_reading_makes_a_stretch(round: Round) {
+  claim round.report().stretches.is_empty() == not round.typed.any(is_high)
 }
 
 pub fn probes_with(report: Report, status: Status) -> List<Probe> {
@@ -46,11 +57,41 @@ pub fn probes_with(report: Report, status: Status) -> List<Probe> {
 
 pub data Peak { probe: Probe, percent: Percent }
 
+pub spec fn was_read(entry: Entry, percent: Percent) -> Bool {
+  entry.methane == percent or entry.repeat == percent
+}
+
+pub spec fn read_above(entry: Entry, percent: Percent) -> Bool {
+  (entry.methane is some(first) and first > percent)
+    or (entry.repeat is some(repeat) and repeat > percent)
+}
+
 // The highest reading at any of these probes, counting repeats.
 pub fn peak(report: Report, probes: [Probe]) -> Peak? {
+  claim if result is some(top) {
+    probes.has(top.probe) and was_read(report.entries[top.probe], top.percent)
+  }
+
+  claim every probe in probes {
+    if report.entries[probe].methane is not none {
+      result is some(top) and not read_above(report.entries[probe], top.percent)
+    }
+  }
+
   probes
     .filter_map(probe => Peak { probe, percent: try report.entries[probe].highest() })
     .max_by(it => it.percent)
+}
+
+// A stretch's highest reading was taken in it, and no reading or repeat there is higher.
+pub fn stretch_peak(report: Report, stretch: Stretch) -> Peak {
+  require report.stretches.has(stretch)
+  claim stretch.has(result.probe) and was_read(report.entries[result.probe], result.percent)
+  claim every probe: Probe {
+    if stretch.has(probe) { not read_above(report.entries[probe], result.percent) }
+  }
+
+  peak(report, stretch.probes()) else panic("a stretch has a high reading")
 }
 
 pub data Neighbor { probe: Probe, building: Building, meters: Meters }

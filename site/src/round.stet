@@ -59,6 +59,7 @@ pub type Report { pub readonly entries: Entries, pub readonly stretches: List<St
   claim every probe: Probe {
     if is_high(@entries[probe]) { @stretches.any(stretch => stretch.has(probe)) }
   }
+  claim every entry in @entries { entry.repeat is none or is_high(entry) }
   claim every probe: Probe {
     if is_valid_low(@entries[probe]) { is_reached(probe, @stretches) }
   }

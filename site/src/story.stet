@@ -1,6 +1,6 @@
 // The explainer's headline, and the sentences under it.
 import ./entry { Status, trigger }
-import ./finding { finding, headline_building, nearest_building, peak, probes_with }
+import ./finding { finding, headline_building, nearest_building, peak, probes_with, stretch_peak }
 import ./landfill { meters_to_next, site_name }
 import ./ring { Probe, all_probes, label, probe_count }
 import ./round { Report }
@@ -74,8 +74,11 @@ pub fn quiet_summary(report: Report) -> Text {
 }
 
 pub fn stretch_summary(report: Report, stretch: Stretch) -> Text {
+  require report.stretches.has(stretch)
+  claim result.contains("reaching {stretch_peak(report, stretch).percent}%")
+
   highs = stretch.probes().filter(probe => report.status(probe) == :high)
-  top = peak(report, highs) else panic("a stretch has a high reading")
+  top = stretch_peak(report, stretch)
   place = if highs.size > 1 { " at {label(top.probe)}" } else { "" }
   var sentences: List<Text> = [
     "{listed(highs)} read above the {trigger}% trigger, reaching {top.percent}%{place}.",

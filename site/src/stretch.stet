@@ -16,6 +16,8 @@ pub fn Stretch.after(self) -> Probe { next(@last) }
 
 // Its probes, in clockwise order.
 pub fn Stretch.probes(self) -> List<Probe> {
+  claim every probe: Probe { result.has(probe) == @has(probe) }
+
   List.filled_by(@size(), steps => (@first + steps) % probe_count)
 }
 
