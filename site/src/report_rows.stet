@@ -2,8 +2,8 @@
 import csv
 import fields
 import ./questions { answer_text, field_text, status_text }
-import ./ring { Probe, all_probes, label }
-import ./round { Report }
+import ./ring { Probe, all_probes, label, probe_count }
+import ./round { Report, is_high, is_reached, is_valid_low }
 
 pub data Row {
   probe: Text,
@@ -33,9 +33,54 @@ pub table Heading | text: Str   | is_numeric: Bool {
   stretch         | "Stretch"   | false
 }
 
-pub fn report_rows(report: Report) -> List<Row> { all_probes.map(probe => row_for(report, probe)) }
+pub fn report_rows(report: Report) -> List<Row> {
+  claim result.size == probe_count
+  claim every probe: Probe { result[probe] == row_for(report, probe) }
+
+  all_probes.map(probe => row_for(report, probe))
+}
 
 fn row_for(report: Report, probe: Probe) -> Row {
+  spec shown = report.entries[probe]
+
+  // The Stretch column gives the verdict inside a stretch, and the state of each end next to one.
+  claim every stretch in report.stretches {
+    if stretch.has(probe) {
+      result.stretch == if report.closes_both_ends(stretch) { "Bounded" } else { "Not bounded" }
+    }
+  }
+
+  claim if not report.stretches.any(stretch => stretch.has(probe)) {
+    result.stretch
+      == if not is_reached(probe, report.stretches) {
+        ""
+      } else if is_valid_low(shown) {
+        "Closed end"
+      } else {
+        "Open end"
+      }
+  }
+
+  // Each figure is in its own column, and a cell is blank only if it has no answer.
+  claim result.probe == "GP{probe + 1}"
+  claim result.methane == if shown.methane is some(percent) { "{percent}" } else { "" }
+  claim result.repeat == if shown.repeat is some(percent) { "{percent}" } else { "" }
+  claim result.distance == if shown.distance is some(meters) { "{meters}" } else { "" }
+  claim result.water == match shown.water {
+    none => ""
+    some(:dry) => "Dry"
+    some(:flooded) => "Flooded"
+  }
+
+  claim result.building.is_empty() == (shown.building is none)
+  claim result.ground.is_empty() == (shown.ground is none)
+
+  claim (result.status == "High") == is_high(shown)
+  claim (result.status == "Low and dry") == is_valid_low(shown)
+  claim if shown.water == :flooded or shown.access == :skipped {
+    not result.status.starts_with("Low") and result.stretch != "Closed end"
+  }
+
   entry = report.entries[probe]
   reason = entry.answer(:obstacle).map(obstacle => ": {answer_text(obstacle).lower_ascii()}")
   Row {
@@ -61,22 +106,64 @@ fn part_in_stretch(report: Report, probe: Probe) -> Text {
   if report.status(probe) == :sound_low { "Closed end" } else { "Open end" }
 }
 
-pub fn report_csv(report: Report) -> Text {
-  var sheet = csv.Writer.for_people(',')
-  sheet.write_row(Heading.all.map(heading => Text(heading.text)))
-  for row in report_rows(report) {
-    sheet.write_row([
-      row.probe,
-      row.status,
-      row.methane,
-      row.repeat,
-      row.water,
-      row.building,
-      row.distance,
-      row.ground,
-      row.stretch,
-    ])
+// The file's cells, with its headings first.
+fn report_sheet(report: Report) -> List<List<Text>> {
+  claim result.size == probe_count + 1 and every cells in result { cells.size == Heading.all.size }
+  claim every heading: Heading { result[0][Int(heading)] == heading.text }
+  claim every probe: Probe {
+    every heading: Heading {
+      result[probe + 1][Int(heading)] == row_for(report, probe).under(heading)
+    }
   }
 
-  sheet.take_text()
+  [Heading.all.map(heading => Text(heading.text))] + report_rows(report).map(cells_of)
+}
+
+fn cells_of(row: Row) -> List<Text> {
+  claim result.size == Heading.all.size
+  claim every heading: Heading { result[Int(heading)] == row.under(heading) }
+
+  [
+    row.probe,
+    row.status,
+    row.methane,
+    row.repeat,
+    row.water,
+    row.building,
+    row.distance,
+    row.ground,
+    row.stretch,
+  ]
+}
+
+spec fn Row.under(self, heading: Heading) -> Text {
+  match heading {
+    :probe => @probe
+    :status => @status
+    :methane => @methane
+    :repeat => @repeat
+    :water => @water
+    :building => @building
+    :distance => @distance
+    :ground => @ground
+    :stretch => @stretch
+  }
+}
+
+pub fn report_csv(report: Report) -> Text {
+  // The file's text reads back as the sheet, cell for cell.
+  claim csv.is_written_table(result, report_sheet(report), ',', true)
+
+  sheet = report_sheet(report)
+  var writer = csv.Writer.for_people(',')
+  for done, cells in sheet {
+    invariant csv.is_written_table(writer.pending_text(), sheet[..done], ',', true)
+    invariant writer.separator_byte() == ',' and writer.escapes_formulas()
+
+    spec before = writer.pending_text()
+    writer.write_row(cells)
+    proof csv.written_table_grows(writer.pending_text(), before, sheet, done, writer)
+  }
+
+  writer.take_text()
 }

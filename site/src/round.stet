@@ -60,6 +60,7 @@ pub type Report { pub readonly entries: Entries, pub readonly stretches: List<St
     if is_high(@entries[probe]) { @stretches.any(stretch => stretch.has(probe)) }
   }
   claim every entry in @entries { entry.repeat is none or is_high(entry) }
+  claim every entry in @entries { entry.obstacle is none or entry.access == :skipped }
   claim every probe: Probe {
     if is_valid_low(@entries[probe]) { is_reached(probe, @stretches) }
   }
@@ -193,9 +194,12 @@ pub fn Report.asks(self, probe: Probe, question: Question) -> Bool {
   @entries[probe].asks(question, @is_traced(probe))
 }
 
+pub spec fn Report.closes_both_ends(self, stretch: Stretch) -> Bool {
+  is_valid_low(@entries[stretch.before()]) and is_valid_low(@entries[stretch.after()])
+}
+
 pub fn Report.is_bounded(self, stretch: Stretch) -> Bool {
-  claim result
-    == (is_valid_low(@entries[stretch.before()]) and is_valid_low(@entries[stretch.after()]))
+  claim result == @closes_both_ends(stretch)
 
   stretch.is_bounded(statuses_of(@entries))
 }
