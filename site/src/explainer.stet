@@ -19,10 +19,9 @@ pub view Explainer() {
       <h1 aria-live="polite">{story.headline(@report)}</h1>
       if @report.stretches.is_empty() { <p class="summary">{story.quiet_summary(@report)}</p> }
       for stretch in @report.stretches key stretch.first {
-        is_bounded = @report.is_bounded(stretch)
         <p class="summary">
-          <b class="verdict" class.bounded={is_bounded}>
-            if is_bounded { "Bounded" } else { "Not bounded" }
+          <b class="verdict" class.bounded={@report.is_bounded(stretch)}>
+            {story.verdict(@report, stretch)}
           </b>
           " {story.stretch_summary(@report, stretch)}"
         </p>

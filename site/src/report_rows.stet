@@ -4,6 +4,7 @@ import fields
 import ./questions { answer_text, field_text, status_text }
 import ./ring { Probe, all_probes, label, probe_count }
 import ./round { Report, is_high, is_reached, is_valid_low }
+import ./story { verdict }
 
 pub data Row {
   probe: Text,
@@ -99,7 +100,7 @@ fn row_for(report: Report, probe: Probe) -> Row {
 
 fn part_in_stretch(report: Report, probe: Probe) -> Text {
   if report.stretches.first_where(it => it.has(probe)) is some(stretch) {
-    return if report.is_bounded(stretch) { "Bounded" } else { "Not bounded" }
+    return verdict(report, stretch)
   }
 
   if not report.is_traced(probe) { return "" }

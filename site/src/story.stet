@@ -3,7 +3,7 @@ import ./entry { Status, trigger }
 import ./finding { finding, headline_building, nearest_building, peak, probes_with, stretch_peak }
 import ./landfill { meters_to_next, site_name }
 import ./ring { Probe, all_probes, label, probe_count }
-import ./round { Report }
+import ./round { Report, is_valid_low }
 import ./route { is_finished }
 import ./stretch { Stretch }
 
@@ -15,6 +15,11 @@ pub fn progress(report: Report) -> Text {
 }
 
 pub fn headline(report: Report) -> Text {
+  claim result.starts_with("{subject(report)} is bounded") == (finding(report) == :bounded)
+  claim (result == "Methane is at or below the trigger at all 12 probes")
+    == (finding(report) == :all_clear)
+  claim result.starts_with(subject(report)) == not report.stretches.is_empty()
+
   match finding(report) {
     :not_started => "Is gas escaping from {site_name}? No probe has been read yet"
     :quiet_so_far => "No high methane so far, with {probes_with(report, :unread).size.with_noun("probe", "probes")} still to read"
@@ -52,6 +57,8 @@ fn unbounded_headline(report: Report) -> Text {
 }
 
 fn subject(report: Report) -> Text {
+  claim result.starts_with("High methane")
+
   neighbor = headline_building(report) else return "High methane"
   "High methane {neighbor.meters} m from a {neighbor.building.name}"
 }
@@ -73,9 +80,17 @@ pub fn quiet_summary(report: Report) -> Text {
   sentences.join(" ")
 }
 
+// What stands before a stretch's paragraph.
+pub fn verdict(report: Report, stretch: Stretch) -> Text {
+  claim result == if report.closes_both_ends(stretch) { "Bounded" } else { "Not bounded" }
+
+  if report.is_bounded(stretch) { "Bounded" } else { "Not bounded" }
+}
+
 pub fn stretch_summary(report: Report, stretch: Stretch) -> Text {
   require report.stretches.has(stretch)
   claim result.contains("reaching {stretch_peak(report, stretch).percent}%")
+  claim result.ends_with(ends_sentence(report, stretch))
 
   highs = stretch.probes().filter(probe => report.status(probe) == :high)
   top = stretch_peak(report, stretch)
@@ -101,6 +116,23 @@ fn gap_sentences(report: Report, probes: [Probe]) -> List<Text> {
 }
 
 fn ends_sentence(report: Report, stretch: Stretch) -> Text {
+  spec before = stretch.before()
+  spec after = stretch.after()
+  spec both = if before == after { label(before) } else { "{label(before)} and {label(after)}" }
+  spec needs = "It still needs a low, dry reading at or beyond"
+
+  require report.stretches.has(stretch)
+  claim if stretch.is_whole_ring() { result == "No probe is left that could close it." }
+
+  // It names the probes that close the stretch, or else just the ends that are open.
+  claim stretch.is_whole_ring()
+    or match (is_valid_low(report.entries[before]), is_valid_low(report.entries[after])) {
+      (true, true) => result.starts_with("Both ends are closed by a low, dry reading, at {both},")
+      (true, false) => result == "{needs} {label(after)}."
+      (false, true) => result == "{needs} {label(before)}."
+      (false, false) => result == "{needs} {both}."
+    }
+
   if stretch.is_whole_ring() { return "No probe is left that could close it." }
   ends = stretch.ends()
   if report.is_bounded(stretch) {
@@ -118,6 +150,9 @@ pub fn fence_meters(stretch: Stretch) -> Int {
 }
 
 fn listed(probes: [Probe]) -> Text {
+  claim if probes is [only] { result == label(only) }
+  claim if probes is [one, other] { result == "{label(one)} and {label(other)}" }
+
   var names = probes.map(label)
   last = names.pop() else return ""
   if names.is_empty() { last } else { "{names.join(", ")} and {last}" }
