@@ -3,13 +3,24 @@ import ./entry { Building, Entry, Meters, Percent, trigger }
 import ./finding { finding, read_above, was_read }
 import ./questions { answer_text }
 import ./ring { Probe, label, next }
-import ./round { Report, is_high }
+import ./round { Report, is_high, is_valid_low }
 
 // The fence from a probe to the next one clockwise is `gas` between two high readings, `open` where
 // a stretch runs out toward an end that isn't closed, and `possible` elsewhere in a stretch.
 pub type Span = quiet | gas | possible | open
 
 pub fn span_after(report: Report, probe: Probe) -> Span {
+  spec here = report.entries[probe]
+  spec onward = report.entries[next(probe)]
+
+  claim (result == :quiet) == not report.stretches.any(it => it.has(probe) or it.before() == probe)
+  claim (result == :gas) == (is_high(here) and is_high(onward))
+  claim (result == :open) == any stretch in report.stretches {
+    not stretch.is_whole_ring()
+      and ((stretch.before() == probe and not is_valid_low(here))
+        or (stretch.last == probe and not is_valid_low(onward)))
+  }
+
   if not report.stretches.any(it => it.has(probe) or it.has(next(probe))) { return :quiet }
 
   match (report.status(probe), report.status(next(probe))) {
@@ -17,6 +28,19 @@ pub fn span_after(report: Report, probe: Probe) -> Span {
     (:unread | :unchecked, _) | (_, :unread | :unchecked) => :open
     else => :possible
   }
+}
+
+spec fn is_end(report: Report, probe: Probe) -> Bool {
+  any stretch in report.stretches {
+    not stretch.is_whole_ring() and (stretch.before() == probe or stretch.after() == probe)
+  }
+}
+
+// The map and the cutaway both draw a bar at a closed end.
+pub fn is_closed_end(report: Report, probe: Probe) -> Bool {
+  claim result == (is_end(report, probe) and is_valid_low(report.entries[probe]))
+
+  report.status(probe) == :sound_low
 }
 
 // A flooded probe's reading means nothing, so the drawings leave it out.
@@ -35,6 +59,10 @@ pub data Note { title: Text, text: Text }
 
 // Only a probe that matters to the story has a note.
 pub fn note_for(report: Report, probe: Probe) -> Note? {
+  claim if is_end(report, probe) or is_high(report.entries[probe]) { result is not none }
+  claim (result is some(note) and note.text == "Low and dry. This reading closes the stretch here.")
+    == is_closed_end(report, probe)
+
   if finding(report) == :not_started { return opening_note(probe) }
   entry = report.entries[probe]
   status = entry.status()

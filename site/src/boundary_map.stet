@@ -1,5 +1,5 @@
 // The map of the boundary, with a note in the margin for each probe that matters.
-import ./annotations { note_for, reading_text, span_after }
+import ./annotations { is_closed_end, note_for, reading_text, span_after }
 import ./entry { Entry, Status }
 import ./landfill { posts, site_name }
 import ./questions { status_text }
@@ -45,6 +45,7 @@ pub view BoundaryMap(report: Report, at: Probe, on.choose: Probe) {
             <Marker
               probe={probe}
               entry={report.entries[probe]}
+              is_closed={is_closed_end(report, probe)}
               is_current={probe == at}
               on.choose={on.choose(probe)}
             />
@@ -85,7 +86,7 @@ view Traces(report: Report, probe: Probe) {
   }
 }
 
-view Marker(probe: Probe, entry: Entry, is_current: Bool, on.choose) {
+view Marker(probe: Probe, entry: Entry, is_closed: Bool, is_current: Bool, on.choose) {
   post = posts[probe]
 
   // The form's row of probes does the same for the keyboard.
@@ -96,7 +97,7 @@ view Marker(probe: Probe, entry: Entry, is_current: Bool, on.choose) {
     data-status={entry.status()}
     on.click={on.choose()}
   >
-    if entry.status() == :sound_low {
+    if is_closed {
       ((x1, y1), (x2, y2)) = (outward(probe, -18.0), outward(probe, 30.0))
       <line class="closure" x1={x1} y1={y1} x2={x2} y2={y2}/>
     }

@@ -5,10 +5,9 @@ import ./entry { Entry }
 import ./ring { Probe, label, probe_count }
 import ./round { Report }
 import ./soil { Borehole, Strata, cutaway_width, gravel_depth }
-import ./story { fence_meters }
 import ./stretch { Stretch }
 import ./symbols { BuildingSymbol, cloud_size }
-import ./unrolling { cut_point, end_columns }
+import ./unrolling { cut_point, extent }
 
 const column_width = 70.0
 
@@ -52,7 +51,7 @@ pub view FenceCutaway(report: Report) {
         </g>
       }
       for stretch in report.stretches key stretch.first {
-        <Bracket report={report} stretch={stretch} cut={cut}/>
+        <Bracket report={report} stretch={stretch}/>
       }
     </svg>
   </Zoomable>
@@ -85,18 +84,15 @@ view Column(probe: Probe, entry: Entry) {
   </g>
 }
 
-view Bracket(report: Report, stretch: Stretch, cut: Probe) {
-  (first, last) = end_columns(stretch, cut)
-  (left, right) = (column_x(first) + 2.0, column_x(last) - 2.0)
-  is_bounded = report.is_bounded(stretch)
+view Bracket(report: Report, stretch: Stretch) {
+  shown = extent(report, stretch)
+  (left, right) = (column_x(shown.left.column) + 2.0, column_x(shown.right.column) - 2.0)
 
-  <g class="bracket" class.bounded={is_bounded}>
+  <g class="bracket" class.bounded={report.is_bounded(stretch)}>
     <path class="length" d="M{left} -68H{right}"/>
-    <BracketEnd x={left} facing={-1} is_closed={report.status(stretch.before()) == :sound_low}/>
-    <BracketEnd x={right} facing={1} is_closed={report.status(stretch.after()) == :sound_low}/>
-    <text x={(left + right) / 2.0} y="-80">
-      if is_bounded { "Bounded, {fence_meters(stretch)} m" } else { "Not bounded" }
-    </text>
+    <BracketEnd x={left} facing={-1} is_closed={shown.left.is_closed}/>
+    <BracketEnd x={right} facing={1} is_closed={shown.right.is_closed}/>
+    <text x={(left + right) / 2.0} y="-80">{shown.caption}</text>
   </g>
 }
 

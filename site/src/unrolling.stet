@@ -1,5 +1,8 @@
 // Laying the ring out in a line. The probe where it's cut stands at both ends.
+import ./annotations { is_closed_end }
 import ./ring { Probe, all_probes, probe_count, steps_clockwise }
+import ./round { Report, is_valid_low }
+import ./story { fence_meters }
 import ./stretch { Stretch }
 
 // The ring is cut outside every stretch if it can be, so that each is drawn in one piece.
@@ -8,10 +11,48 @@ pub fn cut_point(stretches: [Stretch]) -> Probe {
 }
 
 // The columns that a stretch's two ends are in.
-pub fn end_columns(stretch: Stretch, cut: Probe) -> (Int, Int) {
+fn end_columns(stretch: Stretch, cut: Probe) -> (Int, Int) {
   if stretch.is_whole_ring() { return (0, probe_count) }
   left = steps_clockwise(cut, stretch.before())
   (left, left + stretch.size() + 1)
+}
+
+pub data End { column: Int, is_closed: Bool }
+
+// What the cutaway's bracket shows of a stretch.
+pub data Extent { left: End, right: End, caption: Text }
+
+pub fn extent(report: Report, stretch: Stretch) -> Extent {
+  spec cut = cut_point(report.stretches)
+
+  require report.stretches.has(stretch)
+  claim result.left.is_closed == is_valid_low(report.entries[stretch.before()])
+  claim result.right.is_closed == is_valid_low(report.entries[stretch.after()])
+  claim if report.closes_both_ends(stretch) {
+    result.caption.starts_with("Bounded")
+  } else {
+    result.caption == "Not bounded"
+  }
+
+  // However many stretches there are, each is in one piece, with its ends over their own probes.
+  claim 0 <= result.left.column < result.right.column <= probe_count
+  claim if stretch.is_whole_ring() {
+    result.right.column - result.left.column == probe_count
+  } else {
+    (cut + result.left.column) % probe_count == stretch.before()
+      and (cut + result.right.column) % probe_count == stretch.after()
+  }
+
+  (left, right) = end_columns(stretch, cut_point(report.stretches))
+  Extent {
+    left: End { column: left, is_closed: is_closed_end(report, stretch.before()) },
+    right: End { column: right, is_closed: is_closed_end(report, stretch.after()) },
+    caption: if report.is_bounded(stretch) {
+      "Bounded, {fence_meters(stretch)} m"
+    } else {
+      "Not bounded"
+    },
+  }
 }
 
 test "a stretch is drawn in one piece, between the columns of its own ends" {
