@@ -1,4 +1,5 @@
 // The words of the form: how each question is put, what can be answered, and how it reads back.
+import decimal
 import ./entry {
   Answer, Building, Ground, Meters, Obstacle, Percent, Question, Status, Tenths, nearby_meters,
   trigger,
@@ -92,12 +93,31 @@ pub table status_text(status: Status) -> Str {
 pub fn parse_answer(question: Question, text: Str) -> Answer? {
   claim if result is some(answer) { answer.question == question }
 
+  // Whatever is typed, it's either refused or taken at its exact value.
+  claim if result is some(:methane(percent) | :repeat(percent)) {
+    decimal.read(figure(text, '%').replace(",", "."), 1) == percent.units
+  }
+
+  claim if result is some(:distance(meters)) { parsed_int(figure(text, 'm')) == meters }
+
   match question {
     :methane => Answer.methane(try parse_percent(text))
     :repeat => Answer.repeat(try parse_percent(text))
     :distance => Answer.distance(try Meters.of(try without_unit(text, "m").to_int()))
     :access | :obstacle | :water | :building | :ground => none
   }
+}
+
+// Opening a number to change it, and recording it as it stands, changes nothing.
+pub proof fn a_number_reads_back(answer: Answer) {
+  require answer is (:methane(_) | :repeat(_) | :distance(_))
+  claim parse_answer(answer.question, field_text(answer)) == answer
+}
+
+// What was typed, less its unit and the spaces around it.
+spec fn figure(text: [u8], unit: u8) -> [u8] {
+  trimmed = text.trim()
+  if trimmed.last() == unit { trimmed[..trimmed.size - 1].trim() } else { trimmed }
 }
 
 // Nothing is rounded, since rounding 1.04 would turn a high reading into a low one.

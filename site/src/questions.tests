@@ -20,3 +20,54 @@ test "every question can be answered, and only with an answer of its own" (quest
   expect choices(question).all(answer => answer.question == question)
   expect choices(question).is_empty() == (parse_answer(question, "5") is not none)
 }
+
+test "each reading up to 100% is taken at its value in every spelling, and none above" {
+  for tenths in 0..=1100 {
+    (whole, tenth) = (tenths / 10, tenths % 10)
+    expected = if tenths <= 1000 { Percent.of(Tenths.units(tenths)) } else { none }
+    var spellings: List<Text> = [
+      "{whole}.{tenth}",
+      "{whole},{tenth}",
+      "0{whole}.{tenth}",
+      "{whole}.{tenth}0",
+      "{whole},{tenth}0",
+    ]
+    if tenth == 0 { spellings.append(["{whole}", "{whole}."]) }
+    if whole == 0 { spellings.append([".{tenth}", ",{tenth}"]) }
+    for number in spellings {
+      for text in ["{number}", "{number}%", " {number} % "] {
+        expect parse_answer(:methane, text) == expected.map(percent => Answer.methane(percent))
+        expect parse_answer(:repeat, text) == expected.map(percent => Answer.repeat(percent))
+      }
+    }
+  }
+}
+
+test "no reading is rounded to a tenth" {
+  mark = each(".", ",")
+  for hundredths in 0..=10_000 {
+    text = "{hundredths / 100}{mark}{(hundredths % 100).zero_pad(2)}"
+    expect (parse_answer(:methane, text) is none) == (hundredths % 10 != 0)
+  }
+}
+
+test "each button gives the answer that it names" {
+  offered = Question.all.flat_map(choices).map(answer => (choice_text(answer), answer))
+  expect offered == [
+    ("Yes, sample it", :access(:sampled)),
+    ("No, skip it", :access(:skipped)),
+    ("Overgrown", :obstacle(:overgrown)),
+    ("Probe damaged", :obstacle(:damaged)),
+    ("Gate locked", :obstacle(:locked)),
+    ("Unsafe to reach", :obstacle(:unsafe)),
+    ("Dry", :water(:dry)),
+    ("Flooded", :water(:flooded)),
+    ("No building", :building(:nothing)),
+    ("A home", :building(:home)),
+    ("A school", :building(:school)),
+    ("A workplace", :building(:workplace)),
+    ("Healthy", :ground(:healthy)),
+    ("Dead grass", :ground(:dead_grass)),
+    ("Cracked soil", :ground(:cracked)),
+  ]
+}
