@@ -3,10 +3,26 @@
 import locale
 import widgets/dialog
 import ./entry { trigger }
+import ./example
 import ./explainer { Explainer }
 import ./field_form { FieldForm }
 import ./landfill { site_name }
 import ./notebook
+import ./round
+
+// Her round is erased only after she says yes.
+claim before notebook.erase() { dialog.confirm returned true }
+
+// Only these two write to it, and neither can be called while the worked example is open.
+claim never uses Storage.set except [notebook.save, notebook.erase]
+
+// An answer goes to the probe that headed the form when she gave it.
+claim before notebook.Notebook.apply(_, step) {
+  if step is :record(probe, _, _) { field_form.heading(probe) called }
+}
+
+claim never uses notebook.record except [field_form.ProbeSheet]
+claim never uses round.Round.record except [notebook.Notebook.apply, example.example_round]
 
 view Page() {
   <div class="page light">

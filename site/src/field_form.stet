@@ -41,6 +41,9 @@ view ProbeStrip() {
   </nav>
 }
 
+// The page's claims go by this to tell which probe the form shows.
+fn heading(probe: Probe) -> Text { label(probe) }
+
 view ProbeSheet(probe: Probe) {
   var changing: Question? = none
 
@@ -57,12 +60,7 @@ view ProbeSheet(probe: Probe) {
     Window.focus("next-step")
   }
 
-  fn record(answer: Answer) {
-    notebook.record(probe, answer)
-    change(none)
-  }
-
-  <h2>{label(probe)} " " <small>{place(probe)}</small></h2>
+  <h2>{heading(probe)} " " <small>{place(probe)}</small></h2>
   <ol class="steps">
     for question in @asked {
       given = notebook.report.entries[probe].answer(question)
@@ -72,7 +70,10 @@ view ProbeSheet(probe: Probe) {
             probe={probe}
             question={question}
             given={given}
-            on.answer={record(value)}
+            on.answer={
+              notebook.record(probe, value)
+              change(none)
+            }
             on.keep={change(none)}
           />
         } else if given is some(answer) {

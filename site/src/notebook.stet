@@ -6,10 +6,36 @@ import time
 import ./entry { Answer, Question }
 import ./example { example_probe, example_round }
 import ./ring { Probe }
-import ./round { Round }
+import ./round { Round, with_answer }
 
 data Notebook { round: Round, at: Probe = 0, begun_on: time.Date? = none }
 Notebook is Json
+
+// All that can happen to a notebook, short of erasing it.
+pub type Step = go_to(Probe) | record(probe: Probe, answer: Answer, today: time.Date?)
+
+spec fn after_step(notebook: Notebook, step: Step) -> Notebook {
+  match step {
+    :go_to(probe) => Notebook { ..notebook, at: probe }
+    :record(probe, answer, today) => Notebook {
+      ..notebook,
+      round: with_answer(notebook.round, probe, answer),
+      begun_on: notebook.begun_on else today,
+    }
+  }
+}
+
+fn Notebook.apply(edit self, step: Step) {
+  claim self == after_step(old self, step)
+
+  match step {
+    :go_to(probe) => @at = probe
+    :record(probe, answer, today) => {
+      @round.record(probe, answer)
+      if @begun_on is none { @begun_on = today }
+    }
+  }
+}
 
 live store = storage.slot("probe-round", Notebook { round: Round() }, area: :unsent)
 
@@ -38,23 +64,22 @@ pub live file_name = match @begun_on {
   none => "probe-round.csv"
 }
 
-fn change(make_change: pure fn(edit Notebook)) {
-  if edit @example is some(notebook) {
-    make_change(edit notebook)
-  } else {
-    @store.change(make_change)
-  }
+fn change(step: Step) {
+  if edit @example is some(notebook) { notebook.apply(step) } else { save(step) }
 }
 
-pub fn go_to(probe: Probe) { change(it => it.at = probe) }
+fn save(step: Step) {
+  // The worked example never writes to her round.
+  proved require @example is none
+
+  @store.change(it => it.apply(step))
+}
+
+pub fn go_to(probe: Probe) { change(:go_to(probe)) }
 
 pub fn record(probe: Probe, answer: Answer) {
-  today = locale.local_date(Clock.now())
   discard_draft(probe, answer.question)
-  change(it => {
-    it.round.record(probe, answer)
-    if it.begun_on is none { it.begun_on = today }
-  })
+  change(:record(probe, answer, locale.local_date(Clock.now())))
 }
 
 pub fn draft(probe: Probe, question: Question) -> Text? {
@@ -79,6 +104,12 @@ pub fn close_example() {
 }
 
 pub fn start_new_round() {
+  if @example is none { erase() }
+}
+
+fn erase() {
+  proved require @example is none
+
   @drafts.clear()
   @store.set(Notebook { round: Round() })
 }

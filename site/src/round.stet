@@ -35,7 +35,7 @@ pub proof fn changing_back_restores_the_round(
   claim with_answer(with_answer(round, probe, second), probe, first) == round
 }
 
-spec fn with_answer(round: Round, probe: Probe, answer: Answer) -> Round {
+pub spec fn with_answer(round: Round, probe: Probe, answer: Answer) -> Round {
   var changed = round
   changed.record(probe, answer)
   changed
