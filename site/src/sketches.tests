@@ -24,3 +24,15 @@ fn answers_for(letter: u8) -> List<Answer> {
     else => []
   }
 }
+
+// Dry lows and highs come up twice as often, so that open and bounded stretches share a round.
+pub table Spot | letter: Str {
+  dry          | "L"
+  also_dry     | "L"
+  high         | "H"
+  also_high    | "H"
+  unchecked    | "u"
+  flooded      | "F"
+  skipped      | "S"
+  unread       | "."
+}

@@ -1,5 +1,5 @@
 import ./entry { Building }
-import ./sketches { sketched }
+import ./sketches { Spot, sketched }
 
 fn headline_of(sketch: Str) -> Text { headline(sketched(sketch).report()) }
 
@@ -41,18 +41,6 @@ test "the story gives the nearest building, and the highest reading even if it's
       + "GP4 was flooded, and can't count as low. GP5 was skipped, and can't count as low. "
       + "Both ends are closed by a low, dry reading, at GP1 and GP6, with about 470 m of fence between.",
   ]
-}
-
-// Dry lows and highs come up twice as often, so that open and bounded stretches share a round.
-table Spot  | letter: Str {
-  dry       | "L"
-  also_dry  | "L"
-  high      | "H"
-  also_high | "H"
-  unchecked | "u"
-  flooded   | "F"
-  skipped   | "S"
-  unread    | "."
 }
 
 // With so few distances, ties are common.
