@@ -1,0 +1,135 @@
+import random
+import test_tabs { BrowserTab, css, open_tab, role }
+import ./entry { Tenths }
+import ./questions { choice_text, choices, prompt }
+import ./steps { enter, read_low, visit }
+
+with test_tabs
+
+// A notebook, as plainly as it can be kept.
+data Model { answers: Map<(Int, Question), Answer> = Map(), at: Int = 0 }
+
+fn expect_saved(tab: BrowserTab, model: Model) {
+  saved = tab.stored(:unsent, "probe-round").map(text => json.decode<Notebook>(text))
+    else Notebook { round: Round() }
+  expect saved.at == model.at
+  for probe, entry in saved.round.typed {
+    for question in Question.all {
+      expect entry.answer(question) == model.answers.get((probe, question))
+    }
+  }
+}
+
+// Answers whichever question is open. `pick` chooses the answer.
+fn answer_open_question(tab: BrowserTab, pick: Int) -> Answer? {
+  shown = tab.texts(css("#prompt"))
+  question = try Question.all.first_where(it => shown == [prompt(it)])
+  tenths = pick % 25
+  match question {
+    :methane => {
+      enter(tab, "Methane", "{tenths / 10}.{tenths % 10}")
+      :methane(Tenths.units(tenths))
+    }
+    :repeat => {
+      enter(tab, "Repeat", "{tenths / 10},{tenths % 10}")
+      :repeat(Tenths.units(tenths))
+    }
+    :distance => {
+      enter(tab, "Distance", "{pick % 51}")
+      :distance(pick % 51)
+    }
+    else => {
+      answer = choices(question)[pick % choices(question).size]
+      tab.click(choice_text(answer))
+      answer
+    }
+  }
+}
+
+test "two tabs, the example and new rounds leave saved just what a plain list has" {
+  set_time_limit(120s)
+  var dice = random.new(each(1, 2, 3, 4, 5, 6))
+  tabs = [open_tab("/"), open_tab("/")]
+  var hers = Model {}, example_at: List<Int?> = [none, none]
+  for _ in 0..60 {
+    (which, pick) = (dice.below(2), dice.below(1000))
+    (tab, is_hers) = (tabs[which], example_at[which] is none)
+    match dice.below(20) {
+      0..=2 => {
+        visit(tab, pick % 4 + 1)
+        if is_hers { hers.at = pick % 4 } else { example_at[which] = pick % 4 }
+      }
+      3..=4 => {
+        tab.click(if is_hers { "See a worked example" } else { "Back to my round" })
+        example_at[which] = if is_hers { some(6) } else { none }
+      }
+      5 => {
+        tab.reload()
+        example_at[which] = none
+      }
+      6..=7 if is_hers and not hers.answers.is_empty() => {
+        tab.click("New round")
+        expect_saved(tab, hers)
+        match pick % 3 {
+          0 => tab.click("Cancel")
+          1 => tab.press("escape")
+          else => {
+            tab.click("Erase and start")
+            hers = Model {}
+          }
+        }
+      }
+      8..=10 => {
+        topics = tab.texts(css(".answered > span:first-child"))
+        if not topics.is_empty() { tab.click("Change {topics[pick % topics.size]}") }
+      }
+      else => if answer_open_question(tab, pick) is some(answer) and is_hers {
+        hers.answers[(hers.at, answer.question)] = answer
+      }
+    }
+
+    expect_saved(tab, hers)
+    for index, open in tabs {
+      expect open.texts(css(".field-form h2"))[0]
+        .starts_with("GP{(example_at[index] else hers.at) + 1} ")
+    }
+  }
+}
+
+test "an answer goes to the probe in sight, though another tab has just moved on and saved" {
+  tab = open_tab("/")
+  theirs = `{"round":{"typed":[{},{},{},{},{"access":"skipped"},{},{},{},{},{},{},{}]},"at":4}`
+  tab.store(:unsent, "probe-round", theirs, is_heard: false)
+  expect tab.texts(css(".field-form h2")) == ["GP1 at the main gate"]
+  tab.click("Yes, sample it")
+
+  var both = Model { at: 4 }
+  both.answers[(0, :access)] = :access(:sampled)
+  both.answers[(4, :access)] = :access(:skipped)
+  expect_saved(tab, both)
+}
+
+test "neither Escape nor a stray Enter says yes to erasing" {
+  tab = open_tab("/")
+  read_low(tab, "0.2")
+  tab.click("New round")
+  expect tab.is_visible("Erase and start")
+  tab.press(each("escape", "enter"))
+  expect not tab.is_visible("Erase and start") and tab.is_visible("GP1: Low")
+}
+
+test "the example offers no new round, even once it has been answered" {
+  tab = open_tab("/")
+  read_low(tab, "0.2")
+  expect tab.is_visible("New round")
+  tab.click("See a worked example")
+  enter(tab, "Methane", "0.2")
+  expect not tab.is_visible("New round")
+}
+
+test "she's told when an answer can't be saved" {
+  tab = open_tab("/")
+  tab.set_storage_full(true)
+  tab.click("Yes, sample it")
+  expect tab.has_text(role(:alert), "Your changes couldn't be saved on this device.")
+}
