@@ -94,6 +94,13 @@ pub fn discard_draft(probe: Probe, question: Question) {
   _ = @drafts.swap_remove((@is_example, probe, question))
 }
 
+// Her drafts go with their round, even if another tab erased it.
+task forget_old_drafts {
+  restart on @store.value.begun_on
+
+  @drafts.retain((key, _) => key.0)
+}
+
 pub fn open_example() {
   @example = Notebook { round: example_round(), at: example_probe }
 }
@@ -110,6 +117,5 @@ pub fn start_new_round() {
 fn erase() {
   proved require @example is none
 
-  @drafts.clear()
   @store.set(Notebook { round: Round() })
 }

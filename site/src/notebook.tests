@@ -133,3 +133,14 @@ test "she's told when an answer can't be saved" {
   tab.click("Yes, sample it")
   expect tab.has_text(role(:alert), "Your changes couldn't be saved on this device.")
 }
+
+test "a number that was half typed in an erased round doesn't turn up in the next" {
+  (first, second) = (open_tab("/"), open_tab("/"))
+  first.click("Yes, sample it")
+  first.type("Methane", "0.2")
+  eraser = each(first, second)
+  eraser.click("New round")
+  eraser.click("Erase and start")
+  first.click("Yes, sample it")
+  expect first.value("Methane") == ""
+}
