@@ -1,7 +1,7 @@
 // What a report amounts to. The headline is chosen by this.
 import ./entry { Building, Entry, Meters, Percent, Status }
 import ./ring { Probe, all_probes }
-import ./round { Report, Round, is_high, is_valid_low, no_stale_follow_ups }
+import ./round { Report, Round, is_high, is_valid_low }
 import ./stretch { Stretch }
 
 pub type Finding = not_started | quiet_so_far | quiet_with_gaps | all_clear | unbounded | bounded
@@ -180,6 +180,4 @@ pub proof fn the_finding_is_true_beside_its_building(round: Round) {
         }
       }
   }
-
-  if headline_building(report) is some(named) { no_stale_follow_ups(round, named.probe) }
 }

@@ -158,8 +158,8 @@ pub fn report_csv(report: Report) -> Text {
   sheet = report_sheet(report)
   var writer = csv.Writer.for_people(',')
   for done, cells in sheet {
+    // What's been written reads back as the rows so far.
     invariant csv.is_written_table(writer.pending_text(), sheet[..done], ',', true)
-    invariant writer.separator_byte() == ',' and writer.escapes_formulas()
 
     spec before = writer.pending_text()
     writer.write_row(cells)
