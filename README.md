@@ -21,22 +21,51 @@ A *valid low* reading is at or below the trigger, from a probe that was sampled 
 - **One probe can close both ends,** if the stretch takes in the other eleven. The headline then says "bounded only by" it.
 - **The headline names the nearest building at the open stretches,** and none if they have none with a distance. Once every stretch is bounded, it names the nearest of all. At equal distances, the lower probe number wins.
 - **The report has the same answers on a phone, on a wide screen, on paper and in the CSV.** From 340 pixels up, it never scrolls sideways. Where a screen has no room for the table, each probe is a card that labels its answers and leaves out the blank ones. Paper always gets the table.
+- **A half-typed number stays with its probe** until the page is reloaded, or the round is erased in any tab.
 
-These are proved, for any answers at all:
+## What's proved
 
-| Rule | In site/src |
+These hold for any answers at all. The files are in site/src.
+
+| The round | Where |
 |-|-|
 | A stretch is bounded exactly when valid low readings close both ends. | round.stet |
-| Every high reading is in a stretch, and each stretch runs as far as it can. | stretch.stet, round.stet |
+| Every high reading is in a stretch, each stretch runs as far as it can, and no two overlap. | stretch.stet, round.stet |
 | A flooded or skipped probe never counts as low. | entry.stet |
-| The report has exactly the answers that apply. It has a repeat or a building only where the reading is high. | round.stet |
+| Every probe is asked about access. A skipped one is asked why, and a sampled one its methane and its ground. A high one is asked for a repeat and a building, and a named building its distance. Once a probe is read, it's asked about water if it's high, a search has reached it, or it was found flooded. Nothing else is asked. | round.stet |
+| The report has exactly the answers to those questions. Every other answer is listed as set aside. | round.stet |
 | A correction erases no other answer, and changing it back restores the whole round. | round.stet |
 | The form suggests a routine probe only when the search has nothing left to ask. | route.stet |
-| When no probe is left to visit, every high reading has had its follow-ups, and every stretch is bounded or goes right round the site. | route.stet |
-| The finding is "bounded" exactly when there's a high reading and every stretch is bounded. It's "all clear" exactly when all twelve probes were read at or below the trigger and none was found flooded. | finding.stet |
-| The headline's building is chosen by the rule above. The finding, bounded or not, is true of the stretch beside that building. | finding.stet |
+| When no probe is left to visit, every question that applies is answered, and every stretch is bounded or goes right round the site. | route.stet |
+| A typed number is refused or read at its exact value, and never rounded. Every valid one is accepted when it's written as the form writes it, such as 0.4 or 25. | questions.stet |
 
-The rest is only tested: the words of the headline and the notes, the figures in them, what the drawings, the table and the CSV show, that the report fits the screen, which of several waiting probes comes first, reading typed numbers, saving, and the form's controls.
+| What a reader is told | Where |
+|-|-|
+| The headline says "is bounded" exactly when there's a high reading and every stretch is bounded. It gives the all-clear exactly when all twelve probes were read at or below the trigger and none was found flooded. | finding.stet, story.stet |
+| The headline's building is chosen by the rule above. The finding, bounded or not, is true of the stretch beside that building. | finding.stet |
+| A stretch's paragraph, its cells in the Stretch column and its bracket on the cutaway say "Bounded" if it is, and otherwise "Not bounded". | story.stet, report_rows.stet, unrolling.stet |
+| The paragraph ends by naming the probes that close the stretch, or just the ends that are open, or by saying that no probe is left. | story.stet |
+| The highest reading that the paragraph gives was taken in that stretch, and no reading or repeat there is higher. The drawings' figure for a high probe is the higher of its two. | finding.stet, story.stet, annotations.stet |
+| An end is closed exactly when it has a valid low reading, and otherwise open: in the Stretch column, the map's bars and notes, the lengths of fence, and the bracket. A bracket's ends are in their own probes' columns. | report_rows.stet, annotations.stet, unrolling.stet |
+| Each probe's row has its own figures and its answer about water. Its result is "High" or "Low and dry" exactly when it is, and never low if it was flooded or skipped. The CSV's text has all twelve rows, with each cell under its heading. | report_rows.stet |
+
+These cover every handler on the page, including any that's added later. They rest on Stet's model of a page, which is experimental.
+
+| What the page does | Where |
+|-|-|
+| Only `save` and `erase` write to the browser's storage, and neither runs while that tab has the worked example open. | app.stet, notebook.stet |
+| `erase` runs only after she has said yes in a dialog. | app.stet |
+| An answer goes to the probe that the form's heading was drawn for, and changes no other answer. Moving to a probe changes none. | app.stet, notebook.stet |
+
+## What's only tested
+
+- **What's drawn.** The proofs stop at the words and values that the views are given. whole_page.tests reads back the paragraphs, the table, the downloaded file, the map and the cutaway on generated rounds, and compares them with a plain walk round the fence. No test looks at colors or dashes.
+- **Saving.** No claim says that an answer does get saved, or looks at what `save` and `erase` hand to the browser. Nor does one follow a number from its field to the notebook. notebook.tests compares what's stored with a plain list, while two tabs take turns.
+- **Other spellings of a number,** such as "0,4" and ".4 %". That they're accepted is tested for every reading from 0 to 100%.
+- **The rest of the words and figures,** such as the probes, the building and the counts as the headline words them, a paragraph's building and length of fence, the cross-section, and the dialog's question.
+- That the report fits the screen, which of several waiting probes comes first, and the form's controls.
+
+One thing is checked at run time: a stretch that a view asks to have described is one of its report's. The claims are about calls that return, so that the page doesn't panic is only tested.
 
 ## How it's built
 
