@@ -1,6 +1,7 @@
 // A draft is a number that she has typed and not yet recorded.
-import test_tabs { open_tab }
-import ./steps { enter }
+import random
+import test_tabs { BrowserTab, css, open_tab }
+import ./steps { enter, read_high, visit }
 
 with test_tabs
 
@@ -32,4 +33,83 @@ test "a draft doesn't stand in for the reading that another tab has since record
   enter(second, "Methane", "9")
   first.click("Change Methane")
   expect first.value("Methane") == "9.0"
+}
+
+// What belongs in each number's field, by its probe's number and its label.
+data Fields { recorded: Map<(Int, Text), Text>, drafts: Map<(Int, Text), Text>, at: Int }
+
+// GP1 has every number to correct, and GP2 is waiting for its first.
+fn begin_round(tab: BrowserTab) -> Fields {
+  read_high(tab, "60", "70", meters_to_home: "1")
+  visit(tab, 2)
+  tab.click("Yes, sample it")
+
+  var fields = Fields { recorded: Map(), drafts: Map(), at: 2 }
+  for (label, text) in [("Methane", "60.0"), ("Repeat", "70.0"), ("Distance", "1")] {
+    fields.recorded[(1, label)] = text
+  }
+
+  fields
+}
+
+fn open_field(tab: BrowserTab) -> Text? {
+  if tab.count(css("input")) == 0 { return none }
+  tab.attribute(css("input"), "aria-label")
+}
+
+fn expect_shown(tab: BrowserTab, fields: Fields) {
+  label = open_field(tab) else return
+  key = (fields.at, label)
+  expect tab.value(label) == (fields.drafts.get(key) else fields.recorded.get(key) else "")
+}
+
+test "in every tab, a field has what was last typed there, until she records it or gives it up" {
+  set_time_limit(120s)
+  var dice = random.new(each(1, 2, 3, 4))
+  tabs = [open_tab("/"), open_tab("/")]
+  var fields = begin_round(tabs[0])
+  for _ in 0..60 {
+    (tab, pick) = (tabs[dice.below(2)], 2 + dice.below(49))
+    field = open_field(tab)
+    keep = css(".question .link")
+    match dice.below(24) {
+      0..=6 => if field is some(label) {
+        text = if label == "Distance" { "{pick}" } else { "{pick}.5" }
+        tab.type(label, text)
+        fields.drafts[(fields.at, label)] = text
+      }
+      7..=8 => if field is some(label)
+          and fields.drafts.swap_remove((fields.at, label)) is some(text) {
+        tab.click("Record")
+        fields.recorded[(fields.at, label)] = text
+      }
+      9..=10 => if tab.count(keep) == 1 {
+        tab.click(keep)
+        if field is some(label) { _ = fields.drafts.swap_remove((fields.at, label)) }
+      }
+      11..=16 => if tab.count(keep) == 0 {
+        topics = tab.texts(css(".answered > span:first-child"))
+        tab.click("Change {topics[pick % topics.size]}")
+      }
+      17..=20 => {
+        fields.at = 3 - fields.at
+        visit(tab, fields.at)
+      }
+      21 => tab.reload()
+      22 => {
+        tab.click("See a worked example")
+        visit(tab, fields.at)
+        tab.click("Change Methane")
+        tab.type("Methane", "99")
+        tab.click("Back to my round")
+      }
+      else => {
+        tab.click("New round")
+        tab.click("Erase and start")
+        fields = begin_round(tab)
+      }
+    }
+
+    for open in tabs { expect_shown(open, fields) }
+  }
 }
