@@ -8,15 +8,27 @@ import ./example { example_probe, example_round }
 import ./ring { Probe }
 import ./round { Round, with_answer }
 
-data Notebook { round: Round, at: Probe = 0, begun_on: time.Date? = none }
+data Notebook {
+  round: Round,
+  at: Probe = 0,
+  begun_on: time.Date? = none,
+  // Numbers that were typed and not yet recorded.
+  drafts: Map<(Probe, Question), Text> = Map(),
+}
+
 Notebook is Json
 
 // All that can happen to a notebook, short of erasing it.
-pub type Step = go_to(Probe) | record(probe: Probe, answer: Answer, today: time.Date?)
+pub type Step =
+  | go_to(Probe)
+  | draft(probe: Probe, question: Question, text: Text?)
+  | record(probe: Probe, answer: Answer, today: time.Date?)
 
+// This leaves the drafts to `draft_after_step`.
 spec fn after_step(notebook: Notebook, step: Step) -> Notebook {
   match step {
     :go_to(probe) => Notebook { ..notebook, at: probe }
+    :draft(_, _, _) => notebook
     :record(probe, answer, today) => Notebook {
       ..notebook,
       round: with_answer(notebook.round, probe, answer),
@@ -25,12 +37,25 @@ spec fn after_step(notebook: Notebook, step: Step) -> Notebook {
   }
 }
 
+// A draft lasts until its own question is typed in, given up or answered.
+spec fn draft_after_step(notebook: Notebook, step: Step, key: (Probe, Question)) -> Text? {
+  match step {
+    :draft(probe, question, text) if key == (probe, question) => text
+    :record(probe, answer, _) if key == (probe, answer.question) => none
+    else => notebook.drafts.get(key)
+  }
+}
+
 fn Notebook.apply(edit self, step: Step) {
-  claim self == after_step(old self, step)
+  claim self == Notebook { ..after_step(old self, step), drafts: @drafts }
+  claim every key: (Probe, Question) { @drafts.get(key) == draft_after_step(old self, step, key) }
 
   match step {
     :go_to(probe) => @at = probe
+    :draft(probe, question, some(text)) => @drafts[(probe, question)] = text
+    :draft(probe, question, none) => _ = @drafts.swap_remove((probe, question))
     :record(probe, answer, today) => {
+      _ = @drafts.swap_remove((probe, answer.question))
       @round.record(probe, answer)
       if @begun_on is none { @begun_on = today }
     }
@@ -41,10 +66,6 @@ live store = storage.slot("probe-round", Notebook { round: Round() }, area: :uns
 
 // While the example is open, it stands in for her own round, and nothing is saved.
 var example: Notebook? = none
-
-// Numbers that were typed and not yet recorded, so that a look at another probe doesn't lose them.
-// The Bool says whether one was typed in the example.
-var drafts = Map<(Bool, Probe, Question), Text>()
 
 live open_notebook = @example else @store.value
 
@@ -78,37 +99,24 @@ fn save(step: Step) {
 pub fn go_to(probe: Probe) { change(:go_to(probe)) }
 
 pub fn record(probe: Probe, answer: Answer) {
-  discard_draft(probe, answer.question)
   change(:record(probe, answer, locale.local_date(Clock.now())))
 }
 
 pub fn draft(probe: Probe, question: Question) -> Text? {
-  @drafts.get((@is_example, probe, question))
+  @open_notebook.drafts.get((probe, question))
 }
 
 pub fn set_draft(probe: Probe, question: Question, text: Str) {
-  @drafts[(@is_example, probe, question)] = text
+  change(:draft(probe, question, Text(text)))
 }
 
-pub fn discard_draft(probe: Probe, question: Question) {
-  _ = @drafts.swap_remove((@is_example, probe, question))
-}
-
-// Her drafts go with their round, even if another tab erased it.
-task forget_old_drafts {
-  restart on @store.value.begun_on
-
-  @drafts.retain((key, _) => key.0)
-}
+pub fn discard_draft(probe: Probe, question: Question) { change(:draft(probe, question, none)) }
 
 pub fn open_example() {
   @example = Notebook { round: example_round(), at: example_probe }
 }
 
-pub fn close_example() {
-  @example = none
-  @drafts.retain((key, _) => not key.0)
-}
+pub fn close_example() { @example = none }
 
 pub fn start_new_round() {
   if @example is none { erase() }
