@@ -1,7 +1,7 @@
 // A draft is a number that she has typed and not yet recorded.
 import random
 import test_tabs { BrowserTab, css, open_tab }
-import ./steps { enter, read_high, visit }
+import ./steps { correct_methane, enter, read_high, read_low, skip, visit }
 
 with test_tabs
 
@@ -33,6 +33,52 @@ test "a draft doesn't stand in for the reading that another tab has since record
   enter(second, "Methane", "9")
   first.click("Change Methane")
   expect first.value("Methane") == "9.0"
+}
+
+fn begin_correction() -> BrowserTab {
+  tab = open_tab("/")
+  read_low(tab, "0.4")
+  tab.click("Change Methane")
+  tab.type("Methane", "4.0")
+  tab
+}
+
+test "a half-typed correction is still open after a look at another probe" {
+  tab = begin_correction()
+  visit(tab, 2)
+  visit(tab, 1)
+  expect open_field(tab) == "Methane" and tab.value("Methane") == "4.0"
+}
+
+test "a half-typed correction comes back after another answer has been corrected" {
+  tab = begin_correction()
+  tab.click("Change Ground")
+  tab.click("Dead grass")
+  expect open_field(tab) == "Methane" and tab.value("Methane") == "4.0"
+}
+
+test "the form sends her back to a half-typed correction before it ends the round" {
+  tab = begin_correction()
+  for number in 2..=12 {
+    visit(tab, number)
+    skip(tab)
+  }
+
+  expect tab.texts(css(".next-stop p")) == ["Questions are still waiting at GP1, at the main gate."]
+  tab.click("Go to GP1")
+  tab.click("Keep “0.4%”")
+  expect tab.is_visible("The round is complete. No probe has a question waiting.")
+}
+
+test "a draft holds nothing up while its question doesn't apply, and is back when it does" {
+  tab = open_tab("/")
+  read_high(tab, "4.2", "4.0")
+  tab.click("Change Repeat")
+  tab.type("Repeat", "5")
+  correct_methane(tab, "0.4")
+  expect tab.is_visible("GP1: Low") and tab.is_visible("Go to GP2")
+  correct_methane(tab, "4.2")
+  expect open_field(tab) == "Repeat" and tab.value("Repeat") == "5"
 }
 
 // What belongs in each number's field, by its probe's number and its label.
