@@ -104,6 +104,12 @@ fn open_field(tab: BrowserTab) -> Text? {
 }
 
 fn expect_shown(tab: BrowserTab, fields: Fields) {
+  // A probe with a draft never looks finished.
+  for (number, _) in fields.drafts.keys() {
+    expect tab.name_of(css(".strip button:nth-child({number})")).ends_with("questions waiting")
+    if number == fields.at { expect tab.count(css(".question")) == 1 }
+  }
+
   label = open_field(tab) else return
   key = (fields.at, label)
   expect tab.value(label) == (fields.drafts.get(key) else fields.recorded.get(key) else "")
@@ -133,9 +139,9 @@ test "in every tab, a field has what was last typed there, until she records it 
         tab.click(keep)
         if field is some(label) { _ = fields.drafts.swap_remove((fields.at, label)) }
       }
-      11..=16 => if tab.count(keep) == 0 {
+      11..=16 => {
         topics = tab.texts(css(".answered > span:first-child"))
-        tab.click("Change {topics[pick % topics.size]}")
+        if not topics.is_empty() { tab.click("Change {topics[pick % topics.size]}") }
       }
       17..=20 => {
         fields.at = 3 - fields.at
