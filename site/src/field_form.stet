@@ -5,7 +5,7 @@ import ./landfill { place }
 import ./notebook
 import ./question_card { QuestionCard }
 import ./questions { answer_text, status_text, topic }
-import ./ring { Probe, label, probe_count }
+import ./ring { Probe, all_probes, label, probe_count }
 import ./route
 
 pub fn open_probe(probe: Probe) {
@@ -24,8 +24,9 @@ view ProbeStrip() {
   <nav class="strip" aria-label="Probes">
     for probe in 0..probe_count {
       status = notebook.report.status(probe)
-      is_due = not route.is_finished(notebook.report, probe)
-        and (status != :unread or notebook.report.is_traced(probe))
+      is_due = notebook.has_draft(probe)
+        or (not route.is_finished(notebook.report, probe)
+          and (status != :unread or notebook.report.is_traced(probe)))
       <button
         type="button"
         class="plain"
@@ -51,11 +52,10 @@ view ProbeSheet(probe: Probe) {
   live open_question = if @changing is some(question) and @asked.has(question) {
     some(question)
   } else {
-    route.next_question(notebook.report, probe)
+    notebook.drafted_question(probe) else route.next_question(notebook.report, probe)
   }
 
   fn change(question: Question?) {
-    if @changing is some(abandoned) { notebook.discard_draft(probe, abandoned) }
     @changing = question
     Window.focus("next-step")
   }
@@ -74,7 +74,10 @@ view ProbeSheet(probe: Probe) {
               notebook.record(probe, value)
               change(none)
             }
-            on.keep={change(none)}
+            on.keep={
+              notebook.discard_draft(probe, question)
+              change(none)
+            }
           />
         } else if given is some(answer) {
           <button
@@ -120,7 +123,7 @@ view SetAside(answers: [Answer]) {
 }
 
 view NextStop(from: Probe) {
-  stop = route.next_stop(notebook.report, from)
+  stop = route.next_stop(notebook.report, from) else all_probes.first_where(notebook.has_draft)
 
   if stop is some(probe) {
     is_search = notebook.report.is_traced(probe)

@@ -106,6 +106,15 @@ pub fn draft(probe: Probe, question: Question) -> Text? {
   @open_notebook.drafts.get((probe, question))
 }
 
+// The first question that applies at this probe and has a draft.
+pub fn drafted_question(probe: Probe) -> Question? {
+  Question.all.first_where(
+    question => @report.asks(probe, question) and draft(probe, question) is not none
+  )
+}
+
+pub fn has_draft(probe: Probe) -> Bool { drafted_question(probe) is not none }
+
 pub fn set_draft(probe: Probe, question: Question, text: Str) {
   change(:draft(probe, question, Text(text)))
 }
