@@ -134,6 +134,24 @@ test "she's told when an answer can't be saved" {
   expect tab.has_text(role(:alert), "Your changes couldn't be saved on this device.")
 }
 
+test "she's still warned that answers aren't being saved, after she has dismissed the notice" {
+  tab = open_tab("/")
+  tab.set_storage_full(true)
+  tab.click("Yes, sample it")
+  tab.click("Dismiss")
+  enter(tab, "Methane", "4.2")
+  expect tab.texts(role(:alert)).any(text => text.contains("Download or print the report"))
+}
+
+test "she's told when her saved round can't be read" {
+  tab = open_tab("/")
+  read_low(tab, "0.2")
+  saved = tab.stored(:unsent, "probe-round") else panic("an answer is saved")
+  tab.store(:unsent, "probe-round", saved.replace("healthy", "boggy"))
+  tab.reload()
+  expect tab.texts(role(:alert)).any(text => text.contains("can't be read"))
+}
+
 test "a number that was half typed in an erased round doesn't turn up in the next" {
   (first, second) = (open_tab("/"), open_tab("/"))
   first.click("Yes, sample it")
