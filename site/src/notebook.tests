@@ -96,6 +96,51 @@ test "two tabs, the example and new rounds leave saved just what a plain list ha
   }
 }
 
+// This is none if what's stored can't be read.
+fn saved_answers(tab: BrowserTab) -> Map<(Int, Question), Answer>? {
+  var answers = Map<(Int, Question), Answer>()
+  text = tab.stored(:unsent, "probe-round") else return answers
+  for probe, entry in (try json.try_decode<Notebook>(text)).round.typed {
+    for question in Question.all {
+      if entry.answer(question) is some(answer) { answers[(probe, question)] = answer }
+    }
+  }
+
+  answers
+}
+
+test "the page has a warning exactly while what's stored isn't what it shows" {
+  set_time_limit(120s)
+  var dice = random.new(each(1, 2, 3))
+  tab = open_tab("/")
+  var shown = Map<(Int, Question), Answer>()
+  for probe in 0..12 {
+    match dice.below(6) {
+      0 => {
+        tab.reload()
+        shown = saved_answers(tab) else Map()
+      }
+      1 => if tab.stored(:unsent, "probe-round") is some(text) {
+        tab.store(:unsent, "probe-round", text[..text.size / 2])
+        tab.reload()
+        shown = Map()
+      }
+      else => {}
+    }
+
+    expect (tab.texts(role(:alert)).join("") == "") == (saved_answers(tab) == shown)
+
+    tab.set_storage_full(dice.below(2) == 0)
+    visit(tab, probe + 1)
+    for _ in 0..2 {
+      answer = answer_open_question(tab, dice.below(1000)) else panic("a probe has two questions")
+      shown[(probe, answer.question)] = answer
+      if tab.is_visible("Dismiss") { tab.click("Dismiss") }
+      expect (tab.texts(role(:alert)).join("") == "") == (saved_answers(tab) == shown)
+    }
+  }
+}
+
 test "an answer goes to the probe in sight, though another tab has just moved on and saved" {
   tab = open_tab("/")
   theirs = `{"round":{"typed":[{},{},{},{},{"access":"skipped"},{},{},{},{},{},{},{}]},"at":4}`
