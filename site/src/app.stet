@@ -32,6 +32,16 @@ view Page() {
         <b>"This is a worked example, and nothing in it is saved."</b>
         " Give GP7 a low reading to close the stretch, or a high one to go on."
       </p>
+    } else if notebook.is_unsaved {
+      <p class="storage-warning screen-only" role="alert">
+        <b>"This browser isn't saving your answers."</b>
+        " Download or print the report before you leave the page."
+      </p>
+    } else if notebook.is_unreadable {
+      <p class="storage-warning screen-only" role="alert">
+        <b>"The round that's saved in this browser can't be read."</b>
+        " If you use the form, a new round takes its place."
+      </p>
     }
     <main>
       // The key stops a correction that was begun in one round from carrying over to another.

@@ -73,6 +73,10 @@ pub live is_example = @example is not none
 pub live current_round = @open_notebook.round
 pub live report = @current_round.report()
 
+// While either of these is true, her round as the page has it isn't what's saved.
+pub live is_unsaved = @store.has_failed
+pub live is_unreadable = @store.is_unreadable
+
 // This is none until the first answer.
 pub live begun_on = @open_notebook.begun_on
 
