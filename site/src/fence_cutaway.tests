@@ -1,4 +1,4 @@
-import test_tabs { css, open_tab }
+import test_tabs { css, open_tab, wait }
 import ./steps { read_high, read_low }
 
 with test_tabs
@@ -29,4 +29,13 @@ test "a stretch across the first probe is drawn in one piece, with each end as i
   read_low(tab, "0", water: "Dry")
   expect tab.texts(css(".bracket")) == ["Bounded, 290 m"]
   expect tab.count(css(".bracket .closed")) == 2
+}
+
+test "a cutaway that she has zoomed in on is still printed with its verdict" {
+  tab = open_tab("/")
+  tab.click("See a worked example")
+  tab.click("Zoom in")
+  wait(1s)
+  tab.set_printing(true)
+  expect tab.bounding_box(css(".bracket text")).overlaps(tab.bounding_box(css(".viewer")))
 }
