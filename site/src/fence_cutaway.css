@@ -21,3 +21,8 @@ text { text-anchor: middle }
 @container (width < 46rem) {
   svg { font-size: 18px }
 }
+
+/* Paper can't be panned, so it gets the whole fence. The zoom is an inline style. */
+@media print {
+  .viewer :global(.zoomable-picture) { scale: none !important; translate: none !important; transition: none !important }
+}
