@@ -38,6 +38,15 @@ test "the form sends her outward, past flooded and skipped probes, until both si
   expect tab.is_visible("Next on the round is GP4, halfway down Orchard Road.")
 }
 
+test "once she has closed one side, the form doesn't tell her that it has no edge" {
+  tab = open_tab("/")
+  read_high(tab, "4.2", "4.0")
+  tab.click("Go to GP12")
+  read_low(tab, "0", water: "Dry")
+  expect tab.texts(css(".next-stop p"))
+    == ["Work outward to GP2, at the Kiln Lane corner. The gas has no known edge on that side."]
+}
+
 test "a neighbor that was read earlier has to be checked for water" {
   tab = open_tab("/")
   read_low(tab, "0.2")
