@@ -71,3 +71,11 @@ test "each button gives the answer that it names" {
     ("Cracked soil", :ground(:cracked)),
   ]
 }
+
+// They don't know where she's standing, so all that they say has to be about where she's going.
+test "directions begin with the probe to go to, and say nothing of the place that she's at" {
+  probe = each(0..12)
+  said = directions(probe, each(Status.all), each(true, false))
+  expect said.cut('.').0.ends_with(" GP{probe + 1}, {place(probe)}")
+  expect not said.contains(" this ") and not said.contains(" here")
+}
