@@ -27,7 +27,7 @@ test "the form sends her outward, past flooded and skipped probes, until both si
   tab.click("Go to GP12")
   read_low(tab, "0", water: "Flooded")
   expect tab.is_visible(
-    "The gas has no known edge on this side. Work outward to GP11, at the top of Hag Wood."
+    "Work outward to GP11, at the top of Hag Wood. The gas has no known edge on that side."
   )
   tab.click("Go to GP11")
   read_low(tab, "0.2", water: "Dry")

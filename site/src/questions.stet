@@ -157,10 +157,10 @@ pub fn complaint(question: Question) -> Text {
 pub fn directions(probe: Probe, status: Status, is_traced: Bool) -> Text {
   name = "{label(probe)}, {place(probe)}"
   match (status, is_traced) {
-    (:unread, true) => "The gas has no known edge on this side. Work outward to {name}."
+    (:unread, true) => "Work outward to {name}. The gas has no known edge on that side."
     (:unread, false) => "Next on the round is {name}."
     (:unchecked, true) =>
-      "Go back to {name}. Its low reading can close this side only if the probe is dry."
+      "Go back to {name}. Its low reading can close that side only if the probe is dry."
     else => "Questions are still waiting at {name}."
   }
 }
