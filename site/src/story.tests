@@ -83,6 +83,42 @@ test "the headline's words agree with a walk round the fence" (stops: [Stop; 12]
   ) == not open.is_empty()
 }
 
+// The probes that a paragraph names in the sentence that has these words, in order of number.
+fn named_with(words: Str, paragraph: Str) -> List<Int> {
+  sentence = paragraph.split_text(". ").list().first_where(it => it.contains(words)) else ""
+  numbers = sentence.split_text("GP").list()[1..]
+  all_probes
+    .filter(probe => numbers.any(it => it.replace(",", " ").cut(' ').0 == "{probe + 1}"))
+    .map(probe => Int(probe))
+}
+
+test "a paragraph has its own stretch's probes and building, and no other's" (stops: [Stop; 12]) {
+  sketch = stops.map(stop => stop.spot.letter).join("")
+  var round = sketched(sketch)
+  for probe, stop in stops {
+    round.record(probe, :building(stop.building))
+    if stop.meters is some(meters) { round.record(probe, :distance(meters)) }
+  }
+
+  report = round.report()
+  for stretch in report.stretches {
+    said = stretch_summary(report, stretch)
+    own = List.filled_by(12, probe => probe).filter(probe => stretch.has(probe))
+    for (words, letter) in [("read above", "H"), ("flooded", "F"), ("skipped", "S")] {
+      expect named_with(words, said) == own.filter(probe => stops[probe].spot.letter == letter)
+    }
+
+    built = own.filter(probe => sketch[probe] == 'H' and stops[probe].building != :nothing)
+    nearest = built.filter_map(probe => stops[probe].meters).min()
+    expect said.contains(" stands ") == (nearest is not none)
+    meters = nearest else continue
+    expect built.any(
+      probe => stops[probe].meters == meters
+        and said.contains("A {stops[probe].building.name} stands {meters} m from GP{probe + 1}.")
+    )
+  }
+}
+
 test "a tie goes to GP1 in a stretch that runs on from GP12" {
   var round = sketched(each("HL.........H", "HL........LH"))
   for (probe, building) in [(11, Building.school), (0, Building.home)] {
