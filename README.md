@@ -11,6 +11,18 @@ It's written in Stet, whose pages are experimental. It has no server, and has be
     stet test           # runs the tests, a few of them in Chromium
     stet release        # writes the site to site/dist
 
+## Questions for the owner
+
+The spec leaves these open. **The first three can make a report mislead, so a release should wait for their answers.**
+
+1. **Should a high reading stay in the report if she then has to leave the probe?** After 40%, the only way to be let off its follow-ups is to change Access to "Skipped: unsafe to reach". That sets the 40% aside, and the headline says "No high methane so far". The alternative is a "Couldn't finish" answer that keeps the reading.
+2. **Should she be able to report a flood without being asked?** Outside a search she can't, so a probe that she can see is flooded shows as "Low", and counts toward the all-clear unless she skips it. The alternative is an optional Water answer at every probe.
+3. **How long does a low reading stay valid?** For ever, now. Last month's lows bound today's high reading once she finds them dry, and the report bears only the round's first date. The alternative is to offer a new round on a new day.
+4. **Should each tab have its own current probe?** They share one, so a look at GP7 in one tab moves the form in the other, and only its heading and row of probes say so.
+5. **Should the map say that its buildings aren't to scale?** They're drawn clear of the marker, so by the scale bar a home at 25 m is 65 m away. Its note gives the true distance.
+6. **Should the page open with no signal?** It works once it's loaded, but a reload out of range fails until the signal is back. The round is kept.
+7. **Should "1e1" and "5.000" be refused?** They're read as 10% and 5%, though the first may be a slip, and the second parts per million. "5,000" is refused.
+
 ## The rules
 
 A *valid low* reading is at or below the trigger, from a probe that was sampled and found dry. A *stretch* is an unbroken run of high, flooded and skipped probes with a high one among them. It can run from GP12 on to GP1.
@@ -27,13 +39,13 @@ A *valid low* reading is at or below the trigger, from a probe that was sampled 
 
 ## What's proved
 
-These hold for any answers at all. The files are in site/src.
+These hold for any answers at all. They're about recorded answers, and a *high reading* is a first reading above the trigger, at a probe that's still marked as sampled. The files are in site/src.
 
 | The round | Where |
 |-|-|
 | A stretch is bounded exactly when valid low readings close both ends. | round.stet |
 | Every high reading is in a stretch, each stretch runs as far as it can, and no two overlap. | stretch.stet, round.stet |
-| A flooded or skipped probe never counts as low. | entry.stet |
+| A probe that was skipped, or found flooded, never counts as low. | entry.stet |
 | Every probe is asked about access. A skipped one is asked why, and a sampled one its methane and its ground. A high one is asked for a repeat and a building, and a named building its distance. Once a probe is read, it's asked about water if it's high, a search has reached it, or it was found flooded. Nothing else is asked. | round.stet |
 | The report has exactly the answers to those questions. Every other answer is listed as set aside. | round.stet |
 | A correction erases no other answer, and changing it back restores the whole round. | round.stet |
@@ -57,15 +69,17 @@ These cover every handler on the page, including any that's added later. They re
 |-|-|
 | Only `save` and `erase` write to the browser's storage, and neither runs while that tab has the worked example open. | app.stet, notebook.stet |
 | `erase` runs only after she has said yes in a dialog. | app.stet |
-| An answer goes to the probe that the form's heading was drawn for, and changes no other answer. Moving to a probe changes none. | app.stet, notebook.stet |
+| An answer goes to the probe that the form's heading was drawn for, and changes no other answer. Moving to a probe or typing in a field changes none. | app.stet, notebook.stet |
+| Of the steps that a notebook takes, only typing in, giving up or answering its own question changes a half-typed number. | notebook.stet |
 
 ## What's only tested
 
 - **What's drawn.** The proofs stop at the words and values that the views are given. whole_page.tests reads back the paragraphs, the table, the downloaded file, the map and the cutaway on generated rounds, and compares them with a plain walk round the fence. No test looks at colors or dashes.
-- **Saving.** No claim says that an answer does get saved, or looks at what `save` and `erase` hand to the browser. Nor does one follow a number from its field to the notebook. notebook.tests compares what's stored with a plain list, while two tabs take turns.
+- **Saving.** No claim says that an answer does get saved, or looks at what `save` and `erase` hand to the browser. Nor does one follow a number from its field to the notebook. notebook.tests compares what's stored with a plain list, while two tabs take turns, and checks the warning while storage fails.
+- **Half-typed numbers on the form.** That one is shown again, and marks its probe, is tested in drafts.tests, as is the way back to it at the round's end.
 - **Other spellings of a number,** such as "0,4" and ".4 %". That they're accepted is tested for every reading from 0 to 100%.
-- **The rest of the words and figures,** such as the probes, the building and the counts as the headline words them, a paragraph's building and length of fence, the cross-section, and the dialog's question.
-- That the report fits the screen, which of several waiting probes comes first, and the form's controls.
+- **The rest of the words and figures,** such as the probes, the building and the counts as the headline words them, a paragraph's lists of probes, its building and its length of fence, the words for a row's building and ground, the directions, the cross-section, and the dialog's question.
+- That the report fits the screen, what's printed, which of several waiting probes comes first, and the form's controls.
 
 One thing is checked at run time: a stretch that a view asks to have described is one of its report's. The claims are about calls that return, so that the page doesn't panic is only tested.
 
