@@ -69,7 +69,7 @@ These cover every handler on the page, including any that's added later. They re
 |-|-|
 | Only `save` and `erase` write to the browser's storage, and neither runs while that tab has the worked example open. | app.stet, notebook.stet |
 | `erase` runs only after she has said yes in a dialog. | app.stet |
-| An answer goes to the probe that the form's heading was drawn for, and changes no other answer. Moving to a probe or typing in a field changes none. | app.stet, notebook.stet |
+| An answer goes to the probe that the form's heading was drawn for, and changes no other answer. The notebook's other steps, for a move and a half-typed number, change none. | app.stet, notebook.stet |
 | Of the steps that a notebook takes, only typing in, giving up or answering its own question changes a half-typed number. | notebook.stet |
 
 ## What's only tested
