@@ -11,31 +11,29 @@ It's written in Stet, whose pages are experimental. It has no server, and has be
     stet test           # runs the tests, a few of them in Chromium
     stet release        # writes the site to site/dist
 
-## Questions for the owner
-
-The spec leaves these open. **The first three can make a report mislead, so a release should wait for their answers.**
-
-1. **Should a high reading stay in the report if she then has to leave the probe?** After 40%, the only way to be let off its follow-ups is to change Access to "Skipped: unsafe to reach". That sets the 40% aside, and the headline says "No high methane so far". The alternative is a "Couldn't finish" answer that keeps the reading.
-2. **Should she be able to report a flood without being asked?** Outside a search she can't, so a probe that she can see is flooded shows as "Low", and counts toward the all-clear unless she skips it. The alternative is an optional Water answer at every probe.
-3. **How long does a low reading stay valid?** For ever, now. Last month's lows bound today's high reading once she finds them dry, and the report bears only the round's first date. The alternative is to offer a new round on a new day.
-4. **Should each tab have its own current probe?** They share one, so a look at GP7 in one tab moves the form in the other, and only its heading and row of probes say so.
-5. **Should the map say that its buildings aren't to scale?** They're drawn clear of the marker, so by the scale bar a home at 25 m is 65 m away. Its note gives the true distance.
-6. **Should the page open with no signal?** It works once it's loaded, but a reload out of range fails until the signal is back. The round is kept.
-7. **Should "1e1" and "5.000" be refused?** They're read as 10% and 5%, though the first may be a slip, and the second parts per million. "5,000" is refused.
-
 ## The rules
 
 A *valid low* reading is at or below the trigger, from a probe that was sampled and found dry. A *stretch* is an unbroken run of high, flooded and skipped probes with a high one among them. It can run from GP12 on to GP1.
 
 - **A flood still applies once the high reading that led to it is corrected.** A "Dry" answer is dropped, but "Flooded" stays in the report, or the probe would look low.
 - **Neither a low repeat nor water cancels a high reading.** The probe stays high, and the drawings show the higher of its readings. Correcting the first reading does drop the repeat, with a warning if that was high.
-- **A low probe is checked for water only when a search reaches it.** The rest show as "Low", and close nothing.
+- **She can leave a high probe that has a question waiting,** by **I had to leave**. Nothing more is asked there until she presses **Carry on here**. It counts as finished, its result is "High: left unfinished", and its stretch's paragraph says so. Leaving takes no answer out of the report, and changes no stretch, verdict or headline.
+- **Leaving is a follow-up.** It's set aside by a correction after which the probe isn't high, or lacks no answer. Changing back restores it.
+- **Skipping a probe that read high is a correction,** since she may have had the wrong probe. The form warns that the reading is being left out, and says how to keep it.
+- **A low probe is asked about water only when a search reaches it.** The rest show as "Low", and close nothing. They offer **It's flooded**, which is optional. At any probe, Flooded can be changed to **Not checked**, which counts as no answer.
 - **One probe can close both ends,** if the stretch takes in the other eleven. The headline then says "bounded only by" it.
 - **The headline names the nearest building at the open stretches,** and none if they have none with a distance. Once every stretch is bounded, it names the nearest of all. At equal distances, the lower probe number wins.
 - **The report has the same answers on a phone, on a wide screen, on paper and in the CSV.** From 340 pixels up, it never scrolls sideways. Where a screen has no room for the table, each probe is a card that labels its answers and leaves out the blank ones. Paper always gets the table, and the whole cutaway however it's zoomed.
 - **A half-typed number stays with its probe** while she looks at another. It's saved and erased with its round, so it outlasts a reload and is the same in every tab.
 - **A half-typed correction stays open until she records it or keeps the old answer.** Its probe is marked, and the form sends her back there before it ends the round. The explainer and the report go by recorded answers alone.
 - **A warning stays above the form** while the browser won't save her round, or has one that can't be read.
+- **A round that was begun on an earlier day has a notice above the form,** which gives that date and offers a new round. She may carry on.
+
+## Limits
+
+- **Readings never expire.** Last month's lows can bound today's high reading.
+- **Tabs share the current probe,** so a look at GP7 in one moves the form in the others.
+- **A reload needs a signal.** The page works without one once it's loaded, and the round is kept either way.
 
 ## What's proved
 
