@@ -30,9 +30,15 @@ pub table Answer     | question: Question {
   methane(Percent)   | :methane
   repeat(Percent)    | :repeat
   water(Water)       | :water
+  not_checked        | :water
   building(Building) | :building
   distance(Meters)   | :distance
   ground(Ground)     | :ground
+}
+
+// What its question is left with. This is none for an answer that only takes another back.
+pub spec fn Answer.kept(self) -> Answer? {
+  if self == :not_checked { none } else { some(self) }
 }
 
 // A reading at or below the trigger is `unchecked` until the probe is known to be dry. Only then is
@@ -71,8 +77,12 @@ pub fn Entry.record(edit self, answer: Answer) {
   // A correction replaces one answer and erases no other.
   claim every question: Question {
     @answer(question)
-      == if question == answer.question { some(answer) } else { (old self).answer(question) }
+      == if question == answer.question { answer.kept() } else { (old self).answer(question) }
   }
+
+  // A probe is dry only if that's the last thing that she said about its water.
+  claim (@water == :dry)
+    == if answer.question == :water { answer == :water(:dry) } else { old @water == :dry }
 
   // These two have the same type, so nothing else stops one from being kept as the other.
   claim if answer is :methane(percent) { @methane == percent }
@@ -84,6 +94,7 @@ pub fn Entry.record(edit self, answer: Answer) {
     :methane(percent) => @methane = percent
     :repeat(percent) => @repeat = percent
     :water(water) => @water = water
+    :not_checked => @water = none
     :building(building) => @building = building
     :distance(meters) => @distance = meters
     :ground(ground) => @ground = ground

@@ -97,6 +97,13 @@ view ProbeSheet(probe: Probe) {
       </li>
     }
   </ol>
+  <Offers
+    probe={probe}
+    on.answer={
+      notebook.record(probe, value)
+      change(none)
+    }
+  />
   if notebook.report.status(probe) == :flooded and not notebook.report.is_traced(probe) {
     <p class="still-flooded">
       "The flood stays in the report, since a flooded probe never counts as low."
@@ -104,6 +111,15 @@ view ProbeSheet(probe: Probe) {
   }
   <SetAside answers={notebook.current_round.set_aside(probe, notebook.report)}/>
   if @open_question is none { <NextStop from={probe}/> }
+}
+
+// What she may say without being asked.
+view Offers(probe: Probe, on.answer: Answer) {
+  if route.can_report_flood(notebook.report, probe) {
+    <button type="button" class="offer" on.click={on.answer(:water(:flooded))}>
+      "It's flooded"
+    </button>
+  }
 }
 
 view SetAside(answers: [Answer]) {

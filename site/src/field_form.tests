@@ -1,5 +1,5 @@
 import test_tabs { BrowserTab, css, open_tab, role }
-import ./steps { correct_methane, enter, read_high, read_low, skip, visit }
+import ./steps { correct_methane, enter, line, read_high, read_low, skip, visit }
 
 with test_tabs
 
@@ -141,4 +141,62 @@ test "a double click answers only one question" {
   expect answers(tab) == ["Sampled", "4.0%", "4.0%", "Dry"]
   tab.double_click("No building")
   expect answers(tab) == ["Sampled", "4.0%", "4.0%", "Dry", "No building"]
+}
+
+test "a flood can be reported at a low probe, before and after its last answer" {
+  tab = open_tab("/")
+  tab.click("Yes, sample it")
+  expect not tab.is_visible("It's flooded")
+  enter(tab, "Methane", "0.2")
+  is_finished = each(false, true)
+  if is_finished { tab.click("Healthy") }
+  tab.click("It's flooded")
+  if not is_finished { tab.click("Healthy") }
+  expect answers(tab) == ["Sampled", "0.2%", "Flooded", "Healthy"]
+  expect not tab.is_visible("It's flooded") and tab.is_focused("Go to GP2")
+}
+
+test "a flood that she reports rules out the all-clear, and taking it back doesn't call it dry" {
+  set_time_limit(120s)
+  all_clear = "Methane is at or below the trigger at all 12 probes"
+  tab = open_tab("/")
+  for number in 1..=12 {
+    if number > 1 { tab.click("Go to GP{number}") }
+    read_low(tab, "0.2")
+  }
+
+  expect tab.is_visible("Round complete") and tab.texts(css("h1")) == [all_clear]
+  visit(tab, 7)
+  tab.click("It's flooded")
+  expect tab.texts(css("h1")) == ["No high methane found, but 1 probe gave no usable reading"]
+  expect line(tab, 7) == "GP7|Flooded|0.2||Flooded|||Healthy|"
+
+  tab.click("Change Water")
+  tab.click("Not checked")
+  tab.reload()
+  expect tab.texts(css("h1")) == [all_clear] and line(tab, 7) == "GP7|Low|0.2|||||Healthy|"
+  expect tab.is_visible("It's flooded") and tab.count(css(".set-aside")) == 0
+
+  visit(tab, 6)
+  correct_methane(tab, "3.0")
+  expect line(tab, 7) == "GP7|Low|0.2|||||Healthy|Open end"
+  visit(tab, 7)
+  expect tab.is_visible("Has water flooded the probe?") and not tab.is_visible("It's flooded")
+}
+
+test "where water has to be checked, taking back a flood asks the question again" {
+  choices = css(".choices button")
+  tab = open_tab("/")
+  read_high(tab, "4.2", "4.0")
+  visit(tab, 2)
+  read_low(tab, "0.2", water: "Dry")
+  visit(tab, each(1, 2))
+  tab.click("Change Water")
+  expect tab.texts(choices) == ["Dry", "Flooded"]
+  tab.click("Flooded")
+  tab.click("Change Water")
+  expect tab.texts(choices) == ["Dry", "Flooded", "Not checked"]
+  tab.click("Not checked")
+  expect tab.texts(choices) == ["Dry", "Flooded"]
+  expect tab.is_visible("Round in progress · 1 of 12 probes finished")
 }

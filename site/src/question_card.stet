@@ -11,7 +11,7 @@ pub view QuestionCard(
   on.answer: Answer,
   on.keep,
 ) {
-  choices = questions.choices(question)
+  choices = questions.choices_after(question, given)
 
   // The focus goes to the group and not to a choice, so that a stray Enter can't answer "Dry".
   <div

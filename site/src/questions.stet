@@ -52,6 +52,11 @@ pub fn choices(question: Question) -> List<Answer> {
   }
 }
 
+// A flood can be taken back without calling the probe dry.
+pub fn choices_after(question: Question, given: Answer?) -> List<Answer> {
+  if given == :water(:flooded) { choices(question) + [:not_checked] } else { choices(question) }
+}
+
 pub fn answer_text(answer: Answer) -> Text {
   match answer {
     :access(:sampled) => "Sampled"
@@ -63,6 +68,7 @@ pub fn answer_text(answer: Answer) -> Text {
     :methane(percent) | :repeat(percent) => "{percent}%"
     :water(:dry) => "Dry"
     :water(:flooded) => "Flooded"
+    :not_checked => "Not checked"
     :building(:nothing) => "No building"
     :building(building) => "A {building.name}"
     :distance(meters) => "{meters} m"

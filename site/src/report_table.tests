@@ -1,11 +1,7 @@
 import test_tabs { BrowserTab, css, open_tab }
-import ./steps { correct_methane, enter, read_high, read_low, skip, visit }
+import ./steps { correct_methane, enter, line, read_high, read_low, skip, visit }
 
 with test_tabs
-
-fn line(tab: BrowserTab, number: Int) -> Text {
-  tab.texts(css(".report tbody tr:nth-child({number}) > *")).join("|")
-}
 
 test "the report lists what applies, and drops the follow-ups of a corrected reading" {
   tab = open_tab("/")

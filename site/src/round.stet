@@ -6,15 +6,15 @@ import ./stretch { Statuses, Stretch, are_apart, find_stretches, is_stretch }
 
 pub type Entries = [Entry; probe_count]
 
-// Nothing is ever removed from `typed`. What applies is worked out from it afresh each time, so
-// changing an answer back brings back everything that hung on it.
+// An answer stays in `typed` until she changes that answer. What applies is worked out afresh each
+// time, so changing one back brings back everything that hung on it.
 pub type Round { pub readonly typed: Entries }
 pub Round is Json
 
 pub fn Round.new() -> Round { Round { typed: [Entry {}; probe_count] } }
 
 pub fn Round.record(edit self, probe: Probe, answer: Answer) {
-  claim @typed[probe].answer(answer.question) == answer
+  claim @typed[probe].answer(answer.question) == answer.kept()
   claim every other: Probe {
     every question: Question {
       (other == probe and question == answer.question)

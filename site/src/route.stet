@@ -16,6 +16,18 @@ fn is_waiting(report: Report, probe: Probe, question: Question) -> Bool {
 
 pub fn is_finished(report: Report, probe: Probe) -> Bool { next_question(report, probe) is none }
 
+// Whether to offer "It's flooded".
+pub fn can_report_flood(report: Report, probe: Probe) -> Bool {
+  spec entry = report.entries[probe]
+
+  // Every probe with a reading has one way to report a flood: this, or the question.
+  claim (result or report.asks(probe, :water))
+    == (entry.access == :sampled and entry.methane is not none)
+  claim not (result and report.asks(probe, :water))
+
+  report.status(probe) == :unchecked and not report.is_traced(probe)
+}
+
 // This is none when the round is over.
 pub fn next_stop(report: Report, from: Probe) -> Probe? {
   claim (result is none) == every probe: Probe { is_finished(report, probe) }

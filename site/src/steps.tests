@@ -40,3 +40,8 @@ pub fn correct_methane(tab: BrowserTab, methane: Str) {
   tab.click("Change Methane")
   enter(tab, "Methane", methane)
 }
+
+// A probe's row of the report.
+pub fn line(tab: BrowserTab, number: Int) -> Text {
+  tab.texts(css(".report tbody tr:nth-child({number}) > *")).join("|")
+}
