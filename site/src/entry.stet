@@ -21,8 +21,17 @@ pub type Water = dry | flooded
 pub type Building = nothing | home | school | workplace
 pub type Ground = healthy | dead_grass | cracked
 
-// The form asks these in the order that they're written.
-pub type Question = access | obstacle | methane | repeat | water | building | distance | ground
+// The form asks these in the order that they're written, but never waits for `leaving`.
+pub type Question =
+  | access
+  | obstacle
+  | methane
+  | repeat
+  | water
+  | building
+  | distance
+  | ground
+  | leaving
 
 pub table Answer     | question: Question {
   access(Access)     | :access
@@ -34,11 +43,13 @@ pub table Answer     | question: Question {
   building(Building) | :building
   distance(Meters)   | :distance
   ground(Ground)     | :ground
+  had_to_leave       | :leaving
+  carried_on         | :leaving
 }
 
 // What its question is left with. This is none for an answer that only takes another back.
 pub spec fn Answer.kept(self) -> Answer? {
-  if self == :not_checked { none } else { some(self) }
+  if self is (:not_checked | :carried_on) { none } else { some(self) }
 }
 
 // A reading at or below the trigger is `unchecked` until the probe is known to be dry. Only then is
@@ -54,6 +65,7 @@ pub data Entry {
   building: Building? = none,
   distance: Meters? = none,
   ground: Ground? = none,
+  was_left: Bool = false,
 }
 
 pub Entry is Json
@@ -70,6 +82,7 @@ pub fn Entry.answer(self, question: Question) -> Answer? {
     :building => Answer.building(try @building)
     :distance => Answer.distance(try @distance)
     :ground => Answer.ground(try @ground)
+    :leaving => if @was_left { Answer.had_to_leave } else { none }
   }
 }
 
@@ -98,6 +111,8 @@ pub fn Entry.record(edit self, answer: Answer) {
     :building(building) => @building = building
     :distance(meters) => @distance = meters
     :ground(ground) => @ground = ground
+    :had_to_leave => @was_left = true
+    :carried_on => @was_left = false
   }
 }
 
@@ -130,10 +145,14 @@ pub fn Entry.highest(self) -> Percent? {
   max(first, @repeat else first)
 }
 
+// Whether the question applies, which leaving the probe doesn't change.
 // `is_traced` says whether the search outward from a high reading has reached this probe.
 pub fn Entry.asks(self, question: Question, is_traced: Bool) -> Bool {
   claim if @status() == :high and question is (:repeat | :water | :building) { result }
-  claim if @status() != :high and question is (:repeat | :building | :distance) { not result }
+  claim if @status() != :high and question is (:repeat | :building | :distance | :leaving) {
+    not result
+  }
+
   claim if @access == :skipped { result == (question is (:access | :obstacle)) }
 
   status = @status()
@@ -142,9 +161,21 @@ pub fn Entry.asks(self, question: Question, is_traced: Bool) -> Bool {
     :obstacle => status == :skipped
     :methane | :ground => @access == :sampled
     :repeat | :building => status == :high
-    :distance => status == :high and @building is some(building) and building != :nothing
+    :distance => status == :high and @has_building()
     :water => asks_about_water(status, is_traced)
+    :leaving => status == :high and @lacks_an_answer()
   }
+}
+
+fn Entry.has_building(self) -> Bool { @building is some(building) and building != :nothing }
+
+// Whether any of a high probe's questions is unanswered.
+fn Entry.lacks_an_answer(self) -> Bool {
+  @repeat is none
+    or @water is none
+    or @building is none
+    or @ground is none
+    or (@has_building() and @distance is none)
 }
 
 // Once water has been found, that answer applies even if the reason for asking goes away. Dropping

@@ -5,7 +5,7 @@ fn asked(entry: Entry, is_traced: Bool = false) -> List<Question> {
 test "a reading at the trigger is routine, and one just above it grows the form" {
   expect asked(Entry { access: :sampled, methane: 1.0 }) == [:access, :methane, :ground]
   expect asked(Entry { access: :sampled, methane: 1.1 })
-    == [:access, :methane, :repeat, :water, :building, :ground]
+    == [:access, :methane, :repeat, :water, :building, :ground, :leaving]
 }
 
 test "the distance is asked only when there is a building" {

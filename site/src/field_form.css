@@ -59,6 +59,7 @@ h2 small { font: italic 1rem var(--font-heading); letter-spacing: 0; color: var(
 .step b { color: var(--ink) }
 .answered:hover b { text-decoration: underline }
 
+.leaving { font-size: 0.85rem; color: var(--soft-ink) }
 .offer { justify-self: start; min-height: 2.6rem; border: 1px solid var(--soft-ink); background: #fff }
 
 .still-flooded { font-size: 0.85rem; color: var(--water) }

@@ -4,7 +4,7 @@ import ./entry { Answer, Question, trigger }
 import ./landfill { place }
 import ./notebook
 import ./question_card { QuestionCard }
-import ./questions { answer_text, status_text, topic }
+import ./questions { answer_text, choice_text, status_text, topic }
 import ./ring { Probe, all_probes, label, probe_count }
 import ./route
 
@@ -48,7 +48,7 @@ fn heading(probe: Probe) -> Text { label(probe) }
 view ProbeSheet(probe: Probe) {
   var changing: Question? = none
 
-  live asked = Question.all.filter(question => notebook.report.asks(probe, question))
+  live asked = Question.all.filter(question => route.is_on_form(notebook.report, probe, question))
   live open_question = if @changing is some(question) and @asked.has(question) {
     some(question)
   } else {
@@ -115,6 +115,18 @@ view ProbeSheet(probe: Probe) {
 
 // What she may say without being asked.
 view Offers(probe: Probe, on.answer: Answer) {
+  if route.can_leave(notebook.report, probe) {
+    <p class="leaving">"{questions.prompt(:leaving)} {questions.hint(:leaving)}"</p>
+    <button type="button" class="offer" on.click={on.answer(:had_to_leave)}>
+      {choice_text(:had_to_leave)}
+    </button>
+  }
+  if notebook.report.entries[probe].was_left {
+    <p class="leaving">"You had to leave. {questions.hint(:leaving)}"</p>
+    <button type="button" class="offer" on.click={on.answer(:carried_on)}>
+      {choice_text(:carried_on)}
+    </button>
+  }
   if route.can_report_flood(notebook.report, probe) {
     <button type="button" class="offer" on.click={on.answer(:water(:flooded))}>
       "It's flooded"

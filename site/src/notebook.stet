@@ -7,6 +7,7 @@ import ./entry { Answer, Question }
 import ./example { example_probe, example_round }
 import ./ring { Probe }
 import ./round { Round, with_answer }
+import ./route { is_on_form }
 
 data Notebook {
   round: Round,
@@ -110,10 +111,10 @@ pub fn draft(probe: Probe, question: Question) -> Text? {
   @open_notebook.drafts.get((probe, question))
 }
 
-// The first question that applies at this probe and has a draft.
+// The first question on this probe's form that has a draft.
 pub fn drafted_question(probe: Probe) -> Question? {
   Question.all.first_where(
-    question => @report.asks(probe, question) and draft(probe, question) is not none
+    question => is_on_form(@report, probe, question) and draft(probe, question) is not none
   )
 }
 

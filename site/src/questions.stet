@@ -16,6 +16,7 @@ pub table topic(question: Question) -> Str {
   :building => "Building"
   :distance => "Distance"
   :ground   => "Ground"
+  :leaving  => "Leaving"
 }
 
 pub table prompt(question: Question) -> Text {
@@ -27,6 +28,7 @@ pub table prompt(question: Question) -> Text {
   :building => "Does a building stand within {nearby_meters} m?"
   :distance => "How far away is the building?"
   :ground   => "How does the ground look?"
+  :leaving  => "Can't finish here?"
 }
 
 pub table hint(question: Question) -> Text {
@@ -38,6 +40,7 @@ pub table hint(question: Question) -> Text {
   :building => "Look outside the fence. If there are several, give the nearest."
   :distance => "Pace it out from the probe to the nearest wall."
   :ground   => "Gas in the soil can kill the grass above it."
+  :leaving  => "Your answers stay in the report, and the probe is still high."
 }
 
 // A question with no choices takes a number.
@@ -48,6 +51,7 @@ pub fn choices(question: Question) -> List<Answer> {
     :water => [:water(:dry), :water(:flooded)]
     :building => Building.all.map(building => Answer.building(building))
     :ground => Ground.all.map(ground => Answer.ground(ground))
+    :leaving => [:had_to_leave, :carried_on]
     :methane | :repeat | :distance => []
   }
 }
@@ -75,6 +79,8 @@ pub fn answer_text(answer: Answer) -> Text {
     :ground(:healthy) => "Healthy"
     :ground(:dead_grass) => "Dead grass"
     :ground(:cracked) => "Cracked soil"
+    :had_to_leave => "Left unfinished"
+    :carried_on => "Carried on"
   }
 }
 
@@ -82,6 +88,8 @@ pub fn choice_text(answer: Answer) -> Text {
   match answer {
     :access(:sampled) => "Yes, sample it"
     :access(:skipped) => "No, skip it"
+    :had_to_leave => "I had to leave"
+    :carried_on => "Carry on here"
     else => answer_text(answer)
   }
 }
@@ -110,7 +118,7 @@ pub fn parse_answer(question: Question, text: Str) -> Answer? {
     :methane => Answer.methane(try parse_percent(text))
     :repeat => Answer.repeat(try parse_percent(text))
     :distance => Answer.distance(try Meters.of(try without_unit(text, "m").to_int()))
-    :access | :obstacle | :water | :building | :ground => none
+    :access | :obstacle | :water | :building | :ground | :leaving => none
   }
 }
 

@@ -69,6 +69,8 @@ test "each button gives the answer that it names" {
     ("Healthy", :ground(:healthy)),
     ("Dead grass", :ground(:dead_grass)),
     ("Cracked soil", :ground(:cracked)),
+    ("I had to leave", :had_to_leave),
+    ("Carry on here", :carried_on),
   ]
 }
 

@@ -76,14 +76,15 @@ fn row_for(report: Report, probe: Probe) -> Row {
   claim result.building.is_empty() == (shown.building is none)
   claim result.ground.is_empty() == (shown.ground is none)
 
-  claim (result.status == "High") == is_high(shown)
+  claim (result.status == "High") == (is_high(shown) and not shown.was_left)
+  claim (result.status == "High: left unfinished") == (is_high(shown) and shown.was_left)
   claim (result.status == "Low and dry") == is_valid_low(shown)
   claim if shown.water == :flooded or shown.access == :skipped {
     not result.status.starts_with("Low") and result.stretch != "Closed end"
   }
 
   entry = report.entries[probe]
-  reason = entry.answer(:obstacle).map(obstacle => ": {answer_text(obstacle).lower_ascii()}")
+  reason = (entry.answer(:obstacle) else entry.answer(:leaving)).map(answer => ": {answer_text(answer).lower_ascii()}")
   Row {
     probe: label(probe),
     status: "{status_text(entry.status())}{reason else ""}",

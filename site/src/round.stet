@@ -60,6 +60,7 @@ pub type Report { pub readonly entries: Entries, pub readonly stretches: List<St
     if is_high(@entries[probe]) { @stretches.any(stretch => stretch.has(probe)) }
   }
   claim every entry in @entries { entry.repeat is none or is_high(entry) }
+  claim every entry in @entries { not entry.was_left or is_high(entry) }
   claim every entry in @entries { entry.obstacle is none or entry.access == :skipped }
   claim every probe: Probe {
     if is_valid_low(@entries[probe]) { is_reached(probe, @stretches) }
@@ -96,6 +97,12 @@ spec fn applies(question: Question, typed: Entry, is_in_search: Bool) -> Bool {
     :water => typed.access == :sampled
       and typed.methane is not none
       and (is_high(typed) or is_in_search or typed.water == :flooded)
+    :leaving => is_high(typed)
+      and not (typed.repeat is not none
+        and typed.water is not none
+        and typed.ground is not none
+        and typed.building is some(building)
+        and (building == :nothing or typed.distance is not none))
   }
 }
 
@@ -173,7 +180,10 @@ pub proof fn no_stale_follow_ups(round: Round, probe: Probe) {
   claim if is_high(typed) {
     shown.repeat == typed.repeat and shown.water == typed.water and shown.building == typed.building
   } else {
-    shown.repeat is none and shown.building is none and shown.distance is none
+    shown.repeat is none
+      and shown.building is none
+      and shown.distance is none
+      and not shown.was_left
   }
 
   claim if shown.building == :nothing { shown.distance is none }

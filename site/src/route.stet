@@ -10,11 +10,24 @@ pub fn next_question(report: Report, probe: Probe) -> Question? {
   Question.all.first_where(question => is_waiting(report, probe, question))
 }
 
+// Whether the form has a line for this question. A probe that she has left keeps only its answers.
+pub fn is_on_form(report: Report, probe: Probe, question: Question) -> Bool {
+  entry = report.entries[probe]
+  question != :leaving
+    and report.asks(probe, question)
+    and (not entry.was_left or entry.answer(question) is not none)
+}
+
 fn is_waiting(report: Report, probe: Probe, question: Question) -> Bool {
-  report.asks(probe, question) and report.entries[probe].answer(question) is none
+  is_on_form(report, probe, question) and report.entries[probe].answer(question) is none
 }
 
 pub fn is_finished(report: Report, probe: Probe) -> Bool { next_question(report, probe) is none }
+
+// Whether to offer "I had to leave".
+pub fn can_leave(report: Report, probe: Probe) -> Bool {
+  report.status(probe) == :high and not is_finished(report, probe)
+}
 
 // Whether to offer "It's flooded".
 pub fn can_report_flood(report: Report, probe: Probe) -> Bool {
@@ -57,8 +70,8 @@ fn rank(report: Report, from: Probe, probe: Probe) -> Int {
   if report.is_traced(probe) { min(2 * behind, 2 * ahead + 1) } else { 2 * probe_count + ahead }
 }
 
-// When the form says that the round is over, every high reading has had its follow-ups, and every
-// stretch is bounded unless there's no probe left outside it to try.
+// When the form says that the round is over, every high reading has had its follow-ups or is
+// reported as left, and every stretch is bounded unless there's no probe outside it to try.
 pub proof fn never_stops_a_probe_short(round: Round, from: Probe) {
   spec report = round.report()
 
@@ -66,7 +79,7 @@ pub proof fn never_stops_a_probe_short(round: Round, from: Probe) {
 
   claim every stretch in report.stretches { report.is_bounded(stretch) or stretch.is_whole_ring() }
   claim every entry in report.entries {
-    if is_high(entry) {
+    if is_high(entry) and not entry.was_left {
       entry.repeat is not none and entry.water is not none and entry.building is not none
     }
   }
@@ -86,7 +99,8 @@ proof fn the_search_settles_a_probe(report: Report, probe: Probe) {
   claim report.status(probe) is not (:unread | :unchecked)
 }
 
-// She never finds at her desk that a finished probe lacks an answer.
+// She never finds at her desk that a finished probe lacks an answer, unless she said that she had
+// to leave it.
 pub proof fn a_finished_probe_has_no_blanks(round: Round, probe: Probe) {
   spec entry = round.report().entries[probe]
 
@@ -94,6 +108,11 @@ pub proof fn a_finished_probe_has_no_blanks(round: Round, probe: Probe) {
 
   claim entry.access is not none
   claim if entry.access == :skipped { entry.obstacle is not none }
-  claim if entry.access == :sampled { entry.methane is not none and entry.ground is not none }
-  claim if entry.building is some(:home | :school | :workplace) { entry.distance is not none }
+  claim if entry.access == :sampled {
+    entry.methane is not none and (entry.ground is not none or entry.was_left)
+  }
+
+  claim if entry.building is some(:home | :school | :workplace) {
+    entry.distance is not none or entry.was_left
+  }
 }

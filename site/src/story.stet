@@ -102,6 +102,11 @@ pub fn stretch_summary(report: Report, stretch: Stretch) -> Text {
     sentences.push("A {it.building.name} stands {it.meters} m from {label(it.probe)}.")
   }
 
+  left = highs.filter(probe => report.entries[probe].was_left)
+  if not left.is_empty() {
+    sentences.push("{listed(left)} {was_or_were(left)} left unfinished.")
+  }
+
   sentences.append(gap_sentences(report, stretch.probes()))
   sentences.push(ends_sentence(report, stretch))
   sentences.join(" ")
@@ -111,7 +116,7 @@ fn gap_sentences(report: Report, probes: [Probe]) -> List<Text> {
   [Status.flooded, Status.skipped].filter_map(status => {
     gaps = probes.filter(probe => report.status(probe) == status)
     if gaps.is_empty() { return none }
-    "{listed(gaps)} {if gaps.size == 1 { "was" } else { "were" }} {status.name}, and can't count as low."
+    "{listed(gaps)} {was_or_were(gaps)} {status.name}, and can't count as low."
   })
 }
 
@@ -147,6 +152,10 @@ fn ends_sentence(report: Report, stretch: Stretch) -> Text {
 pub fn fence_meters(stretch: Stretch) -> Int {
   meters = meters_to_next(stretch.before()) + stretch.probes().sum(meters_to_next)
   10 * ((meters / 10.0).round().to_int() else panic("a fence has a finite length"))
+}
+
+fn was_or_were(probes: [Probe]) -> Text {
+  if probes.size == 1 { "was" } else { "were" }
 }
 
 fn listed(probes: [Probe]) -> Text {

@@ -45,7 +45,7 @@ test "the story gives the nearest building, and the highest reading even if it's
 
 // With so few distances, ties are common.
 type Paces = Int where 0 <= it <= 2
-data Stop { spot: Spot, building: Building, meters: Paces? }
+data Stop { spot: Spot, building: Building, meters: Paces?, was_left: Bool }
 
 // Walks out both ways from a probe, to see if the first readings that aren't passed are low and
 // dry.
@@ -98,6 +98,7 @@ test "a paragraph has its own stretch's probes and building, and no other's" (st
   for probe, stop in stops {
     round.record(probe, :building(stop.building))
     if stop.meters is some(meters) { round.record(probe, :distance(meters)) }
+    if stop.was_left { round.record(probe, :had_to_leave) }
   }
 
   report = round.report()
@@ -109,6 +110,9 @@ test "a paragraph has its own stretch's probes and building, and no other's" (st
     }
 
     built = own.filter(probe => sketch[probe] == 'H' and stops[probe].building != :nothing)
+    expect named_with("left unfinished", said)
+      == built.filter(probe => stops[probe].was_left and stops[probe].meters is none)
+
     nearest = built.filter_map(probe => stops[probe].meters).min()
     expect said.contains(" stands ") == (nearest is not none)
     meters = nearest else continue

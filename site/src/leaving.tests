@@ -1,0 +1,126 @@
+// Leaving a high probe before its questions are all answered.
+import csv
+import test_tabs { BrowserTab, css, open_tab }
+import ./steps { correct_methane, enter, line, read_low, visit }
+
+with test_tabs
+
+fn read_forty() -> BrowserTab {
+  tab = open_tab("/")
+  tab.click("Yes, sample it")
+  enter(tab, "Methane", "40")
+  tab
+}
+
+fn read_the_rest_low(tab: BrowserTab) {
+  for number in [12, 2] {
+    tab.click("Go to GP{number}")
+    read_low(tab, "0.2", water: "Dry")
+  }
+
+  for number in 3..=11 {
+    tab.click("Go to GP{number}")
+    read_low(tab, "0.2")
+  }
+}
+
+test "a high reading that she had to leave stays in the report, and the search goes on" {
+  set_time_limit(120s)
+  tab = read_forty()
+  tab.click("I had to leave")
+  expect tab.count(css(".question, .waiting, .set-aside")) == 0 and tab.is_focused("Go to GP12")
+  expect line(tab, 1) == "GP1|High: left unfinished|40.0||||||Not bounded"
+  tab.click("Download as CSV")
+  expect csv.rows(tab.downloads()[0].text(), ',')[1].join("|") == line(tab, 1)
+  expect tab.texts(css("h1")) == ["High methane has not yet been traced to its edges"]
+
+  read_the_rest_low(tab)
+  expect tab.texts(css(".kicker")) == ["Round complete"]
+  expect tab.texts(css("h1")) == ["High methane is bounded between GP12 and GP2"]
+  expect tab.has_text(css(".summary"), "GP1 was left unfinished.")
+}
+
+test "a correction sets the leaving aside, changing back restores it, and she can carry on" {
+  set_time_limit(120s)
+  tab = read_forty()
+  tab.click("I had to leave")
+  read_the_rest_low(tab)
+  visit(tab, 1)
+  before = tab.screen()
+
+  correct_methane(tab, "0.4")
+  expect line(tab, 1) == "GP1|Low|0.4||||||"
+  expect tab.texts(css(".set-aside li")) == ["Leaving: Left unfinished"]
+  expect tab.is_visible("How does the ground look?") and not tab.is_visible("Carry on here")
+  expect tab.texts(css(".kicker")) == ["Round in progress · 11 of 12 probes finished"]
+  tab.reload()
+  correct_methane(tab, "40")
+  expect tab.screen() == before
+
+  tab.click("Change Access")
+  tab.click("No, skip it")
+  expect tab.texts(css(".set-aside li")) == ["Methane: 40.0%", "Leaving: Left unfinished"]
+  tab.click("Change Access")
+  tab.click("Yes, sample it")
+  expect tab.screen() == before
+
+  tab.click("Carry on here")
+  expect line(tab, 1) == "GP1|High|40.0||||||Bounded"
+  expect tab.is_focused("Repeat")
+}
+
+test "she can leave exactly while a high probe has a question waiting" {
+  tab = open_tab("/")
+  tab.click("Yes, sample it")
+  enter(tab, "Methane", "1.0")
+  expect not tab.is_visible("I had to leave")
+  correct_methane(tab, "1.1")
+  expect tab.is_visible("I had to leave")
+  enter(tab, "Repeat", "0.2")
+  for choice in ["Flooded", "No building", "Healthy"] {
+    expect tab.is_visible("I had to leave")
+    tab.click(choice)
+  }
+
+  expect not tab.is_visible("I had to leave")
+}
+
+test "a probe isn't called unfinished once a correction has left it nothing to ask" {
+  tab = open_tab("/")
+  read_low(tab, "0.4")
+  correct_methane(tab, "40")
+  enter(tab, "Repeat", "41")
+  for press in ["Dry", "A home", "I had to leave", "Change Building", "No building"] {
+    tab.click(press)
+  }
+
+  expect line(tab, 1) == "GP1|High|40.0|41.0|Dry|No building||Healthy|Not bounded"
+  expect tab.texts(css(".set-aside li")) == ["Leaving: Left unfinished"]
+  tab.click("Change Building")
+  tab.click("A home")
+  expect line(tab, 1) == "GP1|High: left unfinished|40.0|41.0|Dry|A home||Healthy|Not bounded"
+}
+
+test "a half-typed repeat doesn't hold her, and is there when she carries on" {
+  tab = read_forty()
+  tab.type("Repeat", "3")
+  tab.click("I had to leave")
+  expect tab.is_visible("GP1: High") and tab.is_visible("Go to GP12")
+  tab.click("Carry on here")
+  expect tab.value("Repeat") == "3"
+}
+
+test "a half-typed correction stays open at a probe that she has left" {
+  tab = read_forty()
+  tab.click("Change Methane")
+  tab.type("Methane", "60")
+  tab.click("I had to leave")
+  expect tab.value("Methane") == "60" and tab.is_visible("GP1: High, questions waiting")
+}
+
+test "a double click on leaving doesn't carry on" {
+  tab = read_forty()
+  enter(tab, "Repeat", "41")
+  tab.double_click("I had to leave")
+  expect tab.is_visible("Carry on here")
+}
