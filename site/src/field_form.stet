@@ -144,6 +144,15 @@ view SetAside(answers: [Answer]) {
         <li>"{topic(answer.question)}: {answer_text(answer)}"</li>
       }
     </ul>
+    for answer in answers key answer.question {
+      // Only a skip sets a first reading aside.
+      if answer is :methane(percent) and percent > trigger {
+        <p class="caution" role="alert">
+          <b>"A high reading of {percent}% is being left out."</b>
+          " To keep it, change Access to “{choice_text(:access(:sampled))}”. If you can't finish here, then press “{choice_text(:had_to_leave)}”."
+        </p>
+      }
+    }
     if answers.any(answer => answer is :repeat(percent) and percent > trigger) {
       <p class="caution">"That repeat was above the trigger, so be sure of your correction."</p>
     }

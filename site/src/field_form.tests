@@ -132,6 +132,16 @@ test "the form warns when a correction sets aside a high repeat" {
   expect tab.count(css(".caution")) == warnings
 }
 
+test "the form warns when a skip sets aside a high reading, and still does once it has a reason" {
+  (methane, warnings) = each(("1.1", 1), ("1.0", 0))
+  tab = open_tab("/")
+  tab.click("Yes, sample it")
+  enter(tab, "Methane", methane)
+  tab.click("Change Access")
+  skip(tab)
+  expect tab.is_visible("GP1: Skipped") and tab.count(css(".caution")) == warnings
+}
+
 test "a double click answers only one question" {
   tab = open_tab("/")
   tab.click("Yes, sample it")

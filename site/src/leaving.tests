@@ -60,6 +60,10 @@ test "a correction sets the leaving aside, changing back restores it, and she ca
   tab.click("Change Access")
   tab.click("No, skip it")
   expect tab.texts(css(".set-aside li")) == ["Methane: 40.0%", "Leaving: Left unfinished"]
+  expect tab.texts(css(".caution")) == [
+    "A high reading of 40.0% is being left out. To keep it, change Access to “Yes, sample it”. "
+      + "If you can't finish here, then press “I had to leave”.",
+  ]
   tab.click("Change Access")
   tab.click("Yes, sample it")
   expect tab.screen() == before
