@@ -1,6 +1,7 @@
 // The dates that a report bears. A test's clock starts at 09:00 on March 1, 2027.
-import test_tabs { BrowserTab, css, open_tab, wait }
-import ./steps { enter, read_low, visit }
+import random
+import test_tabs { BrowserTab, css, open_blank_tab, open_tab, wait }
+import ./steps { correct_methane, enter, read_low, visit }
 
 with test_tabs
 
@@ -49,4 +50,81 @@ test "the worked example has no date, even once it has been answered" {
   tab.click("See a worked example")
   enter(tab, "Methane", "0.2")
   expect masthead_dates(tab).is_empty()
+}
+
+// Does one thing at a probe that has a reading, and says whether that recorded an answer.
+fn act(tab: BrowserTab, pick: Int) -> Bool {
+  match pick {
+    0 => visit(tab, 1)
+    1 => visit(tab, 5)
+    2 => {
+      tab.click("Change Methane")
+      tab.type("Methane", "7")
+      tab.press("escape")
+    }
+    3 => {
+      tab.click("See a worked example")
+      enter(tab, "Methane", "0.2")
+      expect masthead_dates(tab).is_empty() and dateline(tab).is_empty()
+      tab.click("Back to my round")
+    }
+    4 => {
+      tab.click("Change Methane")
+      tab.click("Record")
+    }
+    _ if tab.is_visible("Change Water") => {
+      tab.click("Change Water")
+      tab.click("Not checked")
+    }
+    else => tab.click(css(".offer"))
+  }
+
+  pick >= 4
+}
+
+// Days are counted from March 1.
+fn as_shown(day: Int) -> Text {
+  if day < 0 { "Feb 28, 2027" } else { "Mar {1 + day}, 2027" }
+}
+
+fn as_named(day: Int) -> Text {
+  if day < 0 { "2027-02-28" } else { "2027-03-{(1 + day).zero_pad(2)}" }
+}
+
+// At 10:30 UTC, it's yesterday in the first of these and tomorrow in the last.
+const zones: List<Text> = ["Pacific/Pago_Pago", "UTC", "Pacific/Kiritimati"]
+
+test "a report bears the earliest and latest days that she answered on, though the date goes back" {
+  set_time_limit(120s)
+  var dice = random.new(each(1, 2, 3, 4))
+  var tab = open_tab("/")
+  tab.click("Yes, sample it")
+  enter(tab, "Methane", "40")
+  visit(tab, 5)
+  read_low(tab, "0.2")
+  wait(90m)
+
+  var days_passed = 0, earliest = 0, latest = 0
+  for _ in 0..10 {
+    tab.close()
+    if dice.below(3) == 0 {
+      wait(24h)
+      days_passed += 1
+    }
+
+    zone = dice.below(3)
+    tab = open_blank_tab()
+    tab.set_time_zone(zones[zone])
+    tab.visit("/")
+    if act(tab, dice.below(8)) {
+      earliest = min(earliest, days_passed + zone - 1)
+      latest = max(latest, days_passed + zone - 1)
+    }
+
+    days: List<Int> = if earliest == latest { [earliest] } else { [earliest, latest] }
+    expect masthead_dates(tab) == days.map(as_shown)
+    expect file_name(tab) == "probe-round-{days.map(as_named).join("-to-")}.csv"
+    expect dateline(tab).size == days.size - 1
+    expect dateline(tab).all(it => it.ends_with("from {as_shown(earliest)} to {as_shown(latest)}."))
+  }
 }
