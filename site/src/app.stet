@@ -58,7 +58,10 @@ view Masthead() {
       "Gas Probe Round "
       <small>
         "{site_name} closed landfill · trigger {trigger}%"
-        if notebook.begun_on is some(day) { " · " <time>{locale.date(day)}</time> }
+        for i, day in notebook.dates key i {
+          if i == 0 { " · " } else { " to " }
+          <time>{locale.date(day)}</time>
+        }
       </small>
     </p>
     <div class="row screen-only">
@@ -70,7 +73,7 @@ view Masthead() {
       >
         if notebook.is_example { "Back to my round" } else { "See a worked example" }
       </button>
-      if notebook.begun_on is not none and not notebook.is_example {
+      if notebook.begun_on is not none {
         <button type="button" class="ghost" on.click={offer_new_round()}>"New round"</button>
       }
     </div>

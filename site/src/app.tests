@@ -57,7 +57,7 @@ test "a round keeps the date of its first answer" {
   date = tab.texts(css("time"))
   wait(48h)
   enter(tab, "Methane", "0.2")
-  expect date.size == 1 and tab.texts(css("time")) == date
+  expect date.size == 1 and tab.texts(css(".masthead time")) == date + ["Mar 3, 2027"]
 }
 
 test "no run of clicks and typing breaks the page" {

@@ -45,6 +45,17 @@ test "a report gives both dates once she answers on a later day, and not for a l
   expect masthead_dates(tab) == ["Mar 31, 2027"] and dateline(tab).is_empty()
 }
 
+test "a round that was saved with one date still loads, and gains a second" {
+  tab = open_tab("/")
+  typed = `[{"access":"sampled","methane":0.2,"ground":"healthy"},{},{},{},{},{},{},{},{},{},{},{}]`
+  tab.store(:unsent, "probe-round", `{"begun_on":"2027-02-10","round":{"typed":` + typed + "}}")
+  tab.reload()
+  expect tab.is_visible("GP1: Low") and file_name(tab) == "probe-round-2027-02-10.csv"
+  expect masthead_dates(tab) == ["Feb 10, 2027"] and dateline(tab).is_empty()
+  correct_methane(tab, "0.3")
+  expect tab.has_text(css(".masthead"), "trigger 1.0% · Feb 10, 2027 to Mar 1, 2027")
+}
+
 test "the worked example has no date, even once it has been answered" {
   tab = open_tab("/")
   tab.click("See a worked example")

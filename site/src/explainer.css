@@ -10,6 +10,8 @@ h1 {
   text-wrap: balance;
 }
 
+.dateline { font-size: 0.95rem; font-weight: 700 }
+
 .summary { max-width: 56rem; font: 1.1rem/1.42 var(--font-heading); color: #443e36 }
 
 .verdict {

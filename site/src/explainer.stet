@@ -1,4 +1,5 @@
 // The newspaper explainer that the answers draw.
+import locale
 import ./boundary_map { BoundaryMap }
 import ./captions { featured_probe }
 import ./cross_section { CrossSection }
@@ -17,6 +18,11 @@ pub view Explainer() {
     <header>
       <p class="kicker">{story.progress(@report)}</p>
       <h1 aria-live="polite">{story.headline(@report)}</h1>
+      if notebook.dates is [earliest, latest] {
+        <p class="dateline">
+          "These answers were recorded on different days, from {locale.date(earliest)} to {locale.date(latest)}."
+        </p>
+      }
       if @report.stretches.is_empty() { <p class="summary">{story.quiet_summary(@report)}</p> }
       for stretch in @report.stretches key stretch.first {
         <p class="summary">

@@ -1,8 +1,8 @@
 // The page's state: the round that's being walked, which is saved in the browser at every answer.
 import json { Json }
-import locale
 import storage
 import time
+import ./days { date_range, read_today }
 import ./entry { Answer, Question }
 import ./example { example_probe, example_round }
 import ./ring { Probe }
@@ -13,19 +13,25 @@ data Notebook {
   round: Round,
   at: Probe = 0,
   begun_on: time.Date? = none,
+  // The days besides `begun_on` on which she recorded or corrected an answer.
+  other_days: List<time.Date> = [],
   // Numbers that were typed and not yet recorded.
   drafts: Map<(Probe, Question), Text> = Map(),
 }
 
 Notebook is Json
 
+fn Notebook.days(self) -> List<time.Date> {
+  if @begun_on is some(day) { @other_days + [day] } else { @other_days }
+}
+
 // All that can happen to a notebook, short of erasing it.
 pub type Step =
   | go_to(Probe)
   | draft(probe: Probe, question: Question, text: Text?)
-  | record(probe: Probe, answer: Answer, today: time.Date?)
+  | record(probe: Probe, answer: Answer, today: time.Date)
 
-// This leaves the drafts to `draft_after_step`.
+// This leaves out the drafts and the other days, which have claims of their own.
 spec fn after_step(notebook: Notebook, step: Step) -> Notebook {
   match step {
     :go_to(probe) => Notebook { ..notebook, at: probe }
@@ -48,8 +54,13 @@ spec fn draft_after_step(notebook: Notebook, step: Step, key: (Probe, Question))
 }
 
 fn Notebook.apply(edit self, step: Step) {
-  claim self == Notebook { ..after_step(old self, step), drafts: @drafts }
+  claim self == Notebook { ..after_step(old self, step), drafts: @drafts, other_days: @other_days }
   claim every key: (Probe, Question) { @drafts.get(key) == draft_after_step(old self, step, key) }
+
+  // Every answer adds its day, nothing else adds one, and none is ever lost.
+  claim every day: time.Date {
+    @days().has(day) == ((old self).days().has(day) or (step is :record(_, _, today) and today == day))
+  }
 
   match step {
     :go_to(probe) => @at = probe
@@ -59,6 +70,7 @@ fn Notebook.apply(edit self, step: Step) {
       _ = @drafts.swap_remove((probe, answer.question))
       @round.record(probe, answer)
       if @begun_on is none { @begun_on = today }
+      if not @days().has(today) { @other_days.push(today) }
     }
   }
 }
@@ -78,16 +90,18 @@ pub live report = @current_round.report()
 pub live is_unsaved = @store.has_failed
 pub live is_unreadable = @store.is_unreadable
 
-// This is none until the first answer.
-pub live begun_on = @open_notebook.begun_on
+// Her round has no date until its first answer, and the example never has one.
+pub live begun_on = if @is_example { none } else { @store.value.begun_on }
+pub live dates: List<time.Date> = if @is_example { [] } else { date_range(@store.value.days()) }
 
 // The probe that the form is showing.
 pub live at = @open_notebook.at
 
-pub live file_name = match @begun_on {
+pub live file_name = match @dates {
   _ if @is_example => "probe-round-example.csv"
-  some(day) => "probe-round-{day}.csv"
-  none => "probe-round.csv"
+  [day] => "probe-round-{day}.csv"
+  [earliest, latest] => "probe-round-{earliest}-to-{latest}.csv"
+  else => "probe-round.csv"
 }
 
 fn change(step: Step) {
@@ -104,7 +118,7 @@ fn save(step: Step) {
 pub fn go_to(probe: Probe) { change(:go_to(probe)) }
 
 pub fn record(probe: Probe, answer: Answer) {
-  change(:record(probe, answer, locale.local_date(Clock.now())))
+  change(:record(probe, answer, read_today()))
 }
 
 pub fn draft(probe: Probe, question: Question) -> Text? {
