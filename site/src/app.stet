@@ -1,7 +1,9 @@
 // A field form that follows a high gas reading along a landfill's boundary until its extent is
 // known.
 import locale
+import tab
 import widgets/dialog
+import ./days { read_today, time_to_midnight }
 import ./entry { trigger }
 import ./example
 import ./explainer { Explainer }
@@ -43,6 +45,7 @@ view Page() {
         " If you use the form, a new round takes its place."
       </p>
     }
+    <OldRoundNotice/>
     <main>
       // The key stops a correction that was begun in one round from carrying over to another.
       <FieldForm key={(notebook.is_example, notebook.begun_on is none)}/>
@@ -78,6 +81,32 @@ view Masthead() {
       }
     </div>
   </header>
+}
+
+view OldRoundNotice() {
+  var today = read_today()
+
+  // A page can be left open overnight. A sleeping device stops its timers, so the date is also read
+  // whenever she comes back to the page, moves or answers.
+  task follow_the_date {
+    run while tab.visible
+    restart on notebook.at, notebook.current_round
+
+    loop {
+      @today = read_today()
+      await sleep(time_to_midnight())
+    }
+  }
+
+  if notebook.begun_on is some(day) and day < @today {
+    <div class="old-round row screen-only" role="status">
+      <p>
+        <b>"This round was begun on {locale.date(day)}."</b>
+        " If you carry on, its earlier readings still count."
+      </p>
+      <button type="button" on.click={offer_new_round()}>"Start a new round"</button>
+    </div>
+  }
 }
 
 action offer_new_round() {

@@ -8,6 +8,12 @@ pub fn read_today() -> Date {
   locale.local_date(now) else time.date(now)
 }
 
+pub fn time_to_midnight() -> Duration {
+  now = Clock.now()
+  local = now + (locale.utc_offset(now) else 0s)
+  time.date(local).start_of_day() + 24h - local
+}
+
 // The dates that a report bears: its one day, or its earliest and latest. A clock can be put back,
 // so the days may come in any order.
 pub fn date_range(days: [Date]) -> List<Date> {

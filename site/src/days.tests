@@ -6,6 +6,7 @@ import ./steps { correct_methane, enter, read_low, visit }
 with test_tabs
 
 fn masthead_dates(tab: BrowserTab) -> List<Text> { tab.texts(css(".masthead time")) }
+fn notice(tab: BrowserTab) -> List<Text> { tab.texts(css(".old-round b")) }
 fn dateline(tab: BrowserTab) -> List<Text> { tab.texts(css("h1 + .dateline")) }
 
 fn file_name(tab: BrowserTab) -> Text? {
@@ -25,13 +26,16 @@ fn open_last_months_round() -> BrowserTab {
 test "a report gives both dates once she answers on a later day, and not for a look" {
   tab = open_last_months_round()
   visit(tab, 2)
+  expect notice(tab) == ["This round was begun on Mar 1, 2027."]
   expect masthead_dates(tab) == ["Mar 1, 2027"] and dateline(tab).is_empty()
   expect file_name(tab) == "probe-round-2027-03-01.csv"
 
   tab.click("Yes, sample it")
   for is_printing in [false, true] {
     expect file_name(tab) == "probe-round-2027-03-01-to-2027-03-31.csv"
+    expect notice(tab) == ["This round was begun on Mar 1, 2027."]
     tab.set_printing(is_printing)
+    expect notice(tab).is_empty() == is_printing
     expect masthead_dates(tab) == ["Mar 1, 2027", "Mar 31, 2027"]
     expect dateline(tab)
       == ["These answers were recorded on different days, from Mar 1, 2027 to Mar 31, 2027."]
@@ -39,10 +43,32 @@ test "a report gives both dates once she answers on a later day, and not for a l
     tab.reload()
   }
 
-  tab.click("New round")
+  tab.click("Start a new round")
   tab.click("Erase and start")
+  expect notice(tab).is_empty() and dateline(tab).is_empty()
   tab.click("Yes, sample it")
-  expect masthead_dates(tab) == ["Mar 31, 2027"] and dateline(tab).is_empty()
+  expect masthead_dates(tab) == ["Mar 31, 2027"]
+  expect notice(tab).is_empty() and dateline(tab).is_empty()
+}
+
+test "a page that's left open has the notice once it's past her own midnight" {
+  tab = open_blank_tab()
+  tab.set_time_zone("Asia/Tokyo")
+  tab.visit("/")
+  read_low(tab, "0.2")
+  wait(5h + 58m)
+  expect notice(tab).is_empty()
+  wait(4m)
+  expect notice(tab) == ["This round was begun on Mar 1, 2027."]
+}
+
+test "a page that was put away overnight has the notice as soon as it's back" {
+  tab = open_tab("/")
+  read_low(tab, "0.2")
+  tab.hide()
+  wait(20h)
+  tab.show()
+  expect notice(tab) == ["This round was begun on Mar 1, 2027."]
 }
 
 test "a round that was saved with one date still loads, and gains a second" {
@@ -57,10 +83,10 @@ test "a round that was saved with one date still loads, and gains a second" {
 }
 
 test "the worked example has no date, even once it has been answered" {
-  tab = open_tab("/")
+  tab = open_last_months_round()
   tab.click("See a worked example")
   enter(tab, "Methane", "0.2")
-  expect masthead_dates(tab).is_empty()
+  expect masthead_dates(tab).is_empty() and notice(tab).is_empty()
 }
 
 // Does one thing at a probe that has a reading, and says whether that recorded an answer.
@@ -108,16 +134,16 @@ const zones: List<Text> = ["Pacific/Pago_Pago", "UTC", "Pacific/Kiritimati"]
 test "a report bears the earliest and latest days that she answered on, though the date goes back" {
   set_time_limit(120s)
   var dice = random.new(each(1, 2, 3, 4))
-  var tab = open_tab("/")
-  tab.click("Yes, sample it")
-  enter(tab, "Methane", "40")
-  visit(tab, 5)
-  read_low(tab, "0.2")
+  first = open_tab("/")
+  first.click("Yes, sample it")
+  enter(first, "Methane", "40")
+  visit(first, 5)
+  read_low(first, "0.2")
+  first.close()
   wait(90m)
 
   var days_passed = 0, earliest = 0, latest = 0
   for _ in 0..10 {
-    tab.close()
     if dice.below(3) == 0 {
       wait(24h)
       days_passed += 1
@@ -137,5 +163,6 @@ test "a report bears the earliest and latest days that she answered on, though t
     expect file_name(tab) == "probe-round-{days.map(as_named).join("-to-")}.csv"
     expect dateline(tab).size == days.size - 1
     expect dateline(tab).all(it => it.ends_with("from {as_shown(earliest)} to {as_shown(latest)}."))
+    tab.close()
   }
 }
