@@ -1,6 +1,6 @@
 // Saying yes to a new round, after another tab has had time to act.
 import test_tabs { BrowserTab, css, open_tab, role }
-import ./steps { enter, read_low }
+import ./steps { correct_methane, enter, read_low, visit }
 
 with test_tabs
 
@@ -29,4 +29,65 @@ test "a yes that was left waiting doesn't erase the round that another tab has s
 
   erase_round(first)
   for tab in [first, second] { expect answers(tab).is_empty() and not says_why(tab) }
+}
+
+table Meanwhile          | changes_answers: Bool {
+  nothing                | false
+  look                   | false
+  half_type              | false
+  change_and_change_back | false
+  answer_the_example     | false
+  answer                 | true
+  answer_elsewhere       | true
+  correct                | true
+  leave                  | true
+  erase                  | true
+}
+
+// GP1 has read 4.0, and is waiting for its repeat.
+fn act(tab: BrowserTab, meanwhile: Meanwhile) {
+  match meanwhile {
+    :nothing => {}
+    :look => visit(tab, 7)
+    :half_type => tab.type("Repeat", "3")
+    :change_and_change_back => for methane in ["0.4", "4.0"] { correct_methane(tab, methane) }
+    :answer_the_example => {
+      tab.click("See a worked example")
+      enter(tab, "Methane", "9")
+    }
+    :answer => enter(tab, "Repeat", "3")
+    :answer_elsewhere => {
+      visit(tab, 12)
+      tab.click("No, skip it")
+      visit(tab, 1)
+    }
+    :correct => correct_methane(tab, "4.1")
+    :leave => tab.click("I had to leave")
+    :erase => erase_round(tab)
+  }
+}
+
+test "a yes erases exactly when her answers are as they were, whether or not its tab has heard" {
+  set_time_limit(120s)
+  (meanwhile, is_heard) = (each(Meanwhile.all), each(true, false))
+
+  // The other tab has a browser of its own, so that the test decides how its saves arrive.
+  (asking, other) = (open_tab("/"), open_tab("/", browser: "other"))
+  other.click("Yes, sample it")
+  enter(other, "Methane", "4.0")
+  asking.store(:unsent, "probe-round", other.stored(:unsent, "probe-round"))
+  asking.click("New round")
+  act(other, meanwhile)
+  latest = other.stored(:unsent, "probe-round")
+  asking.store(:unsent, "probe-round", latest, is_heard: is_heard)
+
+  asking.click("Erase and start")
+  if meanwhile.changes_answers {
+    expect asking.stored(:unsent, "probe-round") == latest
+    expect answers(asking) == answers(other) and says_why(asking)
+  } else {
+    expect not says_why(asking)
+    asking.reload()
+    expect asking.is_visible("GP1: Not read") and answers(asking).is_empty()
+  }
 }
