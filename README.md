@@ -27,6 +27,7 @@ A *valid low* reading is at or below the trigger, from a probe that was sampled 
 - **A half-typed number stays with its probe** while she looks at another. It's saved and erased with its round, so it outlasts a reload and is the same in every tab.
 - **A half-typed correction stays open until she records it or keeps the old answer.** Its probe is marked, and the form sends her back there before it ends the round. The explainer and the report go by recorded answers alone.
 - **A warning stays above the form** while the browser won't save her round, or has one that can't be read.
+- **A yes to "Start a new round?" erases nothing if her recorded answers differ from when it opened.** The page says why, until her next answer or new round.
 - **A report whose answers span several days gives the earliest and the latest,** in the masthead, in a line under the headline and in the CSV's name. Whatever she records counts: a correction, leaving, carrying on, or the same answer again. Looking and half-typing don't. A round that was saved with just its first date loads with that. The worked example has no date.
 - **A round that was begun on an earlier day has a notice above the form,** which gives that date and offers a new round. She may carry on.
 

@@ -48,7 +48,7 @@ h1, h2, h3, p, figure { margin: 0 }
 
 .row > button:not(.ghost) { border: 1px solid var(--ink); background: #fff }
 
-.example-notice, .old-round { padding: 0.5rem 0.8rem; background: #ffeeb8; font-size: 0.88rem }
+.example-notice, .not-erased, .old-round { padding: 0.5rem 0.8rem; background: #ffeeb8; font-size: 0.88rem }
 .storage-warning { padding: 0.5rem 0.8rem; background: var(--high); color: #fff; font-size: 0.88rem }
 
 main {

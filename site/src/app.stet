@@ -13,7 +13,7 @@ import ./notebook
 import ./round
 
 // Her round is erased only after she says yes.
-claim before notebook.erase() { dialog.confirm returned true }
+claim before notebook.erase(_) { dialog.confirm returned true }
 
 // Only these two write to it, and neither can be called while the worked example is open.
 claim never uses Storage.set except [notebook.save, notebook.erase]
@@ -43,6 +43,12 @@ view Page() {
       <p class="storage-warning screen-only" role="alert">
         <b>"The round that's saved in this browser can't be read."</b>
         " If you use the form, a new round takes its place."
+      </p>
+    }
+    if notebook.was_erase_refused and not notebook.is_example {
+      <p class="not-erased screen-only" role="alert">
+        <b>"Nothing was erased."</b>
+        " Your answers changed in another tab while the question was open. Look them over before you start a new round."
       </p>
     }
     <OldRoundNotice/>
@@ -112,6 +118,7 @@ view OldRoundNotice() {
 action offer_new_round() {
   skip if running
 
+  seen = notebook.current_round
   detail = "This erases every answer. Download or print the report first if you need it."
   if await dialog.confirm(
     "Start a new round?",
@@ -119,6 +126,6 @@ action offer_new_round() {
     accept: "Erase and start",
     is_destructive: true,
   ) {
-    notebook.start_new_round()
+    notebook.start_new_round(seen)
   }
 }

@@ -91,3 +91,23 @@ test "a yes erases exactly when her answers are as they were, whether or not its
     expect asking.is_visible("GP1: Not read") and answers(asking).is_empty()
   }
 }
+
+test "the page stops saying why once she goes on with her round" {
+  (first, second) = (open_tab("/"), open_tab("/"))
+  first.click("Yes, sample it")
+  first.click("New round")
+  enter(second, "Methane", "0.2")
+  first.click("Erase and start")
+  expect says_why(first)
+  first.click("Healthy")
+  expect not says_why(first)
+}
+
+test "she can start a new round while her answers aren't being saved" {
+  tab = open_tab("/")
+  tab.click("Yes, sample it")
+  tab.set_storage_full(true)
+  enter(tab, "Methane", "0.2")
+  erase_round(tab)
+  expect answers(tab).is_empty() and not says_why(tab)
+}

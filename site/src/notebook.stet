@@ -75,10 +75,23 @@ fn Notebook.apply(edit self, step: Step) {
   }
 }
 
+// `seen` is her round as it was when she was asked. Returns false if it has changed since.
+fn Notebook.erase_if_unchanged(edit self, seen: Round) -> Bool {
+  claim result == (old @round == seen)
+  claim if result { self == Notebook { round: Round() } } else { identical(self, old self) }
+
+  if @round != seen { return false }
+  self = Notebook { round: Round() }
+  true
+}
+
 live store = storage.slot("probe-round", Notebook { round: Round() }, area: :unsent)
 
 // While the example is open, it stands in for her own round, and nothing is saved.
 var example: Notebook? = none
+
+// Her last yes to a new round erased nothing. This lasts until her next answer.
+pub var was_erase_refused = false
 
 live open_notebook = @example else @store.value
 
@@ -118,6 +131,7 @@ fn save(step: Step) {
 pub fn go_to(probe: Probe) { change(:go_to(probe)) }
 
 pub fn record(probe: Probe, answer: Answer) {
+  @was_erase_refused = false
   change(:record(probe, answer, read_today()))
 }
 
@@ -146,12 +160,13 @@ pub fn open_example() {
 
 pub fn close_example() { @example = none }
 
-pub fn start_new_round() {
-  if @example is none { erase() }
+pub fn start_new_round(seen: Round) {
+  if @example is none { erase(seen) }
 }
 
-fn erase() {
+fn erase(seen: Round) {
   proved require @example is none
 
-  @store.set(Notebook { round: Round() })
+  // `change` goes by what's saved now, even if this tab hasn't heard of it yet.
+  @was_erase_refused = not @store.change(it => it.erase_if_unchanged(seen))
 }
