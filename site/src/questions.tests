@@ -11,6 +11,10 @@ test "a reading that's impossible, or would need rounding, is refused" {
   ) is none
 }
 
+test "a reading that may be a slip, or parts per million, is refused" {
+  expect parse_answer(each(:methane, :repeat), each("1e1", "1E1", "4e-1", "5.000", "5,000")) is none
+}
+
 test "a distance is whole meters within the nearby limit" {
   expect parse_answer(:distance, each("50", "50 m")) == :distance(50)
   expect parse_answer(:distance, each("", "51", "-1", "2.5")) is none
