@@ -59,7 +59,8 @@ fn Notebook.apply(edit self, step: Step) {
 
   // Every answer adds its day, nothing else adds one, and none is ever lost.
   claim every day: time.Date {
-    @days().has(day) == ((old self).days().has(day) or (step is :record(_, _, today) and today == day))
+    @days().has(day)
+      == ((old self).days().has(day) or (step is :record(_, _, today) and today == day))
   }
 
   match step {

@@ -84,7 +84,9 @@ fn row_for(report: Report, probe: Probe) -> Row {
   }
 
   entry = report.entries[probe]
-  reason = (entry.answer(:obstacle) else entry.answer(:leaving)).map(answer => ": {answer_text(answer).lower_ascii()}")
+  reason = (entry.answer(:obstacle) else entry.answer(:leaving)).map(
+    answer => ": {answer_text(answer).lower_ascii()}"
+  )
   Row {
     probe: label(probe),
     status: "{status_text(entry.status())}{reason else ""}",
