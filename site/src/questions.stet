@@ -112,6 +112,14 @@ pub fn parse_answer(question: Question, text: Str) -> Answer? {
     decimal.read(figure(text, '%').replace(",", "."), 1) == percent.units
   }
 
+  // A reading has no exponent, and at most two digits after its decimal mark.
+  spec number = figure(text, '%').replace(",", ".")
+  claim if result is some(:methane(_) | :repeat(_)) {
+    not number.has('e')
+      and not number.has('E')
+      and if number.find('.') is some(mark) { number.size - mark - 1 <= 2 }
+  }
+
   claim if result is some(:distance(meters)) { parsed_int(figure(text, 'm')) == meters }
 
   match question {
