@@ -144,11 +144,12 @@ spec fn figure(text: [u8], unit: u8) -> [u8] {
 
 // Nothing is rounded, since rounding 1.04 would turn a high reading into a low one.
 fn parse_percent(text: Str) -> Percent? {
-  number = without_unit(text, "%")
+  number = without_unit(text, "%").replace(",", ".")
 
-  // A comma is a decimal mark, except that 1,000 may be a reading in parts per million.
-  if number.cut(',').1 is some(fraction) and fraction.size >= 3 { return none }
-  Percent.of(try Tenths.read(number.replace(",", ".")))
+  // An exponent is likely to be a slip, and 5,000 or 5.000 may be in parts per million.
+  if number.has('e') or number.has('E') { return none }
+  if number.cut('.').1 is some(fraction) and fraction.size >= 3 { return none }
+  Percent.of(try Tenths.read(number))
 }
 
 fn without_unit(text: Str, unit: Str) -> Text {
