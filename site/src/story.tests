@@ -131,6 +131,7 @@ test "a tie goes to GP1 in a stretch that runs on from GP12" {
   }
 
   expect headline(round.report()).starts_with("High methane 20 m from a home ")
+  expect summaries(round.report())[0].contains("A home stands 20 m from GP1.")
 }
 
 test "an open stretch names the ends that it still needs" {
