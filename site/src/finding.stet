@@ -102,14 +102,8 @@ fn neighbor_at(report: Report, probe: Probe) -> Neighbor? {
   Neighbor { probe, building: try entry.building, meters: try entry.distance }
 }
 
-spec fn is_in_order(probes: [Probe]) -> Bool {
-  every later in 0..probes.size {
-    every earlier in 0..later { probes[earlier] <= probes[later] }
-  }
-}
-
 // The building that's nearest to a high reading, of those that have been paced out. A tie goes to
-// the probe that's listed first.
+// the lower probe number, however they're listed.
 pub fn nearest_building(report: Report, probes: [Probe]) -> Neighbor? {
   claim if result is some(found) {
     probes.has(found.probe) and neighbor_at(report, found.probe) == found
@@ -119,7 +113,7 @@ pub fn nearest_building(report: Report, probes: [Probe]) -> Neighbor? {
     if neighbor_at(report, probe) is some(other) {
       result is some(found)
         and found.meters <= other.meters
-        and if is_in_order(probes) and found.meters == other.meters { found.probe <= probe }
+        and if found.meters == other.meters { found.probe <= probe }
     }
   }
 
@@ -158,7 +152,6 @@ pub fn headline_building(report: Report) -> Neighbor? {
     if may_be_named(report, probe) { probes.has(probe) }
   }
 
-  prove is_in_order(probes)
   prove every probe in probes {
     if neighbor_at(report, probe) is not none { may_be_named(report, probe) }
   }

@@ -116,10 +116,8 @@ test "a paragraph has its own stretch's probes and building, and no other's" (st
     nearest = built.filter_map(probe => stops[probe].meters).min()
     expect said.contains(" stands ") == (nearest is not none)
     meters = nearest else continue
-    expect built.any(
-      probe => stops[probe].meters == meters
-        and said.contains("A {stops[probe].building.name} stands {meters} m from GP{probe + 1}.")
-    )
+    lowest = built.filter(probe => stops[probe].meters == meters)[0]
+    expect said.contains("A {stops[lowest].building.name} stands {meters} m from GP{lowest + 1}.")
   }
 }
 
