@@ -117,7 +117,7 @@ pub fn nearest_building(report: Report, probes: [Probe]) -> Neighbor? {
     }
   }
 
-  probes.filter_map(probe => neighbor_at(report, probe)).min_by(it => it.meters)
+  probes.filter_map(probe => neighbor_at(report, probe)).min_by(it => (it.meters, it.probe))
 }
 
 // A building with a distance may be named if its stretch is open, or if every stretch is bounded.
