@@ -1,5 +1,5 @@
 import test_tabs { css, open_tab }
-import ./steps { correct_methane, read_high, visit }
+import ./steps { correct_methane, read_high, read_low, visit }
 
 with test_tabs
 
@@ -34,4 +34,39 @@ test "with no building about, it shows the highest reading" {
   read_high(tab, "9.0", "9.5")
   visit(tab, 3)
   expect tab.is_visible("Across the fence at GP2")
+}
+
+test "away from a high probe, the cross-section shows the building that the headline names" {
+  set_time_limit(120s)
+  tab = open_tab("/")
+  read_high(tab, "3.0", "3.0", meters_to_home: "20")
+  visit(tab, 12)
+  read_high(tab, "3.0", "3.0", meters_to_home: "20")
+  tab.click("Change Building")
+  tab.click("A school")
+  for number in [11, 2] {
+    visit(tab, number)
+    read_low(tab, "0.2", water: "Dry")
+  }
+
+  expect tab.has_text(css("h1"), "20 m from a home is bounded")
+  expect tab.has_text(css(".summary"), "A home stands 20 m from GP1.")
+
+  visit(tab, 6)
+  read_high(tab, "2.0", "2.0", meters_to_home: "45")
+  tab.click("Change Building")
+  tab.click("A workplace")
+  expect tab.has_text(css("h1"), "45 m from a workplace is not yet bounded")
+  visit(tab, 5)
+  expect tab.is_visible("Across the fence at GP6")
+  expect tab.has_text(css(".cross-section"), "A workplace stands 45 m away.")
+  visit(tab, 12)
+  expect tab.is_visible("Across the fence at GP12")
+
+  // Now the headline names none, so it's the nearest of all.
+  visit(tab, 6)
+  tab.click("Change Building")
+  tab.click("No building")
+  visit(tab, 5)
+  expect tab.is_visible("Across the fence at GP1")
 }
