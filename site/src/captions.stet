@@ -1,12 +1,19 @@
 // Which probe the cross-section is cut through, and its three captions.
 import ./annotations { Note, building_sentence }
 import ./entry { Entry, nearby_meters, trigger }
-import ./finding { nearest_building, peak, probes_with }
+import ./finding { headline_building, nearest_building, peak, probes_with }
 import ./ring { Probe, all_probes }
-import ./round { Report }
+import ./round { Report, is_high }
 
 // The probe that she's at if it's high, or else the one that most needs attention.
 pub fn featured_probe(report: Report, at: Probe) -> Probe {
+  // Unless she's at a high probe, a reader sees the building that the headline names.
+  claim if is_high(report.entries[at]) {
+    result == at
+  } else if headline_building(report) is some(named) {
+    result == named.probe
+  }
+
   if report.status(at) == :high { return at }
   if nearest_building(report, all_probes) is some(neighbor) { return neighbor.probe }
   peak(report, probes_with(report, :high))?.probe else at
