@@ -23,6 +23,7 @@ A *valid low* reading is at or below the trigger, from a probe that was sampled 
 - **A low probe is asked about water only when a search reaches it.** The rest show as "Low", and close nothing. They offer **It's flooded**, which is optional. At any probe, Flooded can be changed to **Not checked**, which counts as no answer.
 - **One probe can close both ends,** if the stretch takes in the other eleven. The headline then says "bounded only by" it.
 - **The headline names the nearest building at the open stretches,** and none if they have none with a distance. Once every stretch is bounded, it names the nearest of all. At equal distances, the lower probe number wins, there and in a stretch's paragraph.
+- **The cross-section goes through the probe that she's at if it's high,** or else the one whose building the headline names. If it names none, that's the probe nearest a building, or else the highest reading, or else the one that she's at.
 - **The report has the same answers on a phone, on a wide screen, on paper and in the CSV.** From 340 pixels up, it never scrolls sideways. Where a screen has no room for the table, each probe is a card that labels its answers and leaves out the blank ones. Paper always gets the table, and the whole cutaway however it's zoomed.
 - **A reading is refused if it has an exponent, or three or more digits after its decimal mark,** which may be a point or a comma.
 - **A half-typed number stays with its probe** while she looks at another. It's saved and erased with its round, so it outlasts a reload and is the same in every tab.

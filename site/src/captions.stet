@@ -15,6 +15,7 @@ pub fn featured_probe(report: Report, at: Probe) -> Probe {
   }
 
   if report.status(at) == :high { return at }
+  if headline_building(report) is some(neighbor) { return neighbor.probe }
   if nearest_building(report, all_probes) is some(neighbor) { return neighbor.probe }
   peak(report, probes_with(report, :high))?.probe else at
 }
