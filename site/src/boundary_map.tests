@@ -77,3 +77,13 @@ test "a low neighbor is drawn as an open end until it's checked for water" {
   tab.click("Dry")
   expect spans(tab, [1]) == ["possible"] and tab.count(css(".map .closure")) == 1
 }
+
+test "the map says that its buildings aren't placed to scale, on a phone and on paper too" {
+  tab = open_tab("/")
+  tab.click("See a worked example")
+  for (width, is_printing) in [(1280, false), (340, false), (700, true)] {
+    tab.resize(width, 800)
+    tab.set_printing(is_printing)
+    expect tab.has_text(css(".map"), "Buildings aren't placed to scale.")
+  }
+}
