@@ -47,6 +47,7 @@ text { text-anchor: middle }
 
 figcaption { display: flex; flex-wrap: wrap; justify-content: center; gap: 0.3rem 1rem; margin-top: 0.7rem; font-size: 0.78rem; color: var(--soft-ink) }
 figcaption span { display: flex; align-items: center; gap: 0.35rem }
+figcaption p { flex-basis: 100%; text-align: center }
 figcaption i { width: 0.8rem; height: 0.8rem; border: 1px solid var(--edge); border-radius: 50%; background: var(--fill) }
 figcaption .band { width: 1.4rem; height: 0.5rem; border-radius: 0; background: #f0a468 }
 figcaption .ring { border: 2px solid var(--ink) }

@@ -140,5 +140,6 @@ view Key() {
     }
     <span><i class="band"></i>"Gas may reach here"</span>
     <span><i class="ring"></i>"You are here"</span>
+    <p>"Buildings aren't placed to scale. The notes give their distances."</p>
   </figcaption>
 }
