@@ -192,6 +192,9 @@ pub fn Entry.applicable(self, is_traced: Bool) -> Entry {
     result.answer(question) == if @asks(question, is_traced) { @answer(question) } else { none }
   }
 
+  claim result.status()
+    == if @status() == :sound_low and not is_traced { Status.unchecked } else { @status() }
+
   var kept = Entry {}
   for question in Question.all {
     if @asks(question, is_traced) and @answer(question) is some(answer) { kept.record(answer) }

@@ -123,6 +123,7 @@ pub fn Round.report(self) -> Report {
   }
 
   claim every stretch in result.stretches { is_stretch(stretch, statuses_of(@typed)) }
+  claim result.stretches == find_stretches(statuses_of(@typed))
 
   // Dropping an answer can take away a low reading's water check, and changes no other status.
   claim every probe: Probe {
@@ -192,6 +193,31 @@ pub proof fn no_stale_follow_ups(round: Round, probe: Probe) {
     shown.methane is none and shown.water is none and shown.ground is none
   } else {
     shown.obstacle is none
+  }
+}
+
+// Leaving a probe takes no answer out of the report, and changes no stretch.
+pub proof fn leaving_changes_nothing_else(round: Round, probe: Probe) {
+  spec (before, after) = (round.report(), with_answer(round, probe, :had_to_leave).report())
+
+  claim after.stretches == before.stretches
+  claim every other: Probe {
+    every question: Question {
+      question == :leaving
+        or after.entries[other].answer(question) == before.entries[other].answer(question)
+    }
+  }
+
+  prove statuses_of(with_answer(round, probe, :had_to_leave).typed) == statuses_of(round.typed)
+  prove after.stretches == before.stretches
+  prove every other: Probe {
+    every question: Question {
+      question == :leaving
+        or after.entries[other].answer(question) == before.entries[other].answer(question)
+    }
+  } by {
+    asks_and_reports_what_applies(round, other, question)
+    asks_and_reports_what_applies(with_answer(round, probe, :had_to_leave), other, question)
   }
 }
 

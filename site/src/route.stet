@@ -1,7 +1,7 @@
 // What the form asks next, and where it sends the technician after that.
 import ./entry { Question }
 import ./ring { Probe, probe_count, steps_clockwise }
-import ./round { Report, Round, is_high }
+import ./round { Report, Round, is_high, with_answer }
 
 pub fn next_question(report: Report, probe: Probe) -> Question? {
   claim (result is none) == every question: Question { not is_waiting(report, probe, question) }
@@ -27,6 +27,17 @@ pub fn is_finished(report: Report, probe: Probe) -> Bool { next_question(report,
 // Whether to offer "I had to leave".
 pub fn can_leave(report: Report, probe: Probe) -> Bool {
   report.status(probe) == :high and not is_finished(report, probe)
+}
+
+// She's never held at a high probe, and never has to give up its reading to get away.
+pub proof fn leaving_finishes_a_high_probe(round: Round, probe: Probe) {
+  spec after = with_answer(round, probe, :had_to_leave).report()
+
+  require is_high(round.typed[probe])
+
+  claim can_leave(round.report(), probe) == not is_finished(round.report(), probe)
+  claim is_finished(after, probe) and is_high(after.entries[probe])
+  claim if can_leave(round.report(), probe) { after.entries[probe].was_left }
 }
 
 // Whether to offer "It's flooded".

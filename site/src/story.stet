@@ -3,7 +3,7 @@ import ./entry { Status, trigger }
 import ./finding { finding, headline_building, nearest_building, peak, probes_with, stretch_peak }
 import ./landfill { meters_to_next, site_name }
 import ./ring { Probe, all_probes, label, probe_count }
-import ./round { Report, is_valid_low }
+import ./round { Report, Round, is_valid_low, leaving_changes_nothing_else, with_answer }
 import ./route { is_finished }
 import ./stretch { Stretch }
 
@@ -85,6 +85,35 @@ pub fn verdict(report: Report, stretch: Stretch) -> Text {
   claim result == if report.closes_both_ends(stretch) { "Bounded" } else { "Not bounded" }
 
   if report.is_bounded(stretch) { "Bounded" } else { "Not bounded" }
+}
+
+pub proof fn leaving_changes_no_verdict_or_headline(round: Round, probe: Probe) {
+  spec (before, after) = (round.report(), with_answer(round, probe, :had_to_leave).report())
+
+  claim every stretch in before.stretches { verdict(after, stretch) == verdict(before, stretch) }
+  claim headline(after) == headline(before)
+
+  leaving_changes_nothing_else(round, probe)
+  the_headline_ignores_leaving(before, after)
+}
+
+proof fn the_headline_ignores_leaving(before: Report, after: Report) {
+  require after.stretches == before.stretches
+  require every probe: Probe {
+    after.status(probe) == before.status(probe)
+      and after.entries[probe].building == before.entries[probe].building
+      and after.entries[probe].distance == before.entries[probe].distance
+  }
+
+  claim headline(after) == headline(before)
+
+  prove every stretch: Stretch { after.is_bounded(stretch) == before.is_bounded(stretch) }
+  prove finding(after) == finding(before)
+  prove headline_building(after) == headline_building(before)
+  prove subject(after) == subject(before)
+  prove every status: Status { probes_with(after, status) == probes_with(before, status) }
+  prove bounded_headline(after) == bounded_headline(before)
+  prove unbounded_headline(after) == unbounded_headline(before)
 }
 
 pub fn stretch_summary(report: Report, stretch: Stretch) -> Text {
