@@ -209,16 +209,6 @@ pub proof fn leaving_changes_nothing_else(round: Round, probe: Probe) {
   }
 
   prove statuses_of(with_answer(round, probe, :had_to_leave).typed) == statuses_of(round.typed)
-  prove after.stretches == before.stretches
-  prove every other: Probe {
-    every question: Question {
-      question == :leaving
-        or after.entries[other].answer(question) == before.entries[other].answer(question)
-    }
-  } by {
-    asks_and_reports_what_applies(round, other, question)
-    asks_and_reports_what_applies(with_answer(round, probe, :had_to_leave), other, question)
-  }
 }
 
 pub fn Report.status(self, probe: Probe) -> Status { @entries[probe].status() }

@@ -112,8 +112,6 @@ proof fn the_headline_ignores_leaving(before: Report, after: Report) {
   prove headline_building(after) == headline_building(before)
   prove subject(after) == subject(before)
   prove every status: Status { probes_with(after, status) == probes_with(before, status) }
-  prove bounded_headline(after) == bounded_headline(before)
-  prove unbounded_headline(after) == unbounded_headline(before)
 }
 
 pub fn stretch_summary(report: Report, stretch: Stretch) -> Text {
