@@ -46,6 +46,17 @@ fn answer_open_question(tab: BrowserTab, pick: Int) -> Answer? {
   }
 }
 
+fn take_offer(tab: BrowserTab, edit model: Model) {
+  offer = tab.texts(css(".offer"))[0]
+  tab.click(offer)
+  match offer {
+    "It's flooded" => model.answers[(model.at, :water)] = :water(:flooded)
+    "I had to leave" => model.answers[(model.at, :leaving)] = :had_to_leave
+    "Carry on here" => _ = model.answers.swap_remove((model.at, :leaving))
+    else => panic("the form offers nothing else")
+  }
+}
+
 test "two tabs, the example and new rounds leave saved just what a plain list has" {
   set_time_limit(120s)
   var dice = random.new(each(1, 2, 3, 4, 5, 6))
@@ -83,6 +94,7 @@ test "two tabs, the example and new rounds leave saved just what a plain list ha
         topics = tab.texts(css(".answered > span:first-child"))
         if not topics.is_empty() { tab.click("Change {topics[pick % topics.size]}") }
       }
+      11..=12 if is_hers and tab.count(css(".offer")) == 1 => take_offer(tab, edit hers)
       else => if answer_open_question(tab, pick) is some(answer) and is_hers {
         hers.answers[(hers.at, answer.question)] = answer
       }

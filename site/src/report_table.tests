@@ -76,6 +76,10 @@ fn open_widest_report() -> BrowserTab {
   tab.click("Go to GP8")
   tab.click("No, skip it")
   tab.click("Unsafe to reach")
+  tab.click("Go to GP9")
+  tab.click("Yes, sample it")
+  enter(tab, "Methane", "100")
+  tab.click("I had to leave")
   tab
 }
 
