@@ -9,6 +9,7 @@ It's written in Stet, whose pages are experimental. It has no server, and has be
     stet run --watch    # serves the page
     stet prove          # proves the claims
     stet test           # runs the tests, a few of them in Chromium
+    stet test --scripts # also checks the built page's colors and dashes, with Python 3
     stet release        # writes the site to site/dist
 
 ## The rules
@@ -30,12 +31,13 @@ A *valid low* reading is at or below the trigger, from a probe that was sampled 
 - **A half-typed correction stays open until she records it or keeps the old answer.** Its probe is marked, and the form sends her back there before it ends the round. The explainer and the report go by recorded answers alone.
 - **A warning stays above the form** while the browser won't save her round, or has one that can't be read.
 - **A yes to "Start a new round?" erases nothing if her recorded answers differ from when it opened.** The page says why, until her next answer or new round.
-- **A report whose answers span several days gives the earliest and the latest,** in the masthead, in a line under the headline and in the CSV's name. Whatever she records counts: a correction, leaving, carrying on, or the same answer again. Looking and half-typing don't. A round that was saved with just its first date loads with that. The worked example has no date.
+- **A report whose answers span several days gives the earliest and the latest,** in the masthead, in a line under the headline and in the CSV's name. Whatever she records counts: a correction, leaving, carrying on, or the same answer again. Looking and half-typing don't. The worked example has no date.
 - **A round that was begun on an earlier day has a notice above the form,** which gives that date and offers a new round. She may carry on.
 
 ## Limits
 
 - **Readings never expire.** Last month's lows can bound today's high reading.
+- **A round that was saved with just its first date** loads with that one, even if its answers took several days.
 - **Tabs share the current probe,** so a look at GP7 in one moves the form in the others.
 - **A reload needs a signal.** The page works without one once it's loaded, and the round is kept either way.
 
@@ -47,47 +49,55 @@ These hold for any answers at all. They're about recorded answers, and a *high r
 |-|-|
 | A stretch is bounded exactly when valid low readings close both ends. | round.stet |
 | Every high reading is in a stretch, each stretch runs as far as it can, and no two overlap. | stretch.stet, round.stet |
-| A probe that was skipped, or found flooded, never counts as low. | entry.stet |
-| Every probe is asked about access. A skipped one is asked why, and a sampled one its methane and its ground. A high one is asked for a repeat and a building, and a named building its distance. Once a probe is read, it's asked about water if it's high, a search has reached it, or it was found flooded. Nothing else is asked. | round.stet |
+| A probe that was skipped, or found flooded, never counts as low. It's dry only if that's the last thing that she said about its water. | entry.stet |
+| Every probe is asked about access. A skipped one is asked why, and a sampled one its methane and its ground. A high one is asked for a repeat and a building, and a named building its distance. Once a probe is read, it's asked about water if it's high, a search has reached it, or it was found flooded. Leaving applies at a high probe that lacks one of these answers. Nothing else applies. | round.stet |
 | The report has exactly the answers to those questions. Every other answer is listed as set aside. | round.stet |
 | A correction erases no other answer, and changing it back restores the whole round. | round.stet |
+| She can leave any high probe that has a question waiting, which is then finished and still high. Leaving takes no answer out of the report, and changes no stretch, verdict or headline. | route.stet, round.stet, story.stet |
+| At a sampled probe with a reading, a flood can be reported unasked exactly when the question about water doesn't apply. | route.stet |
 | The form suggests a routine probe only when the search has nothing left to ask. | route.stet |
-| When no probe is left to visit, every question that applies is answered, and every stretch is bounded or goes right round the site. | route.stet |
-| A typed number is refused or read at its exact value, and never rounded. Every valid one is accepted when it's written as the form writes it, such as 0.4 or 25. | questions.stet |
+| When no probe is left to visit, every question that applies is answered, except at probes that she left, and every stretch is bounded or goes right round the site. | route.stet |
+| A typed number is refused or read at its exact value, and never rounded. A reading with an exponent or a third decimal place is refused. Every valid one is accepted when it's written as the form writes it, such as 0.4 or 25. | questions.stet |
 
 | What a reader is told | Where |
 |-|-|
 | The headline says "is bounded" exactly when there's a high reading and every stretch is bounded. It gives the all-clear exactly when all twelve probes were read at or below the trigger and none was found flooded. | finding.stet, story.stet |
 | The headline's building is chosen by the rule above. The finding, bounded or not, is true of the stretch beside that building. | finding.stet |
+| The cross-section's probe is the high one that she's at, or else the one whose building the headline names, if it names one. | captions.stet |
+| Of any list of days, the dates chosen for a report are the earliest and the latest. It's one date only if they're all the same day. | days.stet |
 | A stretch's paragraph, its cells in the Stretch column and its bracket on the cutaway say "Bounded" if it is, and otherwise "Not bounded". | story.stet, report_rows.stet, unrolling.stet |
 | The paragraph ends by naming the probes that close the stretch, or just the ends that are open, or by saying that no probe is left. | story.stet |
 | The highest reading that the paragraph gives was taken in that stretch, and no reading or repeat there is higher. The drawings' figure for a high probe is the higher of its two. | finding.stet, story.stet, annotations.stet |
 | An end is closed exactly when it has a valid low reading, and otherwise open: in the Stretch column, the map's bars and notes, the lengths of fence, and the bracket. A bracket's ends are in their own probes' columns. | report_rows.stet, annotations.stet, unrolling.stet |
-| Each probe's row has its own figures and its answer about water. Its result is "High" or "Low and dry" exactly when it is, and never low if it was flooded or skipped. The CSV's text has all twelve rows, with each cell under its heading. | report_rows.stet |
+| Each probe's row has its own figures and its answer about water. Its result is "High", "High: left unfinished" or "Low and dry" exactly when it is, and never low if it was flooded or skipped. The CSV's text has all twelve rows, with each cell under its heading. | report_rows.stet |
 
-These cover every handler on the page, including any that's added later. They rest on Stet's model of a page, which is experimental.
+Those in app.stet cover every handler on the page, including any that's added later. They rest on Stet's model of a page, which is experimental.
 
 | What the page does | Where |
 |-|-|
 | Only `save` and `erase` write to the browser's storage, and neither runs while that tab has the worked example open. | app.stet, notebook.stet |
 | `erase` runs only after she has said yes in a dialog. | app.stet |
+| A notebook that's asked to erase itself does so exactly when its answers are those that it's shown, and is otherwise untouched. | notebook.stet |
+| Each answer adds its day to the notebook. No other step adds a day, and none loses one. | notebook.stet |
 | An answer goes to the probe that the form's heading was drawn for, and changes no other answer. The notebook's other steps, for a move and a half-typed number, change none. | app.stet, notebook.stet |
 | Of the steps that a notebook takes, only typing in, giving up or answering its own question changes a half-typed number. | notebook.stet |
 
 ## What's only tested
 
-- **What's drawn.** The proofs stop at the words and values that the views are given. whole_page.tests reads back the paragraphs, the table, the downloaded file, the map and the cutaway on generated rounds, and compares them with a plain walk round the fence. No test looks at colors or dashes.
+- **What's drawn.** The proofs stop at the words and values that the views are given. whole_page.tests reads back the paragraphs, the table, the downloaded file, the map and the cutaway on generated rounds, and compares them with a plain walk round the fence. test/open-or-bounded.py asks Chromium for the colors and dashes of the example's bracket, and the dashes of one length of fence, open and then bounded. No test looks at the other colors.
 - **Saving.** No claim says that an answer does get saved, or looks at what `save` and `erase` hand to the browser. Nor does one follow a number from its field to the notebook. notebook.tests compares what's stored with a plain list, while two tabs take turns, and checks the warning while storage fails.
+- **A yes that comes late.** That the notebook is shown the answers from when the dialog opened, and that the page says why nothing was erased, is tested in erasing.tests.
+- **Dates.** Reading the clock, the notice, and the dates in the masthead, under the headline and in the file's name are tested in days.tests.
 - **Half-typed numbers on the form.** That one is shown again, and marks its probe, is tested in drafts.tests, as is the way back to it at the round's end.
 - **Other spellings of a number,** such as "0,4" and ".4 %". That they're accepted is tested for every reading from 0 to 100%.
-- **The rest of the words and figures,** such as the probes, the building and the counts as the headline words them, a paragraph's lists of probes, its building and its length of fence, the words for a row's building and ground, the directions, the cross-section, and the dialog's question.
+- **The rest of the words and figures,** such as the probes, the building and the counts as the headline words them, a paragraph's lists of probes, its building and its length of fence, the words for a row's building and ground, the directions, the form's warnings, the rest of the cross-section, and the dialog's question.
 - That the report fits the screen, what's printed, which of several waiting probes comes first, and the form's controls.
 
 One thing is checked at run time: a stretch that a view asks to have described is one of its report's. The claims are about calls that return, so that the page doesn't panic is only tested.
 
 ## How it's built
 
-What was typed is a `Round`, and nothing is removed from it. `Round.report()` works out what applies, and the whole explainer is drawn from that `Report`. The state is in notebook.stet. The site is in landfill.stet, and its trigger is in entry.stet. The claims spell out 1.0% for themselves, so a new trigger has to be written there too.
+What was typed is a `Round`, where an answer stays until she changes it. `Round.report()` works out what applies, and the whole explainer is drawn from that `Report`. The state is in notebook.stet. The site is in landfill.stet, and its trigger is in entry.stet. The claims spell out 1.0% for themselves, so a new trigger has to be written there too.
 
 It uses Stet's look, icons, dialog, data_table (the report) and zoomable (the long cutaway). It leaves out these:
 
