@@ -1,10 +1,10 @@
 # Gas Probe Round
 
-A field form for the twelve gas probes round Hollin Pit, a made-up closed landfill. Most probes take three answers. When methane reads above the site's trigger of 1.0%, the form asks more, and then sends you outward until a low, dry reading closes each side. Your answers draw a newspaper explainer beside it: a headline, a map, two soil cutaways and a report.
+A field form for the twelve gas probes round Hollin Pit, a made-up closed landfill. Most probes take three answers. When methane reads above the site's trigger of 1.0%, the form asks more, and then sends you outward until a low, dry reading closes each side. Your answers draw a newspaper explainer beside it: a headline, a map, two soil cutaways and a report. At 5.0% or more, unless you've ruled out a building, it tells you to phone the duty officer, and keeps a record of your calls.
 
 Answer each question, and press **Go to…** for the next probe. Press an answer to correct it, or a probe's number to open that probe. **See a worked example** opens a search that's half done, and leaves your own round alone. A round is saved in the browser at every answer, and can be printed or downloaded as CSV.
 
-It's written in Stet, whose pages are experimental. It has no server, and has been tried only in Chromium. It isn't guidance for a real site.
+It's written in Stet, whose pages are experimental. It has no server, and has been tried only in Chromium. It isn't guidance for a real site: **the 5.0% rule is made up, and the page phones nobody.**
 
     stet run --watch    # serves the page
     stet prove          # proves the claims
@@ -24,15 +24,29 @@ A *valid low* reading is at or below the trigger, from a probe that was sampled 
 - **A low probe is asked about water only when a search reaches it.** The rest show as "Low", and close nothing. They offer **It's flooded**, which is optional. At any probe, Flooded can be changed to **Not checked**, which counts as no answer.
 - **One probe can close both ends,** if the stretch takes in the other eleven. The headline then says "bounded only by" it.
 - **The headline names the nearest building at the open stretches,** and none if they have none with a distance. Once every stretch is bounded, it names the nearest of all. At equal distances, the lower probe number wins, there and in a stretch's paragraph.
-- **The cross-section goes through the probe that she's at if it's high,** or else the one whose building the headline names. If it names none, that's the probe nearest a building, or else the highest reading, or else the one that she's at.
+- **The cross-section goes through the probe that she's at if it's high,** or else the urgent headline's probe, or else the one whose building the headline names. If it names none, that's the probe nearest a building, or else the highest reading, or else the one that she's at.
 - **The report has the same answers on a phone, on a wide screen, on paper and in the CSV.** From 340 pixels up, it never scrolls sideways. Where a screen has no room for the table, each probe is a card that labels its answers and leaves out the blank ones. Paper always gets the table, and the whole cutaway however it's zoomed.
 - **A reading is refused if it has an exponent, or three or more digits after its decimal mark,** which may be a point or a comma.
 - **A half-typed number stays with its probe** while she looks at another. It's saved and erased with its round, so it outlasts a reload and is the same in every tab.
 - **A half-typed correction stays open until she records it or keeps the old answer.** Its probe is marked, and the form sends her back there before it ends the round. The explainer and the report go by recorded answers alone.
 - **A warning stays above the form** while the browser won't save her round, or has one that can't be read.
-- **A yes to "Start a new round?" erases nothing if her recorded answers differ from when it opened.** The page says why, until her next answer or new round.
-- **A report whose answers span several days gives the earliest and the latest,** in the masthead, in a line under the headline and in the CSV's name. Whatever she records counts: a correction, leaving, carrying on, or the same answer again. Looking and half-typing don't. The worked example has no date.
+- **A yes to "Start a new round?" erases nothing if her recorded answers or calls differ from when it opened.** The page says why, until her next answer or new round.
+- **A report whose answers span several days gives the earliest and the latest,** in the masthead, in a line under the headline and in the CSV's name. Whatever she records counts: a correction, leaving, carrying on, the same answer again, a call, or taking one back. Looking and half-typing don't. The worked example has no date.
 - **A round that was begun on an earlier day has a notice above the form,** which gives that date and offers a new round. She may carry on.
+
+### Urgent probes and calls
+
+A high probe is *urgent* when the higher of its reading and its repeat is 5.0% or more, unless she answered "No building". Only answers in the report count. A call *covers* a probe if it reached the duty officer and was about that probe, the highest reading is no higher than it was then, and the building and distance are the same, blanks included. A call is *due* while any urgent probe isn't covered.
+
+- **The urgent probe with the highest reading takes the headline,** reported or not. The headline that the rules above describe then stands beneath it. A tie for the highest reading goes to the lower probe number, there and in a stretch's paragraph.
+- **"Urgent" marks each urgent probe** on the map and in its note, and its stretch's paragraph.
+- **While a call is due, an alert above the form lists each uncovered probe.** The questions and the route don't change. Each answer or move brings the alert back into sight, as far as the screen has room for both it and her question.
+- **I reached them** and **No answer** record a call about just what the alert showed, even if another tab has just changed the round. The call keeps her local date and time, to the minute. In the worked example it has neither. The alert says so if her last call got no answer.
+- **The report's last column is Action,** which is blank unless the probe is urgent. Then it's "Call due", or "Reported" with the time of the first recorded call that covers it.
+- **Calls, under the report, lists any calls in the order recorded.** No correction removes one, but it marks a probe that's no longer urgent.
+- **Take back last call** removes the last one. If another tab has changed the calls and this one hasn't shown that yet, it removes none, and shows them as they are now.
+- **While a call is due, nothing says that the round is complete.** "Start a new round?" warns of it, and she may still say yes.
+- **Calls are saved and erased with their round,** and are the same in every tab.
 
 ## Limits
 
