@@ -130,6 +130,10 @@ test "a tie goes to GP1 in a stretch that runs on from GP12" {
 
   expect headline(round.report()).starts_with("High methane 20 m from a home ")
   expect summaries(round.report())[0].contains("A home stands 20 m from GP1.")
+  expect summaries(round.report())[0].contains("reaching 4.0% at GP1.")
+
+  round.record(11, :repeat(4.1))
+  expect summaries(round.report())[0].contains("reaching 4.1% at GP12.")
 }
 
 test "an open stretch names the ends that it still needs" {
