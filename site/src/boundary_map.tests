@@ -1,5 +1,5 @@
 import test_tabs { BrowserTab, css, open_tab }
-import ./steps { correct_methane, read_high, read_low, skip, visit }
+import ./steps { correct_methane, headlines, read_high, read_low, skip, visit }
 
 with test_tabs
 
@@ -41,7 +41,10 @@ test "the map shows each reading, and an end that stays open until it's closed" 
   tab.click("Go to GP4")
   read_low(tab, "1.0", water: "Dry")
   expect spans(tab, [3, 4]) == ["possible", "quiet"] and tab.count(css(".map .closure")) == 2
-  expect tab.texts(css("h1")) == ["High methane 30 m from a home is bounded between GP11 and GP4"]
+  expect headlines(tab) == [
+    "Urgent: 5.5% methane at GP1, 30 m from a home",
+    "High methane 30 m from a home is bounded between GP11 and GP4",
+  ]
   expect tab.texts(css(".verdict")) == ["Bounded"]
 }
 

@@ -4,17 +4,21 @@ import ./entry { Entry, nearby_meters, trigger }
 import ./finding { headline_building, nearest_building, peak, probes_with }
 import ./ring { Probe, all_probes }
 import ./round { Report, is_high }
+import ./urgency { worst_hazard }
 
 // The probe that she's at if it's high, or else the one that most needs attention.
 pub fn featured_probe(report: Report, at: Probe) -> Probe {
-  // Unless she's at a high probe, a reader sees the building that the headline names.
+  // Unless she's at a high probe, a reader sees the probe or the building that the headline names.
   claim if is_high(report.entries[at]) {
     result == at
+  } else if worst_hazard(report) is some(worst) {
+    result == worst.probe
   } else if headline_building(report) is some(named) {
     result == named.probe
   }
 
   if report.status(at) == :high { return at }
+  if worst_hazard(report) is some(worst) { return worst.probe }
   if headline_building(report) is some(neighbor) { return neighbor.probe }
   if nearest_building(report, all_probes) is some(neighbor) { return neighbor.probe }
   peak(report, probes_with(report, :high))?.probe else at

@@ -7,7 +7,7 @@ with test_tabs
 
 fn masthead_dates(tab: BrowserTab) -> List<Text> { tab.texts(css(".masthead time")) }
 fn notice(tab: BrowserTab) -> List<Text> { tab.texts(css(".old-round b")) }
-fn dateline(tab: BrowserTab) -> List<Text> { tab.texts(css("h1 + .dateline")) }
+fn dateline(tab: BrowserTab) -> List<Text> { tab.texts(css(":is(h1, .subhead) + .dateline")) }
 
 fn file_name(tab: BrowserTab) -> Text? {
   tab.click("Download as CSV")

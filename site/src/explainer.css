@@ -10,6 +10,8 @@ h1 {
   text-wrap: balance;
 }
 
+.subhead { font: 700 clamp(1.2rem, 2.5cqw, 1.5rem) / 1.2 var(--font-heading) }
+
 .dateline { font-size: 0.95rem; font-weight: 700 }
 
 .summary { max-width: 56rem; font: 1.1rem/1.42 var(--font-heading); color: #443e36 }

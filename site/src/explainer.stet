@@ -18,6 +18,9 @@ pub view Explainer() {
     <header>
       <p class="kicker">{story.progress(@report)}</p>
       <h1 aria-live="polite">{story.headline(@report)}</h1>
+      if story.subhead(@report) is some(subhead) {
+        <p class="subhead" aria-live="polite">{subhead}</p>
+      }
       if notebook.dates is [earliest, latest] {
         <p class="dateline">
           "These answers were recorded on different days, from {locale.date(earliest)} to {locale.date(latest)}."

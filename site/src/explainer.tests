@@ -1,9 +1,14 @@
 import test_tabs { BrowserTab, css, open_tab }
-import ./steps { enter, read_high, read_low, visit }
+import ./steps { enter, headlines, read_high, read_low, visit }
 
 with test_tabs
 
-fn headline(tab: BrowserTab) -> Text { tab.texts(css("h1")).join("|") }
+// GP2 is urgent throughout, so the headline that gives the finding is the second.
+fn headline(tab: BrowserTab) -> Text {
+  shown = headlines(tab)
+  expect shown[0] == "Urgent: 6.2% methane at GP2, 20 m from a home"
+  shown[1..].join("|")
+}
 
 fn correct_water(tab: BrowserTab, number: Int, water: Str) {
   visit(tab, number)

@@ -1,9 +1,11 @@
 // Leaving a high probe before its questions are all answered.
 import csv
 import test_tabs { BrowserTab, css, open_tab }
-import ./steps { correct_methane, enter, line, read_low, visit }
+import ./steps { correct_methane, enter, headlines, line, read_low, visit }
 
 with test_tabs
+
+const urgent = "Urgent: 40.0% methane at GP1, with buildings not ruled out"
 
 fn read_forty() -> BrowserTab {
   tab = open_tab("/")
@@ -32,11 +34,11 @@ test "a high reading that she had to leave stays in the report, and the search g
   expect line(tab, 1) == "GP1|High: left unfinished|40.0||||||Not bounded"
   tab.click("Download as CSV")
   expect csv.rows(tab.downloads()[0].text(), ',')[1].join("|") == line(tab, 1)
-  expect tab.texts(css("h1")) == ["High methane has not yet been traced to its edges"]
+  expect headlines(tab) == [urgent, "High methane has not yet been traced to its edges"]
 
   read_the_rest_low(tab)
   expect tab.texts(css(".kicker")) == ["Round complete"]
-  expect tab.texts(css("h1")) == ["High methane is bounded between GP12 and GP2"]
+  expect headlines(tab) == [urgent, "High methane is bounded between GP12 and GP2"]
   expect tab.has_text(css(".summary"), "GP1 was left unfinished.")
 }
 

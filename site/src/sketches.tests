@@ -1,5 +1,6 @@
 // A quick way for tests to write down a round.
-import ./entry { Answer }
+import ./entry { Answer, Building, Meters, Percent }
+import ./ring { Probe }
 import ./round { Round }
 
 // A sketch has a letter for each probe from GP1 on: High, Low and dry, low but unchecked, Flooded,
@@ -35,4 +36,26 @@ pub table Spot | letter: Str {
   flooded      | "F"
   skipped      | "S"
   unread       | "."
+}
+
+fn record_gas(edit round: Round, probe: Probe, first: Percent, repeat: Percent, building: Building, meters: Meters) {
+  for answer in [Answer.methane(first), :repeat(repeat), :building(building), :distance(meters)] {
+    round.record(probe, answer)
+  }
+}
+
+// All twelve are finished. GP5 is urgent, but GP2 has the nearer building.
+pub fn school_round() -> Round {
+  var round = sketched("LHLLHLuuuuuu")
+  record_gas(edit round, 1, 1.1, 0.2, :workplace, 15)
+  record_gas(edit round, 4, 14.0, 14.5, :school, 20)
+  round
+}
+
+// GP12 and GP1 are both urgent, with the same readings.
+pub fn tied_round() -> Round {
+  var round = sketched("H..........H")
+  record_gas(edit round, 11, 8.0, 8.0, :school, 10)
+  record_gas(edit round, 0, 8.0, 8.0, :home, 30)
+  round
 }

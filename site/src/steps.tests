@@ -1,5 +1,15 @@
 // What a technician does on the page, for the page tests to share.
-import test_tabs { BrowserTab, css }
+import json
+import test_tabs { BrowserTab, css, open_tab }
+import ./round { Round }
+
+// Opens a round of March 1, as it was saved before there were calls.
+pub fn open_round(round: Round) -> BrowserTab {
+  tab = open_tab("/")
+  tab.store(:unsent, "probe-round", `{"begun_on":"2027-03-01","round":` + json.encode(round) + "}")
+  tab.reload()
+  tab
+}
 
 pub fn enter(tab: BrowserTab, field: Str, text: Str) {
   tab.type(field, text)
@@ -45,3 +55,6 @@ pub fn correct_methane(tab: BrowserTab, methane: Str) {
 pub fn line(tab: BrowserTab, number: Int) -> Text {
   tab.texts(css(".report tbody tr:nth-child({number}) > *")).join("|")
 }
+
+// The headline, and then the finding if that stands beneath an urgent one.
+pub fn headlines(tab: BrowserTab) -> List<Text> { tab.texts(css("h1, h1 + .subhead")) }

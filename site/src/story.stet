@@ -6,6 +6,7 @@ import ./ring { Probe, all_probes, label, probe_count }
 import ./round { Report, Round, is_valid_low, leaving_changes_nothing_else, with_answer }
 import ./route { is_finished }
 import ./stretch { Stretch }
+import ./urgency { hazard_at, hazard_text, is_urgent, worst_hazard }
 
 // A stretch can be bounded while other probes are still unread, so this goes above the headline.
 pub fn progress(report: Report) -> Text {
@@ -15,6 +16,27 @@ pub fn progress(report: Report) -> Text {
 }
 
 pub fn headline(report: Report) -> Text {
+  claim result.starts_with("Urgent") == any probe: Probe { is_urgent(report.entries[probe]) }
+  claim if worst_hazard(report) is some(worst) {
+    result.starts_with("Urgent: {worst.percent}% methane at GP{worst.probe + 1}, ")
+  } else {
+    result == finding_headline(report)
+  }
+
+  worst = worst_hazard(report) else return finding_headline(report)
+  "Urgent: {hazard_text(worst)}"
+}
+
+// An urgent headline doesn't push out the finding, which stands beneath it.
+pub fn subhead(report: Report) -> Text? {
+  claim result
+    == if headline(report).starts_with("Urgent") { some(finding_headline(report)) } else { none }
+
+  worst_hazard(report).map(_ => finding_headline(report))
+}
+
+fn finding_headline(report: Report) -> Text {
+  claim not result.starts_with("Urgent")
   claim result.starts_with("{subject(report)} is bounded") == (finding(report) == :bounded)
   claim (result == "Methane is at or below the trigger at all 12 probes")
     == (finding(report) == :all_clear)
@@ -91,10 +113,11 @@ pub proof fn leaving_changes_no_verdict_or_headline(round: Round, probe: Probe) 
   spec (before, after) = (round.report(), with_answer(round, probe, :had_to_leave).report())
 
   claim every stretch in before.stretches { verdict(after, stretch) == verdict(before, stretch) }
-  claim headline(after) == headline(before)
+  claim headline(after) == headline(before) and subhead(after) == subhead(before)
 
   leaving_changes_nothing_else(round, probe)
   the_headline_ignores_leaving(before, after)
+  prove every other: Probe { hazard_at(after, other) == hazard_at(before, other) }
 }
 
 proof fn the_headline_ignores_leaving(before: Report, after: Report) {
@@ -105,7 +128,7 @@ proof fn the_headline_ignores_leaving(before: Report, after: Report) {
       and after.entries[probe].distance == before.entries[probe].distance
   }
 
-  claim headline(after) == headline(before)
+  claim finding_headline(after) == finding_headline(before)
 
   prove every stretch: Stretch { after.is_bounded(stretch) == before.is_bounded(stretch) }
   prove finding(after) == finding(before)

@@ -32,8 +32,8 @@ test "the story gives the nearest building, and the highest reading even if it's
   round.record(1, :repeat(6.5))
   round.record(2, :building(:school))
   round.record(2, :distance(15))
-  expect headline(round.report())
-    == "High methane 15 m from a school is bounded between GP1 and GP6"
+  expect headline(round.report()) == "Urgent: 6.5% methane at GP2, 40 m from a home"
+  expect subhead(round.report()) == "High methane 15 m from a school is bounded between GP1 and GP6"
 
   // The five lengths of fence are 91, 93, 92, 95 and 97 m.
   expect summaries(round.report()) == [
