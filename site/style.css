@@ -14,6 +14,7 @@
   --gas: #e8681c;
   --high: #bd3b12;
   --high-wash: #fdf0e6;
+  --urgent: #8c1010;
   --low: #1f6f68;
   --low-wash: #d8ebe6;
   --water: #2b69ad;

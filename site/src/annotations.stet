@@ -4,6 +4,7 @@ import ./finding { finding, read_above, was_read }
 import ./questions { answer_text }
 import ./ring { Probe, label, next }
 import ./round { Report, is_high, is_valid_low }
+import ./urgency { hazard_at, is_urgent }
 
 // The fence from a probe to the next one clockwise is `gas` between two high readings, `open` where
 // a stretch runs out toward an end that isn't closed, and `possible` elsewhere in a stretch.
@@ -62,6 +63,7 @@ pub fn note_for(report: Report, probe: Probe) -> Note? {
   claim if is_end(report, probe) or is_high(report.entries[probe]) { result is not none }
   claim (result is some(note) and note.text == "Low and dry. This reading closes the stretch here.")
     == is_closed_end(report, probe)
+  claim (result is some(note) and note.title.starts_with("Urgent")) == is_urgent(report.entries[probe])
 
   if finding(report) == :not_started { return opening_note(probe) }
   entry = report.entries[probe]
@@ -69,7 +71,8 @@ pub fn note_for(report: Report, probe: Probe) -> Note? {
   if not report.is_traced(probe) and status is not (:flooded | :skipped) { return none }
 
   figure = reading_text(entry) else if status == :unread { "not read" } else { status.name }
-  Note { title: "{label(probe)} · {figure}", text: explain(entry) }
+  mark = if hazard_at(report, probe) is none { "" } else { "Urgent: " }
+  Note { title: "{mark}{label(probe)} · {figure}", text: explain(entry) }
 }
 
 // Until there's a reading, the margins explain how the round works.

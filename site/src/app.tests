@@ -11,7 +11,10 @@ test "the worked example does what its notice says, and can be walked to the end
   enter(tab, "Methane", "0.2")
   expect tab.texts(css(".verdict")) == ["Not bounded"]
   tab.click("Dry")
-  expect headlines(tab) == ["Urgent: 7.9% methane at GP4, 25 m from a home", "High methane 25 m from a home is bounded between GP2 and GP7"]
+  expect headlines(tab) == [
+    "Urgent: 7.9% methane at GP4, 25 m from a home",
+    "High methane 25 m from a home is bounded between GP2 and GP7",
+  ]
 
   tab.click("Healthy")
   for number in 8..=12 {

@@ -19,6 +19,7 @@ text { text-anchor: middle }
 .post-number { fill: var(--on-fill); font-size: 14px; font-weight: 700 }
 .figure { fill: #154f4a; font-size: 14px }
 [data-status="high"] .figure { fill: #7d2206; font-size: 16px; font-weight: 700 }
+.urgent { fill: var(--urgent); stroke: #fff; stroke-width: 4; stroke-linejoin: round; paint-order: stroke; font-size: 15px; font-weight: 700 }
 
 @media (prefers-reduced-motion: no-preference) {
   .cloud { transform-box: fill-box; transform-origin: center; animation: spread 0.9s ease-out }
@@ -57,7 +58,7 @@ figcaption .ring { border: 2px solid var(--ink) }
   @container (width < 46rem) {
     svg { width: 166%; max-width: none; margin-left: -33% }
     .leader { display: none }
-    .figure, .post-number { font-size: 17px }
+    .figure, .urgent, .post-number { font-size: 17px }
     .notes { display: grid; grid-template-columns: repeat(auto-fill, minmax(9.5rem, 1fr)); gap: 0 1rem }
     .notes li { position: static; width: auto; margin-top: 0.8rem; font-size: 0.82rem }
   }

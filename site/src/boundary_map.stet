@@ -7,6 +7,7 @@ import ./ring { Probe, all_probes, next, probe_count }
 import ./round { Report }
 import ./symbols { BuildingSymbol, cloud_size }
 import ./terrain { Terrain, center_x, center_y, map_height, map_width }
+import ./urgency { hazard_at }
 
 const margin_width = 182.0
 
@@ -46,6 +47,7 @@ pub view BoundaryMap(report: Report, at: Probe, on.choose: Probe) {
               probe={probe}
               entry={report.entries[probe]}
               is_closed={is_closed_end(report, probe)}
+              is_urgent={hazard_at(report, probe) is not none}
               is_current={probe == at}
               on.choose={on.choose(probe)}
             />
@@ -86,7 +88,14 @@ view Traces(report: Report, probe: Probe) {
   }
 }
 
-view Marker(probe: Probe, entry: Entry, is_closed: Bool, is_current: Bool, on.choose) {
+view Marker(
+  probe: Probe,
+  entry: Entry,
+  is_closed: Bool,
+  is_urgent: Bool,
+  is_current: Bool,
+  on.choose,
+) {
   post = posts[probe]
 
   // The form's row of probes does the same for the keyboard.
@@ -114,6 +123,12 @@ view Marker(probe: Probe, entry: Entry, is_closed: Bool, is_current: Bool, on.ch
     if reading_text(entry) is some(reading) {
       (x, y) = outward(probe, -34.0 - 12.0 * bearing(probe).cos().abs())
       <text class="figure" x={x} y={y + 5.0}>{reading}</text>
+      if is_urgent {
+        // It goes on the side of the figure that's away from the post.
+        <text class="urgent" x={x} y={if post.y < center_y { y + 21.0 } else { y - 12.0 }}>
+          "Urgent"
+        </text>
+      }
     }
   </g>
 }

@@ -25,7 +25,7 @@ test "the map shows each reading, and an end that stays open until it's closed" 
   chase(tab)
   expect tab.texts(css(".map .figure")) == ["5.5%", "2.0%", "0.3%"]
   expect tab.texts(css(".map .notes li")) == [
-    "GP1 · 5.5% High on both readings. A home stands 30 m away.",
+    "Urgent: GP1 · 5.5% High on both readings. A home stands 30 m away.",
     "GP2 · 2.0% The repeat fell to 0.8%.",
     "GP3 · skipped Gate locked, so it can't count as low.",
     "GP4 · not read The gas could reach past here, so this side is still open.",

@@ -16,7 +16,7 @@ h1 {
 
 .summary { max-width: 56rem; font: 1.1rem/1.42 var(--font-heading); color: #443e36 }
 
-.verdict {
+.verdict, .urgent {
   margin-right: 0.2rem;
   padding: 0.2rem 0.45rem;
   background: var(--high);
@@ -28,6 +28,7 @@ h1 {
 }
 
 .verdict.bounded { background: var(--low) }
+.urgent { background: var(--urgent) }
 
 .panel { display: grid; grid-template-columns: minmax(0, 1fr); gap: 0.3rem; padding-top: 0.7rem; border-top: 1px solid var(--ink) }
 .panel h2 { font: 700 1.35rem var(--font-heading) }

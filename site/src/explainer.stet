@@ -10,6 +10,7 @@ import ./notebook
 import ./report_table { ReportTable }
 import ./ring { label }
 import ./story
+import ./urgency { has_urgent_probe }
 
 pub view Explainer() {
   live report = notebook.report
@@ -29,6 +30,7 @@ pub view Explainer() {
       if @report.stretches.is_empty() { <p class="summary">{story.quiet_summary(@report)}</p> }
       for stretch in @report.stretches key stretch.first {
         <p class="summary">
+          if has_urgent_probe(@report, stretch) { <b class="urgent">"Urgent"</b> " " }
           <b class="verdict" class.bounded={@report.is_bounded(stretch)}>
             {story.verdict(@report, stretch)}
           </b>

@@ -3,6 +3,7 @@ import ./entry { Building, Entry, Meters, Percent }
 import ./finding { read_above, was_read }
 import ./ring { Probe, all_probes, label }
 import ./round { Report, is_high }
+import ./stretch { Stretch }
 
 // A reading is urgent at this level, and not only above it.
 const urgent_level: Percent = 5.0
@@ -48,6 +49,12 @@ pub fn worst_hazard(report: Report) -> Hazard? {
   }
 
   all_probes.filter_map(probe => hazard_at(report, probe)).max_by(it => (it.percent, -it.probe))
+}
+
+pub fn has_urgent_probe(report: Report, stretch: Stretch) -> Bool {
+  claim result == any probe: Probe { stretch.has(probe) and is_urgent(report.entries[probe]) }
+
+  stretch.probes().any(probe => hazard_at(report, probe) is not none)
 }
 
 // The words that the headline and the alert share.

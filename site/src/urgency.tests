@@ -2,7 +2,7 @@ import test_tabs { css, open_tab }
 import ./entry { Answer }
 import ./round { Round }
 import ./sketches { school_round, tied_round }
-import ./steps { headlines, open_round, visit }
+import ./steps { correct_methane, headlines, open_round, visit }
 import ./story
 
 // The headline once GP1, with a home at 0 m, has had these answers.
@@ -69,4 +69,17 @@ test "the worked example has an urgent headline" with test_tabs {
     "Urgent: 7.9% methane at GP4, 25 m from a home",
     "High methane 25 m from a home has not yet been traced to its edges",
   ]
+}
+
+test "the map and the paragraphs mark just what's urgent" with test_tabs {
+  tab = open_round(school_round())
+  expect tab.texts(css(".map .marker:has(.urgent) text")) == ["5", "14.5%", "Urgent"]
+  expect tab.texts(css(".notes [data-status=high] b")) == ["GP2 · 1.1%", "Urgent: GP5 · 14.5%"]
+  expect tab.texts(css(".summary b")) == ["Bounded", "Urgent", "Bounded"]
+  expect tab.has_text(css(".summary:has(.urgent)"), "GP5 read above")
+
+  visit(tab, 2)
+  correct_methane(tab, "5")
+  expect tab.texts(css(".map .marker:has(.urgent) .post-number")) == ["2", "5"]
+  expect tab.texts(css(".summary b")) == ["Urgent", "Bounded", "Urgent", "Bounded"]
 }
