@@ -63,7 +63,8 @@ pub fn note_for(report: Report, probe: Probe) -> Note? {
   claim if is_end(report, probe) or is_high(report.entries[probe]) { result is not none }
   claim (result is some(note) and note.text == "Low and dry. This reading closes the stretch here.")
     == is_closed_end(report, probe)
-  claim (result is some(note) and note.title.starts_with("Urgent")) == is_urgent(report.entries[probe])
+  claim (result is some(note) and note.title.starts_with("Urgent"))
+    == is_urgent(report.entries[probe])
 
   if finding(report) == :not_started { return opening_note(probe) }
   entry = report.entries[probe]

@@ -48,7 +48,7 @@ view Page() {
     if notebook.was_erase_refused and not notebook.is_example {
       <p class="not-erased screen-only" role="alert">
         <b>"Nothing was erased."</b>
-        " Your answers changed in another tab while the question was open. Look them over before you start a new round."
+        " Your answers or calls changed in another tab while the question was open. Look them over before you start a new round."
       </p>
     }
     <OldRoundNotice/>
@@ -96,7 +96,7 @@ view OldRoundNotice() {
   // whenever she comes back to the page, moves or answers.
   task follow_the_date {
     run while tab.visible
-    restart on notebook.at, notebook.current_round
+    restart on notebook.at, notebook.recorded
 
     loop {
       @today = read_today()
@@ -118,7 +118,7 @@ view OldRoundNotice() {
 action offer_new_round() {
   skip if running
 
-  seen = notebook.current_round
+  seen = notebook.recorded
   detail = "This erases every answer. Download or print the report first if you need it."
   if await dialog.confirm(
     "Start a new round?",

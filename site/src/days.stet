@@ -1,4 +1,5 @@
-// The days that a round was walked on.
+// The days that a round was walked on, and the times of its calls.
+import json { Json }
 import locale
 import time { Date }
 
@@ -8,9 +9,26 @@ pub fn read_today() -> Date {
   locale.local_date(now) else time.date(now)
 }
 
-pub fn time_to_midnight() -> Duration {
+// This moment, moved so that in UTC it reads as her own clock does.
+fn read_local_clock() -> Moment {
   now = Clock.now()
-  local = now + (locale.utc_offset(now) else 0s)
+  now + (locale.utc_offset(now) else 0s)
+}
+
+// What her clock showed. It has no zone, so it reads the same wherever the round is opened.
+pub data LocalTime { day: Date, hour: time.Hour, minute: time.MinuteOrSecond }
+pub LocalTime is Json
+
+pub fn LocalTime.text(self) -> Text { "{@day} {@hour.zero_pad(2)}:{@minute.zero_pad(2)}" }
+
+pub fn read_local_time() -> LocalTime {
+  local = read_local_clock()
+  of_day = time.time_of_day(local)
+  LocalTime { day: time.date(local), hour: of_day.hour, minute: of_day.minute }
+}
+
+pub fn time_to_midnight() -> Duration {
+  local = read_local_clock()
   time.date(local).start_of_day() + 24h - local
 }
 

@@ -7,7 +7,8 @@ with test_tabs
 fn answers(tab: BrowserTab) -> List<Text> { tab.texts(css(".answered b")) }
 
 fn says_why(tab: BrowserTab) -> Bool {
-  tab.texts(role(:alert)).any(text => text.starts_with("Nothing was erased. Your answers changed"))
+  tab.texts(role(:alert))
+    .any(text => text.starts_with("Nothing was erased. Your answers or calls changed"))
 }
 
 fn erase_round(tab: BrowserTab) {
@@ -41,16 +42,18 @@ table Meanwhile          | changes_answers: Bool {
   answer_elsewhere       | true
   correct                | true
   leave                  | true
+  reach_them             | true
+  get_no_answer          | true
   erase                  | true
 }
 
-// GP1 has read 4.0, and is waiting for its repeat.
+// GP1 has read 14.0, and is waiting for its repeat.
 fn act(tab: BrowserTab, meanwhile: Meanwhile) {
   match meanwhile {
     :nothing => {}
     :look => visit(tab, 7)
     :half_type => tab.type("Repeat", "3")
-    :change_and_change_back => for methane in ["0.4", "4.0"] { correct_methane(tab, methane) }
+    :change_and_change_back => for methane in ["0.4", "14.0"] { correct_methane(tab, methane) }
     :answer_the_example => {
       tab.click("See a worked example")
       enter(tab, "Methane", "9")
@@ -61,8 +64,10 @@ fn act(tab: BrowserTab, meanwhile: Meanwhile) {
       tab.click("No, skip it")
       visit(tab, 1)
     }
-    :correct => correct_methane(tab, "4.1")
+    :correct => correct_methane(tab, "14.1")
     :leave => tab.click("I had to leave")
+    :reach_them => tab.click("I reached them")
+    :get_no_answer => tab.click("No answer")
     :erase => erase_round(tab)
   }
 }
@@ -74,7 +79,7 @@ test "a yes erases exactly when her answers are as they were, whether or not its
   // The other tab has a browser of its own, so that the test decides how its saves arrive.
   (asking, other) = (open_tab("/"), open_tab("/", browser: "other"))
   other.click("Yes, sample it")
-  enter(other, "Methane", "4.0")
+  enter(other, "Methane", "14.0")
   asking.store(:unsent, "probe-round", other.stored(:unsent, "probe-round"))
   asking.click("New round")
   act(other, meanwhile)

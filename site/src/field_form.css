@@ -5,11 +5,12 @@
   background: #fff;
   border: 1px solid var(--rule);
   border-top: 4px solid var(--ink);
-  box-shadow: 0 8px 24px -16px #4a3b2066;
 }
 
+.clipboard { box-shadow: 0 8px 24px -16px #4a3b2066 }
+
 @media screen and (min-width: 56rem) {
-  .field-form { position: sticky; top: 1rem; max-height: calc(100dvh - 2rem); overflow-y: auto }
+  .clipboard { position: sticky; top: 1rem; max-height: calc(100dvh - 2rem); overflow-y: auto }
 }
 
 .strip { display: grid; grid-template-columns: repeat(6, 1fr); gap: 0.45rem }

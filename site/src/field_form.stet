@@ -1,5 +1,6 @@
 // The form: one probe at a time, one question at a time, and then where to go next.
 import icons { Icon }
+import ./call_alert { CallAlert }
 import ./entry { Answer, Question, trigger }
 import ./landfill { place }
 import ./notebook
@@ -10,14 +11,27 @@ import ./route
 
 pub fn open_probe(probe: Probe) {
   notebook.go_to(probe)
+  focus_next_step()
+}
+
+fn focus_next_step() {
   Window.focus("next-step")
+
+  // The alert may be above the top of the screen. If there isn't room for both, her question wins.
+  if notebook.is_call_due {
+    Window.scroll_into_view("call-alert")
+    Window.scroll_into_view("next-step")
+  }
 }
 
 pub view FieldForm() {
-  <section class="field-form screen-only" aria-label="Field form">
-    <ProbeStrip/>
-    <ProbeSheet key={notebook.at} probe={notebook.at}/>
-  </section>
+  <div class="clipboard screen-only">
+    <CallAlert due={notebook.due} on.reached={focus_next_step()}/>
+    <section class="field-form" aria-label="Field form">
+      <ProbeStrip/>
+      <ProbeSheet key={notebook.at} probe={notebook.at}/>
+    </section>
+  </div>
 }
 
 view ProbeStrip() {
@@ -57,7 +71,7 @@ view ProbeSheet(probe: Probe) {
 
   fn change(question: Question?) {
     @changing = question
-    Window.focus("next-step")
+    focus_next_step()
   }
 
   <h2>{heading(probe)} " " <small>{place(probe)}</small></h2>

@@ -95,7 +95,9 @@ pub fn stretch_peak(report: Report, stretch: Stretch) -> Peak {
   }
 
   claim every probe: Probe {
-    if stretch.has(probe) and was_read(report.entries[probe], result.percent) { result.probe <= probe }
+    if stretch.has(probe) and was_read(report.entries[probe], result.percent) {
+      result.probe <= probe
+    }
   }
 
   peak(report, stretch.probes()) else panic("a stretch has a high reading")

@@ -2,12 +2,14 @@
 import json { Json }
 import storage
 import time
-import ./days { date_range, read_today }
+import ./calls { Call, Outcome, unreported }
+import ./days { date_range, read_local_time, read_today }
 import ./entry { Answer, Question }
 import ./example { example_probe, example_round }
 import ./ring { Probe }
 import ./round { Round, with_answer }
 import ./route { is_on_form }
+import ./urgency { Hazard }
 
 data Notebook {
   round: Round,
@@ -17,6 +19,8 @@ data Notebook {
   other_days: List<time.Date> = [],
   // Numbers that were typed and not yet recorded.
   drafts: Map<(Probe, Question), Text> = Map(),
+  // These are in the order recorded, whatever her clock said.
+  calls: List<Call> = [],
 }
 
 Notebook is Json
@@ -25,13 +29,17 @@ fn Notebook.days(self) -> List<time.Date> {
   if @begun_on is some(day) { @other_days + [day] } else { @other_days }
 }
 
+// All that she has recorded, which is what a new round would cost her.
+pub data Recorded { round: Round, calls: List<Call> }
+
 // All that can happen to a notebook, short of erasing it.
 pub type Step =
   | go_to(Probe)
   | draft(probe: Probe, question: Question, text: Text?)
   | record(probe: Probe, answer: Answer, today: time.Date)
+  | call(call: Call, today: time.Date)
 
-// This leaves out the drafts and the other days, which have claims of their own.
+// This leaves out the drafts, the other days and the calls, which have claims of their own.
 spec fn after_step(notebook: Notebook, step: Step) -> Notebook {
   match step {
     :go_to(probe) => Notebook { ..notebook, at: probe }
@@ -41,6 +49,7 @@ spec fn after_step(notebook: Notebook, step: Step) -> Notebook {
       round: with_answer(notebook.round, probe, answer),
       begun_on: notebook.begun_on else today,
     }
+    :call(_, today) => Notebook { ..notebook, begun_on: notebook.begun_on else today }
   }
 }
 
@@ -54,13 +63,25 @@ spec fn draft_after_step(notebook: Notebook, step: Step, key: (Probe, Question))
 }
 
 fn Notebook.apply(edit self, step: Step) {
-  claim self == Notebook { ..after_step(old self, step), drafts: @drafts, other_days: @other_days }
+  claim self == Notebook {
+    ..after_step(old self, step),
+    drafts: @drafts,
+    other_days: @other_days,
+    calls: @calls,
+  }
+
   claim every key: (Probe, Question) { @drafts.get(key) == draft_after_step(old self, step, key) }
 
-  // Every answer adds its day, nothing else adds one, and none is ever lost.
+  claim match step {
+    :call(call, _) => @calls == old @calls + [call]
+    else => @calls == old @calls
+  }
+
+  // Every answer or call adds its day, nothing else adds one, and none is ever lost.
   claim every day: time.Date {
     @days().has(day)
-      == ((old self).days().has(day) or (step is :record(_, _, today) and today == day))
+      == ((old self).days().has(day)
+        or (step is (:record(_, _, today) | :call(_, today)) and today == day))
   }
 
   match step {
@@ -70,18 +91,26 @@ fn Notebook.apply(edit self, step: Step) {
     :record(probe, answer, today) => {
       _ = @drafts.swap_remove((probe, answer.question))
       @round.record(probe, answer)
-      if @begun_on is none { @begun_on = today }
-      if not @days().has(today) { @other_days.push(today) }
+      @add_day(today)
+    }
+    :call(call, today) => {
+      @calls.push(call)
+      @add_day(today)
     }
   }
 }
 
+fn Notebook.add_day(edit self, today: time.Date) {
+  if @begun_on is none { @begun_on = today }
+  if not @days().has(today) { @other_days.push(today) }
+}
+
 // `seen` is her round as it was when she was asked. Returns false if it has changed since.
-fn Notebook.erase_if_unchanged(edit self, seen: Round) -> Bool {
-  claim result == (old @round == seen)
+fn Notebook.erase_if_unchanged(edit self, seen: Recorded) -> Bool {
+  claim result == (old @round == seen.round and old @calls == seen.calls)
   claim if result { self == Notebook { round: Round() } } else { identical(self, old self) }
 
-  if @round != seen { return false }
+  if @round != seen.round or @calls != seen.calls { return false }
   self = Notebook { round: Round() }
   true
 }
@@ -99,6 +128,12 @@ live open_notebook = @example else @store.value
 pub live is_example = @example is not none
 pub live current_round = @open_notebook.round
 pub live report = @current_round.report()
+pub live current_calls = @open_notebook.calls
+pub live recorded = Recorded { round: @current_round, calls: @current_calls }
+
+// What she has yet to tell the duty officer.
+pub live due = unreported(@report, @current_calls)
+pub live is_call_due = not @due.is_empty()
 
 // While either of these is true, her round as the page has it isn't what's saved.
 pub live is_unsaved = @store.has_failed
@@ -136,6 +171,13 @@ pub fn record(probe: Probe, answer: Answer) {
   change(:record(probe, answer, read_today()))
 }
 
+pub fn record_call(outcome: Outcome, about: [Hazard]) {
+  @was_erase_refused = false
+  now = read_local_time()
+  made_at = if @is_example { none } else { some(now) }
+  change(:call(Call { outcome, about, made_at }, now.day))
+}
+
 pub fn draft(probe: Probe, question: Question) -> Text? {
   @open_notebook.drafts.get((probe, question))
 }
@@ -161,11 +203,11 @@ pub fn open_example() {
 
 pub fn close_example() { @example = none }
 
-pub fn start_new_round(seen: Round) {
+pub fn start_new_round(seen: Recorded) {
   if @example is none { erase(seen) }
 }
 
-fn erase(seen: Round) {
+fn erase(seen: Recorded) {
   proved require @example is none
 
   // `change` goes by what's saved now, even if this tab hasn't heard of it yet.

@@ -38,7 +38,14 @@ pub table Spot | letter: Str {
   unread       | "."
 }
 
-fn record_gas(edit round: Round, probe: Probe, first: Percent, repeat: Percent, building: Building, meters: Meters) {
+fn record_gas(
+  edit round: Round,
+  probe: Probe,
+  first: Percent,
+  repeat: Percent,
+  building: Building,
+  meters: Meters,
+) {
   for answer in [Answer.methane(first), :repeat(repeat), :building(building), :distance(meters)] {
     round.record(probe, answer)
   }

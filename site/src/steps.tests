@@ -58,3 +58,6 @@ pub fn line(tab: BrowserTab, number: Int) -> Text {
 
 // The headline, and then the finding if that stands beneath an urgent one.
 pub fn headlines(tab: BrowserTab) -> List<Text> { tab.texts(css("h1, h1 + .subhead")) }
+
+// What the alert tells her to phone in.
+pub fn alert(tab: BrowserTab) -> List<Text> { tab.texts(css(".call-alert li")) }

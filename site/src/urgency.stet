@@ -1,4 +1,5 @@
 // Which probes have gas that could ignite, where there may be a building.
+import json { Json }
 import ./entry { Building, Entry, Meters, Percent }
 import ./finding { read_above, was_read }
 import ./ring { Probe, all_probes, label }
@@ -10,6 +11,7 @@ const urgent_level: Percent = 5.0
 
 // What the duty officer has to be told about an urgent probe. `percent` is its highest reading.
 pub data Hazard { probe: Probe, percent: Percent, building: Building?, distance: Meters? }
+pub Hazard is Json
 
 // This says again what the ticket means, without any of the code that decides it.
 pub spec fn is_urgent(entry: Entry) -> Bool {

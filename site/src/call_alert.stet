@@ -1,0 +1,39 @@
+// Tells her to phone the duty officer, for as long as a call is due.
+import icons { Icon }
+import ./notebook
+import ./urgency { Hazard, hazard_text }
+
+// `due` is a parameter, so that a press records what was last drawn.
+pub view CallAlert(due: [Hazard], on.reached) {
+  if due.is_empty() { return }
+
+  <div class="call-alert" id="call-alert" role="alert">
+    <p class="order"><Icon name={icons.phone}/>"Phone the duty officer now"</p>
+    <ul>
+      for hazard in due key hazard.probe { <li>{hazard_text(hazard)}</li> }
+    </ul>
+    <div class="outcomes">
+      <button
+        type="button"
+        on.click={
+          notebook.record_call(:reached, due)
+          on.reached()
+        }
+      >
+        "I reached them"
+      </button>
+      // This button stays where it is, so a double press would record two calls.
+      <button
+        type="button"
+        on.click={if event.click_count <= 1 { notebook.record_call(:no_answer, due) }}
+      >
+        "No answer"
+      </button>
+    </div>
+    if notebook.current_calls.last() is some(call) and call.outcome == :no_answer {
+      <p class="unanswered">
+        "Nobody answered your last call{call.made_at.map(it => ", at {it.text()}") else ""}."
+      </p>
+    }
+  </div>
+}

@@ -1,0 +1,50 @@
+// Her calls to the duty officer, and which urgent probes they cover.
+import json { Json }
+import ./days { LocalTime }
+import ./finding { read_above }
+import ./ring { Probe, all_probes }
+import ./round { Report }
+import ./urgency { Hazard, hazard_at, is_urgent }
+
+pub type Outcome = reached | no_answer
+
+// `about` is what the alert showed, so no correction changes it. The example's calls have no time.
+pub data Call { outcome: Outcome, about: List<Hazard>, made_at: LocalTime? }
+pub Call is Json
+
+// These say again what the ticket means, without any of the code that decides it.
+pub spec fn covers(call: Call, report: Report, probe: Probe) -> Bool {
+  call.outcome == :reached and any told in call.about {
+    told.probe == probe
+      and not read_above(report.entries[probe], told.percent)
+      and report.entries[probe].building == told.building
+      and report.entries[probe].distance == told.distance
+  }
+}
+
+pub spec fn needs_a_call(report: Report, calls: [Call], probe: Probe) -> Bool {
+  is_urgent(report.entries[probe]) and not any call in calls { covers(call, report, probe) }
+}
+
+fn Call.reports(self, hazard: Hazard) -> Bool {
+  @outcome == :reached
+    and @about.any(
+      told => told.probe == hazard.probe
+        and told.percent >= hazard.percent
+        and told.building == hazard.building
+        and told.distance == hazard.distance
+    )
+}
+
+// What the alert lists. A call is due unless this is empty.
+pub fn unreported(report: Report, calls: [Call]) -> List<Hazard> {
+  claim every probe: Probe {
+    result.any(it => it.probe == probe) == needs_a_call(report, calls, probe)
+  }
+
+  claim every hazard in result { hazard_at(report, hazard.probe) == hazard }
+
+  all_probes
+    .filter_map(probe => hazard_at(report, probe))
+    .filter(hazard => not calls.any(call => call.reports(hazard)))
+}
