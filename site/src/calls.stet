@@ -48,3 +48,26 @@ pub fn unreported(report: Report, calls: [Call]) -> List<Hazard> {
     .filter_map(probe => hazard_at(report, probe))
     .filter(hazard => not calls.any(call => call.reports(hazard)))
 }
+
+spec fn is_first_to_cover(position: Int, calls: [Call], report: Report, probe: Probe) -> Bool {
+  calls.find_where(call => covers(call, report, probe)) == position
+}
+
+// A probe's cell in the report's Action column.
+pub fn action_text(report: Report, calls: [Call], probe: Probe) -> Text {
+  spec is_covered = any call in calls { covers(call, report, probe) }
+
+  claim result.is_empty() == not is_urgent(report.entries[probe])
+  claim (result == "Call due") == needs_a_call(report, calls, probe)
+  claim result.starts_with("Reported") == (is_urgent(report.entries[probe]) and is_covered)
+  claim every position, call in calls {
+    if is_urgent(report.entries[probe]) and is_first_to_cover(position, calls, report, probe) {
+      result == if call.made_at is some(time) { "Reported {time.text()}" } else { "Reported" }
+    }
+  }
+
+  hazard = hazard_at(report, probe) else return ""
+  first = calls.first_where(call => call.reports(hazard)) else return "Call due"
+  made_at = first.made_at else return "Reported"
+  "Reported {made_at.text()}"
+}

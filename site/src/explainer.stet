@@ -55,7 +55,7 @@ pub view Explainer() {
     <section class="panel">
       <h2>"The report"</h2>
       <p>"Every answer that applies. A correction drops the follow-ups that no longer do."</p>
-      <ReportTable report={@report} file_name={notebook.file_name}/>
+      <ReportTable report={@report} calls={notebook.current_calls} file_name={notebook.file_name}/>
     </section>
   </article>
 }

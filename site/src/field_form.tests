@@ -179,17 +179,17 @@ test "a flood that she reports rules out the all-clear, and taking it back doesn
   visit(tab, 7)
   tab.click("It's flooded")
   expect tab.texts(css("h1")) == ["No high methane found, but 1 probe gave no usable reading"]
-  expect line(tab, 7) == "GP7|Flooded|0.2||Flooded|||Healthy|"
+  expect line(tab, 7) == "GP7|Flooded|0.2||Flooded|||Healthy||"
 
   tab.click("Change Water")
   tab.click("Not checked")
   tab.reload()
-  expect tab.texts(css("h1")) == [all_clear] and line(tab, 7) == "GP7|Low|0.2|||||Healthy|"
+  expect tab.texts(css("h1")) == [all_clear] and line(tab, 7) == "GP7|Low|0.2|||||Healthy||"
   expect tab.is_visible("It's flooded") and tab.count(css(".set-aside")) == 0
 
   visit(tab, 6)
   correct_methane(tab, "3.0")
-  expect line(tab, 7) == "GP7|Low|0.2|||||Healthy|Open end"
+  expect line(tab, 7) == "GP7|Low|0.2|||||Healthy|Open end|"
   visit(tab, 7)
   expect tab.is_visible("Has water flooded the probe?") and not tab.is_visible("It's flooded")
 }

@@ -31,7 +31,7 @@ test "a high reading that she had to leave stays in the report, and the search g
   tab = read_forty()
   tab.click("I had to leave")
   expect tab.count(css(".question, .waiting, .set-aside")) == 0 and tab.is_focused("Go to GP12")
-  expect line(tab, 1) == "GP1|High: left unfinished|40.0||||||Not bounded"
+  expect line(tab, 1) == "GP1|High: left unfinished|40.0||||||Not bounded|Call due"
   tab.click("Download as CSV")
   expect csv.rows(tab.downloads()[0].text(), ',')[1].join("|") == line(tab, 1)
   expect headlines(tab) == [urgent, "High methane has not yet been traced to its edges"]
@@ -51,7 +51,7 @@ test "a correction sets the leaving aside, changing back restores it, and she ca
   before = tab.screen()
 
   correct_methane(tab, "0.4")
-  expect line(tab, 1) == "GP1|Low|0.4||||||"
+  expect line(tab, 1) == "GP1|Low|0.4|||||||"
   expect tab.texts(css(".set-aside li")) == ["Leaving: Left unfinished"]
   expect tab.is_visible("How does the ground look?") and not tab.is_visible("Carry on here")
   expect tab.texts(css(".kicker")) == ["Round in progress · 11 of 12 probes finished"]
@@ -71,7 +71,7 @@ test "a correction sets the leaving aside, changing back restores it, and she ca
   expect tab.screen() == before
 
   tab.click("Carry on here")
-  expect line(tab, 1) == "GP1|High|40.0||||||Bounded"
+  expect line(tab, 1) == "GP1|High|40.0||||||Bounded|Call due"
   expect tab.is_focused("Repeat")
 }
 
@@ -100,11 +100,12 @@ test "a probe isn't called unfinished once a correction has left it nothing to a
     tab.click(press)
   }
 
-  expect line(tab, 1) == "GP1|High|40.0|41.0|Dry|No building||Healthy|Not bounded"
+  expect line(tab, 1) == "GP1|High|40.0|41.0|Dry|No building||Healthy|Not bounded|"
   expect tab.texts(css(".set-aside li")) == ["Leaving: Left unfinished"]
   tab.click("Change Building")
   tab.click("A home")
-  expect line(tab, 1) == "GP1|High: left unfinished|40.0|41.0|Dry|A home||Healthy|Not bounded"
+  expect line(tab, 1)
+    == "GP1|High: left unfinished|40.0|41.0|Dry|A home||Healthy|Not bounded|Call due"
 }
 
 test "a half-typed repeat doesn't hold her, and is there when she carries on" {

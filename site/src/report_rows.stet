@@ -1,6 +1,7 @@
 // The report as rows, which the table and the downloaded file share.
 import csv
 import fields
+import ./calls { Call, action_text }
 import ./questions { answer_text, field_text, status_text }
 import ./ring { Probe, all_probes, label, probe_count }
 import ./round { Report, is_high, is_reached, is_valid_low }
@@ -16,6 +17,7 @@ pub data Row {
   distance: Text,
   ground: Text,
   stretch: Text,
+  action: Text,
   is_high: Bool,
 }
 
@@ -32,16 +34,17 @@ pub table Heading | text: Str   | is_numeric: Bool {
   distance        | "Meters"    | true
   ground          | "Ground"    | false
   stretch         | "Stretch"   | false
+  action          | "Action"    | false
 }
 
-pub fn report_rows(report: Report) -> List<Row> {
+pub fn report_rows(report: Report, calls: [Call]) -> List<Row> {
   claim result.size == probe_count
-  claim every probe: Probe { result[probe] == row_for(report, probe) }
+  claim every probe: Probe { result[probe] == row_for(report, calls, probe) }
 
-  all_probes.map(probe => row_for(report, probe))
+  all_probes.map(probe => row_for(report, calls, probe))
 }
 
-fn row_for(report: Report, probe: Probe) -> Row {
+fn row_for(report: Report, calls: [Call], probe: Probe) -> Row {
   spec shown = report.entries[probe]
 
   // The Stretch column gives the verdict inside a stretch, and the state of each end next to one.
@@ -61,6 +64,8 @@ fn row_for(report: Report, probe: Probe) -> Row {
         "Open end"
       }
   }
+
+  claim result.action == action_text(report, calls, probe)
 
   // Each figure is in its own column, and a cell is blank only if it has no answer.
   claim result.probe == "GP{probe + 1}"
@@ -97,6 +102,7 @@ fn row_for(report: Report, probe: Probe) -> Row {
     distance: field_text(entry.answer(:distance)),
     ground: entry.answer(:ground).map(answer_text) else "",
     stretch: part_in_stretch(report, probe),
+    action: action_text(report, calls, probe),
     is_high: entry.status() == :high,
   }
 }
@@ -111,16 +117,16 @@ fn part_in_stretch(report: Report, probe: Probe) -> Text {
 }
 
 // The file's cells, with its headings first.
-fn report_sheet(report: Report) -> List<List<Text>> {
+fn report_sheet(report: Report, calls: [Call]) -> List<List<Text>> {
   claim result.size == probe_count + 1 and every cells in result { cells.size == Heading.all.size }
   claim every heading: Heading { result[0][Int(heading)] == heading.text }
   claim every probe: Probe {
     every heading: Heading {
-      result[probe + 1][Int(heading)] == row_for(report, probe).under(heading)
+      result[probe + 1][Int(heading)] == row_for(report, calls, probe).under(heading)
     }
   }
 
-  [Heading.all.map(heading => Text(heading.text))] + report_rows(report).map(cells_of)
+  [Heading.all.map(heading => Text(heading.text))] + report_rows(report, calls).map(cells_of)
 }
 
 fn cells_of(row: Row) -> List<Text> {
@@ -137,6 +143,7 @@ fn cells_of(row: Row) -> List<Text> {
     row.distance,
     row.ground,
     row.stretch,
+    row.action,
   ]
 }
 
@@ -151,14 +158,15 @@ spec fn Row.under(self, heading: Heading) -> Text {
     :distance => @distance
     :ground => @ground
     :stretch => @stretch
+    :action => @action
   }
 }
 
-pub fn report_csv(report: Report) -> Text {
+pub fn report_csv(report: Report, calls: [Call]) -> Text {
   // The file's text reads back as the sheet, cell for cell.
-  claim csv.is_written_table(result, report_sheet(report), ',', true)
+  claim csv.is_written_table(result, report_sheet(report, calls), ',', true)
 
-  sheet = report_sheet(report)
+  sheet = report_sheet(report, calls)
   var writer = csv.Writer.for_people(',')
   for done, cells in sheet {
     // What's been written reads back as the rows so far.

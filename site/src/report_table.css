@@ -2,8 +2,9 @@
 .report :global(tr:has(.high)) { --row-background: var(--high-wash) }
 .report :global(td) { height: auto; padding-block: 0.4rem }
 .high { color: #7d2206; font-weight: 700 }
+.word { font-weight: inherit; white-space: nowrap }
 
-/* All nine columns have to fit at the narrowest width that isn't shown as cards.
+/* All ten columns have to fit at the narrowest width that isn't shown as cards.
    The padding at a cell's start stays, since a card draws its label there. */
 @media screen {
   .report :global(:is(th, td)) { padding-inline-end: 0 }

@@ -1,5 +1,7 @@
 import test_tabs { BrowserTab, css, open_tab }
-import ./steps { correct_methane, enter, line, read_high, read_low, skip, visit }
+import ./example { example_round }
+import ./sketches { school_round }
+import ./steps { correct_methane, enter, line, open_round, read_high, read_low, skip, visit }
 
 with test_tabs
 
@@ -10,19 +12,19 @@ test "the report lists what applies, and drops the follow-ups of a corrected rea
   read_low(tab, "0.3", water: "Dry")
   tab.click("Go to GP2")
   skip(tab)
-  expect line(tab, 1) == "GP1|High|4.2|3.9|Dry|A home|30|Dead grass|Not bounded"
-  expect line(tab, 2) == "GP2|Skipped: gate locked|||||||Not bounded"
-  expect line(tab, 3) == "GP3|Not read|||||||Open end"
-  expect line(tab, 12) == "GP12|Low and dry|0.3||Dry|||Healthy|Closed end"
+  expect line(tab, 1) == "GP1|High|4.2|3.9|Dry|A home|30|Dead grass|Not bounded|"
+  expect line(tab, 2) == "GP2|Skipped: gate locked|||||||Not bounded|"
+  expect line(tab, 3) == "GP3|Not read|||||||Open end|"
+  expect line(tab, 12) == "GP12|Low and dry|0.3||Dry|||Healthy|Closed end|"
 
   tab.click("Go to GP3")
   read_low(tab, "0", water: "Dry")
-  expect line(tab, 2) == "GP2|Skipped: gate locked|||||||Bounded"
+  expect line(tab, 2) == "GP2|Skipped: gate locked|||||||Bounded|"
 
   visit(tab, 1)
   correct_methane(tab, "0.4")
-  expect line(tab, 1) == "GP1|Low|0.4|||||Dead grass|"
-  expect line(tab, 12) == "GP12|Low|0.3|||||Healthy|"
+  expect line(tab, 1) == "GP1|Low|0.4|||||Dead grass||"
+  expect line(tab, 12) == "GP12|Low|0.3|||||Healthy||"
 }
 
 test "the downloaded file has the report's rows, and nothing that was set aside" {
@@ -33,9 +35,9 @@ test "the downloaded file has the report's rows, and nothing that was set aside"
   tab.click("Download as CSV")
   files = tab.downloads().map(file => file.text().replace("\"", "").replace("\r", ""))
   expect files[0].lines()[0]
-    == "Probe,Result,Methane %,Repeat %,Water,Building,Meters,Ground,Stretch"
-  expect files[0].lines()[1] == "GP1,High,4.2,3.9,Dry,A home,30,Dead grass,Not bounded"
-  expect files[1].lines()[1] == "GP1,Low,0.4,,,,,Dead grass,"
+    == "Probe,Result,Methane %,Repeat %,Water,Building,Meters,Ground,Stretch,Action"
+  expect files[0].lines()[1] == "GP1,High,4.2,3.9,Dry,A home,30,Dead grass,Not bounded,"
+  expect files[1].lines()[1] == "GP1,Low,0.4,,,,,Dead grass,,"
   expect files[1].lines().size == 13
 }
 
@@ -59,20 +61,22 @@ test "a phone shows all of each probe's answers" {
   tab.resize(each(340, 390), 800)
   tab.click("See a worked example")
   expect is_in_sight(tab)
-  expect line(tab, 4) == "GP4|High|7.4|7.9|Dry|A home|25|Dead grass|Not bounded"
+  expect line(tab, 4) == "GP4|High|7.4|7.9|Dry|A home|25|Dead grass|Not bounded|Call due"
   expect line(tab, 7) == "GP7|Not read|Open end"
 }
 
-// The worked example has every kind of row, and this adds each column's longest answer.
+// The worked example has every kind of row, and this adds each column's longest answer. It's
+// opened as her own round, so that its call has a time.
 fn open_widest_report() -> BrowserTab {
-  tab = open_tab("/")
-  tab.click("See a worked example")
+  tab = open_round(example_round())
+  visit(tab, 7)
   enter(tab, "Methane", "100")
   enter(tab, "Repeat", "100")
   tab.click("Flooded")
   tab.click("A workplace")
   enter(tab, "Distance", "50")
   tab.click("Cracked soil")
+  tab.click("I reached them")
   tab.click("Go to GP8")
   tab.click("No, skip it")
   tab.click("Unsafe to reach")
@@ -133,5 +137,19 @@ test "a wide screen and paper have the CSV's table, cell for cell" {
     tab.set_printing(is_printing)
     expect tab.texts(css(".report :is(th, td)")) == cells
     expect is_in_sight(tab)
+  }
+}
+
+test "Action is in the CSV, and in sight on each screen and on paper" {
+  set_time_limit(120s)
+  tab = open_round(school_round())
+  tab.click("I reached them")
+  sheet = download(tab)
+  expect sheet.map(row => row[9]).join("|") == "Action|||||Reported 2027-03-01 09:00|||||||"
+  for (width, is_printing) in [(340, false), (1024, false), (1366, false), (700, true)] {
+    tab.resize(width, 800)
+    tab.set_printing(is_printing)
+    expect (width, is_in_sight(tab)) == (width, true)
+    expect line(tab, 5) == sheet[5].join("|")
   }
 }
