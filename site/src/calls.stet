@@ -2,7 +2,7 @@
 import json { Json }
 import ./days { LocalTime }
 import ./finding { read_above }
-import ./ring { Probe, all_probes }
+import ./ring { Probe, all_probes, label }
 import ./round { Report }
 import ./urgency { Hazard, hazard_at, is_urgent }
 
@@ -70,4 +70,16 @@ pub fn action_text(report: Report, calls: [Call], probe: Probe) -> Text {
   first = calls.first_where(call => call.reports(hazard)) else return "Call due"
   made_at = first.made_at else return "Reported"
   "Reported {made_at.text()}"
+}
+
+// A call's line under the report.
+pub fn call_text(report: Report, call: Call) -> Text {
+  time = call.made_at.map(it => "{it.text()} · ") else ""
+  outcome = if call.outcome == :reached { "Reached" } else { "No answer" }
+  probes = call.about.map(told => probe_text(report, told.probe))
+  "{time}{outcome} · {probes.join(", ")}"
+}
+
+fn probe_text(report: Report, probe: Probe) -> Text {
+  if hazard_at(report, probe) is none { "{label(probe)} (no longer urgent)" } else { label(probe) }
 }

@@ -44,10 +44,11 @@ table Meanwhile          | changes_answers: Bool {
   leave                  | true
   reach_them             | true
   get_no_answer          | true
+  take_back_a_call       | true
   erase                  | true
 }
 
-// GP1 has read 14.0, and is waiting for its repeat.
+// GP1 has read 14.0, and is waiting for its repeat. One call has gone unanswered.
 fn act(tab: BrowserTab, meanwhile: Meanwhile) {
   match meanwhile {
     :nothing => {}
@@ -68,6 +69,7 @@ fn act(tab: BrowserTab, meanwhile: Meanwhile) {
     :leave => tab.click("I had to leave")
     :reach_them => tab.click("I reached them")
     :get_no_answer => tab.click("No answer")
+    :take_back_a_call => tab.click("Take back last call")
     :erase => erase_round(tab)
   }
 }
@@ -80,6 +82,7 @@ test "a yes erases exactly when her answers are as they were, whether or not its
   (asking, other) = (open_tab("/"), open_tab("/", browser: "other"))
   other.click("Yes, sample it")
   enter(other, "Methane", "14.0")
+  other.click("No answer")
   asking.store(:unsent, "probe-round", other.stored(:unsent, "probe-round"))
   asking.click("New round")
   act(other, meanwhile)

@@ -1,6 +1,7 @@
 // The newspaper explainer that the answers draw.
 import locale
 import ./boundary_map { BoundaryMap }
+import ./call_log { CallLog }
 import ./captions { featured_probe }
 import ./cross_section { CrossSection }
 import ./fence_cutaway { FenceCutaway }
@@ -57,5 +58,11 @@ pub view Explainer() {
       <p>"Every answer that applies. A correction drops the follow-ups that no longer do."</p>
       <ReportTable report={@report} calls={notebook.current_calls} file_name={notebook.file_name}/>
     </section>
+    if not notebook.current_calls.is_empty() {
+      <section class="panel">
+        <h2>"Calls"</h2>
+        <CallLog report={@report} calls={notebook.current_calls}/>
+      </section>
+    }
   </article>
 }

@@ -38,6 +38,16 @@ pub type Step =
   | draft(probe: Probe, question: Question, text: Text?)
   | record(probe: Probe, answer: Answer, today: time.Date)
   | call(call: Call, today: time.Date)
+  | take_back(seen: List<Call>, today: time.Date)
+
+// The day that a step adds to the report's dates, if it counts as an answer.
+spec fn day_of(notebook: Notebook, step: Step) -> time.Date? {
+  match step {
+    :record(_, _, today) | :call(_, today) => today
+    :take_back(seen, today) if seen == notebook.calls and not seen.is_empty() => today
+    else => none
+  }
+}
 
 // This leaves out the drafts, the other days and the calls, which have claims of their own.
 spec fn after_step(notebook: Notebook, step: Step) -> Notebook {
@@ -49,7 +59,10 @@ spec fn after_step(notebook: Notebook, step: Step) -> Notebook {
       round: with_answer(notebook.round, probe, answer),
       begun_on: notebook.begun_on else today,
     }
-    :call(_, today) => Notebook { ..notebook, begun_on: notebook.begun_on else today }
+    :call(_, _) | :take_back(_, _) => Notebook {
+      ..notebook,
+      begun_on: notebook.begun_on else day_of(notebook, step),
+    }
   }
 }
 
@@ -72,16 +85,22 @@ fn Notebook.apply(edit self, step: Step) {
 
   claim every key: (Probe, Question) { @drafts.get(key) == draft_after_step(old self, step, key) }
 
+  // A call never changes once it's recorded, and goes only if she saw it as the last one.
   claim match step {
     :call(call, _) => @calls == old @calls + [call]
+    :take_back(seen, _) if seen == old @calls and not seen.is_empty() =>
+      @calls == seen[..seen.size - 1]
     else => @calls == old @calls
   }
 
-  // Every answer or call adds its day, nothing else adds one, and none is ever lost.
+  // The stretches, the verdicts and the headline are all made from the report alone.
+  claim if step is (:call(_, _) | :take_back(_, _)) {
+    @round == old @round and @round.report() == (old @round).report()
+  }
+
+  // Every answer adds its day, nothing else adds one, and none is ever lost.
   claim every day: time.Date {
-    @days().has(day)
-      == ((old self).days().has(day)
-        or (step is (:record(_, _, today) | :call(_, today)) and today == day))
+    @days().has(day) == ((old self).days().has(day) or day_of(old self, step) == day)
   }
 
   match step {
@@ -95,6 +114,10 @@ fn Notebook.apply(edit self, step: Step) {
     }
     :call(call, today) => {
       @calls.push(call)
+      @add_day(today)
+    }
+    :take_back(seen, today) => if @calls == seen and not seen.is_empty() {
+      _ = @calls.pop()
       @add_day(today)
     }
   }
@@ -176,6 +199,12 @@ pub fn record_call(outcome: Outcome, about: [Hazard]) {
   now = read_local_time()
   made_at = if @is_example { none } else { some(now) }
   change(:call(Call { outcome, about, made_at }, now.day))
+}
+
+// `seen` is the list that she was looking at, which another tab may since have changed.
+pub fn take_back_call(seen: [Call]) {
+  @was_erase_refused = false
+  change(:take_back(seen, read_today()))
 }
 
 pub fn draft(probe: Probe, question: Question) -> Text? {

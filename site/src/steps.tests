@@ -61,3 +61,5 @@ pub fn headlines(tab: BrowserTab) -> List<Text> { tab.texts(css("h1, h1 + .subhe
 
 // What the alert tells her to phone in.
 pub fn alert(tab: BrowserTab) -> List<Text> { tab.texts(css(".call-alert li")) }
+
+pub fn call_lines(tab: BrowserTab) -> List<Text> { tab.texts(css(".calls li")) }
