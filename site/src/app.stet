@@ -119,7 +119,14 @@ action offer_new_round() {
   skip if running
 
   seen = notebook.recorded
-  detail = "This erases every answer. Download or print the report first if you need it."
+  warning = if notebook.is_call_due {
+    "A call is due: the duty officer has yet to be told of an urgent reading. "
+  } else {
+    ""
+  }
+
+  detail =
+    "{warning}This erases every answer and call. Download or print the report first if you need it."
   if await dialog.confirm(
     "Start a new round?",
     detail: detail,

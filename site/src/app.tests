@@ -22,6 +22,8 @@ test "the worked example does what its notice says, and can be walked to the end
     read_low(tab, "0")
   }
 
+  expect tab.texts(css(".kicker")) == ["All 12 probes finished · call still due"]
+  tab.click("I reached them")
   expect tab.texts(css(".kicker")) == ["Round complete"]
   expect tab.is_visible("The round is complete. No probe has a question waiting.")
 }

@@ -109,3 +109,17 @@ test "a call is about what the alert showed, though another tab has just saved m
   correct_methane(calling, "7")
   expect alert(calling) == ["6.0% methane at GP3, 20 m from a home"]
 }
+
+test "nothing says that the round is complete while a call is due" {
+  tab = open_round(school_round())
+  for press in ["No answer", "I reached them"] {
+    expect tab.texts(css(".kicker")) == ["All 12 probes finished · call still due"]
+    expect tab.texts(css(".next-stop"))
+      == ["No probe has a question waiting, but a call to the duty officer is still due."]
+    expect not tab.screen().lower_ascii().contains("complete")
+    tab.click(press)
+  }
+
+  expect tab.texts(css(".kicker")) == ["Round complete"]
+  expect tab.is_visible("The round is complete. No probe has a question waiting.")
+}

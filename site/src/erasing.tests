@@ -1,6 +1,7 @@
 // Saying yes to a new round, after another tab has had time to act.
-import test_tabs { BrowserTab, css, open_tab, role }
-import ./steps { correct_methane, enter, read_low, visit }
+import test_tabs { BrowserTab, css, open_tab, role, wait }
+import ./sketches { school_round }
+import ./steps { alert, call_lines, correct_methane, enter, open_round, read_low, visit }
 
 with test_tabs
 
@@ -118,4 +119,41 @@ test "she can start a new round while her answers aren't being saved" {
   enter(tab, "Methane", "0.2")
   erase_round(tab)
   expect answers(tab).is_empty() and not says_why(tab)
+}
+
+test "an old round loads with a call due, and a call in another tab stops a late yes" {
+  old_tab = open_tab("/")
+  urgent = `{"access":"sampled","methane":14.0,"building":"school","distance":20}`
+  old_tab.store(
+    :unsent,
+    "probe-round",
+    `{"begun_on":"2027-03-01","round":{"typed":[` + urgent + `,{}`.repeat(11) + "]}}",
+  )
+  old_tab.close()
+  wait(24h)
+
+  (first, second) = (open_tab("/"), open_tab("/"))
+  expect alert(first) == ["14.0% methane at GP1, 20 m from a school"]
+    and call_lines(first).is_empty()
+  first.click("New round")
+  expect first.has_text(css("dialog"), "A call is due")
+  second.click("No answer")
+  first.click("Erase and start")
+  expect says_why(first)
+  for tab in [first, second] {
+    expect call_lines(tab) == ["2027-03-02 09:00 · No answer · GP1"]
+  }
+
+  first.click("Download as CSV")
+  expect first.downloads()[0].name == "probe-round-2027-03-01-to-2027-03-02.csv"
+
+  erase_round(first)
+  for tab in [first, second] { expect call_lines(tab).is_empty() and alert(tab).is_empty() }
+}
+
+test "the question has no warning once she has reached them" {
+  tab = open_round(school_round())
+  tab.click("I reached them")
+  tab.click("New round")
+  expect tab.has_text(css("dialog"), "This erases") and not tab.has_text(css("dialog"), "due")
 }

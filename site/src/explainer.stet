@@ -18,7 +18,7 @@ pub view Explainer() {
 
   <article class="explainer">
     <header>
-      <p class="kicker">{story.progress(@report)}</p>
+      <p class="kicker">{story.progress(@report, notebook.current_calls)}</p>
       <h1 aria-live="polite">{story.headline(@report)}</h1>
       if story.subhead(@report) is some(subhead) {
         <p class="subhead" aria-live="polite">{subhead}</p>

@@ -186,7 +186,11 @@ view NextStop(from: Probe) {
     </div>
   } else {
     <div class="next-stop" id="next-step" tabindex="-1">
-      <p>"The round is complete. No probe has a question waiting."</p>
+      if notebook.is_call_due {
+        <p>"No probe has a question waiting, but a call to the duty officer is still due."</p>
+      } else {
+        <p>"The round is complete. No probe has a question waiting."</p>
+      }
     </div>
   }
 }

@@ -1,4 +1,5 @@
 // The explainer's headline, and the sentences under it.
+import ./calls { Call, needs_a_call, unreported }
 import ./entry { Status, trigger }
 import ./finding { finding, headline_building, nearest_building, peak, probes_with, stretch_peak }
 import ./landfill { meters_to_next, site_name }
@@ -9,10 +10,21 @@ import ./stretch { Stretch }
 import ./urgency { hazard_at, hazard_text, is_urgent, worst_hazard }
 
 // A stretch can be bounded while other probes are still unread, so this goes above the headline.
-pub fn progress(report: Report) -> Text {
+pub fn progress(report: Report, calls: [Call]) -> Text {
+  spec is_walked = every probe: Probe { is_finished(report, probe) }
+  spec is_due = any probe: Probe { needs_a_call(report, calls, probe) }
+
+  claim (result == "Round complete") == (is_walked and not is_due)
+  claim (result == "All 12 probes finished · call still due") == (is_walked and is_due)
+  claim result.starts_with("Round in progress") == not is_walked
+
   finished = all_probes.count(probe => is_finished(report, probe))
-  if finished == probe_count { return "Round complete" }
-  "Round in progress · {finished} of {probe_count} probes finished"
+  if finished < probe_count {
+    return "Round in progress · {finished} of {probe_count} probes finished"
+  }
+
+  if unreported(report, calls).is_empty() { return "Round complete" }
+  "All {probe_count} probes finished · call still due"
 }
 
 pub fn headline(report: Report) -> Text {
