@@ -42,11 +42,29 @@ pub fn unreported(report: Report, calls: [Call]) -> List<Hazard> {
     result.any(it => it.probe == probe) == needs_a_call(report, calls, probe)
   }
 
+  claim result.is_empty() == every probe: Probe { not needs_a_call(report, calls, probe) }
   claim every hazard in result { hazard_at(report, hazard.probe) == hazard }
 
   all_probes
     .filter_map(probe => hazard_at(report, probe))
     .filter(hazard => not calls.any(call => call.reports(hazard)))
+}
+
+// One call that gets through is always enough, and one that doesn't settles nothing.
+pub proof fn only_reaching_them_clears_the_alert(
+  report: Report,
+  before: [Call],
+  call: Call,
+  after: [Call],
+) {
+  require call.about == unreported(report, before), after == before + [call]
+
+  claim if call.outcome == :reached { unreported(report, after).is_empty() }
+  claim if call.outcome == :no_answer {
+    every probe: Probe {
+      needs_a_call(report, after, probe) == needs_a_call(report, before, probe)
+    }
+  }
 }
 
 spec fn is_first_to_cover(position: Int, calls: [Call], report: Report, probe: Probe) -> Bool {

@@ -1,10 +1,12 @@
 // The explainer's headline, and the sentences under it.
 import ./calls { Call, needs_a_call, unreported }
-import ./entry { Status, trigger }
-import ./finding { finding, headline_building, nearest_building, peak, probes_with, stretch_peak }
+import ./entry { Percent, Status, trigger }
+import ./finding {
+  finding, headline_building, nearest_building, peak, probes_with, stretch_peak, was_read,
+}
 import ./landfill { meters_to_next, site_name }
 import ./ring { Probe, all_probes, label, probe_count }
-import ./round { Report, Round, is_valid_low, leaving_changes_nothing_else, with_answer }
+import ./round { Report, Round, is_high, is_valid_low, leaving_changes_nothing_else, with_answer }
 import ./route { is_finished }
 import ./stretch { Stretch }
 import ./urgency { hazard_at, hazard_text, is_urgent, worst_hazard }
@@ -18,13 +20,42 @@ pub fn progress(report: Report, calls: [Call]) -> Text {
   claim (result == "All 12 probes finished · call still due") == (is_walked and is_due)
   claim result.starts_with("Round in progress") == not is_walked
 
-  finished = all_probes.count(probe => is_finished(report, probe))
+  finished = finished_count(report)
   if finished < probe_count {
     return "Round in progress · {finished} of {probe_count} probes finished"
   }
 
   if unreported(report, calls).is_empty() { return "Round complete" }
   "All {probe_count} probes finished · call still due"
+}
+
+fn finished_count(report: Report) -> Int {
+  claim (result >= probe_count) == every probe: Probe { is_finished(report, probe) }
+
+  all_probes.count(probe => is_finished(report, probe))
+}
+
+// She's never told that she's done while gas that could ignite may be near a building, unless the
+// duty officer has heard of at least that much at that probe. This goes by what she typed.
+pub proof fn no_round_ends_with_gas_untold(
+  round: Round,
+  calls: [Call],
+  probe: Probe,
+  percent: Percent,
+) {
+  spec typed = round.typed[probe]
+
+  require progress(round.report(), calls) == "Round complete"
+
+  claim if is_high(typed)
+      and was_read(typed, percent)
+      and percent >= 5.0
+      and typed.building != :nothing {
+    any call in calls {
+      call.outcome == :reached
+        and call.about.any(told => told.probe == probe and told.percent >= percent)
+    }
+  }
 }
 
 pub fn headline(report: Report) -> Text {
