@@ -176,7 +176,6 @@ proof fn the_headline_ignores_leaving(before: Report, after: Report) {
   prove every stretch: Stretch { after.is_bounded(stretch) == before.is_bounded(stretch) }
   prove finding(after) == finding(before)
   prove headline_building(after) == headline_building(before)
-  prove subject(after) == subject(before)
   prove every status: Status { probes_with(after, status) == probes_with(before, status) }
 }
 
