@@ -52,6 +52,8 @@ h1, h2, h3, p, figure { margin: 0 }
 .example-notice, .not-erased, .old-round { padding: 0.5rem 0.8rem; background: #ffeeb8; font-size: 0.88rem }
 .storage-warning { padding: 0.5rem 0.8rem; background: var(--high); color: #fff; font-size: 0.88rem }
 
+#call-alert, #next-step { scroll-margin-block: 0.5rem }
+
 main {
   display: grid;
   grid-template-columns: minmax(0, 1fr);

@@ -32,7 +32,7 @@ pub view CallAlert(due: [Hazard], on.reached) {
     </div>
     if notebook.current_calls.last() is some(call) and call.outcome == :no_answer {
       <p class="unanswered">
-        "Nobody answered your last call{call.made_at.map(it => ", at {it.text()}") else ""}."
+        "Nobody answered{call.made_at.map(it => " at {it.text()}") else ""}."
       </p>
     }
   </div>

@@ -14,7 +14,7 @@ test "the alert lists the urgent probe wherever she is, until she has reached th
   wait(10m)
   tab.click("No answer")
   expect alert(tab) == ["14.5% methane at GP5, 20 m from a school"]
-  expect tab.is_visible("Nobody answered your last call, at 2027-03-01 09:10.")
+  expect tab.is_visible("Nobody answered at 2027-03-01 09:10.")
 
   tab.click("I reached them")
   expect tab.count(css(".call-alert")) == 0 and headlines(tab) == before
