@@ -45,6 +45,7 @@ A high probe is *urgent* when the higher of its reading and its repeat is 5.0% o
 - **The report's last column is Action,** which is blank unless the probe is urgent. Then it's "Call due", or "Reported" with the time of the first recorded call that covers it.
 - **Calls, under the report, lists any calls in the order recorded.** No correction removes one, but it marks a probe that's no longer urgent.
 - **Take back last call** removes the last one. If another tab has changed the calls and this one hasn't shown that yet, it removes none, and shows them as they are now.
+- **A double press records one call, or takes back one.**
 - **While a call is due, nothing says that the round is complete.** "Start a new round?" warns of it, and she may still say yes.
 - **Calls are saved and erased with their round,** and are the same in every tab.
 
@@ -53,6 +54,8 @@ A high probe is *urgent* when the higher of its reading and its repeat is 5.0% o
 - **Readings never expire.** Last month's lows can bound today's high reading.
 - **A round that was saved with just its first date** loads with that one, even if its answers took several days.
 - **Tabs share the current probe,** so a look at GP7 in one moves the form in the others.
+- **A call's time is when she presses the button,** by her device's clock. It can't be entered or corrected.
+- **A build from before there were calls drops them when it saves,** as after a rollback, or in a tab that hasn't been reloaded. The call is then due again.
 - **A reload needs a signal.** The page works without one once it's loaded, and the round is kept either way.
 
 ## What's proved
@@ -75,15 +78,26 @@ These hold for any answers at all. They're about recorded answers, and a *high r
 
 | What a reader is told | Where |
 |-|-|
-| The headline says "is bounded" exactly when there's a high reading and every stretch is bounded. It gives the all-clear exactly when all twelve probes were read at or below the trigger and none was found flooded. | finding.stet, story.stet |
-| The headline's building is chosen by the rule above. The finding, bounded or not, is true of the stretch beside that building. | finding.stet |
-| The cross-section's probe is the high one that she's at, or else the one whose building the headline names, if it names one. | captions.stet |
+| The finding's headline is the main one, or stands beneath an urgent one. It says "is bounded" exactly when there's a high reading and every stretch is bounded. It gives the all-clear exactly when all twelve probes were read at or below the trigger and none was found flooded. | finding.stet, story.stet |
+| That headline's building is chosen by the rule above. The finding, bounded or not, is true of the stretch beside that building. | finding.stet |
+| The cross-section's probe is the high one that she's at, or else the urgent headline's, or else the one whose building the headline names, if it names one. | captions.stet |
 | Of any list of days, the dates chosen for a report are the earliest and the latest. It's one date only if they're all the same day. | days.stet |
 | A stretch's paragraph, its cells in the Stretch column and its bracket on the cutaway say "Bounded" if it is, and otherwise "Not bounded". | story.stet, report_rows.stet, unrolling.stet |
 | The paragraph ends by naming the probes that close the stretch, or just the ends that are open, or by saying that no probe is left. | story.stet |
-| The highest reading that the paragraph gives was taken in that stretch, and no reading or repeat there is higher. The drawings' figure for a high probe is the higher of its two. | finding.stet, story.stet, annotations.stet |
+| The highest reading that the paragraph gives was taken in that stretch, and no reading or repeat there is higher. Of probes that tie for it, the lowest is chosen. The drawings' figure for a high probe is the higher of its two. | finding.stet, story.stet, annotations.stet |
 | An end is closed exactly when it has a valid low reading, and otherwise open: in the Stretch column, the map's bars and notes, the lengths of fence, and the bracket. A bracket's ends are in their own probes' columns. | report_rows.stet, annotations.stet, unrolling.stet |
 | Each probe's row has its own figures and its answer about water. Its result is "High", "High: left unfinished" or "Low and dry" exactly when it is, and never low if it was flooded or skipped. The CSV's text has all twelve rows, with each cell under its heading. | report_rows.stet |
+
+These hold for any list of calls too.
+
+| Urgent probes and calls | Where |
+|-|-|
+| The headline begins "Urgent" exactly when a probe is urgent. It then gives the highest reading at any urgent probe, and the lowest probe that has it. | story.stet, urgency.stet |
+| A probe's note on the map begins "Urgent" exactly when it is, and a stretch counts as urgent exactly when one of its probes is. | annotations.stet, urgency.stet |
+| An urgent probe's Action is "Reported" exactly when a call that reached them covers it, with the first such call's time. Otherwise it's "Call due". Any other probe's is blank. The rows and the CSV have that cell. | calls.stet, report_rows.stet |
+| The alert's list has exactly the urgent probes that no call covers, each with its highest reading, building and distance. A call about that list empties it if it reached them, and otherwise leaves the same probes due. | calls.stet, urgency.stet |
+| The line above the headline is "Round complete" exactly when every probe is finished and no call is due. By then, each reading of 5.0% or more at a high probe, unless she answered "No building", is in a call that reached them, at that figure or higher. | story.stet |
+| A notebook's steps that record a call and take one back change no probe's answers, and nothing in the `Report` that the stretches, verdicts and headlines are made from. The first adds its call at the end, the second removes at most the last, and no other step changes the calls. | notebook.stet |
 
 Those in app.stet cover every handler on the page, including any that's added later. They rest on Stet's model of a page, which is experimental.
 
@@ -91,8 +105,8 @@ Those in app.stet cover every handler on the page, including any that's added la
 |-|-|
 | Only `save` and `erase` write to the browser's storage, and neither runs while that tab has the worked example open. | app.stet, notebook.stet |
 | `erase` runs only after she has said yes in a dialog. | app.stet |
-| A notebook that's asked to erase itself does so exactly when its answers are those that it's shown, and is otherwise untouched. | notebook.stet |
-| Each answer adds its day to the notebook. No other step adds a day, and none loses one. | notebook.stet |
+| A notebook that's asked to erase itself does so exactly when its answers and calls are those that it's shown, and is otherwise untouched. | notebook.stet |
+| Each answer adds its day to the notebook, as does a call or taking one back. No other step adds a day, and none loses one. | notebook.stet |
 | An answer goes to the probe that the form's heading was drawn for, and changes no other answer. The notebook's other steps, for a move and a half-typed number, change none. | app.stet, notebook.stet |
 | Of the steps that a notebook takes, only typing in, giving up or answering its own question changes a half-typed number. | notebook.stet |
 
@@ -101,6 +115,7 @@ Those in app.stet cover every handler on the page, including any that's added la
 - **What's drawn.** The proofs stop at the words and values that the views are given. whole_page.tests reads back the paragraphs, the table, the downloaded file, the map and the cutaway on generated rounds, and compares them with a plain walk round the fence. test/open-or-bounded.py asks Chromium for the colors and dashes of the example's bracket, and the dashes of one length of fence, open and then bounded. No test looks at the other colors.
 - **Saving.** No claim says that an answer does get saved, or looks at what `save` and `erase` hand to the browser. Nor does one follow a number from its field to the notebook. notebook.tests compares what's stored with a plain list, while two tabs take turns, and checks the warning while storage fails.
 - **A yes that comes late.** That the notebook is shown the answers from when the dialog opened, and that the page says why nothing was erased, is tested in erasing.tests.
+- **Calls on the page.** calls.tests compares the alert, the Action column, the lines of Calls and the urgent headline with a plain model, while two tabs call, correct and take back. call_alert.tests and call_log.tests check that a press records what the alert showed, with her local time, that the alert is in sight, and that the form doesn't call the round complete. urgency.tests reads back the marks on the map and the paragraphs, and erasing.tests the dialog's warning.
 - **Dates.** Reading the clock, the notice, and the dates in the masthead, under the headline and in the file's name are tested in days.tests.
 - **Half-typed numbers on the form.** That one is shown again, and marks its probe, is tested in drafts.tests, as is the way back to it at the round's end.
 - **Other spellings of a number,** such as "0,4" and ".4 %". That they're accepted is tested for every reading from 0 to 100%.
@@ -111,7 +126,7 @@ One thing is checked at run time: a stretch that a view asks to have described i
 
 ## How it's built
 
-What was typed is a `Round`, where an answer stays until she changes it. `Round.report()` works out what applies, and the whole explainer is drawn from that `Report`. The state is in notebook.stet. The site is in landfill.stet, and its trigger is in entry.stet. The claims spell out 1.0% for themselves, so a new trigger has to be written there too.
+What was typed is a `Round`, where an answer stays until she changes it. `Round.report()` works out what applies, and the whole explainer is drawn from that `Report`. Calls are kept beside the round, and whether one covers a probe is worked out afresh each time. The state is in notebook.stet. The site is in landfill.stet, and its trigger is in entry.stet. The claims spell out 1.0% for themselves, so a new trigger has to be written there too. So does a new urgent level, which is in urgency.stet.
 
 It uses Stet's look, icons, dialog, data_table (the report) and zoomable (the long cutaway). It leaves out these:
 
