@@ -37,6 +37,8 @@ test "a high reading that she had to leave stays in the report, and the search g
   expect headlines(tab) == [urgent, "High methane has not yet been traced to its edges"]
 
   read_the_rest_low(tab)
+  expect tab.texts(css(".kicker")) == ["All 12 probes finished · call still due"]
+  tab.click("I reached them")
   expect tab.texts(css(".kicker")) == ["Round complete"]
   expect headlines(tab) == [urgent, "High methane is bounded between GP12 and GP2"]
   expect tab.has_text(css(".summary"), "GP1 was left unfinished.")
