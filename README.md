@@ -16,12 +16,13 @@ It's written in Stet, whose pages are experimental. It has no server, and has be
 
 A *valid low* reading is at or below the trigger, from a probe that was sampled and found dry. A *stretch* is an unbroken run of high, flooded and skipped probes with a high one among them. It can run from GP12 on to GP1.
 
-- **A flood still applies once the high reading that led to it is corrected.** A "Dry" answer is dropped, but "Flooded" stays in the report, or the probe would look low.
+- **A low probe that she has found dry is "Low and dry",** whether or not a search has reached it. It's marked as an end, in the Stretch column and on the map, only while it closes a stretch. A search that reaches it doesn't ask about water again.
+- **An answer about water still applies once the high reading that led to it is corrected.** "Dry" and "Flooded" both stay in the report, at that probe and at those that its search reached.
 - **Neither a low repeat nor water cancels a high reading.** The probe stays high, and the drawings show the higher of its readings. Correcting the first reading does drop the repeat, with a warning if that was high.
 - **She can leave a high probe that has a question waiting,** by **I had to leave**. Nothing more is asked there until she presses **Carry on here**. It counts as finished, its result is "High: left unfinished", and its stretch's paragraph says so. Leaving takes no answer out of the report, and changes no stretch, verdict or headline.
 - **Leaving is a follow-up.** It's set aside by a correction after which the probe isn't high, or lacks no answer. Changing back restores it.
 - **Skipping a probe that read high is a correction,** since she may have had the wrong probe. The form warns that the reading is being left out, and says how to keep it.
-- **A low probe is asked about water only when a search reaches it.** The rest show as "Low", and close nothing. They offer **It's flooded**, which is optional. At any probe, Flooded can be changed to **Not checked**, which counts as no answer.
+- **A low probe is asked about water only when a search reaches it.** Until then it offers **It's dry** and **It's flooded**, which are optional, and both go once she presses either. With no answer about water, it shows as "Low", and closes nothing. At any probe, Dry or Flooded can be changed to **Not checked**, which counts as no answer.
 - **One probe can close both ends,** if the stretch takes in the other eleven. The headline then says "bounded only by" it.
 - **The headline names the nearest building at the open stretches,** and none if they have none with a distance. Once every stretch is bounded, it names the nearest of all. At equal distances, the lower probe number wins, there and in a stretch's paragraph.
 - **The cross-section goes through the probe that she's at if it's high,** or else the urgent headline's probe, or else the one whose building the headline names. If it names none, that's the probe nearest a building, or else the highest reading, or else the one that she's at.
