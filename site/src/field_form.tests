@@ -194,7 +194,7 @@ test "a flood that she reports rules out the all-clear, and taking it back doesn
   expect tab.is_visible("Has water flooded the probe?") and not tab.is_visible("It's flooded")
 }
 
-test "where water has to be checked, taking back a flood asks the question again" {
+test "where water has to be checked, taking back either answer asks the question again" {
   choices = css(".choices button")
   tab = open_tab("/")
   read_high(tab, "4.2", "4.0")
@@ -202,8 +202,8 @@ test "where water has to be checked, taking back a flood asks the question again
   read_low(tab, "0.2", water: "Dry")
   visit(tab, each(1, 2))
   tab.click("Change Water")
-  expect tab.texts(choices) == ["Dry", "Flooded"]
-  tab.click("Flooded")
+  expect tab.texts(choices) == ["Dry", "Flooded", "Not checked"]
+  tab.click(each("Dry", "Flooded"))
   tab.click("Change Water")
   expect tab.texts(choices) == ["Dry", "Flooded", "Not checked"]
   tab.click("Not checked")

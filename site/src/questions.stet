@@ -56,9 +56,9 @@ pub fn choices(question: Question) -> List<Answer> {
   }
 }
 
-// A flood can be taken back without calling the probe dry.
+// Either answer about water can be taken back without giving the other.
 pub fn choices_after(question: Question, given: Answer?) -> List<Answer> {
-  if given == :water(:flooded) { choices(question) + [:not_checked] } else { choices(question) }
+  if given is some(:water(_)) { choices(question) + [:not_checked] } else { choices(question) }
 }
 
 pub fn answer_text(answer: Answer) -> Text {
