@@ -41,7 +41,7 @@ spec fn is_end(report: Report, probe: Probe) -> Bool {
 pub fn is_closed_end(report: Report, probe: Probe) -> Bool {
   claim result == (is_end(report, probe) and is_valid_low(report.entries[probe]))
 
-  report.status(probe) == :sound_low
+  report.status(probe) == :sound_low and report.is_traced(probe)
 }
 
 // A flooded probe's reading means nothing, so the drawings leave it out.

@@ -178,12 +178,12 @@ fn Entry.lacks_an_answer(self) -> Bool {
     or (@has_building() and @distance is none)
 }
 
-// Once water has been found, that answer applies even if the reason for asking goes away. Dropping
-// it would make a flooded probe look low.
+// What she has found in the pipe applies whether or not there's a reason to ask. Dropping it would
+// make a flooded probe look low, and a dry one unchecked.
 table asks_about_water(status: Status, is_traced: Bool) -> Bool {
-  :high or :flooded        | _ => true
-  :unchecked or :sound_low | _ => is_traced
-  :unread or :skipped      | _ => false
+  :high or :flooded or :sound_low | _ => true
+  :unchecked                      | _ => is_traced
+  :unread or :skipped             | _ => false
 }
 
 // A copy with only the answers whose questions apply.
@@ -192,8 +192,7 @@ pub fn Entry.applicable(self, is_traced: Bool) -> Entry {
     result.answer(question) == if @asks(question, is_traced) { @answer(question) } else { none }
   }
 
-  claim result.status()
-    == if @status() == :sound_low and not is_traced { Status.unchecked } else { @status() }
+  claim result.status() == @status()
 
   var kept = Entry {}
   for question in Question.all {

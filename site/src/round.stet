@@ -62,9 +62,6 @@ pub type Report { pub readonly entries: Entries, pub readonly stretches: List<St
   claim every entry in @entries { entry.repeat is none or is_high(entry) }
   claim every entry in @entries { not entry.was_left or is_high(entry) }
   claim every entry in @entries { entry.obstacle is none or entry.access == :skipped }
-  claim every probe: Probe {
-    if is_valid_low(@entries[probe]) { is_reached(probe, @stretches) }
-  }
 
 fn is_traced(probe: Probe, stretches: [Stretch]) -> Bool {
   stretches.any(stretch => stretch.reaches(probe))
@@ -96,7 +93,7 @@ spec fn applies(question: Question, typed: Entry, is_in_search: Bool) -> Bool {
     :distance => is_high(typed) and typed.building is some(:home | :school | :workplace)
     :water => typed.access == :sampled
       and typed.methane is not none
-      and (is_high(typed) or is_in_search or typed.water == :flooded)
+      and (is_high(typed) or is_in_search or typed.water is not none)
     :leaving => is_high(typed)
       and not (typed.repeat is not none
         and typed.water is not none
@@ -125,11 +122,8 @@ pub fn Round.report(self) -> Report {
   claim every stretch in result.stretches { is_stretch(stretch, statuses_of(@typed)) }
   claim result.stretches == find_stretches(statuses_of(@typed))
 
-  // Dropping an answer can take away a low reading's water check, and changes no other status.
-  claim every probe: Probe {
-    result.status(probe) == @typed[probe].status()
-      or (@typed[probe].status() == :sound_low and result.status(probe) == :unchecked)
-  }
+  // Dropping an answer changes no probe's status.
+  claim every probe: Probe { result.status(probe) == @typed[probe].status() }
 
   // No high reading goes missing.
   claim every probe: Probe {
@@ -148,20 +142,9 @@ pub fn Round.report(self) -> Report {
     entries[probe] = typed.applicable(is_traced(probe, stretches))
   }
 
-  prove every stretch in stretches { is_stretch(stretch, statuses_of(entries)) } by {
-    dropping_answers_keeps_a_stretch(stretch, statuses_of(@typed), statuses_of(entries))
-  }
+  prove statuses_of(entries) == statuses_of(@typed)
 
   Report { entries, stretches }
-}
-
-proof fn dropping_answers_keeps_a_stretch(stretch: Stretch, typed: Statuses, shown: Statuses) {
-  require is_stretch(stretch, typed)
-  require every probe: Probe {
-    shown[probe] == typed[probe] or (typed[probe] == :sound_low and shown[probe] == :unchecked)
-  }
-
-  claim is_stretch(stretch, shown)
 }
 
 // The form asks just the questions that apply, and the report has just their answers.
@@ -188,7 +171,6 @@ pub proof fn no_stale_follow_ups(round: Round, probe: Probe) {
   }
 
   claim if shown.building == :nothing { shown.distance is none }
-  claim if shown.water == :dry { is_reached(probe, report.stretches) }
   claim if typed.access == :skipped {
     shown.methane is none and shown.water is none and shown.ground is none
   } else {

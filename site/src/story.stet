@@ -135,7 +135,8 @@ pub fn quiet_summary(report: Report) -> Text {
   }
 
   var sentences = gap_sentences(report, all_probes)
-  if peak(report, probes_with(report, :unchecked)) is some(top) {
+  lows = probes_with(report, :unchecked) + probes_with(report, :sound_low)
+  if peak(report, lows) is some(top) {
     sentences.insert(
       0,
       "The highest usable reading is {top.percent}%, at {label(top.probe)}. The site's trigger is {trigger}%.",

@@ -147,6 +147,13 @@ test "a flooded probe's reading is not given as the highest" {
   expect quiet_summary(round.report()).starts_with("The highest usable reading is 0.2%, at GP1.")
 }
 
+test "the highest usable reading may be at any low probe, checked for water or not" {
+  var round = sketched(each("uL", "Lu", "LL"))
+  round.record(1, :methane(0.9))
+  expect quiet_summary(round.report())
+    == "The highest usable reading is 0.9%, at GP2. The site's trigger is 1.0%."
+}
+
 test "a probe that the search reopens no longer counts as finished" {
   expect progress(sketched("uuH").report(), []) == "Round in progress · 2 of 12 probes finished"
   expect progress(sketched("uLHLuuSuuuuu").report(), []) == "Round complete"

@@ -80,6 +80,8 @@ fn check_report(tab: BrowserTab, sketch: Str) {
   sheet = csv.rows(tab.downloads()[0].text(), ',')
   expect sheet[1..].map(row => row[8]) == List.filled_by(12, probe => part_of(sketch, probe))
   for probe, row in sheet[1..] {
+    expect (row[1] == "Low and dry") == (sketch[probe] == 'L')
+    expect (row[4] == "Dry") == (sketch[probe] is ('L' | 'H'))
     expect tab.texts(css(".report tbody tr:nth-child({probe + 1}) span"))
       == row.filter(cell => not cell.is_empty())
   }
@@ -91,6 +93,9 @@ fn check_map(tab: BrowserTab, sketch: Str) {
       == fence_after(sketch, probe)
     expect tab.count(css(".map [data-probe='{probe + 1}'] .closure"))
       == Int(part_of(sketch, probe) == "Closed end")
+    for dot in [".map [data-probe='{probe + 1}']", ".strip button:nth-child({probe + 1})"] {
+      expect (tab.attribute(css(dot), "data-status") == "sound_low") == (sketch[probe] == 'L')
+    }
   }
 }
 
