@@ -113,7 +113,10 @@ fn act(tab: BrowserTab, pick: Int) -> Bool {
       tab.click("Change Water")
       tab.click("Not checked")
     }
-    else => tab.click(css(".offer"))
+    else => {
+      offers = tab.texts(css(".offer"))
+      tab.click(offers[pick % offers.size])
+    }
   }
 
   pick >= 4

@@ -141,10 +141,13 @@ view Offers(probe: Probe, on.answer: Answer) {
       {choice_text(:carried_on)}
     </button>
   }
-  if route.can_report_flood(notebook.report, probe) {
-    <button type="button" class="offer" on.click={on.answer(:water(:flooded))}>
-      "It's flooded"
-    </button>
+  if route.can_report_water(notebook.report, probe) {
+    <div class="row">
+      <button type="button" class="offer" on.click={on.answer(:water(:dry))}>"It's dry"</button>
+      <button type="button" class="offer" on.click={on.answer(:water(:flooded))}>
+        "It's flooded"
+      </button>
+    </div>
   }
 }
 

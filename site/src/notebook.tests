@@ -46,10 +46,12 @@ fn answer_open_question(tab: BrowserTab, pick: Int) -> Answer? {
   }
 }
 
-fn take_offer(tab: BrowserTab, edit model: Model) {
-  offer = tab.texts(css(".offer"))[0]
+fn take_offer(tab: BrowserTab, edit model: Model, pick: Int) {
+  offers = tab.texts(css(".offer"))
+  offer = offers[pick % offers.size]
   tab.click(offer)
   match offer {
+    "It's dry" => model.answers[(model.at, :water)] = :water(:dry)
     "It's flooded" => model.answers[(model.at, :water)] = :water(:flooded)
     "I had to leave" => model.answers[(model.at, :leaving)] = :had_to_leave
     "Carry on here" => _ = model.answers.swap_remove((model.at, :leaving))
@@ -94,7 +96,7 @@ test "two tabs, the example and new rounds leave saved just what a plain list ha
         topics = tab.texts(css(".answered > span:first-child"))
         if not topics.is_empty() { tab.click("Change {topics[pick % topics.size]}") }
       }
-      11..=12 if is_hers and tab.count(css(".offer")) == 1 => take_offer(tab, edit hers)
+      11..=12 if is_hers and tab.count(css(".offer")) > 0 => take_offer(tab, edit hers, pick)
       else => if answer_open_question(tab, pick) is some(answer) and is_hers {
         hers.answers[(hers.at, answer.question)] = answer
       }

@@ -40,11 +40,11 @@ pub proof fn leaving_finishes_a_high_probe(round: Round, probe: Probe) {
   claim if can_leave(round.report(), probe) { after.entries[probe].was_left }
 }
 
-// Whether to offer "It's flooded".
-pub fn can_report_flood(report: Report, probe: Probe) -> Bool {
+// Whether to offer "It's dry" and "It's flooded".
+pub fn can_report_water(report: Report, probe: Probe) -> Bool {
   spec entry = report.entries[probe]
 
-  // Every probe with a reading has one way to report a flood: this, or the question.
+  // Every probe with a reading has one way to report on its water: this, or the question.
   claim (result or report.asks(probe, :water))
     == (entry.access == :sampled and entry.methane is not none)
   claim not (result and report.asks(probe, :water))
