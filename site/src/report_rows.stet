@@ -4,7 +4,7 @@ import fields
 import ./calls { Call, action_text }
 import ./questions { answer_text, field_text, status_text }
 import ./ring { Probe, all_probes, label, probe_count }
-import ./round { Report, is_high, is_reached, is_valid_low }
+import ./round { Report, Round, is_high, is_reached, is_valid_low }
 import ./story { verdict }
 
 pub data Row {
@@ -105,6 +105,14 @@ fn row_for(report: Report, calls: [Call], probe: Probe) -> Row {
     action: action_text(report, calls, probe),
     is_high: entry.status() == :high,
   }
+}
+
+// This goes by what she typed, so no search can call a probe dry, or keep it from being called so.
+pub proof fn called_dry_only_on_her_word(round: Round, calls: [Call], probe: Probe) {
+  spec (typed, row) = (round.typed[probe], row_for(round.report(), calls, probe))
+
+  claim (row.status == "Low and dry") == is_valid_low(typed)
+  claim if row.water == "Dry" or row.stretch == "Closed end" { typed.water == :dry }
 }
 
 fn part_in_stretch(report: Report, probe: Probe) -> Text {

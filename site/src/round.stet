@@ -11,7 +11,14 @@ pub type Entries = [Entry; probe_count]
 pub type Round { pub readonly typed: Entries }
 pub Round is Json
 
-pub fn Round.new() -> Round { Round { typed: [Entry {}; probe_count] } }
+pub fn Round.new() -> Round {
+  // Nothing is answered for her, so no probe starts out dry.
+  claim every entry in result.typed {
+    every question: Question { entry.answer(question) is none }
+  }
+
+  Round { typed: [Entry {}; probe_count] }
+}
 
 pub fn Round.record(edit self, probe: Probe, answer: Answer) {
   claim @typed[probe].answer(answer.question) == answer.kept()

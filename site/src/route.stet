@@ -1,7 +1,7 @@
 // What the form asks next, and where it sends the technician after that.
-import ./entry { Question }
+import ./entry { Answer, Question }
 import ./ring { Probe, probe_count, steps_clockwise }
-import ./round { Report, Round, is_high, with_answer }
+import ./round { Report, Round, is_high, is_valid_low, with_answer }
 
 pub fn next_question(report: Report, probe: Probe) -> Question? {
   claim (result is none) == every question: Question { not is_waiting(report, probe, question) }
@@ -50,6 +50,24 @@ pub fn can_report_water(report: Report, probe: Probe) -> Bool {
   claim not (result and report.asks(probe, :water))
 
   report.status(probe) == :unchecked and not report.is_traced(probe)
+}
+
+// Once she has said that a probe is dry, only her next word on its water changes that. Whatever
+// else she answers, there or anywhere, she isn't asked again, and so isn't sent back for it.
+pub proof fn a_dry_probe_is_not_asked_again(round: Round, probe: Probe, at: Probe, answer: Answer) {
+  spec after = with_answer(round, at, answer)
+
+  require if at == probe and answer.question == :water {
+    answer == :water(:dry)
+  } else {
+    round.typed[probe].water == :dry
+  }
+
+  claim after.typed[probe].water == :dry
+  claim next_question(after.report(), probe) != :water
+  claim if is_valid_low(after.typed[probe]) and after.typed[probe].ground is not none {
+    every from: Probe { next_stop(after.report(), from) != probe }
+  }
 }
 
 // This is none when the round is over.
