@@ -67,12 +67,13 @@ These hold for any answers at all. They're about recorded answers, and a *high r
 |-|-|
 | A stretch is bounded exactly when valid low readings close both ends. | round.stet |
 | Every high reading is in a stretch, each stretch runs as far as it can, and no two overlap. | stretch.stet, round.stet |
-| A probe that was skipped, or found flooded, never counts as low. It's dry only if that's the last thing that she said about its water. | entry.stet |
-| Every probe is asked about access. A skipped one is asked why, and a sampled one its methane and its ground. A high one is asked for a repeat and a building, and a named building its distance. Once a probe is read, it's asked about water if it's high, a search has reached it, or it was found flooded. Leaving applies at a high probe that lacks one of these answers. Nothing else applies. | round.stet |
+| A probe that was skipped, or found flooded, never counts as low. It's dry only if that's the last thing that she said about its water, and a new round has no answers. | entry.stet, round.stet |
+| Every probe is asked about access. A skipped one is asked why, and a sampled one its methane and its ground. A high one is asked for a repeat and a building, and a named building its distance. Once a probe is read, the question about water applies if it's high, a search has reached it, or she has found it dry or flooded. Leaving applies at a high probe that lacks one of these answers. Nothing else applies. | round.stet |
 | The report has exactly the answers to those questions. Every other answer is listed as set aside. | round.stet |
 | A correction erases no other answer, and changing it back restores the whole round. | round.stet |
 | She can leave any high probe that has a question waiting, which is then finished and still high. Leaving takes no answer out of the report, and changes no stretch, verdict or headline. | route.stet, round.stet, story.stet |
-| At a sampled probe with a reading, a flood can be reported unasked exactly when the question about water doesn't apply. | route.stet |
+| At a sampled probe with a reading, she can say unasked that it's dry or flooded exactly when the question about water doesn't apply. | route.stet |
+| Once she has said that a probe is dry, it has no question waiting about water until she changes that answer, whatever else she answers there or elsewhere. If it's low and has its Ground, neither a search nor the round picks it as the next stop. | route.stet |
 | The form suggests a routine probe only when the search has nothing left to ask. | route.stet |
 | When no probe is left to visit, every question that applies is answered, except at probes that she left, and every stretch is bounded or goes right round the site. | route.stet |
 | A typed number is refused or read at its exact value, and never rounded. A reading with an exponent or a third decimal place is refused. Every valid one is accepted when it's written as the form writes it, such as 0.4 or 25. | questions.stet |
@@ -87,7 +88,7 @@ These hold for any answers at all. They're about recorded answers, and a *high r
 | The paragraph ends by naming the probes that close the stretch, or just the ends that are open, or by saying that no probe is left. | story.stet |
 | The highest reading that the paragraph gives was taken in that stretch, and no reading or repeat there is higher. Of probes that tie for it, the lowest is chosen. The drawings' figure for a high probe is the higher of its two. | finding.stet, story.stet, annotations.stet |
 | An end is closed exactly when it has a valid low reading, and otherwise open: in the Stretch column, the map's bars and notes, the lengths of fence, and the bracket. A bracket's ends are in their own probes' columns. | report_rows.stet, annotations.stet, unrolling.stet |
-| Each probe's row has its own figures and its answer about water. Its result is "High", "High: left unfinished" or "Low and dry" exactly when it is, and never low if it was flooded or skipped. The CSV's text has all twelve rows, with each cell under its heading. | report_rows.stet |
+| Each probe's row has its own figures and its answer about water. Its result is "High", "High: left unfinished" or "Low and dry" exactly when it is, and never low if it was flooded or skipped. It's "Low and dry" exactly when she gave it a low reading and said that it's dry, in a search or not. The CSV's text has all twelve rows, with each cell under its heading. | report_rows.stet |
 
 These hold for any list of calls too.
 
@@ -115,12 +116,13 @@ Those in app.stet cover every handler on the page, including any that's added la
 
 - **What's drawn.** The proofs stop at the words and values that the views are given. whole_page.tests reads back the paragraphs, the table, the downloaded file, the map and the cutaway on generated rounds, and compares them with a plain walk round the fence. test/open-or-bounded.py asks Chromium for the colors and dashes of the example's bracket, and the dashes of one length of fence, open and then bounded. No test looks at the other colors.
 - **Saving.** No claim says that an answer does get saved, or looks at what `save` and `erase` hand to the browser. Nor does one follow a number from its field to the notebook. notebook.tests compares what's stored with a plain list, while two tabs take turns, and checks the warning while storage fails.
+- **It's dry, It's flooded and Not checked on the form.** That they're drawn, and that each records its own answer, is tested in dipping.tests. It compares the offers and the report with a plain model while two tabs dip and correct, and checks that a double click or a stray Enter calls no probe dry.
 - **A yes that comes late.** That the notebook is shown the answers from when the dialog opened, and that the page says why nothing was erased, is tested in erasing.tests.
 - **Calls on the page.** calls.tests compares the alert, the Action column, the lines of Calls and the urgent headline with a plain model, while two tabs call, correct and take back. call_alert.tests and call_log.tests check that a press records what the alert showed, with her local time, that the alert is in sight, and that the form doesn't call the round complete. urgency.tests reads back the marks on the map and the paragraphs, and erasing.tests the dialog's warning.
 - **Dates.** Reading the clock, the notice, and the dates in the masthead, under the headline and in the file's name are tested in days.tests.
 - **Half-typed numbers on the form.** That one is shown again, and marks its probe, is tested in drafts.tests, as is the way back to it at the round's end.
 - **Other spellings of a number,** such as "0,4" and ".4 %". That they're accepted is tested for every reading from 0 to 100%.
-- **The rest of the words and figures,** such as the probes, the building and the counts as the headline words them, a paragraph's lists of probes, its building and its length of fence, the words for a row's building and ground, the directions, the form's warnings, the rest of the cross-section, and the dialog's question.
+- **The rest of the words and figures,** such as the probes, the building and the counts as the headline words them, a quiet round's highest usable reading, a paragraph's lists of probes, its building and its length of fence, the words for a row's building and ground, the directions, the form's warnings, the rest of the cross-section, and the dialog's question.
 - That the report fits the screen, what's printed, which of several waiting probes comes first, and the form's controls.
 
 One thing is checked at run time: a stretch that a view asks to have described is one of its report's. The claims are about calls that return, so that the page doesn't panic is only tested.
