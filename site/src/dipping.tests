@@ -1,6 +1,8 @@
 // Saying that a routine probe is dry, without being asked.
+import random
 import test_tabs { BrowserTab, css, open_tab, wait }
-import ./steps { enter, headlines, line, read_low, visit }
+import ./sketches { sketched }
+import ./steps { correct_methane, enter, headlines, line, open_round, read_low, visit }
 
 with test_tabs
 
@@ -165,4 +167,63 @@ test "neither a stray Enter nor a double click calls a probe dry" {
   tab.click("Change Water")
   tab.double_click("Not checked")
   expect tab.texts(css(".answered b")) == ["Sampled", "0.2%", "Healthy"]
+}
+
+// What she last said of a probe. `water` is "Dry", "Flooded" or blank.
+data Said { is_high: Bool = false, water: Text = "" }
+
+// Whether a high reading is at this probe, or has only floods between it and this probe.
+fn is_in_search(said: [Said], probe: Int) -> Bool {
+  said[probe].is_high or [1, 11].any(step => {
+    var at = (probe + step) % 12
+    while not said[at].is_high and said[at].water == "Flooded" { at = (at + step) % 12 }
+
+    said[at].is_high
+  })
+}
+
+test "while two tabs dip and correct, a probe's water is always what she last said" {
+  set_time_limit(120s)
+  var dice = random.new(each(1, 2))
+  tabs = [open_round(sketched("uuuuuuuuuuuu")), open_tab("/")]
+  var said = List.filled(12, Said {}), has_volunteered_dry = false, has_closed_an_end = false
+  for _ in 0..30 {
+    (which, probe) = (dice.below(2), dice.below(6))
+    (tab, other) = (tabs[which], tabs[1 - which])
+    visit(tab, probe + 1)
+    is_offered = said[probe].water == "" and not is_in_search(said, probe)
+    is_asked = said[probe].water == "" and not is_offered and not said[probe].is_high
+    expect (offers(tab) == both_offers) == is_offered
+    expect tab.is_visible(water_question) == is_asked
+
+    (water, offer) = if dice.below(3) == 0 {
+      ("Flooded", "It's flooded")
+    } else {
+      ("Dry", "It's dry")
+    }
+
+    if dice.below(3) == 0 {
+      // With more high readings than this, the searches would leave no routine probe.
+      said[probe].is_high = dice.below(3) == 0
+      correct_methane(tab, if said[probe].is_high { "3.0" } else { "0.2" })
+    } else if is_offered or is_asked {
+      tab.click(if is_offered { offer } else { water })
+      said[probe].water = water
+      if is_offered and water == "Dry" { has_volunteered_dry = true }
+    } else if said[probe].water != "" {
+      tab.click("Change Water")
+      tab.click("Not checked")
+      said[probe].water = ""
+    }
+
+    for index, last in said[..7] {
+      cells = other.texts(css(".report tbody tr:nth-child({index + 1}) > *"))
+      expect cells[4] == last.water
+      expect (cells[1] == "Low and dry") == (last.water == "Dry" and not last.is_high)
+      expect (cells[8] == "Closed end") == (cells[1] == "Low and dry" and is_in_search(said, index))
+      if cells[8] == "Closed end" { has_closed_an_end = true }
+    }
+  }
+
+  expect has_volunteered_dry and has_closed_an_end
 }
