@@ -61,7 +61,11 @@ A high probe is *urgent* when the higher of its reading and its repeat is 5.0% o
 
 ## What's proved
 
-These hold for any answers at all. They're about recorded answers, and a *high reading* is a first reading above the trigger, at a probe that's still marked as sampled. The files are in site/src.
+These hold for any answers at all, with three gaps in common. The files are in site/src.
+
+- **Only recorded answers count.** A number that's typed and not recorded isn't yet a reading, even if she then leaves the probe.
+- **A *high reading* is a first reading above the trigger, at a probe that's still marked as sampled.** If she skips that probe, or corrects its first reading to a low one, neither the old reading nor its repeat counts. The round can then end with no stretch and no call.
+- **The proofs stop short of the screen.** They say which buttons are due and what a drawing should show, but drawing them is only tested. So is putting the right building and distance into a headline or the alert, the right ends into "bounded between…", and the right probe beside a paragraph's highest reading.
 
 | The round | Where |
 |-|-|
@@ -70,54 +74,54 @@ These hold for any answers at all. They're about recorded answers, and a *high r
 | A probe that was skipped, or found flooded, never counts as low. It's dry only if that's the last thing that she said about its water, and a new round has no answers. | entry.stet, round.stet |
 | Every probe is asked about access. A skipped one is asked why, and a sampled one its methane and its ground. A high one is asked for a repeat and a building, and a named building its distance. Once a probe is read, the question about water applies if it's high, a search has reached it, or she has found it dry or flooded. Leaving applies at a high probe that lacks one of these answers. Nothing else applies. | round.stet |
 | The report has exactly the answers to those questions. Every other answer is listed as set aside. | round.stet |
-| A correction erases no other answer, and changing it back restores the whole round. | round.stet |
+| A correction erases no other answer, and changing it back puts the report's answers back as they were. | round.stet |
 | She can leave any high probe that has a question waiting, which is then finished and still high. Leaving takes no answer out of the report, and changes no stretch, verdict or headline. | route.stet, round.stet, story.stet |
-| At a sampled probe with a reading, she can say unasked that it's dry or flooded exactly when the question about water doesn't apply. | route.stet |
-| Once she has said that a probe is dry, it has no question waiting about water until she changes that answer, whatever else she answers there or elsewhere. If it's low and has its Ground, neither a search nor the round picks it as the next stop. | route.stet |
+| A sampled probe with a reading gets either the question about water or the offers **It's dry** and **It's flooded**, and never both. | route.stet |
+| Once she has said that a probe is dry, it has no question waiting about water until she changes that answer, whatever else she answers there or elsewhere. If it's low and she has answered Ground too, it's never the next stop. | route.stet |
 | The form suggests a routine probe only when the search has nothing left to ask. | route.stet |
 | When no probe is left to visit, every question that applies is answered, except at probes that she left, and every stretch is bounded or goes right round the site. | route.stet |
 | A typed number is refused or read at its exact value, and never rounded. A reading with an exponent or a third decimal place is refused. Every valid one is accepted when it's written as the form writes it, such as 0.4 or 25. | questions.stet |
 
 | What a reader is told | Where |
 |-|-|
-| The finding's headline is the main one, or stands beneath an urgent one. It says "is bounded" exactly when there's a high reading and every stretch is bounded. It gives the all-clear exactly when all twelve probes were read at or below the trigger and none was found flooded. | finding.stet, story.stet |
-| That headline's building is chosen by the rule above. The finding, bounded or not, is true of the stretch beside that building. | finding.stet |
+| The ordinary headline is always given, beneath the urgent one if there is one. It says "is bounded" exactly when there's a high reading and every stretch is bounded. It gives the all-clear exactly when all twelve probes were read at or below the trigger and none was found flooded. | finding.stet, story.stet |
+| The building chosen for that headline is the nearest at the open stretches, or the nearest of all once every stretch is bounded. Whether the headline says "is bounded" is right for the stretch beside that building. | finding.stet |
 | The cross-section's probe is the high one that she's at, or else the urgent headline's, or else the one whose building the headline names, if it names one. | captions.stet |
 | Of any list of days, the dates chosen for a report are the earliest and the latest. It's one date only if they're all the same day. | days.stet |
 | A stretch's paragraph, its cells in the Stretch column and its bracket on the cutaway say "Bounded" if it is, and otherwise "Not bounded". | story.stet, report_rows.stet, unrolling.stet |
 | The paragraph ends by naming the probes that close the stretch, or just the ends that are open, or by saying that no probe is left. | story.stet |
-| The highest reading that the paragraph gives was taken in that stretch, and no reading or repeat there is higher. Of probes that tie for it, the lowest is chosen. The drawings' figure for a high probe is the higher of its two. | finding.stet, story.stet, annotations.stet |
+| The highest reading that the paragraph gives was taken in that stretch, and no reading or repeat there is higher. A tie goes to the lower probe number. The drawings' figure for a high probe is the higher of its two. | finding.stet, story.stet, annotations.stet |
 | An end is closed exactly when it has a valid low reading, and otherwise open: in the Stretch column, the map's bars and notes, the lengths of fence, and the bracket. A bracket's ends are in their own probes' columns. | report_rows.stet, annotations.stet, unrolling.stet |
-| Each probe's row has its own figures and its answer about water. Its result is "High", "High: left unfinished" or "Low and dry" exactly when it is, and never low if it was flooded or skipped. It's "Low and dry" exactly when she gave it a low reading and said that it's dry, in a search or not. The CSV's text has all twelve rows, with each cell under its heading. | report_rows.stet |
+| Each probe's row has its own figures and its answer about water. Its result is "High" exactly when it has a high reading, with "left unfinished" added if she left it. It's "Low and dry" exactly when it has a valid low reading, in a search or not, and never low if it was flooded or skipped. The CSV's text has all twelve rows, with each cell under its heading. | report_rows.stet |
 
 These hold for any list of calls too.
 
 | Urgent probes and calls | Where |
 |-|-|
-| The headline begins "Urgent" exactly when a probe is urgent. It then gives the highest reading at any urgent probe, and the lowest probe that has it. | story.stet, urgency.stet |
+| The headline begins "Urgent" exactly when a probe is urgent. It then gives the highest reading at any urgent probe, and names that probe. A tie goes to the lower probe number. | story.stet, urgency.stet |
 | A probe's note on the map begins "Urgent" exactly when it is, and a stretch counts as urgent exactly when one of its probes is. | annotations.stet, urgency.stet |
 | An urgent probe's Action is "Reported" exactly when a call that reached them covers it, with the first such call's time. Otherwise it's "Call due". Any other probe's is blank. The rows and the CSV have that cell. | calls.stet, report_rows.stet |
 | The alert's list has exactly the urgent probes that no call covers, each with its highest reading, building and distance. A call about that list empties it if it reached them, and otherwise leaves the same probes due. | calls.stet, urgency.stet |
-| The line above the headline is "Round complete" exactly when every probe is finished and no call is due. By then, each reading of 5.0% or more at a high probe, unless she answered "No building", is in a call that reached them, at that figure or higher. | story.stet |
-| A notebook's steps that record a call and take one back change no probe's answers, and nothing in the `Report` that the stretches, verdicts and headlines are made from. The first adds its call at the end, the second removes at most the last, and no other step changes the calls. | notebook.stet |
+| The line above the headline is "Round complete" exactly when every probe is finished and no call is due. By then, every urgent probe is in a call that reached them, at its highest reading or more. | story.stet |
+| Recording a call, or taking one back, changes no answer, stretch, verdict or headline. A new call goes at the end of the list, and only the last can be taken back. Nothing else that she does within a round changes the calls. | notebook.stet |
 
-Those in app.stet cover every handler on the page, including any that's added later. They rest on Stet's model of a page, which is experimental.
+The claims in app.stet cover every handler on the page, including any that's added later. They rest on Stet's model of a page, which is experimental. The *notebook* is what's saved: her answers, calls, dates and half-typed numbers, and the probe that she's at.
 
 | What the page does | Where |
 |-|-|
 | Only `save` and `erase` write to the browser's storage, and neither runs while that tab has the worked example open. | app.stet, notebook.stet |
-| `erase` runs only after she has said yes in a dialog. | app.stet |
-| A notebook that's asked to erase itself does so exactly when its answers and calls are those that it's shown, and is otherwise untouched. | notebook.stet |
-| Each answer adds its day to the notebook, as does a call or taking one back. No other step adds a day, and none loses one. | notebook.stet |
-| An answer goes to the probe that the form's heading was drawn for, and changes no other answer. The notebook's other steps, for a move and a half-typed number, change none. | app.stet, notebook.stet |
-| Of the steps that a notebook takes, only typing in, giving up or answering its own question changes a half-typed number. | notebook.stet |
+| `erase` runs only after she has said yes in a dialog. That doesn't protect a saved round that can't be read, which is replaced as soon as she uses the form. | app.stet |
+| Erasing is given a copy of her answers and calls. It goes ahead exactly when the notebook still matches that copy, and otherwise changes nothing. | notebook.stet |
+| Each answer adds its day to the notebook, as does a call or taking one back. Nothing else adds a day, and a round never loses one. | notebook.stet |
+| An answer goes to the probe in the form's heading, and changes no other answer. Opening another probe, or half-typing a number, changes none. | app.stet, notebook.stet |
+| Within a round, the notebook keeps a half-typed number until she types over it, gives it up or answers its question. | notebook.stet |
 
 ## What's only tested
 
-- **What's drawn.** The proofs stop at the words and values that the views are given. whole_page.tests reads back the paragraphs, the table, the downloaded file, the map and the cutaway on generated rounds, and compares them with a plain walk round the fence. test/open-or-bounded.py asks Chromium for the colors and dashes of the example's bracket, and the dashes of one length of fence, open and then bounded. No test looks at the other colors.
+- **What's drawn.** whole_page.tests reads back the paragraphs, the table, the downloaded file, the map and the cutaway on generated rounds, and compares them with a plain walk round the fence. test/open-or-bounded.py asks Chromium for the colors and dashes of the example's bracket, and the dashes of one length of fence, open and then bounded. No test looks at the other colors.
 - **Saving.** No claim says that an answer does get saved, or looks at what `save` and `erase` hand to the browser. Nor does one follow a number from its field to the notebook. notebook.tests compares what's stored with a plain list, while two tabs take turns, and checks the warning while storage fails.
 - **It's dry, It's flooded and Not checked on the form.** That they're drawn, and that each records its own answer, is tested in dipping.tests. It compares the offers and the report with a plain model while two tabs dip and correct, and checks that a double click or a stray Enter calls no probe dry.
-- **A yes that comes late.** That the notebook is shown the answers from when the dialog opened, and that the page says why nothing was erased, is tested in erasing.tests.
+- **A yes that comes late.** That the copy of her answers and calls is from when the dialog opened, and that the page says why nothing was erased, is tested in erasing.tests.
 - **Calls on the page.** calls.tests compares the alert, the Action column, the lines of Calls and the urgent headline with a plain model, while two tabs call, correct and take back. call_alert.tests and call_log.tests check that a press records what the alert showed, with her local time, that the alert is in sight, and that the form doesn't call the round complete. urgency.tests reads back the marks on the map and the paragraphs, and erasing.tests the dialog's warning.
 - **Dates.** Reading the clock, the notice, and the dates in the masthead, under the headline and in the file's name are tested in days.tests.
 - **Half-typed numbers on the form.** That one is shown again, and marks its probe, is tested in drafts.tests, as is the way back to it at the round's end.
