@@ -1,29 +1,29 @@
 import random
 import test_tabs { BrowserTab, css, open_tab, wait }
-import ./steps { enter, headlines, read_low, visit }
+import ./steps { click, enter, headlines, read_low, visit }
 
 with test_tabs
 
 test "the worked example does what its notice says, and can be walked to the end" {
   tab = open_tab("/")
-  tab.click("See a worked example")
+  click(tab, "See a worked example")
   expect tab.texts(css(".verdict")) == ["Not bounded"]
   enter(tab, "Methane", "0.2")
   expect tab.texts(css(".verdict")) == ["Not bounded"]
-  tab.click("Dry")
+  click(tab, "Dry")
   expect headlines(tab) == [
     "Urgent: 7.9% methane at GP4, 25 m from a home",
     "High methane 25 m from a home is bounded between GP2 and GP7",
   ]
 
-  tab.click("Healthy")
+  click(tab, "Healthy")
   for number in 8..=12 {
-    tab.click("Go to GP{number}")
+    click(tab, "Go to GP{number}")
     read_low(tab, "0")
   }
 
   expect tab.texts(css(".kicker")) == ["All 12 probes finished · call still due"]
-  tab.click("I reached them")
+  click(tab, "I reached them")
   expect tab.texts(css(".kicker")) == ["Round complete"]
   expect tab.is_visible("The round is complete. No probe has a question waiting.")
 }
@@ -31,12 +31,12 @@ test "the worked example does what its notice says, and can be walked to the end
 test "the example leaves her own round alone, even a half-typed number" {
   tab = open_tab("/")
   visit(tab, 7)
-  tab.click("Yes, sample it")
+  click(tab, "Yes, sample it")
   tab.type("Methane", "0.")
-  tab.click("See a worked example")
+  click(tab, "See a worked example")
   expect tab.value("Methane") == ""
   enter(tab, "Methane", "9")
-  tab.click("Back to my round")
+  click(tab, "Back to my round")
   expect tab.value("Methane") == "0."
   tab.reload()
   expect tab.texts(css("h1")) == ["Is gas escaping from Hollin Pit? No probe has been read yet"]
@@ -45,20 +45,20 @@ test "the example leaves her own round alone, even a half-typed number" {
 test "a new round asks first, and then erases everything" {
   tab = open_tab("/")
   read_low(tab, "0.2")
-  tab.click("New round")
-  tab.click("Cancel")
+  click(tab, "New round")
+  click(tab, "Cancel")
   expect tab.is_visible("GP1: Low")
-  tab.click("Change Ground")
-  tab.click("New round")
-  tab.click("Erase and start")
+  click(tab, "Change Ground")
+  click(tab, "New round")
+  click(tab, "Erase and start")
   expect tab.is_visible("GP1: Not read") and tab.count(css("time")) == 0
-  tab.click("Yes, sample it")
+  click(tab, "Yes, sample it")
   expect tab.value("Methane") == "" and tab.is_focused(css("input"))
 }
 
 test "a round keeps the date of its first answer" {
   tab = open_tab("/")
-  tab.click("Yes, sample it")
+  click(tab, "Yes, sample it")
   date = tab.texts(css("time"))
   wait(48h)
   enter(tab, "Methane", "0.2")
@@ -68,7 +68,7 @@ test "a round keeps the date of its first answer" {
 test "no run of clicks and typing breaks the page" {
   set_time_limit(120s)
   tab = open_tab("/")
-  tab.click("See a worked example")
+  click(tab, "See a worked example")
   tab.run_random_steps(150)
 }
 
@@ -76,11 +76,11 @@ test "no run of clicks and typing breaks the page" {
 fn fill_with_worst_case(tab: BrowserTab) {
   for number in 1..=12 {
     visit(tab, number)
-    tab.click("Yes, sample it")
+    click(tab, "Yes, sample it")
     enter(tab, "Methane", "{number * 8}")
     enter(tab, "Repeat", "0.8")
-    tab.click("Flooded")
-    tab.click("A workplace")
+    click(tab, "Flooded")
+    click(tab, "A workplace")
     enter(tab, "Distance", "50")
   }
 }
@@ -88,7 +88,7 @@ fn fill_with_worst_case(tab: BrowserTab) {
 test "the page fits a phone" {
   tab = open_tab("/")
   tab.resize(340, 700)
-  tab.click("See a worked example")
+  click(tab, "See a worked example")
   expect not tab.overflows_horizontally(css("html"))
 }
 
@@ -125,7 +125,7 @@ test "paper gets the same drawings, however they were zoomed and moved on the sc
   set_time_limit(120s)
   var dice = random.new(1)
   tab = open_tab("/")
-  tab.click("See a worked example")
+  click(tab, "See a worked example")
   untouched = printed_labels(tab)
   keys = ["+", "+", "-", "left", "right", "up", "down"]
   for _ in 0..8 {

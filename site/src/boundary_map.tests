@@ -1,5 +1,5 @@
 import test_tabs { BrowserTab, css, open_tab }
-import ./steps { correct_methane, headlines, read_high, read_low, skip, visit }
+import ./steps { click, correct_methane, headlines, read_high, read_low, skip, visit }
 
 with test_tabs
 
@@ -10,13 +10,13 @@ fn spans(tab: BrowserTab, numbers: [Int]) -> List<Text> {
 
 fn chase(tab: BrowserTab) {
   read_high(tab, "4.2", "5.5", meters_to_home: "30")
-  tab.click("Go to GP12")
+  click(tab, "Go to GP12")
   read_low(tab, "0.1", water: "Flooded")
-  tab.click("Go to GP11")
+  click(tab, "Go to GP11")
   read_low(tab, "0.3", water: "Dry")
-  tab.click("Go to GP2")
+  click(tab, "Go to GP2")
   read_high(tab, "2.0", "0.8")
-  tab.click("Go to GP3")
+  click(tab, "Go to GP3")
   skip(tab)
 }
 
@@ -38,7 +38,7 @@ test "the map shows each reading, and an end that stays open until it's closed" 
   expect tab.count(css(".map [data-probe='1'] [data-building=home]")) == 1
   expect tab.texts(css(".verdict")) == ["Not bounded"]
 
-  tab.click("Go to GP4")
+  click(tab, "Go to GP4")
   read_low(tab, "1.0", water: "Dry")
   expect spans(tab, [3, 4]) == ["possible", "quiet"] and tab.count(css(".map .closure")) == 2
   expect headlines(tab) == [
@@ -58,7 +58,7 @@ test "a correction takes its gas and its building off the map" {
 
 test "a probe on the map opens its form" {
   tab = open_tab("/")
-  tab.click(css(".map [data-probe='7']"))
+  click(tab, css(".map [data-probe='7']"))
   expect tab.texts(css(".field-form h2")) == ["GP7 on the brook bank"]
   expect tab.count(css(".map [data-probe='7'] .here")) == 1
 }
@@ -73,17 +73,17 @@ test "the margins explain the round until there is a reading" {
 test "a low neighbor is drawn as an open end until it's checked for water" {
   tab = open_tab("/")
   read_low(tab, "0.1")
-  tab.click("Go to GP2")
+  click(tab, "Go to GP2")
   read_high(tab, "4.2", "4.0")
   expect spans(tab, [1]) == ["open"] and tab.count(css(".map .closure")) == 0
-  tab.click("Go to GP1")
-  tab.click("Dry")
+  click(tab, "Go to GP1")
+  click(tab, "Dry")
   expect spans(tab, [1]) == ["possible"] and tab.count(css(".map .closure")) == 1
 }
 
 test "the map says that its buildings aren't placed to scale, on a phone and on paper too" {
   tab = open_tab("/")
-  tab.click("See a worked example")
+  click(tab, "See a worked example")
   for (width, is_printing) in [(1280, false), (340, false), (700, true)] {
     tab.resize(width, 800)
     tab.set_printing(is_printing)

@@ -1,6 +1,6 @@
 import test_tabs { BrowserTab, css, open_tab, role, wait }
 import ./sketches { school_round, tied_round }
-import ./steps { alert, correct_methane, enter, headlines, open_round, read_high, visit }
+import ./steps { alert, click, correct_methane, enter, headlines, open_round, read_high, visit }
 
 with test_tabs
 
@@ -12,11 +12,11 @@ test "the alert lists the urgent probe wherever she is, until she has reached th
   expect alert(tab) == ["14.5% methane at GP5, 20 m from a school"]
 
   wait(10m)
-  tab.click("No answer")
+  click(tab, "No answer")
   expect alert(tab) == ["14.5% methane at GP5, 20 m from a school"]
   expect tab.is_visible("Nobody answered at 2027-03-01 09:10.")
 
-  tab.click("I reached them")
+  click(tab, "I reached them")
   expect tab.count(css(".call-alert")) == 0 and headlines(tab) == before
   expect tab.is_focused(css("#next-step"))
   tab.reload()
@@ -29,8 +29,8 @@ test "there's an alert only while a probe is urgent" {
   expect tab.count(css(".call-alert")) == 0
   correct_methane(tab, "60")
   expect alert(tab) == ["60.0% methane at GP1, 0 m from a home"]
-  tab.click("Change Building")
-  tab.click("No building")
+  click(tab, "Change Building")
+  click(tab, "No building")
   expect tab.count(css(".call-alert")) == 0
 }
 
@@ -45,26 +45,26 @@ test "a phone shows the alert at once, and naming a building calls for another c
   set_time_limit(120s)
   tab = open_tab("/")
   tab.resize(390, 800)
-  tab.click("Yes, sample it")
+  click(tab, "Yes, sample it")
   enter(tab, "Methane", "40")
   expect_in_sight(tab)
   expect tab.bounding_box(css(".masthead")).y == 0.0 and tab.is_focused("Repeat")
   expect headlines(tab)[0] == "Urgent: 40.0% methane at GP1, with buildings not ruled out"
 
-  tab.click("I had to leave")
-  tab.click("Go to GP12")
+  click(tab, "I had to leave")
+  click(tab, "Go to GP12")
   expect alert(tab) == ["40.0% methane at GP1, with buildings not ruled out"]
   expect_in_sight(tab)
 
-  tab.click("I reached them")
+  click(tab, "I reached them")
   visit(tab, 1)
-  tab.click("Carry on here")
+  click(tab, "Carry on here")
   enter(tab, "Repeat", "38")
-  tab.click("Dry")
+  click(tab, "Dry")
   expect alert(tab).is_empty()
 
   tab.scroll_by(css("html"), 0.0, 400.0)
-  tab.click("A home")
+  click(tab, "A home")
   expect headlines(tab)[0] == "Urgent: 40.0% methane at GP1, near a home"
   expect alert(tab) == ["40.0% methane at GP1, near a home"]
   expect_in_sight(tab)
@@ -84,9 +84,9 @@ test "one call reports every probe in the alert, and none that's urgent later" {
   tab = open_round(tied_round())
   expect alert(tab)
     == ["8.0% methane at GP1, 30 m from a home", "8.0% methane at GP12, 10 m from a school"]
-  tab.click("I reached them")
+  click(tab, "I reached them")
   visit(tab, 6)
-  tab.click("Yes, sample it")
+  click(tab, "Yes, sample it")
   enter(tab, "Methane", "6.0")
   expect alert(tab) == ["6.0% methane at GP6, with buildings not ruled out"]
   expect headlines(tab)[0] == "Urgent: 8.0% methane at GP1, 30 m from a home"
@@ -102,7 +102,7 @@ test "a call is about what the alert showed, though another tab has just saved m
   calling.store(:unsent, "probe-round", other.stored(:unsent, "probe-round"), is_heard: false)
 
   expect alert(calling) == ["7.0% methane at GP1, 20 m from a home"]
-  calling.click("I reached them")
+  click(calling, "I reached them")
   expect alert(calling)
     == ["9.0% methane at GP1, 20 m from a home", "6.0% methane at GP3, 20 m from a home"]
   visit(calling, 1)
@@ -117,7 +117,7 @@ test "nothing says that the round is complete while a call is due" {
     expect tab.texts(css(".next-stop"))
       == ["No probe has a question waiting, but a call to the duty officer is still due."]
     expect not tab.screen().lower_ascii().contains("complete")
-    tab.click(press)
+    click(tab, press)
   }
 
   expect tab.texts(css(".kicker")) == ["Round complete"]

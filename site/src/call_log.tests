@@ -3,7 +3,8 @@ import csv
 import test_tabs { BrowserTab, css, open_blank_tab, open_tab, wait }
 import ./sketches { school_round, tied_round }
 import ./steps {
-  alert, call_lines, correct_methane, enter, headlines, open_round, read_high, visit,
+  alert, call_lines, click, correct_methane, double_click, enter, headlines, open_round, read_high,
+  visit,
 }
 
 with test_tabs
@@ -21,10 +22,10 @@ fn open_in(zone: Str) -> BrowserTab {
 fn call_twice() -> BrowserTab {
   tab = open_round(school_round())
   wait(10m)
-  tab.click("No answer")
+  click(tab, "No answer")
   expect actions(tab) == ["Call due"]
   wait(4m)
-  tab.click("I reached them")
+  click(tab, "I reached them")
   tab
 }
 
@@ -42,7 +43,7 @@ test "calls keep their times on screen and on paper, after a reload in another t
   first.close()
 
   tab = open_in("Pacific/Pago_Pago")
-  tab.click("Download as CSV")
+  click(tab, "Download as CSV")
   expect csv.rows(tab.downloads()[0].text(), ',')[5][9] == reported
   for is_printing in [false, true] {
     tab.set_printing(is_printing)
@@ -62,7 +63,7 @@ test "a correction can make a call due, but removes none, and changing back need
     ("Distance", "25", true),
     ("Distance", "20", false),
   ] {
-    tab.click("Change {topic}")
+    click(tab, "Change {topic}")
     enter(tab, topic, text)
     expect actions(tab) == [if is_due { "Call due" } else { reported }]
     expect alert(tab).size == Int(is_due) and call_lines(tab) == both_lines
@@ -75,11 +76,11 @@ test "a correction can make a call due, but removes none, and changing back need
   correct_methane(tab, "14.0")
   expect actions(tab) == [reported]
 
-  tab.click("Take back last call")
+  click(tab, "Take back last call")
   expect call_lines(tab) == [both_lines[0]]
     and actions(tab) == ["Call due"]
     and alert(tab).size == 1
-  tab.click("Take back last call")
+  click(tab, "Take back last call")
   expect not tab.is_visible("Calls") and not tab.is_visible("Take back last call")
 }
 
@@ -89,7 +90,7 @@ test "a call has her own date and time, and each of its probes" {
   open_round(tied_round()).close()
   tab = open_in(zone)
   wait(5m)
-  tab.click("I reached them")
+  click(tab, "I reached them")
   expect call_lines(tab) == ["{time} · Reached · GP1, GP12"]
   expect actions(tab) == ["Reported {time}", "Reported {time}"]
   correct_methane(tab, "0.4")
@@ -98,17 +99,17 @@ test "a call has her own date and time, and each of its probes" {
 
 test "the worked example's calls have no time, and aren't hers" {
   tab = open_round(school_round())
-  tab.click("No answer")
+  click(tab, "No answer")
   hers = tab.stored(:unsent, "probe-round")
-  tab.click("See a worked example")
+  click(tab, "See a worked example")
   expect alert(tab) == ["7.9% methane at GP4, 25 m from a home"] and call_lines(tab).is_empty()
-  tab.click("I reached them")
+  click(tab, "I reached them")
   expect actions(tab) == ["Reported"] and call_lines(tab) == ["Reached · GP4"]
   expect tab.stored(:unsent, "probe-round") == hers
 
-  tab.click("Take back last call")
+  click(tab, "Take back last call")
   expect actions(tab) == ["Call due"]
-  tab.click("Back to my round")
+  click(tab, "Back to my round")
   expect call_lines(tab) == ["2027-03-01 09:00 · No answer · GP5"]
 }
 
@@ -116,30 +117,30 @@ test "taking back a call counts for the report's dates" {
   tab = call_twice()
   wait(24h)
   expect tab.texts(css(".masthead time")) == ["Mar 1, 2027"]
-  tab.click("Take back last call")
+  click(tab, "Take back last call")
   expect tab.texts(css(".masthead time")) == ["Mar 1, 2027", "Mar 2, 2027"]
 }
 
 test "a double click records one call, or takes back one" {
   set_time_limit(120s)
   tab = open_round(school_round())
-  tab.double_click("No answer")
+  double_click(tab, "No answer")
   expect call_lines(tab).size == 1
-  tab.double_click("I reached them")
+  double_click(tab, "I reached them")
   expect call_lines(tab).size == 2
-  tab.double_click("Take back last call")
+  double_click(tab, "Take back last call")
   expect call_lines(tab) == ["2027-03-01 09:00 · No answer · GP5"]
 }
 
 test "she can't take back a call that her tab hasn't shown" {
   (behind, other) = (open_tab("/"), open_tab("/", browser: "other"))
   read_high(other, "7", "7", meters_to_home: "20")
-  other.click("No answer")
+  click(other, "No answer")
   behind.store(:unsent, "probe-round", other.stored(:unsent, "probe-round"))
-  other.click("I reached them")
+  click(other, "I reached them")
   behind.store(:unsent, "probe-round", other.stored(:unsent, "probe-round"), is_heard: false)
 
   expect call_lines(behind).size == 1
-  behind.click("Take back last call")
+  click(behind, "Take back last call")
   expect call_lines(behind) == call_lines(other) and call_lines(behind).size == 2
 }

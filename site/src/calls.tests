@@ -2,7 +2,7 @@
 import random
 import test_tabs { BrowserTab, css, open_tab, wait }
 import ./sketches { tied_round }
-import ./steps { alert, call_lines, enter, headlines, open_round, visit }
+import ./steps { alert, call_lines, click, enter, headlines, open_round, visit }
 
 with test_tabs
 
@@ -55,7 +55,7 @@ fn expect_shown(tab: BrowserTab, posts: [Post], log: [Phoned]) {
 // There are few values to choose from, so that she often changes back.
 fn correct(tab: BrowserTab, edit post: Post, topic: Str, pick: Int) {
   visit(tab, post.number)
-  tab.click("Change {topic}")
+  click(tab, "Change {topic}")
   match topic {
     "Methane" => {
       post.first = [1, 4, 5, 9][pick]
@@ -71,7 +71,7 @@ fn correct(tab: BrowserTab, edit post: Post, topic: Str, pick: Int) {
     }
     else => {
       post.building = ["A home", "A school", "A workplace", "No building"][pick]
-      tab.click(post.building)
+      click(tab, post.building)
     }
   }
 }
@@ -86,15 +86,16 @@ test "two tabs that call, correct and take back both show what a plain model has
     Post { number: 12, first: 8, repeat: 8, building: "A school", meters: 10 },
   ]
   for minute in 0..30 {
+    next_minute = Clock.now() + 1m
     (tab, due) = (tabs[dice.below(2)], still_due(posts, log))
     match dice.below(10) {
       0..=4 if not due.is_empty() => {
         was_reached = dice.below(3) > 0
-        tab.click(if was_reached { "I reached them" } else { "No answer" })
+        click(tab, if was_reached { "I reached them" } else { "No answer" })
         log.push(Phoned { time: "2027-03-01 09:{minute.zero_pad(2)}", was_reached, posts: due })
       }
       5 if not log.is_empty() => {
-        tab.click("Take back last call")
+        click(tab, "Take back last call")
         _ = log.pop()
       }
       else => {
@@ -113,6 +114,6 @@ test "two tabs that call, correct and take back both show what a plain model has
     }
 
     for open in tabs { expect_shown(open, posts, log) }
-    wait(1m)
+    wait(next_minute - Clock.now())
   }
 }

@@ -1,5 +1,5 @@
 import test_tabs { css, open_tab }
-import ./steps { correct_methane, read_high, read_low, visit }
+import ./steps { click, correct_methane, read_high, read_low, visit }
 
 with test_tabs
 
@@ -42,8 +42,8 @@ test "away from a high probe, the cross-section shows the building that the head
   read_high(tab, "3.0", "3.0", meters_to_home: "20")
   visit(tab, 12)
   read_high(tab, "3.0", "3.0", meters_to_home: "20")
-  tab.click("Change Building")
-  tab.click("A school")
+  click(tab, "Change Building")
+  click(tab, "A school")
   for number in [11, 2] {
     visit(tab, number)
     read_low(tab, "0.2", water: "Dry")
@@ -54,8 +54,8 @@ test "away from a high probe, the cross-section shows the building that the head
 
   visit(tab, 6)
   read_high(tab, "2.0", "2.0", meters_to_home: "45")
-  tab.click("Change Building")
-  tab.click("A workplace")
+  click(tab, "Change Building")
+  click(tab, "A workplace")
   expect tab.has_text(css("h1"), "45 m from a workplace is not yet bounded")
   visit(tab, 5)
   expect tab.is_visible("Across the fence at GP6")
@@ -65,8 +65,8 @@ test "away from a high probe, the cross-section shows the building that the head
 
   // Now the headline names none, so it's the nearest of all.
   visit(tab, 6)
-  tab.click("Change Building")
-  tab.click("No building")
+  click(tab, "Change Building")
+  click(tab, "No building")
   visit(tab, 5)
   expect tab.is_visible("Across the fence at GP1")
 }

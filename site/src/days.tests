@@ -1,7 +1,7 @@
 // The dates that a report bears. A test's clock starts at 09:00 on March 1, 2027.
 import random
 import test_tabs { BrowserTab, css, open_blank_tab, open_tab, wait }
-import ./steps { correct_methane, enter, read_low, visit }
+import ./steps { click, correct_methane, enter, read_low, visit }
 
 with test_tabs
 
@@ -10,7 +10,7 @@ fn notice(tab: BrowserTab) -> List<Text> { tab.texts(css(".old-round b")) }
 fn dateline(tab: BrowserTab) -> List<Text> { tab.texts(css(":is(h1, .subhead) + .dateline")) }
 
 fn file_name(tab: BrowserTab) -> Text? {
-  tab.click("Download as CSV")
+  click(tab, "Download as CSV")
   tab.downloads().last()?.name
 }
 
@@ -30,7 +30,7 @@ test "a report gives both dates once she answers on a later day, and not for a l
   expect masthead_dates(tab) == ["Mar 1, 2027"] and dateline(tab).is_empty()
   expect file_name(tab) == "probe-round-2027-03-01.csv"
 
-  tab.click("Yes, sample it")
+  click(tab, "Yes, sample it")
   for is_printing in [false, true] {
     expect file_name(tab) == "probe-round-2027-03-01-to-2027-03-31.csv"
     expect notice(tab) == ["This round was begun on Mar 1, 2027."]
@@ -43,10 +43,10 @@ test "a report gives both dates once she answers on a later day, and not for a l
     tab.reload()
   }
 
-  tab.click("Start a new round")
-  tab.click("Erase and start")
+  click(tab, "Start a new round")
+  click(tab, "Erase and start")
   expect notice(tab).is_empty() and dateline(tab).is_empty()
-  tab.click("Yes, sample it")
+  click(tab, "Yes, sample it")
   expect masthead_dates(tab) == ["Mar 31, 2027"]
   expect notice(tab).is_empty() and dateline(tab).is_empty()
 }
@@ -84,7 +84,7 @@ test "a round that was saved with one date still loads, and gains a second" {
 
 test "the worked example has no date, even once it has been answered" {
   tab = open_last_months_round()
-  tab.click("See a worked example")
+  click(tab, "See a worked example")
   enter(tab, "Methane", "0.2")
   expect masthead_dates(tab).is_empty() and notice(tab).is_empty()
 }
@@ -95,27 +95,27 @@ fn act(tab: BrowserTab, pick: Int) -> Bool {
     0 => visit(tab, 1)
     1 => visit(tab, 5)
     2 => {
-      tab.click("Change Methane")
+      click(tab, "Change Methane")
       tab.type("Methane", "7")
       tab.press("escape")
     }
     3 => {
-      tab.click("See a worked example")
+      click(tab, "See a worked example")
       enter(tab, "Methane", "0.2")
       expect masthead_dates(tab).is_empty() and dateline(tab).is_empty()
-      tab.click("Back to my round")
+      click(tab, "Back to my round")
     }
     4 => {
-      tab.click("Change Methane")
-      tab.click("Record")
+      click(tab, "Change Methane")
+      click(tab, "Record")
     }
     _ if tab.is_visible("Change Water") => {
-      tab.click("Change Water")
-      tab.click("Not checked")
+      click(tab, "Change Water")
+      click(tab, "Not checked")
     }
     else => {
       offers = tab.texts(css(".offer"))
-      tab.click(offers[pick % offers.size])
+      click(tab, offers[pick % offers.size])
     }
   }
 
@@ -138,7 +138,7 @@ test "a report bears the earliest and latest days that she answered on, though t
   set_time_limit(120s)
   var dice = random.new(each(1, 2, 3, 4))
   first = open_tab("/")
-  first.click("Yes, sample it")
+  click(first, "Yes, sample it")
   enter(first, "Methane", "40")
   visit(first, 5)
   read_low(first, "0.2")

@@ -2,7 +2,9 @@
 import random
 import test_tabs { BrowserTab, css, open_tab, wait }
 import ./sketches { sketched }
-import ./steps { correct_methane, enter, headlines, line, open_round, read_low, visit }
+import ./steps {
+  click, correct_methane, double_click, enter, headlines, line, open_round, read_low, visit,
+}
 
 with test_tabs
 
@@ -12,25 +14,25 @@ const water_question = "Has water flooded the probe?"
 fn offers(tab: BrowserTab) -> List<Text> { tab.texts(css(".offer")) }
 
 fn read_gas_at_gp2(tab: BrowserTab) {
-  tab.click("Go to GP2")
-  tab.click("Yes, sample it")
+  click(tab, "Go to GP2")
+  click(tab, "Yes, sample it")
   enter(tab, "Methane", "3.0")
   enter(tab, "Repeat", "3.0")
-  for choice in ["Dry", "No building", "Healthy"] { tab.click(choice) }
+  for choice in ["Dry", "No building", "Healthy"] { click(tab, choice) }
 }
 
 test "she can say that a low probe is dry, once it has a reading" {
   tab = open_tab("/")
-  tab.click("Yes, sample it")
+  click(tab, "Yes, sample it")
   expect offers(tab).is_empty()
   enter(tab, "Methane", "0.2")
   expect offers(tab) == both_offers
-  for press in each(["It's dry", "Healthy"], ["Healthy", "It's dry"]) { tab.click(press) }
+  for press in each(["It's dry", "Healthy"], ["Healthy", "It's dry"]) { click(tab, press) }
 
   expect offers(tab).is_empty() and tab.count(css(".set-aside")) == 0
   expect tab.is_focused("Go to GP2")
   expect headlines(tab) == ["No high methane so far, with 11 probes still to read"]
-  tab.click("Download as CSV")
+  click(tab, "Download as CSV")
   expect tab.downloads()[0].text().replace("\"", "").lines()[1]
     == "GP1,Low and dry,0.2,,Dry,,,Healthy,,"
 }
@@ -41,21 +43,21 @@ test "a probe that she found dry closes its end at once, until she takes that ba
   read_low(tab, "0.2", water: "It's dry")
   read_gas_at_gp2(tab)
   expect line(tab, 1) == "GP1|Low and dry|0.2||Dry|||Healthy|Closed end|"
-  tab.click("Go to GP3")
-  tab.click("Yes, sample it")
+  click(tab, "Go to GP3")
+  click(tab, "Yes, sample it")
   enter(tab, "Methane", "0.1")
   expect tab.is_visible(water_question) and offers(tab).is_empty()
-  tab.click("Dry")
-  tab.click("Healthy")
+  click(tab, "Dry")
+  click(tab, "Healthy")
   expect headlines(tab) == ["High methane is bounded between GP1 and GP3"]
 
   visit(tab, 1)
-  tab.click("Change Water")
-  tab.click("Not checked")
+  click(tab, "Change Water")
+  click(tab, "Not checked")
   expect line(tab, 1) == "GP1|Low|0.2|||||Healthy|Open end|"
   expect tab.is_visible(water_question) and offers(tab).is_empty()
   expect headlines(tab) == ["High methane has not yet been traced to its edges"]
-  tab.click("Flooded")
+  click(tab, "Flooded")
   expect tab.is_visible("Go to GP12")
 }
 
@@ -71,13 +73,13 @@ test "a probe where she pressed neither offer is finished, until a search reache
 test "a flood can be changed to Dry and then to Not checked, and both offers fit a phone" {
   tab = open_tab("/")
   visit(tab, 8)
-  tab.click("Yes, sample it")
+  click(tab, "Yes, sample it")
   enter(tab, "Methane", "1.0")
-  for press in ["It's flooded", "Change Water", "Dry"] { tab.click(press) }
+  for press in ["It's flooded", "Change Water", "Dry"] { click(tab, press) }
 
   expect line(tab, 8) == "GP8|Low and dry|1.0||Dry|||||"
-  tab.click("Change Water")
-  tab.click("Not checked")
+  click(tab, "Change Water")
+  click(tab, "Not checked")
   expect line(tab, 8) == "GP8|Low|1.0|||||||"
 
   tab.resize(340, 700)
@@ -90,7 +92,7 @@ test "dry probes in a quiet round mark no end, after a reload and in a second ta
   set_time_limit(120s)
   first = open_tab("/")
   for number in 1..=12 {
-    if number > 1 { first.click("Go to GP{number}") }
+    if number > 1 { click(first, "Go to GP{number}") }
     read_low(first, "0.2", water: if number <= 6 { some("It's dry") } else { none })
   }
 
@@ -121,14 +123,14 @@ test "a dry probe in the worked example changes neither headline, nor her own ro
   tab = open_tab("/")
   read_low(tab, "0.2")
   saved = tab.stored(:unsent, "probe-round")
-  tab.click("See a worked example")
+  click(tab, "See a worked example")
   before = headlines(tab)
   visit(tab, 1)
-  tab.click("It's dry")
+  click(tab, "It's dry")
   expect line(tab, 1) == "GP1|Low and dry|0.0||Dry|||Healthy||"
   expect before.size == 2 and headlines(tab) == before
   expect tab.count(css(".map .closure")) == 1
-  tab.click("Back to my round")
+  click(tab, "Back to my round")
   expect tab.is_visible("GP1: Low") and tab.stored(:unsent, "probe-round") == saved
 }
 
@@ -136,12 +138,12 @@ test "saying that it's dry counts for the report's dates, and so does taking tha
   (first, second) = (open_tab("/"), open_tab("/"))
   read_low(first, "0.2")
   wait(24h)
-  first.click("It's dry")
+  click(first, "It's dry")
   expect second.is_visible("GP1: Low and dry") and offers(second).is_empty()
   expect second.texts(css(".masthead time")) == ["Mar 1, 2027", "Mar 2, 2027"]
   wait(24h)
-  second.click("Change Water")
-  second.click("Not checked")
+  click(second, "Change Water")
+  click(second, "Not checked")
   expect first.is_visible("GP1: Low") and offers(first) == both_offers
   expect first.texts(css(".masthead time")) == ["Mar 1, 2027", "Mar 3, 2027"]
 }
@@ -150,22 +152,22 @@ test "neither a stray Enter nor a double click calls a probe dry" {
   set_time_limit(120s)
   tab = open_tab("/")
   tab.resize(each(340, 1280), 800)
-  tab.click("Yes, sample it")
+  click(tab, "Yes, sample it")
   enter(tab, "Methane", "0.2")
   tab.press("enter")
 
   // It's dry takes the place of this corner of Healthy.
   healthy = tab.bounding_box("Healthy")
   tab.point_at("Healthy", 10.0, 10.0)
-  tab.double_click("Healthy")
+  double_click(tab, "Healthy")
   dry = tab.bounding_box("It's dry")
   expect dry.x < healthy.x + 10.0 < dry.x + dry.width
   expect dry.y < healthy.y + 10.0 < dry.y + dry.height
   expect tab.texts(css(".answered b")) == ["Sampled", "0.2%", "Healthy"]
-  tab.double_click("It's dry")
+  double_click(tab, "It's dry")
   expect tab.texts(css(".answered b")) == ["Sampled", "0.2%", "Dry", "Healthy"]
-  tab.click("Change Water")
-  tab.double_click("Not checked")
+  click(tab, "Change Water")
+  double_click(tab, "Not checked")
   expect tab.texts(css(".answered b")) == ["Sampled", "0.2%", "Healthy"]
 }
 
@@ -207,12 +209,12 @@ test "while two tabs dip and correct, a probe's water is always what she last sa
       said[probe].is_high = dice.below(3) == 0
       correct_methane(tab, if said[probe].is_high { "3.0" } else { "0.2" })
     } else if is_offered or is_asked {
-      tab.click(if is_offered { offer } else { water })
+      click(tab, if is_offered { offer } else { water })
       said[probe].water = water
       if is_offered and water == "Dry" { has_volunteered_dry = true }
     } else if said[probe].water != "" {
-      tab.click("Change Water")
-      tab.click("Not checked")
+      click(tab, "Change Water")
+      click(tab, "Not checked")
       said[probe].water = ""
     }
 

@@ -1,13 +1,13 @@
 // A draft is a number that she has typed and not yet recorded.
 import random
 import test_tabs { BrowserTab, css, open_tab }
-import ./steps { correct_methane, enter, read_high, read_low, skip, visit }
+import ./steps { click, correct_methane, enter, read_high, read_low, skip, visit }
 
 with test_tabs
 
 test "a draft outlasts a reload" {
   tab = open_tab("/")
-  tab.click("Yes, sample it")
+  click(tab, "Yes, sample it")
   tab.type("Methane", "4.2")
   tab.reload()
   expect tab.value("Methane") == "4.2"
@@ -15,7 +15,7 @@ test "a draft outlasts a reload" {
 
 test "a draft doesn't turn up in a round that was begun the same day, while its tab was away" {
   tab = open_tab("/")
-  tab.click("Yes, sample it")
+  click(tab, "Yes, sample it")
   next_round = tab.stored(:unsent, "probe-round")
   enter(tab, "Methane", "4.2")
   tab.type("Repeat", "0.2")
@@ -28,17 +28,17 @@ test "a draft doesn't turn up in a round that was begun the same day, while its 
 
 test "a draft doesn't stand in for the reading that another tab has since recorded" {
   (first, second) = (open_tab("/"), open_tab("/"))
-  first.click("Yes, sample it")
+  click(first, "Yes, sample it")
   first.type("Methane", "0.2")
   enter(second, "Methane", "9")
-  first.click("Change Methane")
+  click(first, "Change Methane")
   expect first.value("Methane") == "9.0"
 }
 
 fn begin_correction() -> BrowserTab {
   tab = open_tab("/")
   read_low(tab, "0.4")
-  tab.click("Change Methane")
+  click(tab, "Change Methane")
   tab.type("Methane", "4.0")
   tab
 }
@@ -52,8 +52,8 @@ test "a half-typed correction is still open after a look at another probe" {
 
 test "a half-typed correction comes back after another answer has been corrected" {
   tab = begin_correction()
-  tab.click("Change Ground")
-  tab.click("Dead grass")
+  click(tab, "Change Ground")
+  click(tab, "Dead grass")
   expect open_field(tab) == "Methane" and tab.value("Methane") == "4.0"
 }
 
@@ -65,15 +65,15 @@ test "the form sends her back to a half-typed correction before it ends the roun
   }
 
   expect tab.texts(css(".next-stop p")) == ["Questions are still waiting at GP1, at the main gate."]
-  tab.click("Go to GP1")
-  tab.click("Keep “0.4%”")
+  click(tab, "Go to GP1")
+  click(tab, "Keep “0.4%”")
   expect tab.is_visible("The round is complete. No probe has a question waiting.")
 }
 
 test "a draft holds nothing up while its question doesn't apply, and is back when it does" {
   tab = open_tab("/")
   read_high(tab, "4.2", "4.0")
-  tab.click("Change Repeat")
+  click(tab, "Change Repeat")
   tab.type("Repeat", "5")
   correct_methane(tab, "0.4")
   expect tab.is_visible("GP1: Low and dry") and tab.is_visible("Go to GP2")
@@ -88,7 +88,7 @@ data Fields { recorded: Map<(Int, Text), Text>, drafts: Map<(Int, Text), Text>, 
 fn begin_round(tab: BrowserTab) -> Fields {
   read_high(tab, "60", "70", meters_to_home: "1")
   visit(tab, 2)
-  tab.click("Yes, sample it")
+  click(tab, "Yes, sample it")
 
   var fields = Fields { recorded: Map(), drafts: Map(), at: 2 }
   for (label, text) in [("Methane", "60.0"), ("Repeat", "70.0"), ("Distance", "1")] {
@@ -132,16 +132,16 @@ test "in every tab, a field has what was last typed there, until she records it 
       }
       7..=8 => if field is some(label)
           and fields.drafts.swap_remove((fields.at, label)) is some(text) {
-        tab.click("Record")
+        click(tab, "Record")
         fields.recorded[(fields.at, label)] = text
       }
       9..=10 => if tab.count(keep) == 1 {
-        tab.click(keep)
+        click(tab, keep)
         if field is some(label) { _ = fields.drafts.swap_remove((fields.at, label)) }
       }
       11..=16 => {
         topics = tab.texts(css(".answered > span:first-child"))
-        if not topics.is_empty() { tab.click("Change {topics[pick % topics.size]}") }
+        if not topics.is_empty() { click(tab, "Change {topics[pick % topics.size]}") }
       }
       17..=20 => {
         fields.at = 3 - fields.at
@@ -149,15 +149,15 @@ test "in every tab, a field has what was last typed there, until she records it 
       }
       21 => tab.reload()
       22 => {
-        tab.click("See a worked example")
+        click(tab, "See a worked example")
         visit(tab, fields.at)
-        tab.click("Change Methane")
+        click(tab, "Change Methane")
         tab.type("Methane", "99")
-        tab.click("Back to my round")
+        click(tab, "Back to my round")
       }
       else => {
-        tab.click("New round")
-        tab.click("Erase and start")
+        click(tab, "New round")
+        click(tab, "Erase and start")
         fields = begin_round(tab)
       }
     }

@@ -1,7 +1,7 @@
 // Saying yes to a new round, after another tab has had time to act.
 import test_tabs { BrowserTab, css, open_tab, role, wait }
 import ./sketches { school_round }
-import ./steps { alert, call_lines, correct_methane, enter, open_round, read_low, visit }
+import ./steps { alert, call_lines, click, correct_methane, enter, open_round, read_low, visit }
 
 with test_tabs
 
@@ -13,19 +13,19 @@ fn says_why(tab: BrowserTab) -> Bool {
 }
 
 fn erase_round(tab: BrowserTab) {
-  tab.click("New round")
-  tab.click("Erase and start")
+  click(tab, "New round")
+  click(tab, "Erase and start")
 }
 
 test "a yes that was left waiting doesn't erase the round that another tab has since begun" {
   (first, second) = (open_tab("/"), open_tab("/"))
   read_low(first, "0.2")
-  first.click("New round")
+  click(first, "New round")
   erase_round(second)
-  second.click("Yes, sample it")
+  click(second, "Yes, sample it")
   enter(second, "Methane", "3.0")
 
-  first.click("Erase and start")
+  click(first, "Erase and start")
   for tab in [first, second] { expect answers(tab) == ["Sampled", "3.0%"] }
   expect says_why(first) and not says_why(second)
 
@@ -57,20 +57,20 @@ fn act(tab: BrowserTab, meanwhile: Meanwhile) {
     :half_type => tab.type("Repeat", "3")
     :change_and_change_back => for methane in ["0.4", "14.0"] { correct_methane(tab, methane) }
     :answer_the_example => {
-      tab.click("See a worked example")
+      click(tab, "See a worked example")
       enter(tab, "Methane", "9")
     }
     :answer => enter(tab, "Repeat", "3")
     :answer_elsewhere => {
       visit(tab, 12)
-      tab.click("No, skip it")
+      click(tab, "No, skip it")
       visit(tab, 1)
     }
     :correct => correct_methane(tab, "14.1")
-    :leave => tab.click("I had to leave")
-    :reach_them => tab.click("I reached them")
-    :get_no_answer => tab.click("No answer")
-    :take_back_a_call => tab.click("Take back last call")
+    :leave => click(tab, "I had to leave")
+    :reach_them => click(tab, "I reached them")
+    :get_no_answer => click(tab, "No answer")
+    :take_back_a_call => click(tab, "Take back last call")
     :erase => erase_round(tab)
   }
 }
@@ -81,16 +81,16 @@ test "a yes erases exactly when her answers are as they were, whether or not its
 
   // The other tab has a browser of its own, so that the test decides how its saves arrive.
   (asking, other) = (open_tab("/"), open_tab("/", browser: "other"))
-  other.click("Yes, sample it")
+  click(other, "Yes, sample it")
   enter(other, "Methane", "14.0")
-  other.click("No answer")
+  click(other, "No answer")
   asking.store(:unsent, "probe-round", other.stored(:unsent, "probe-round"))
-  asking.click("New round")
+  click(asking, "New round")
   act(other, meanwhile)
   latest = other.stored(:unsent, "probe-round")
   asking.store(:unsent, "probe-round", latest, is_heard: is_heard)
 
-  asking.click("Erase and start")
+  click(asking, "Erase and start")
   if meanwhile.changes_answers {
     expect asking.stored(:unsent, "probe-round") == latest
     expect answers(asking) == answers(other) and says_why(asking)
@@ -103,18 +103,18 @@ test "a yes erases exactly when her answers are as they were, whether or not its
 
 test "the page stops saying why once she goes on with her round" {
   (first, second) = (open_tab("/"), open_tab("/"))
-  first.click("Yes, sample it")
-  first.click("New round")
+  click(first, "Yes, sample it")
+  click(first, "New round")
   enter(second, "Methane", "0.2")
-  first.click("Erase and start")
+  click(first, "Erase and start")
   expect says_why(first)
-  first.click("Healthy")
+  click(first, "Healthy")
   expect not says_why(first)
 }
 
 test "she can start a new round while her answers aren't being saved" {
   tab = open_tab("/")
-  tab.click("Yes, sample it")
+  click(tab, "Yes, sample it")
   tab.set_storage_full(true)
   enter(tab, "Methane", "0.2")
   erase_round(tab)
@@ -135,16 +135,16 @@ test "an old round loads with a call due, and a call in another tab stops a late
   (first, second) = (open_tab("/"), open_tab("/"))
   expect alert(first) == ["14.0% methane at GP1, 20 m from a school"]
     and call_lines(first).is_empty()
-  first.click("New round")
+  click(first, "New round")
   expect first.has_text(css("dialog"), "A call is due")
-  second.click("No answer")
-  first.click("Erase and start")
+  click(second, "No answer")
+  click(first, "Erase and start")
   expect says_why(first)
   for tab in [first, second] {
     expect call_lines(tab) == ["2027-03-02 09:00 · No answer · GP1"]
   }
 
-  first.click("Download as CSV")
+  click(first, "Download as CSV")
   expect first.downloads()[0].name == "probe-round-2027-03-01-to-2027-03-02.csv"
 
   erase_round(first)
@@ -153,7 +153,7 @@ test "an old round loads with a call due, and a call in another tab stops a late
 
 test "the question has no warning once she has reached them" {
   tab = open_round(school_round())
-  tab.click("I reached them")
-  tab.click("New round")
+  click(tab, "I reached them")
+  click(tab, "New round")
   expect tab.has_text(css("dialog"), "This erases") and not tab.has_text(css("dialog"), "due")
 }

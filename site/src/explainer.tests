@@ -1,5 +1,5 @@
 import test_tabs { BrowserTab, css, open_tab }
-import ./steps { enter, headlines, read_high, read_low, visit }
+import ./steps { click, enter, headlines, read_high, read_low, visit }
 
 with test_tabs
 
@@ -12,13 +12,13 @@ fn headline(tab: BrowserTab) -> Text {
 
 fn correct_water(tab: BrowserTab, number: Int, water: Str) {
   visit(tab, number)
-  tab.click("Change Water")
-  tab.click(water)
+  click(tab, "Change Water")
+  click(tab, water)
 }
 
 fn correct_distance(tab: BrowserTab, number: Int, meters: Str) {
   visit(tab, number)
-  tab.click("Change Distance")
+  click(tab, "Change Distance")
   enter(tab, "Distance", meters)
 }
 
@@ -26,16 +26,16 @@ fn correct_distance(tab: BrowserTab, number: Int, meters: Str) {
 fn open_two_stretches() -> BrowserTab {
   tab = open_tab("/")
   read_low(tab, "0.1")
-  tab.click("Go to GP2")
+  click(tab, "Go to GP2")
   read_high(tab, "6.0", "6.2", meters_to_home: "20")
-  tab.click("Go to GP1")
-  tab.click("Dry")
-  tab.click("Go to GP3")
+  click(tab, "Go to GP1")
+  click(tab, "Dry")
+  click(tab, "Go to GP3")
   read_low(tab, "0.2", water: "Dry")
-  tab.click("Go to GP4")
+  click(tab, "Go to GP4")
   read_low(tab, "0.0")
   expect headline(tab) == "High methane 20 m from a home is bounded between GP1 and GP3"
-  tab.click("Go to GP5")
+  click(tab, "Go to GP5")
   read_high(tab, "1.5", "1.4")
   tab
 }
@@ -43,8 +43,8 @@ fn open_two_stretches() -> BrowserTab {
 // The same, with a workplace 40 m from GP5.
 fn open_with_workplace() -> BrowserTab {
   tab = open_two_stretches()
-  tab.click("Change Building")
-  tab.click("A workplace")
+  click(tab, "Change Building")
+  click(tab, "A workplace")
   enter(tab, "Distance", "40")
   tab
 }
@@ -57,8 +57,8 @@ test "the headline leaves out a home by a bounded stretch while another is open"
 
 test "the headline names a building by the open stretch once it has a distance" {
   tab = open_two_stretches()
-  tab.click("Change Building")
-  tab.click("A workplace")
+  click(tab, "Change Building")
+  click(tab, "A workplace")
   expect headline(tab) == "High methane is not yet bounded, with 1 of 2 stretches still open"
   enter(tab, "Distance", "40")
   expect headline(tab)
@@ -67,9 +67,9 @@ test "the headline names a building by the open stretch once it has a distance" 
 
 test "the headline names the nearest of all only while every stretch is bounded" {
   tab = open_with_workplace()
-  tab.click("Go to GP4")
-  tab.click("Dry")
-  tab.click("Go to GP6")
+  click(tab, "Go to GP4")
+  click(tab, "Dry")
+  click(tab, "Go to GP6")
   read_low(tab, "0.3", water: "Dry")
   expect headline(tab) == "High methane 20 m from a home is bounded, in 2 separate stretches"
 

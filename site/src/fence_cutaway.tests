@@ -1,14 +1,14 @@
 import test_tabs { css, open_tab, wait }
-import ./steps { read_high, read_low }
+import ./steps { click, read_high, read_low }
 
 with test_tabs
 
 test "a stretch across the first probe is drawn in one piece, with each end as it stands" {
   tab = open_tab("/")
   read_high(tab, "4.2", "5.5", meters_to_home: "30")
-  tab.click("Go to GP12")
+  click(tab, "Go to GP12")
   read_low(tab, "0.1", water: "Flooded")
-  tab.click("Go to GP11")
+  click(tab, "Go to GP11")
   read_low(tab, "0.3", water: "Dry")
   expect tab.texts(css(".fence-cutaway .name")).join(" ")
     == "GP2 GP3 GP4 GP5 GP6 GP7 GP8 GP9 GP10 GP11 GP12 GP1 GP2"
@@ -25,7 +25,7 @@ test "a stretch across the first probe is drawn in one piece, with each end as i
   expect tab.attribute(css(".bracket .open"), "transform") == "translate(878 -68) scale(1 1)"
 
   // The three lengths of fence are 103, 98 and 91 m.
-  tab.click("Go to GP2")
+  click(tab, "Go to GP2")
   read_low(tab, "0", water: "Dry")
   expect tab.texts(css(".bracket")) == ["Bounded, 290 m"]
   expect tab.count(css(".bracket .closed")) == 2
@@ -33,8 +33,8 @@ test "a stretch across the first probe is drawn in one piece, with each end as i
 
 test "a cutaway that she has zoomed in on is still printed with its verdict" {
   tab = open_tab("/")
-  tab.click("See a worked example")
-  tab.click("Zoom in")
+  click(tab, "See a worked example")
+  click(tab, "Zoom in")
   wait(1s)
   tab.set_printing(true)
   expect tab.bounding_box(css(".bracket text")).overlaps(tab.bounding_box(css(".viewer")))

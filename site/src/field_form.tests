@@ -1,5 +1,7 @@
 import test_tabs { BrowserTab, css, open_tab, role }
-import ./steps { correct_methane, enter, line, read_high, read_low, skip, visit }
+import ./steps {
+  click, correct_methane, double_click, enter, line, read_high, read_low, skip, visit,
+}
 
 with test_tabs
 
@@ -14,7 +16,7 @@ test "a low probe takes three answers, and the round moves on" {
 
 test "a high reading grows the form" {
   tab = open_tab("/")
-  tab.click("Yes, sample it")
+  click(tab, "Yes, sample it")
   expect tab.texts(css(".waiting span")) == ["Ground"]
   enter(tab, "Methane", "1.1")
   expect tab.is_focused(css("input"))
@@ -24,16 +26,16 @@ test "a high reading grows the form" {
 test "the form sends her outward, past flooded and skipped probes, until both sides are closed" {
   tab = open_tab("/")
   read_high(tab, "4.2", "4.0")
-  tab.click("Go to GP12")
+  click(tab, "Go to GP12")
   read_low(tab, "0", water: "Flooded")
   expect tab.is_visible(
     "Work outward to GP11, at the top of Hag Wood. The gas has no known edge on that side."
   )
-  tab.click("Go to GP11")
+  click(tab, "Go to GP11")
   read_low(tab, "0.2", water: "Dry")
-  tab.click("Go to GP2")
+  click(tab, "Go to GP2")
   skip(tab)
-  tab.click("Go to GP3")
+  click(tab, "Go to GP3")
   read_low(tab, "0.3", water: "Dry")
   expect tab.is_visible("Next on the round is GP4, halfway down Orchard Road.")
 }
@@ -41,7 +43,7 @@ test "the form sends her outward, past flooded and skipped probes, until both si
 test "once she has closed one side, the form doesn't tell her that it has no edge" {
   tab = open_tab("/")
   read_high(tab, "4.2", "4.0")
-  tab.click("Go to GP12")
+  click(tab, "Go to GP12")
   read_low(tab, "0", water: "Dry")
   expect tab.texts(css(".next-stop p"))
     == ["Work outward to GP2, at the Kiln Lane corner. The gas has no known edge on that side."]
@@ -50,13 +52,13 @@ test "once she has closed one side, the form doesn't tell her that it has no edg
 test "a neighbor that was read earlier has to be checked for water" {
   tab = open_tab("/")
   read_low(tab, "0.2")
-  tab.click("Go to GP2")
+  click(tab, "Go to GP2")
   read_high(tab, "4.2", "4.0")
   expect tab.is_visible("GP1: Low, questions waiting")
-  tab.click("Go to GP1")
+  click(tab, "Go to GP1")
   tab.press("enter")
   expect tab.is_visible("GP1: Low, questions waiting")
-  tab.click("Dry")
+  click(tab, "Dry")
   expect tab.is_visible("GP1: Low and dry") and tab.is_visible("Go to GP3")
 }
 
@@ -74,7 +76,7 @@ test "a correction sets follow-ups aside, and changing back restores them, even 
 
 test "a number that can't be read is refused, and stays in its field" {
   tab = open_tab("/")
-  tab.click("Yes, sample it")
+  click(tab, "Yes, sample it")
   enter(tab, "Methane", "420")
   expect tab.has_text(role(:alert), "from 0 to 100") and tab.value("Methane") == "420"
   expect answers(tab) == ["Sampled"]
@@ -82,10 +84,10 @@ test "a number that can't be read is refused, and stays in its field" {
 
 test "a half-typed number stays with its own probe" {
   tab = open_tab("/")
-  tab.click("Yes, sample it")
+  click(tab, "Yes, sample it")
   tab.type("Methane", "2.")
   visit(tab, 2)
-  tab.click("Yes, sample it")
+  click(tab, "Yes, sample it")
   expect tab.value("Methane") == ""
   visit(tab, 1)
   expect tab.value("Methane") == "2."
@@ -94,32 +96,32 @@ test "a half-typed number stays with its own probe" {
 test "a change can be abandoned" {
   tab = open_tab("/")
   read_low(tab, "0.2")
-  tab.click("Change Methane")
+  click(tab, "Change Methane")
   tab.type("Methane", "9")
   tab.press("escape")
-  tab.click("Change Methane")
+  click(tab, "Change Methane")
   expect tab.value("Methane") == "0.2"
-  tab.click("Keep “0.2%”")
+  click(tab, "Keep “0.2%”")
   expect answers(tab) == ["Sampled", "0.2%", "Healthy"]
 }
 
 test "two tabs add to the same round" {
   (first, second) = (open_tab("/"), open_tab("/"))
-  first.click("Yes, sample it")
+  click(first, "Yes, sample it")
   enter(second, "Methane", "0.3")
-  first.click("Healthy")
+  click(first, "Healthy")
   expect answers(second) == ["Sampled", "0.3%", "Healthy"]
 }
 
 test "a flood outlasts the high reading that led to it, and the form says why" {
   tab = open_tab("/")
   read_high(tab, "4.2", "4.0")
-  tab.click("Change Water")
-  tab.click("Flooded")
+  click(tab, "Change Water")
+  click(tab, "Flooded")
   correct_methane(tab, "0.4")
   expect tab.is_visible("GP1: Flooded") and tab.count(css(".still-flooded")) == 1
-  tab.click("Change Water")
-  tab.click("Dry")
+  click(tab, "Change Water")
+  click(tab, "Dry")
   expect tab.is_visible("GP1: Low and dry") and tab.count(css(".still-flooded")) == 0
 }
 
@@ -134,33 +136,33 @@ test "the form warns when a correction sets aside a high repeat" {
 test "the form warns when a skip sets aside a high reading, and still does once it has a reason" {
   (methane, warnings) = each(("1.1", 1), ("1.0", 0))
   tab = open_tab("/")
-  tab.click("Yes, sample it")
+  click(tab, "Yes, sample it")
   enter(tab, "Methane", methane)
-  tab.click("Change Access")
+  click(tab, "Change Access")
   skip(tab)
   expect tab.is_visible("GP1: Skipped") and tab.count(css(".caution")) == warnings
 }
 
 test "a double click answers only one question" {
   tab = open_tab("/")
-  tab.click("Yes, sample it")
+  click(tab, "Yes, sample it")
   enter(tab, "Methane", "4")
   enter(tab, "Repeat", "4")
-  tab.double_click("Dry")
+  double_click(tab, "Dry")
   expect answers(tab) == ["Sampled", "4.0%", "4.0%", "Dry"]
-  tab.double_click("No building")
+  double_click(tab, "No building")
   expect answers(tab) == ["Sampled", "4.0%", "4.0%", "Dry", "No building"]
 }
 
 test "a flood can be reported at a low probe, before and after its last answer" {
   tab = open_tab("/")
-  tab.click("Yes, sample it")
+  click(tab, "Yes, sample it")
   expect not tab.is_visible("It's flooded")
   enter(tab, "Methane", "0.2")
   is_finished = each(false, true)
-  if is_finished { tab.click("Healthy") }
-  tab.click("It's flooded")
-  if not is_finished { tab.click("Healthy") }
+  if is_finished { click(tab, "Healthy") }
+  click(tab, "It's flooded")
+  if not is_finished { click(tab, "Healthy") }
   expect answers(tab) == ["Sampled", "0.2%", "Flooded", "Healthy"]
   expect not tab.is_visible("It's flooded") and tab.is_focused("Go to GP2")
 }
@@ -170,18 +172,18 @@ test "a flood that she reports rules out the all-clear, and taking it back doesn
   all_clear = "Methane is at or below the trigger at all 12 probes"
   tab = open_tab("/")
   for number in 1..=12 {
-    if number > 1 { tab.click("Go to GP{number}") }
+    if number > 1 { click(tab, "Go to GP{number}") }
     read_low(tab, "0.2")
   }
 
   expect tab.is_visible("Round complete") and tab.texts(css("h1")) == [all_clear]
   visit(tab, 7)
-  tab.click("It's flooded")
+  click(tab, "It's flooded")
   expect tab.texts(css("h1")) == ["No high methane found, but 1 probe gave no usable reading"]
   expect line(tab, 7) == "GP7|Flooded|0.2||Flooded|||Healthy||"
 
-  tab.click("Change Water")
-  tab.click("Not checked")
+  click(tab, "Change Water")
+  click(tab, "Not checked")
   tab.reload()
   expect tab.texts(css("h1")) == [all_clear] and line(tab, 7) == "GP7|Low|0.2|||||Healthy||"
   expect tab.is_visible("It's flooded") and tab.count(css(".set-aside")) == 0
@@ -200,12 +202,12 @@ test "where water has to be checked, taking back either answer asks the question
   visit(tab, 2)
   read_low(tab, "0.2", water: "Dry")
   visit(tab, each(1, 2))
-  tab.click("Change Water")
+  click(tab, "Change Water")
   expect tab.texts(choices) == ["Dry", "Flooded", "Not checked"]
-  tab.click(each("Dry", "Flooded"))
-  tab.click("Change Water")
+  click(tab, each("Dry", "Flooded"))
+  click(tab, "Change Water")
   expect tab.texts(choices) == ["Dry", "Flooded", "Not checked"]
-  tab.click("Not checked")
+  click(tab, "Not checked")
   expect tab.texts(choices) == ["Dry", "Flooded"]
   expect tab.is_visible("Round in progress · 1 of 12 probes finished")
 }

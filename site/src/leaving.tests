@@ -1,7 +1,7 @@
 // Leaving a high probe before its questions are all answered.
 import csv
 import test_tabs { BrowserTab, css, open_tab }
-import ./steps { correct_methane, enter, headlines, line, read_low, visit }
+import ./steps { click, correct_methane, double_click, enter, headlines, line, read_low, visit }
 
 with test_tabs
 
@@ -9,19 +9,19 @@ const urgent = "Urgent: 40.0% methane at GP1, with buildings not ruled out"
 
 fn read_forty() -> BrowserTab {
   tab = open_tab("/")
-  tab.click("Yes, sample it")
+  click(tab, "Yes, sample it")
   enter(tab, "Methane", "40")
   tab
 }
 
 fn read_the_rest_low(tab: BrowserTab) {
   for number in [12, 2] {
-    tab.click("Go to GP{number}")
+    click(tab, "Go to GP{number}")
     read_low(tab, "0.2", water: "Dry")
   }
 
   for number in 3..=11 {
-    tab.click("Go to GP{number}")
+    click(tab, "Go to GP{number}")
     read_low(tab, "0.2")
   }
 }
@@ -29,16 +29,16 @@ fn read_the_rest_low(tab: BrowserTab) {
 test "a high reading that she had to leave stays in the report, and the search goes on" {
   set_time_limit(120s)
   tab = read_forty()
-  tab.click("I had to leave")
+  click(tab, "I had to leave")
   expect tab.count(css(".question, .waiting, .set-aside")) == 0 and tab.is_focused("Go to GP12")
   expect line(tab, 1) == "GP1|High: left unfinished|40.0||||||Not bounded|Call due"
-  tab.click("Download as CSV")
+  click(tab, "Download as CSV")
   expect csv.rows(tab.downloads()[0].text(), ',')[1].join("|") == line(tab, 1)
   expect headlines(tab) == [urgent, "High methane has not yet been traced to its edges"]
 
   read_the_rest_low(tab)
   expect tab.texts(css(".kicker")) == ["All 12 probes finished · call still due"]
-  tab.click("I reached them")
+  click(tab, "I reached them")
   expect tab.texts(css(".kicker")) == ["Round complete"]
   expect headlines(tab) == [urgent, "High methane is bounded between GP12 and GP2"]
   expect tab.has_text(css(".summary"), "GP1 was left unfinished.")
@@ -47,7 +47,7 @@ test "a high reading that she had to leave stays in the report, and the search g
 test "a correction sets the leaving aside, changing back restores it, and she can carry on" {
   set_time_limit(120s)
   tab = read_forty()
-  tab.click("I had to leave")
+  click(tab, "I had to leave")
   read_the_rest_low(tab)
   visit(tab, 1)
   before = tab.screen()
@@ -61,25 +61,25 @@ test "a correction sets the leaving aside, changing back restores it, and she ca
   correct_methane(tab, "40")
   expect tab.screen() == before
 
-  tab.click("Change Access")
-  tab.click("No, skip it")
+  click(tab, "Change Access")
+  click(tab, "No, skip it")
   expect tab.texts(css(".set-aside li")) == ["Methane: 40.0%", "Leaving: Left unfinished"]
   expect tab.texts(css(".caution")) == [
     "A high reading of 40.0% is being left out. To keep it, change Access to “Yes, sample it”. "
       + "If you can't finish here, then press “I had to leave”.",
   ]
-  tab.click("Change Access")
-  tab.click("Yes, sample it")
+  click(tab, "Change Access")
+  click(tab, "Yes, sample it")
   expect tab.screen() == before
 
-  tab.click("Carry on here")
+  click(tab, "Carry on here")
   expect line(tab, 1) == "GP1|High|40.0||||||Bounded|Call due"
   expect tab.is_focused("Repeat")
 }
 
 test "she can leave exactly while a high probe has a question waiting" {
   tab = open_tab("/")
-  tab.click("Yes, sample it")
+  click(tab, "Yes, sample it")
   enter(tab, "Methane", "1.0")
   expect not tab.is_visible("I had to leave")
   correct_methane(tab, "1.1")
@@ -87,7 +87,7 @@ test "she can leave exactly while a high probe has a question waiting" {
   enter(tab, "Repeat", "0.2")
   for choice in ["Flooded", "No building", "Healthy"] {
     expect tab.is_visible("I had to leave")
-    tab.click(choice)
+    click(tab, choice)
   }
 
   expect not tab.is_visible("I had to leave")
@@ -99,13 +99,13 @@ test "a probe isn't called unfinished once a correction has left it nothing to a
   correct_methane(tab, "40")
   enter(tab, "Repeat", "41")
   for press in ["Dry", "A home", "I had to leave", "Change Building", "No building"] {
-    tab.click(press)
+    click(tab, press)
   }
 
   expect line(tab, 1) == "GP1|High|40.0|41.0|Dry|No building||Healthy|Not bounded|"
   expect tab.texts(css(".set-aside li")) == ["Leaving: Left unfinished"]
-  tab.click("Change Building")
-  tab.click("A home")
+  click(tab, "Change Building")
+  click(tab, "A home")
   expect line(tab, 1)
     == "GP1|High: left unfinished|40.0|41.0|Dry|A home||Healthy|Not bounded|Call due"
 }
@@ -113,23 +113,23 @@ test "a probe isn't called unfinished once a correction has left it nothing to a
 test "a half-typed repeat doesn't hold her, and is there when she carries on" {
   tab = read_forty()
   tab.type("Repeat", "3")
-  tab.click("I had to leave")
+  click(tab, "I had to leave")
   expect tab.is_visible("GP1: High") and tab.is_visible("Go to GP12")
-  tab.click("Carry on here")
+  click(tab, "Carry on here")
   expect tab.value("Repeat") == "3"
 }
 
 test "a half-typed correction stays open at a probe that she has left" {
   tab = read_forty()
-  tab.click("Change Methane")
+  click(tab, "Change Methane")
   tab.type("Methane", "60")
-  tab.click("I had to leave")
+  click(tab, "I had to leave")
   expect tab.value("Methane") == "60" and tab.is_visible("GP1: High, questions waiting")
 }
 
 test "a double click on leaving doesn't carry on" {
   tab = read_forty()
   enter(tab, "Repeat", "41")
-  tab.double_click("I had to leave")
+  double_click(tab, "I had to leave")
   expect tab.is_visible("Carry on here")
 }

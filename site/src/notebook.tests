@@ -2,7 +2,7 @@ import random
 import test_tabs { BrowserTab, css, open_tab, role }
 import ./entry { Tenths }
 import ./questions { choice_text, choices, prompt }
-import ./steps { enter, read_low, visit }
+import ./steps { click, enter, read_low, visit }
 
 with test_tabs
 
@@ -40,7 +40,7 @@ fn answer_open_question(tab: BrowserTab, pick: Int) -> Answer? {
     }
     else => {
       answer = choices(question)[pick % choices(question).size]
-      tab.click(choice_text(answer))
+      click(tab, choice_text(answer))
       answer
     }
   }
@@ -49,7 +49,7 @@ fn answer_open_question(tab: BrowserTab, pick: Int) -> Answer? {
 fn take_offer(tab: BrowserTab, edit model: Model, pick: Int) {
   offers = tab.texts(css(".offer"))
   offer = offers[pick % offers.size]
-  tab.click(offer)
+  click(tab, offer)
   match offer {
     "It's dry" => model.answers[(model.at, :water)] = :water(:dry)
     "It's flooded" => model.answers[(model.at, :water)] = :water(:flooded)
@@ -73,7 +73,7 @@ test "two tabs, the example and new rounds leave saved just what a plain list ha
         if is_hers { hers.at = pick % 4 } else { example_at[which] = pick % 4 }
       }
       3..=4 => {
-        tab.click(if is_hers { "See a worked example" } else { "Back to my round" })
+        click(tab, if is_hers { "See a worked example" } else { "Back to my round" })
         example_at[which] = if is_hers { some(6) } else { none }
       }
       5 => {
@@ -81,20 +81,20 @@ test "two tabs, the example and new rounds leave saved just what a plain list ha
         example_at[which] = none
       }
       6..=7 if is_hers and not hers.answers.is_empty() => {
-        tab.click("New round")
+        click(tab, "New round")
         expect_saved(tab, hers)
         match pick % 3 {
-          0 => tab.click("Cancel")
+          0 => click(tab, "Cancel")
           1 => tab.press("escape")
           else => {
-            tab.click("Erase and start")
+            click(tab, "Erase and start")
             hers = Model {}
           }
         }
       }
       8..=10 => {
         topics = tab.texts(css(".answered > span:first-child"))
-        if not topics.is_empty() { tab.click("Change {topics[pick % topics.size]}") }
+        if not topics.is_empty() { click(tab, "Change {topics[pick % topics.size]}") }
       }
       11..=12 if is_hers and tab.count(css(".offer")) > 0 => take_offer(tab, edit hers, pick)
       else => if answer_open_question(tab, pick) is some(answer) and is_hers {
@@ -149,7 +149,7 @@ test "the page has a warning exactly while what's stored isn't what it shows" {
     for _ in 0..2 {
       answer = answer_open_question(tab, dice.below(1000)) else panic("a probe has two questions")
       shown[(probe, answer.question)] = answer
-      if tab.is_visible("Dismiss") { tab.click("Dismiss") }
+      if tab.is_visible("Dismiss") { click(tab, "Dismiss") }
       expect (tab.texts(role(:alert)).join("") == "") == (saved_answers(tab) == shown)
     }
   }
@@ -160,7 +160,7 @@ test "an answer goes to the probe in sight, though another tab has just moved on
   theirs = `{"round":{"typed":[{},{},{},{},{"access":"skipped"},{},{},{},{},{},{},{}]},"at":4}`
   tab.store(:unsent, "probe-round", theirs, is_heard: false)
   expect tab.texts(css(".field-form h2")) == ["GP1 at the main gate"]
-  tab.click("Yes, sample it")
+  click(tab, "Yes, sample it")
 
   var both = Model { at: 4 }
   both.answers[(0, :access)] = :access(:sampled)
@@ -171,7 +171,7 @@ test "an answer goes to the probe in sight, though another tab has just moved on
 test "neither Escape nor a stray Enter says yes to erasing" {
   tab = open_tab("/")
   read_low(tab, "0.2")
-  tab.click("New round")
+  click(tab, "New round")
   expect tab.is_visible("Erase and start")
   tab.press(each("escape", "enter"))
   expect not tab.is_visible("Erase and start") and tab.is_visible("GP1: Low")
@@ -181,7 +181,7 @@ test "the example offers no new round, even once it has been answered" {
   tab = open_tab("/")
   read_low(tab, "0.2")
   expect tab.is_visible("New round")
-  tab.click("See a worked example")
+  click(tab, "See a worked example")
   enter(tab, "Methane", "0.2")
   expect not tab.is_visible("New round")
 }
@@ -189,15 +189,15 @@ test "the example offers no new round, even once it has been answered" {
 test "she's told when an answer can't be saved" {
   tab = open_tab("/")
   tab.set_storage_full(true)
-  tab.click("Yes, sample it")
+  click(tab, "Yes, sample it")
   expect tab.has_text(role(:alert), "Your changes couldn't be saved on this device.")
 }
 
 test "she's still warned that answers aren't being saved, after she has dismissed the notice" {
   tab = open_tab("/")
   tab.set_storage_full(true)
-  tab.click("Yes, sample it")
-  tab.click("Dismiss")
+  click(tab, "Yes, sample it")
+  click(tab, "Dismiss")
   enter(tab, "Methane", "4.2")
   expect tab.texts(role(:alert)).any(text => text.contains("Download or print the report"))
 }
@@ -213,11 +213,11 @@ test "she's told when her saved round can't be read" {
 
 test "a number that was half typed in an erased round doesn't turn up in the next" {
   (first, second) = (open_tab("/"), open_tab("/"))
-  first.click("Yes, sample it")
+  click(first, "Yes, sample it")
   first.type("Methane", "0.2")
   eraser = each(first, second)
-  eraser.click("New round")
-  eraser.click("Erase and start")
-  first.click("Yes, sample it")
+  click(eraser, "New round")
+  click(eraser, "Erase and start")
+  click(first, "Yes, sample it")
   expect first.value("Methane") == ""
 }

@@ -1,23 +1,23 @@
 import test_tabs { BrowserTab, css, open_tab }
 import ./example { example_round }
 import ./sketches { school_round }
-import ./steps { correct_methane, enter, line, open_round, read_high, read_low, skip, visit }
+import ./steps { click, correct_methane, enter, line, open_round, read_high, read_low, skip, visit }
 
 with test_tabs
 
 test "the report lists what applies, and drops the follow-ups of a corrected reading" {
   tab = open_tab("/")
   read_high(tab, "4.2", "3.9", meters_to_home: "30")
-  tab.click("Go to GP12")
+  click(tab, "Go to GP12")
   read_low(tab, "0.3", water: "Dry")
-  tab.click("Go to GP2")
+  click(tab, "Go to GP2")
   skip(tab)
   expect line(tab, 1) == "GP1|High|4.2|3.9|Dry|A home|30|Dead grass|Not bounded|"
   expect line(tab, 2) == "GP2|Skipped: gate locked|||||||Not bounded|"
   expect line(tab, 3) == "GP3|Not read|||||||Open end|"
   expect line(tab, 12) == "GP12|Low and dry|0.3||Dry|||Healthy|Closed end|"
 
-  tab.click("Go to GP3")
+  click(tab, "Go to GP3")
   read_low(tab, "0", water: "Dry")
   expect line(tab, 2) == "GP2|Skipped: gate locked|||||||Bounded|"
 
@@ -30,9 +30,9 @@ test "the report lists what applies, and drops the follow-ups of a corrected rea
 test "the downloaded file has the report's rows, and nothing that was set aside" {
   tab = open_tab("/")
   read_high(tab, "4.2", "3.9", meters_to_home: "30")
-  tab.click("Download as CSV")
+  click(tab, "Download as CSV")
   correct_methane(tab, "0.4")
-  tab.click("Download as CSV")
+  click(tab, "Download as CSV")
   files = tab.downloads().map(file => file.text().replace("\"", "").replace("\r", ""))
   expect files[0].lines()[0]
     == "Probe,Result,Methane %,Repeat %,Water,Building,Meters,Ground,Stretch,Action"
@@ -44,9 +44,9 @@ test "the downloaded file has the report's rows, and nothing that was set aside"
 test "a downloaded example can't be taken for a real round" {
   tab = open_tab("/")
   read_low(tab, "0.1")
-  tab.click("Download as CSV")
-  tab.click("See a worked example")
-  tab.click("Download as CSV")
+  click(tab, "Download as CSV")
+  click(tab, "See a worked example")
+  click(tab, "Download as CSV")
   names = tab.downloads().map(file => file.name)
   expect names[0].starts_with("probe-round-20") and names[1] == "probe-round-example.csv"
 }
@@ -59,7 +59,7 @@ fn is_in_sight(tab: BrowserTab) -> Bool {
 test "a phone shows all of each probe's answers" {
   tab = open_tab("/")
   tab.resize(each(340, 390), 800)
-  tab.click("See a worked example")
+  click(tab, "See a worked example")
   expect is_in_sight(tab)
   expect line(tab, 4) == "GP4|High|7.4|7.9|Dry|A home|25|Dead grass|Not bounded|Call due"
   expect line(tab, 7) == "GP7|Not read|Open end"
@@ -72,24 +72,24 @@ fn open_widest_report() -> BrowserTab {
   visit(tab, 7)
   enter(tab, "Methane", "100")
   enter(tab, "Repeat", "100")
-  tab.click("Flooded")
-  tab.click("A workplace")
+  click(tab, "Flooded")
+  click(tab, "A workplace")
   enter(tab, "Distance", "50")
-  tab.click("Cracked soil")
-  tab.click("I reached them")
-  tab.click("Go to GP8")
-  tab.click("No, skip it")
-  tab.click("Unsafe to reach")
-  tab.click("Go to GP9")
-  tab.click("Yes, sample it")
+  click(tab, "Cracked soil")
+  click(tab, "I reached them")
+  click(tab, "Go to GP8")
+  click(tab, "No, skip it")
+  click(tab, "Unsafe to reach")
+  click(tab, "Go to GP9")
+  click(tab, "Yes, sample it")
   enter(tab, "Methane", "100")
-  tab.click("I had to leave")
+  click(tab, "I had to leave")
   tab
 }
 
 // The file's cells, with its headings first.
 fn download(tab: BrowserTab) -> List<List<Text>> {
-  tab.click("Download as CSV")
+  click(tab, "Download as CSV")
   text = tab.downloads()[0].text().replace("\"", "")
   text.lines().map(row => row.split(',').list().map(cell => Text(cell)))
 }
@@ -143,7 +143,7 @@ test "a wide screen and paper have the CSV's table, cell for cell" {
 test "Action is in the CSV, and in sight on each screen and on paper" {
   set_time_limit(120s)
   tab = open_round(school_round())
-  tab.click("I reached them")
+  click(tab, "I reached them")
   sheet = download(tab)
   expect sheet.map(row => row[9]).join("|") == "Action|||||Reported 2027-03-01 09:00|||||||"
   for (width, is_printing) in [(340, false), (1024, false), (1366, false), (700, true)] {

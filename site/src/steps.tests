@@ -1,6 +1,6 @@
 // What a technician does on the page, for the page tests to share.
 import json
-import test_tabs { BrowserTab, css, open_tab }
+import test_tabs { BrowserTab, css, open_tab, wait }
 import ./round { Round }
 
 // Opens a round of March 1, as it was saved before there were calls.
@@ -11,43 +11,54 @@ pub fn open_round(round: Round) -> BrowserTab {
   tab
 }
 
+// She takes a second over each press, so that it's never the second half of a double press.
+pub fn click(tab: BrowserTab, target: Str) {
+  wait(1s)
+  tab.click(target)
+}
+
+pub fn double_click(tab: BrowserTab, target: Str) {
+  wait(1s)
+  tab.double_click(target)
+}
+
 pub fn enter(tab: BrowserTab, field: Str, text: Str) {
   tab.type(field, text)
-  tab.click("Record")
+  click(tab, "Record")
 }
 
 // Opens a probe by the number on its post, whatever the form suggests.
-pub fn visit(tab: BrowserTab, number: Int) { tab.click(css(".strip button:nth-child({number})")) }
+pub fn visit(tab: BrowserTab, number: Int) { click(tab, css(".strip button:nth-child({number})")) }
 
 pub fn read_low(tab: BrowserTab, methane: Str, water: Str? = none) {
-  tab.click("Yes, sample it")
+  click(tab, "Yes, sample it")
   enter(tab, "Methane", methane)
-  if water is some(choice) { tab.click(choice) }
-  tab.click("Healthy")
+  if water is some(choice) { click(tab, choice) }
+  click(tab, "Healthy")
 }
 
 pub fn read_high(tab: BrowserTab, methane: Str, repeat: Str, meters_to_home: Str? = none) {
-  tab.click("Yes, sample it")
+  click(tab, "Yes, sample it")
   enter(tab, "Methane", methane)
   enter(tab, "Repeat", repeat)
-  tab.click("Dry")
+  click(tab, "Dry")
   if meters_to_home is some(meters) {
-    tab.click("A home")
+    click(tab, "A home")
     enter(tab, "Distance", meters)
   } else {
-    tab.click("No building")
+    click(tab, "No building")
   }
 
-  tab.click("Dead grass")
+  click(tab, "Dead grass")
 }
 
 pub fn skip(tab: BrowserTab) {
-  tab.click("No, skip it")
-  tab.click("Gate locked")
+  click(tab, "No, skip it")
+  click(tab, "Gate locked")
 }
 
 pub fn correct_methane(tab: BrowserTab, methane: Str) {
-  tab.click("Change Methane")
+  click(tab, "Change Methane")
   enter(tab, "Methane", methane)
 }
 

@@ -2,7 +2,7 @@ import test_tabs { css, open_tab }
 import ./entry { Answer }
 import ./round { Round }
 import ./sketches { school_round, tied_round }
-import ./steps { correct_methane, headlines, open_round, visit }
+import ./steps { click, correct_methane, headlines, open_round, visit }
 import ./story
 
 // The headline once GP1, with a home at 0 m, has had these answers.
@@ -64,7 +64,7 @@ test "a tie between urgent probes goes to the lower, and a higher one with no bu
 
 test "the worked example has an urgent headline" with test_tabs {
   tab = open_tab("/")
-  tab.click("See a worked example")
+  click(tab, "See a worked example")
   expect headlines(tab) == [
     "Urgent: 7.9% methane at GP4, 25 m from a home",
     "High methane 25 m from a home has not yet been traced to its edges",
