@@ -1,0 +1,94 @@
+// Two presses in quick succession, by finger, mouse and keyboard.
+import test_tabs { BrowserTab, css, open_blank_tab, open_tab, wait }
+import ./steps { alert, call_lines, click, enter }
+
+with test_tabs
+
+// A point in the window, which stays where it is whatever the page moves there.
+data Hand { x: F64, y: F64, is_finger: Bool }
+
+// In the upper half of the target.
+fn hand_over(tab: BrowserTab, target: Str, is_finger: Bool) -> Hand {
+  tab.hover(target)
+  box = tab.bounding_box(target)
+  Hand { x: box.x + box.width / 2.0, y: box.y + box.height / 4.0, is_finger }
+}
+
+fn Hand.press(self, tab: BrowserTab) {
+  page = tab.bounding_box(css("html"))
+  if @is_finger {
+    tab.finger_down(css("html"), @x - page.x, @y - page.y)
+    tab.finger_up()
+  } else {
+    tab.point_at(css("html"), @x - page.x, @y - page.y)
+    tab.pointer_down()
+    tab.pointer_up()
+  }
+}
+
+fn open_screen(width: Int, height: Int, is_touch: Bool) -> BrowserTab {
+  tab = open_blank_tab()
+  if is_touch { tab.add_touch_screen() }
+  tab.resize(width, height)
+  tab.visit("/")
+  tab
+}
+
+fn read_methane(tab: BrowserTab, methane: Str) {
+  click(tab, "Yes, sample it")
+  enter(tab, "Methane", methane)
+  wait(1s)
+}
+
+fn answers(tab: BrowserTab) -> List<Text> { tab.texts(css(".answered b")) }
+
+test "a second press on Dry doesn't call off the alert, and a later one counts" {
+  (width, height, is_touch) = each((360, 640, true), (1280, 720, false))
+  tab = open_screen(width, height, is_touch)
+  read_methane(tab, "7.0")
+  enter(tab, "Repeat", "8.0")
+  wait(1s)
+
+  hand = hand_over(tab, "Dry", is_touch)
+  hand.press(tab)
+  wait(600ms)
+  hand.press(tab)
+  expect answers(tab) == ["Sampled", "7.0%", "8.0%", "Dry"]
+  expect alert(tab) == ["8.0% methane at GP1, with buildings not ruled out"]
+  wait(900ms)
+  hand.press(tab)
+  expect answers(tab) == ["Sampled", "7.0%", "8.0%", "Dry", "No building"]
+}
+
+test "a second tap on Healthy says nothing about water" {
+  tab = open_screen(each(340, 390), 640, true)
+  read_methane(tab, "0.2")
+  hand = hand_over(tab, "Healthy", true)
+  hand.press(tab)
+  wait(600ms)
+  hand.press(tab)
+  expect answers(tab) == ["Sampled", "0.2%", "Healthy"]
+}
+
+fn press_twice(tab: BrowserTab, target: Str, key: Str) {
+  wait(1s)
+  tab.press_in(target, key)
+  wait(100ms)
+  tab.press(key)
+}
+
+test "a key that's pressed twice records one call, or takes back one" {
+  no_answer = "2027-03-01 09:00 · No answer · GP1"
+  key = each("enter", "space")
+  tab = open_tab("/")
+  read_methane(tab, "7.0")
+  press_twice(tab, "No answer", key)
+  expect call_lines(tab) == [no_answer]
+
+  click(tab, "I reached them")
+  press_twice(tab, "Take back last call", key)
+  expect call_lines(tab) == [no_answer]
+  wait(1500ms)
+  tab.press(key)
+  expect call_lines(tab).is_empty()
+}
