@@ -1,5 +1,9 @@
 // Two presses in quick succession, by finger, mouse and keyboard.
+import json { Json }
+import random
 import test_tabs { BrowserTab, css, open_blank_tab, open_tab, wait }
+import ./calls { Call }
+import ./round { Round }
 import ./steps { alert, call_lines, click, enter }
 
 with test_tabs
@@ -91,4 +95,59 @@ test "a key that's pressed twice records one call, or takes back one" {
   wait(1500ms)
   tab.press(key)
   expect call_lines(tab).is_empty()
+}
+
+data Recorded { round: Round, calls: List<Call> }
+Recorded is Json
+
+fn recorded(tab: BrowserTab) -> Recorded? {
+  tab.stored(:unsent, "probe-round").map(text => json.decode<Recorded>(text))
+}
+
+// Buttons that change her round come up more often than those that only move the form.
+fn draw_button(tab: BrowserTab, edit dice: random.Rng) -> Text {
+  groups: List<Text> = if tab.count(css("dialog")) > 0 {
+    ["dialog button"]
+  } else {
+    [
+      ".question button", ".question button", ".question button", ".offer, .next-stop button",
+      ".call-alert button", ".calls + .row button", ".answered", ".masthead .ghost",
+    ]
+  }
+
+  shown = groups.filter(group => tab.count(css(group)) > 0)
+  group = shown[dice.below(shown.size)]
+  labels = tab.texts(css(group))
+  css(group, text: labels[dice.below(labels.size)])
+}
+
+test "the second half of a double press changes no answer or call, whatever it lands on" {
+  set_time_limit(120s)
+  (seed, width, device) =
+    each((1, 340, "finger"), (2, 390, "finger"), (3, 1280, "mouse"), (4, 1280, "keyboard"))
+  var dice = random.new(seed), changes = 0
+  tab = open_screen(width, 640, device == "finger")
+  read_methane(tab, "7.0")
+  for _ in 0..30 {
+    if tab.count(css("input")) > 0 and tab.count(css("dialog")) == 0 {
+      tab.type(css("input"), ["0", "7", "12"][dice.below(3)])
+    }
+
+    wait(1s)
+    (before, button) = (recorded(tab), draw_button(tab, edit dice))
+    key = ["enter", "enter", "space"][dice.below(3)]
+    first = hand_over(tab, button, device == "finger")
+    if device == "keyboard" { tab.press_in(button, key) } else { first.press(tab) }
+    after = recorded(tab)
+    if after != before { changes += 1 }
+
+    // Stet drops some presses itself, for the first half second.
+    wait(Duration.from_ms(510 + dice.below(480)))
+    (across, down) = (F64(dice.below(27) - 13), F64(dice.below(27) - 13))
+    second = Hand { ..first, x: first.x + across, y: first.y + down }
+    if device == "keyboard" { tab.press(key) } else { second.press(tab) }
+    expect (button, recorded(tab)) == (button, after)
+  }
+
+  expect changes >= 10
 }
