@@ -8,7 +8,7 @@ It's written in Stet, whose pages are experimental. It has no server, and has be
 
     stet run --watch    # serves the page
     stet prove          # proves the claims
-    stet test           # runs the tests, a few of them in Chromium
+    stet test           # runs the tests, with the page's in Chromium
     stet test --scripts # also checks the built page's colors and dashes, with Python 3
     stet release        # writes the site to site/dist
 
@@ -30,6 +30,7 @@ A *valid low* reading is at or below the trigger, from a probe that was sampled 
 - **A reading is refused if it has an exponent, or three or more digits after its decimal mark,** which may be a point or a comma.
 - **A half-typed number stays with its probe** while she looks at another. It's saved and erased with its round, so it outlasts a reload and is the same in every tab.
 - **A half-typed correction stays open until she records it or keeps the old answer.** Its probe is marked, and the form sends her back there before it ends the round. The explainer and the report go by recorded answers alone.
+- **A double press records one thing, or takes back one.** For one second after a press that counted, another within 20 pixels of it, or on the same button, records nothing and takes nothing back. That goes for finger, mouse and keyboard. A press elsewhere, or after typing, counts at once.
 - **A warning stays above the form** while the browser won't save her round, or has one that can't be read.
 - **A yes to "Start a new round?" erases nothing if her recorded answers or calls differ from when it opened.** The page says why, until her next answer or new round.
 - **A report whose answers span several days gives the earliest and the latest,** in the masthead, in a line under the headline and in the CSV's name. Whatever she records counts: a correction, leaving, carrying on, the same answer again, a call, or taking one back. Looking and half-typing don't. The worked example has no date.
@@ -46,7 +47,6 @@ A high probe is *urgent* when the higher of its reading and its repeat is 5.0% o
 - **The report's last column is Action,** which is blank unless the probe is urgent. Then it's "Call due", or "Reported" with the time of the first recorded call that covers it.
 - **Calls, under the report, lists any calls in the order recorded.** No correction removes one, but it marks a probe that's no longer urgent.
 - **Take back last call** removes the last one. If another tab has changed the calls and this one hasn't shown that yet, it removes none, and shows them as they are now.
-- **A double press records one call, or takes back one.**
 - **While a call is due, nothing says that the round is complete.** "Start a new round?" warns of it, and she may still say yes.
 - **Calls are saved and erased with their round,** and are the same in every tab.
 
@@ -55,6 +55,10 @@ A high probe is *urgent* when the higher of its reading and its repeat is 5.0% o
 - **Readings never expire.** Last month's lows can bound today's high reading.
 - **A round that was saved with just its first date** loads with that one, even if its answers took several days.
 - **Tabs share the current probe,** so a look at GP7 in one moves the form in the others.
+- **A second press counts if it's a second or more later, or over 20 pixels away on another button.** One that's ignored gives no sign, even if she meant it, and doesn't start the second again. Each tab goes by its own presses, and a reload forgets them.
+  - The pixels are the window's, in a straight line, so scrolling doesn't move the spot. A key has no spot. Buttons with the same words are the same button.
+  - Enter in a number's field is the same as any key press just before it, since that press may have put the focus there.
+  - Buttons that only move the form, zoom, print or download aren't held back, though they do start the second. **Keep** is held back, since it gives up what she typed.
 - **A call's time is when she presses the button,** by her device's clock. It can't be entered or corrected.
 - **A build from before there were calls drops them when it saves,** as after a rollback, or in a tab that hasn't been reloaded. The call is then due again.
 - **A reload needs a signal.** The page works without one once it's loaded, and the round is kept either way.
@@ -80,6 +84,7 @@ These hold for any answers at all, with three gaps in common. The files are in s
 | Once she has said that a probe is dry, it has no question waiting about water until she changes that answer, whatever else she answers there or elsewhere. If it's low and she has answered Ground too, it's never the next stop. | route.stet |
 | The form suggests a routine probe only when the search has nothing left to ask. | route.stet |
 | When no probe is left to visit, every question that applies is answered, except at probes that she left, and every stretch is bounded or goes right round the site. | route.stet |
+| A press is taken for a double exactly when it's less than a second after one that counted, and within 20 pixels of it, on the same button, or an Enter in a field after a key. Holding it back is only tested. | presses.stet |
 | A typed number is refused or read at its exact value, and never rounded. A reading with an exponent or a third decimal place is refused. Every valid one is accepted when it's written as the form writes it, such as 0.4 or 25. | questions.stet |
 
 | What a reader is told | Where |
@@ -121,6 +126,7 @@ The claims in app.stet cover every handler on the page, including any that's add
 - **What's drawn.** whole_page.tests reads back the paragraphs, the table, the downloaded file, the map and the cutaway on generated rounds, and compares them with a plain walk round the fence. test/open-or-bounded.py asks Chromium for the colors and dashes of the example's bracket, and the dashes of one length of fence, open and then bounded. No test looks at the other colors.
 - **Saving.** No claim says that an answer does get saved, or looks at what `save` and `erase` hand to the browser. Nor does one follow a number from its field to the notebook. notebook.tests compares what's stored with a plain list, while two tabs take turns, and checks the warning while storage fails.
 - **It's dry, It's flooded and Not checked on the form.** That they're drawn, and that each records its own answer, is tested in dipping.tests. It compares the offers and the report with a plain model while two tabs dip and correct, and checks that a double click or a stray Enter calls no probe dry.
+- **Double presses on the page.** double_press.tests presses drawn buttons twice, by finger, mouse and keyboard, and checks that the second press changes no answer or call. It also tries the edges of the second and the 20 pixels, typing, a miss and the dialog.
 - **A yes that comes late.** That the copy of her answers and calls is from when the dialog opened, and that the page says why nothing was erased, is tested in erasing.tests.
 - **Calls on the page.** calls.tests compares the alert, the Action column, the lines of Calls and the urgent headline with a plain model, while two tabs call, correct and take back. call_alert.tests and call_log.tests check that a press records what the alert showed, with her local time, that the alert is in sight, and that the form doesn't call the round complete. urgency.tests reads back the marks on the map and the paragraphs, and erasing.tests the dialog's warning.
 - **Dates.** Reading the clock, the notice, and the dates in the masthead, under the headline and in the file's name are tested in days.tests.
@@ -133,7 +139,7 @@ One thing is checked at run time: a stretch that a view asks to have described i
 
 ## How it's built
 
-What was typed is a `Round`, where an answer stays until she changes it. `Round.report()` works out what applies, and the whole explainer is drawn from that `Report`. Calls are kept beside the round, and whether one covers a probe is worked out afresh each time. The state is in notebook.stet. The site is in landfill.stet, and its trigger is in entry.stet. The claims spell out 1.0% for themselves, so a new trigger has to be written there too. So does a new urgent level, which is in urgency.stet.
+What was typed is a `Round`, where an answer stays until she changes it. `Round.report()` works out what applies, and the whole explainer is drawn from that `Report`. Calls are kept beside the round, and whether one covers a probe is worked out afresh each time. The state is in notebook.stet. press_guard.stet stops a double press before any handler hears it, so a new button is covered unless it says `data-records-nothing`. The site is in landfill.stet, and its trigger is in entry.stet. The claims spell out 1.0% for themselves, so a new trigger has to be written there too. So does a new urgent level, which is in urgency.stet.
 
 It uses Stet's look, icons, dialog, data_table (the report) and zoomable (the long cutaway). It leaves out these:
 

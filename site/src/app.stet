@@ -10,6 +10,7 @@ import ./explainer { Explainer }
 import ./field_form { FieldForm }
 import ./landfill { site_name }
 import ./notebook
+import ./press_guard { guard_presses }
 import ./round
 
 // Her round is erased only after she says yes.
@@ -27,7 +28,7 @@ claim never uses notebook.record except [field_form.ProbeSheet]
 claim never uses round.Round.record except [notebook.Notebook.apply, example.example_round]
 
 view Page() {
-  <div class="page light">
+  <div class="page light" on.mount={guard_presses()}>
     <Masthead/>
     if notebook.is_example {
       <p class="example-notice">
@@ -73,7 +74,7 @@ view Masthead() {
         }
       </small>
     </p>
-    <div class="row screen-only">
+    <div class="row screen-only" data-records-nothing="">
       <button
         type="button"
         on.click={
@@ -105,7 +106,7 @@ view OldRoundNotice() {
   }
 
   if notebook.begun_on is some(day) and day < @today {
-    <div class="old-round row screen-only" role="status">
+    <div class="old-round row screen-only" role="status" data-records-nothing="">
       <p>
         <b>"This round was begun on {locale.date(day)}."</b>
         " If you carry on, its earlier readings still count."

@@ -104,6 +104,7 @@ view Marker(
     class="marker"
     data-probe={probe + 1}
     data-status={entry.status()}
+    data-records-nothing=""
     on.click={on.choose()}
   >
     if is_closed {

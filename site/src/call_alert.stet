@@ -22,13 +22,7 @@ pub view CallAlert(due: [Hazard], on.reached) {
       >
         "I reached them"
       </button>
-      // This button stays where it is, so a double press would record two calls.
-      <button
-        type="button"
-        on.click={if event.click_count <= 1 { notebook.record_call(:no_answer, due) }}
-      >
-        "No answer"
-      </button>
+      <button type="button" on.click={notebook.record_call(:no_answer, due)}>"No answer"</button>
     </div>
     if notebook.current_calls.last() is some(call) and call.outcome == :no_answer {
       <p class="unanswered">

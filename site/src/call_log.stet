@@ -8,9 +8,6 @@ pub view CallLog(report: Report, calls: [Call]) {
     for i, call in calls key i { <li>{call_text(report, call)}</li> }
   </ol>
   <div class="row screen-only">
-    // A call's time can't be entered again, so a double press mustn't take back a second one.
-    <button type="button" on.click={if event.click_count <= 1 { notebook.take_back_call(calls) }}>
-      "Take back last call"
-    </button>
+    <button type="button" on.click={notebook.take_back_call(calls)}>"Take back last call"</button>
   </div>
 }

@@ -4,7 +4,7 @@ import random
 import test_tabs { BrowserTab, css, open_blank_tab, open_tab, wait }
 import ./calls { Call }
 import ./round { Round }
-import ./steps { alert, call_lines, click, enter }
+import ./steps { alert, call_lines, click, enter, visit }
 
 with test_tabs
 
@@ -19,12 +19,16 @@ fn hand_over(tab: BrowserTab, target: Str, is_finger: Bool) -> Hand {
 }
 
 fn Hand.press(self, tab: BrowserTab) {
-  page = tab.bounding_box(css("html"))
+  surface = css(if tab.count(css("dialog")) > 0 { "dialog" } else { "html" })
+  corner = tab.bounding_box(surface)
+
+  // A test can't reach a dialog's backdrop, which takes no presses anyway.
+  if not (0.0 <= @x - corner.x < corner.width and 0.0 <= @y - corner.y < corner.height) { return }
   if @is_finger {
-    tab.finger_down(css("html"), @x - page.x, @y - page.y)
+    tab.finger_down(surface, @x - corner.x, @y - corner.y)
     tab.finger_up()
   } else {
-    tab.point_at(css("html"), @x - page.x, @y - page.y)
+    tab.point_at(surface, @x - corner.x, @y - corner.y)
     tab.pointer_down()
     tab.pointer_up()
   }
@@ -95,6 +99,88 @@ test "a key that's pressed twice records one call, or takes back one" {
   wait(1500ms)
   tab.press(key)
   expect call_lines(tab).is_empty()
+}
+
+test "a press counts once it's a second later, or over 20 pixels away on another button" {
+  (pause, apart, calls) = each((999ms, 20.0, 1), (1s, 20.0, 2), (0s, 22.0, 2))
+  tab = open_tab("/")
+  read_methane(tab, "7.0")
+  box = tab.bounding_box("No answer")
+  hand = Hand { x: box.x.round() + 4.0, y: box.y + 20.0, is_finger: false }
+  hand.press(tab)
+  wait(pause)
+  Hand { ..hand, x: hand.x - apart }.press(tab)
+  expect call_lines(tab).size == calls
+}
+
+test "a key on another button counts at once, and doesn't free the first" {
+  tab = open_tab("/")
+  read_methane(tab, "7.0")
+  tab.press_in("No answer", "enter")
+  tab.press_in("Take back last call", "enter")
+  tab.press_in("No answer", "enter")
+  expect call_lines(tab).is_empty()
+  tab.press_in("I reached them", "enter")
+  expect call_lines(tab).size == 1
+}
+
+test "a press counts at once after typing, or after a press that missed" {
+  tab = open_tab("/")
+  read_methane(tab, "7.0")
+  box = tab.bounding_box("No answer")
+  for across in [-4.0, 4.0] {
+    Hand { x: box.x + across, y: box.y + 20.0, is_finger: false }.press(tab)
+  }
+
+  expect call_lines(tab).size == 1
+  tab.type("Repeat", "8")
+  tab.press("enter")
+  tab.click("No answer")
+  expect call_lines(tab).size == 2 and answers(tab) == ["Sampled", "7.0%", "8.0%"]
+}
+
+test "a second Enter doesn't record the half-typed number that the first one led to" {
+  tab = open_tab("/")
+  read_methane(tab, "7.0")
+  tab.type("Repeat", "1")
+  press_twice(tab, "I reached them", "enter")
+  expect tab.is_focused("Repeat") and answers(tab) == ["Sampled", "7.0%"]
+  wait(1s)
+  tab.press("enter")
+  expect answers(tab) == ["Sampled", "7.0%", "1.0%"]
+}
+
+test "a second tap on Cancel doesn't reach the form behind the dialog" {
+  tab = open_screen(360, 640, true)
+  read_methane(tab, "0.2")
+  visit(tab, 2)
+  click(tab, "New round")
+  wait(1s)
+
+  // The foot of Cancel is over an answer.
+  box = tab.bounding_box("Cancel")
+  hand = Hand { x: box.x + 20.0, y: box.y + box.height - 2.0, is_finger: true }
+  hand.press(tab)
+  wait(600ms)
+  hand.press(tab)
+  expect answers(tab).is_empty()
+  wait(1s)
+  hand.press(tab)
+  expect answers(tab).size == 1
+}
+
+test "buttons that record nothing work as fast as she presses them" {
+  tab = open_tab("/")
+  for _ in 0..2 { tab.click("Download as CSV") }
+
+  for number in [2, 3, 2] { tab.click("GP{number}: Not read") }
+
+  expect tab.downloads().size == 2 and tab.has_text(css(".field-form h2"), "GP2 ")
+  width = tab.bounding_box(css(".fence-cutaway")).width
+  for label in ["Zoom in", "Zoom in", "Zoom out", "Zoom out", "Zoom in"] { tab.click(label) }
+
+  wait(1s)
+  expect tab.bounding_box(css(".fence-cutaway")).width > width
 }
 
 data Recorded { round: Round, calls: List<Call> }

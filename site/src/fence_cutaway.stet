@@ -17,7 +17,7 @@ pub view FenceCutaway(report: Report) {
   cut = cut_point(report.stretches)
   probes = List.filled_by(probe_count + 1, column => (cut + column) % probe_count)
 
-  <Zoomable class="viewer" label="Cutaway along the fence">
+  <Zoomable class="viewer" label="Cutaway along the fence" data-records-nothing="">
     <svg
       class="fence-cutaway"
       viewBox="0 -104 {cutaway_width} 312"

@@ -35,7 +35,7 @@ pub view FieldForm() {
 }
 
 view ProbeStrip() {
-  <nav class="strip" aria-label="Probes">
+  <nav class="strip" aria-label="Probes" data-records-nothing="">
     for probe in 0..probe_count {
       status = notebook.report.status(probe)
       is_due = notebook.has_draft(probe)
@@ -99,6 +99,7 @@ view ProbeSheet(probe: Probe) {
             class="plain step answered"
             aria-label="Change {topic(question)}"
             aria-describedby="answer-{question.name}"
+            data-records-nothing=""
             on.click={change(question)}
           >
             <span>{topic(question)}</span>
@@ -181,7 +182,7 @@ view NextStop(from: Probe) {
 
   if stop is some(probe) {
     is_search = notebook.report.is_traced(probe)
-    <div class="next-stop" class.search={is_search}>
+    <div class="next-stop" class.search={is_search} data-records-nothing="">
       <p>{questions.directions(probe, notebook.report.status(probe), is_search)}</p>
       <button type="button" id="next-step" class="primary" on.click={open_probe(probe)}>
         "Go to {label(probe)}" <Icon name={icons.arrow_right}/>

@@ -30,7 +30,7 @@ pub view ReportTable(report: Report, calls: [Call], file_name: Str) {
       }
     }
   </data_table.Table>
-  <div class="row screen-only">
+  <div class="row screen-only" data-records-nothing="">
     <button type="button" on.click={Files.download(File([report_csv(report, calls)], file_name))}>
       <Icon name={icons.download}/>"Download as CSV"
     </button>
