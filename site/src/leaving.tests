@@ -1,7 +1,9 @@
 // Leaving a high probe before its questions are all answered.
 import csv
-import test_tabs { BrowserTab, css, open_tab }
-import ./steps { click, correct_methane, double_click, enter, headlines, line, read_low, visit }
+import test_tabs { BrowserTab, css, open_tab, role, wait }
+import ./steps {
+  alert, click, correct_methane, double_click, enter, headlines, line, read_low, visit,
+}
 
 with test_tabs
 
@@ -110,13 +112,69 @@ test "a probe isn't called unfinished once a correction has left it nothing to a
     == "GP1|High: left unfinished|40.0|41.0|Dry|A home||Healthy|Not bounded|Call due"
 }
 
-test "a half-typed repeat doesn't hold her, and is there when she carries on" {
-  tab = read_forty()
-  tab.type("Repeat", "3")
+const record_or_clear = "Record this number, or clear it, before you leave."
+
+// GP1 is 2.0, and she tries to leave with 12 in the field for its repeat.
+fn try_to_leave_twelve() -> BrowserTab {
+  tab = open_tab("/")
+  click(tab, "Yes, sample it")
+  enter(tab, "Methane", "2.0")
+  tab.type("Repeat", "12")
+  expect not tab.is_visible(record_or_clear)
   click(tab, "I had to leave")
-  expect tab.is_visible("GP1: High") and tab.is_visible("Go to GP12")
-  click(tab, "Carry on here")
-  expect tab.value("Repeat") == "3"
+  expect line(tab, 1) == "GP1|High|2.0||||||Not bounded|"
+  expect tab.value("Repeat") == "12" and tab.is_focused("Repeat")
+  expect tab.texts(role(:alert)).has(record_or_clear)
+  tab
+}
+
+test "a half-typed repeat holds her until she records it" {
+  tab = try_to_leave_twelve()
+  click(tab, "Record")
+  expect alert(tab) == ["12.0% methane at GP1, with buildings not ruled out"]
+  expect not tab.is_visible(record_or_clear)
+  click(tab, "I had to leave")
+  expect line(tab, 1) == "GP1|High: left unfinished|2.0|12.0|||||Not bounded|Call due"
+}
+
+test "she can leave once she has cleared it" {
+  tab = try_to_leave_twelve()
+  tab.type("Repeat", each("", "  "))
+  expect not tab.is_visible(record_or_clear)
+  click(tab, "I had to leave")
+  expect line(tab, 1) == "GP1|High: left unfinished|2.0||||||Not bounded|"
+  expect alert(tab).is_empty() and tab.is_visible("GP1: High")
+}
+
+test "a half-typed distance holds her too, and is shown though another question was open" {
+  tab = read_forty()
+  enter(tab, "Repeat", "41")
+  for press in ["Dry", "A home"] { click(tab, press) }
+
+  tab.type("Distance", "2x")
+  click(tab, "Change Methane")
+  tab.type("Methane", "60")
+  click(tab, "I had to leave")
+  expect tab.value("Distance") == "2x" and tab.is_visible(record_or_clear)
+  enter(tab, "Distance", "20")
+  expect tab.value("Methane") == "60" and not tab.is_visible(record_or_clear)
+  click(tab, "I had to leave")
+  expect line(tab, 1) == "GP1|High: left unfinished|40.0|41.0|Dry|A home|20||Not bounded|Call due"
+}
+
+test "a number that another tab has just typed holds her, and a refusal adds no date" {
+  (leaving, other) = (open_tab("/"), open_tab("/", browser: "other"))
+  click(other, "Yes, sample it")
+  enter(other, "Methane", "2.0")
+  leaving.store(:unsent, "probe-round", other.stored(:unsent, "probe-round"))
+  wait(24h)
+  other.type("Repeat", "12")
+  leaving.store(:unsent, "probe-round", other.stored(:unsent, "probe-round"), is_heard: false)
+
+  expect leaving.value("Repeat") == ""
+  click(leaving, "I had to leave")
+  expect leaving.value("Repeat") == "12" and leaving.is_visible(record_or_clear)
+  expect leaving.texts(css(".masthead time")) == ["Mar 1, 2027"]
 }
 
 test "a half-typed correction stays open at a probe that she has left" {
