@@ -75,6 +75,23 @@ spec fn draft_after_step(notebook: Notebook, step: Step, key: (Probe, Question))
   }
 }
 
+spec fn shows_number(notebook: Notebook, probe: Probe, question: Question) -> Bool {
+  question is (:methane | :repeat | :distance)
+    and is_on_form(notebook.round.report(), probe, question)
+    and notebook.drafts.get((probe, question)) is some(text)
+    and not text.is_blank()
+}
+
+// Whether the step is about this number, or corrects an answer that its question may hang on.
+spec fn bears_on(step: Step, probe: Probe, question: Question) -> Bool {
+  match step {
+    :draft(at, about, _) => at == probe and about == question
+    :record(at, answer, _) => at == probe
+      and (answer.question == question or answer.question is (:access | :methane | :building))
+    else => false
+  }
+}
+
 fn Notebook.apply(edit self, step: Step) {
   claim self == Notebook {
     ..after_step(old self, step),
@@ -84,6 +101,13 @@ fn Notebook.apply(edit self, step: Step) {
   }
 
   claim every key: (Probe, Question) { @drafts.get(key) == draft_after_step(old self, step, key) }
+
+  // Nothing else takes a number that she has typed off the form.
+  claim every key: (Probe, Question) {
+    if shows_number(old self, key.0, key.1) and not bears_on(step, key.0, key.1) {
+      shows_number(self, key.0, key.1)
+    }
+  }
 
   // A call never changes once it's recorded, and goes only if she saw it as the last one.
   claim match step {
