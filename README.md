@@ -20,6 +20,7 @@ A *valid low* reading is at or below the trigger, from a probe that was sampled 
 - **An answer about water still applies once the high reading that led to it is corrected.** "Dry" and "Flooded" both stay in the report, at that probe and at those that its search reached.
 - **Neither a low repeat nor water cancels a high reading.** The probe stays high, and the drawings show the higher of its readings. Correcting the first reading does drop the repeat, with a warning if that was high.
 - **She can leave a high probe that has a question waiting,** by **I had to leave**. Nothing more is asked there until she presses **Carry on here**. It counts as finished, its result is "High: left unfinished", and its stretch's paragraph says so. Leaving takes no answer out of the report, and changes no stretch, verdict or headline.
+- **She can't leave a number that's typed for a waiting question there.** The form shows that field, and says "Record this number, or clear it, before you leave." A blank field counts as cleared. A half-typed correction doesn't hold her.
 - **Leaving is a follow-up.** It's set aside by a correction after which the probe isn't high, or lacks no answer. Changing back restores it.
 - **Skipping a probe that read high is a correction,** since she may have had the wrong probe. The form warns that the reading is being left out, and says how to keep it.
 - **A low probe is asked about water only when a search reaches it.** Until then it offers **It's dry** and **It's flooded**, which are optional, and both go once she presses either. With no answer about water, it shows as "Low", and closes nothing. At any probe, Dry or Flooded can be changed to **Not checked**, which counts as no answer.
@@ -61,13 +62,14 @@ A high probe is *urgent* when the higher of its reading and its repeat is 5.0% o
   - Buttons that only move the form, zoom, print or download aren't held back, though they do start the second. **Keep** is held back, since it gives up what she typed.
 - **A call's time is when she presses the button,** by her device's clock. It can't be entered or corrected.
 - **A build from before there were calls drops them when it saves,** as after a rollback, or in a tab that hasn't been reloaded. The call is then due again.
+- **A number can still wait unseen at a probe that she has left,** until she carries on there. That's so if she left before there was a rule against it, or if it's a distance whose building she names only afterward.
 - **A reload needs a signal.** The page works without one once it's loaded, and the round is kept either way.
 
 ## What's proved
 
 These hold for any answers at all, with three gaps in common. The files are in site/src.
 
-- **Only recorded answers count.** A number that's typed and not recorded isn't yet a reading, even if she then leaves the probe.
+- **Only recorded answers count.** A number that's typed and not recorded isn't yet a reading.
 - **A *high reading* is a first reading above the trigger, at a probe that's still marked as sampled.** If she skips that probe, or corrects its first reading to a low one, neither the old reading nor its repeat counts. The round can then end with no stretch and no call.
 - **The proofs stop short of the screen.** They say which buttons are due and what a drawing should show, but drawing them is only tested. So is putting the right building and distance into a headline or the alert, the right ends into "bounded between…", and the right probe beside a paragraph's highest reading.
 
@@ -79,7 +81,7 @@ These hold for any answers at all, with three gaps in common. The files are in s
 | Every probe is asked about access. A skipped one is asked why, and a sampled one its methane and its ground. A high one is asked for a repeat and a building, and a named building its distance. Once a probe is read, the question about water applies if it's high, a search has reached it, or she has found it dry or flooded. Leaving applies at a high probe that lacks one of these answers. Nothing else applies. | round.stet |
 | The report has exactly the answers to those questions. Every other answer is listed as set aside. | round.stet |
 | A correction erases no other answer, and changing it back puts the report's answers back as they were. | round.stet |
-| She can leave any high probe that has a question waiting, which is then finished and still high. Leaving takes no answer out of the report, and changes no stretch, verdict or headline. | route.stet, round.stet, story.stet |
+| Leaving is offered at any high probe that has a question waiting, which is then finished and still high. Leaving takes no answer out of the report, and changes no stretch, verdict or headline. | route.stet, round.stet, story.stet |
 | A sampled probe with a reading gets either the question about water or the offers **It's dry** and **It's flooded**, and never both. | route.stet |
 | Once she has said that a probe is dry, it has no question waiting about water until she changes that answer, whatever else she answers there or elsewhere. If it's low and she has answered Ground too, it's never the next stop. | route.stet |
 | The form suggests a routine probe only when the search has nothing left to ask. | route.stet |
@@ -119,7 +121,8 @@ The claims in app.stet cover every handler on the page, including any that's add
 | Erasing is given a copy of her answers and calls. It goes ahead exactly when the notebook still matches that copy, and otherwise changes nothing. | notebook.stet |
 | Each answer adds its day to the notebook, as does a call or taking one back. Nothing else adds a day, and a round never loses one. | notebook.stet |
 | An answer goes to the probe in the form's heading, and changes no other answer. Opening another probe, or half-typing a number, changes none. | app.stet, notebook.stet |
-| Within a round, the notebook keeps a half-typed number until she types over it, gives it up or answers its question. | notebook.stet |
+| Within a round, the notebook keeps a half-typed number until she types over it, gives it up or answers its question. Until then its question stays on the form, unless she changes that probe's Access, Methane or Building. | notebook.stet |
+| Leaving changes nothing while a waiting question there has a field that isn't blank. Otherwise it's recorded. | notebook.stet |
 
 ## What's only tested
 
@@ -130,7 +133,7 @@ The claims in app.stet cover every handler on the page, including any that's add
 - **A yes that comes late.** That the copy of her answers and calls is from when the dialog opened, and that the page says why nothing was erased, is tested in erasing.tests.
 - **Calls on the page.** calls.tests compares the alert, the Action column, the lines of Calls and the urgent headline with a plain model, while two tabs call, correct and take back. call_alert.tests and call_log.tests check that a press records what the alert showed, with her local time, that the alert is in sight, and that the form doesn't call the round complete. urgency.tests reads back the marks on the map and the paragraphs, and erasing.tests the dialog's warning.
 - **Dates.** Reading the clock, the notice, and the dates in the masthead, under the headline and in the file's name are tested in days.tests.
-- **Half-typed numbers on the form.** That one is shown again, and marks its probe, is tested in drafts.tests, as is the way back to it at the round's end.
+- **Half-typed numbers on the form.** That one is shown again, and marks its probe, is tested in drafts.tests, as is the way back to it at the round's end. leaving.tests checks that the form shows one that holds her, and says why.
 - **Other spellings of a number,** such as "0,4" and ".4 %". That they're accepted is tested for every reading from 0 to 100%.
 - **The rest of the words and figures,** such as the probes, the building and the counts as the headline words them, a quiet round's highest usable reading, a paragraph's lists of probes, its building and its length of fence, the words for a row's building and ground, the directions, the form's warnings, the rest of the cross-section, and the dialog's question.
 - That the report fits the screen, what's printed, which of several waiting probes comes first, and the form's controls.

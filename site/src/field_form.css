@@ -60,6 +60,7 @@ h2 small { font: italic 1rem var(--font-heading); letter-spacing: 0; color: var(
 .step b { color: var(--ink) }
 .answered:hover b { text-decoration: underline }
 
+.held { padding-bottom: 0.85rem; font-size: 0.85rem; font-weight: 700; color: var(--high) }
 .leaving { font-size: 0.85rem; color: var(--soft-ink) }
 .offer { justify-self: start; min-height: 2.6rem; border: 1px solid var(--soft-ink); background: #fff }
 

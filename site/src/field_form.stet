@@ -62,6 +62,9 @@ fn heading(probe: Probe) -> Text { label(probe) }
 view ProbeSheet(probe: Probe) {
   var changing: Question? = none
 
+  // Her last press was I had to leave, and this question's number kept her here.
+  var held_by: Question? = none
+
   live asked = Question.all.filter(question => route.is_on_form(notebook.report, probe, question))
   live open_question = if @changing is some(question) and @asked.has(question) {
     some(question)
@@ -71,7 +74,15 @@ view ProbeSheet(probe: Probe) {
 
   fn change(question: Question?) {
     @changing = question
+    @held_by = none
     focus_next_step()
+  }
+
+  fn take_offer(answer: Answer) {
+    notebook.record(probe, answer)
+    holding = if answer == :had_to_leave { notebook.unrecorded_number(probe) } else { none }
+    change(holding)
+    @held_by = holding
   }
 
   <h2>{heading(probe)} " " <small>{place(probe)}</small></h2>
@@ -93,6 +104,9 @@ view ProbeSheet(probe: Probe) {
               change(none)
             }
           />
+          if @held_by == question and notebook.unrecorded_number(probe) == question {
+            <p class="held" role="alert">"Record this number, or clear it, before you leave."</p>
+          }
         } else if given is some(answer) {
           <button
             type="button"
@@ -112,13 +126,7 @@ view ProbeSheet(probe: Probe) {
       </li>
     }
   </ol>
-  <Offers
-    probe={probe}
-    on.answer={
-      notebook.record(probe, value)
-      change(none)
-    }
-  />
+  <Offers probe={probe} on.answer={take_offer(value)}/>
   if notebook.report.status(probe) == :flooded and not notebook.report.is_traced(probe) {
     <p class="still-flooded">
       "The flood stays in the report, since a flooded probe never counts as low."

@@ -8,7 +8,7 @@ import ./entry { Answer, Question }
 import ./example { example_probe, example_round }
 import ./ring { Probe }
 import ./round { Round, with_answer }
-import ./route { is_on_form }
+import ./route { a_number_stays_on_the_form, is_on_form, is_waiting }
 import ./urgency { Hazard }
 
 data Notebook {
@@ -29,6 +29,16 @@ fn Notebook.days(self) -> List<time.Date> {
   if @begun_on is some(day) { @other_days + [day] } else { @other_days }
 }
 
+// The first waiting question at this probe that has a number in its field.
+fn Notebook.unrecorded_number(self, probe: Probe) -> Question? {
+  shown = @round.report()
+  Question.all.first_where(
+    question => is_waiting(shown, probe, question)
+      and @drafts.get((probe, question)) is some(text)
+      and not text.is_blank()
+  )
+}
+
 // All that she has recorded, which is what a new round would cost her.
 pub data Recorded { round: Round, calls: List<Call> }
 
@@ -40,9 +50,19 @@ pub type Step =
   | call(call: Call, today: time.Date)
   | take_back(seen: List<Call>, today: time.Date)
 
+// She can't leave while a waiting question's field has anything in it.
+spec fn is_refused(notebook: Notebook, step: Step) -> Bool {
+  step is :record(probe, :had_to_leave, _) and any question: Question {
+    is_waiting(notebook.round.report(), probe, question)
+      and notebook.drafts.get((probe, question)) is some(text)
+      and not text.is_blank()
+  }
+}
+
 // The day that a step adds to the report's dates, if it counts as an answer.
 spec fn day_of(notebook: Notebook, step: Step) -> time.Date? {
   match step {
+    _ if is_refused(notebook, step) => none
     :record(_, _, today) | :call(_, today) => today
     :take_back(seen, today) if seen == notebook.calls and not seen.is_empty() => today
     else => none
@@ -52,6 +72,7 @@ spec fn day_of(notebook: Notebook, step: Step) -> time.Date? {
 // This leaves out the drafts, the other days and the calls, which have claims of their own.
 spec fn after_step(notebook: Notebook, step: Step) -> Notebook {
   match step {
+    _ if is_refused(notebook, step) => notebook
     :go_to(probe) => Notebook { ..notebook, at: probe }
     :draft(_, _, _) => notebook
     :record(probe, answer, today) => Notebook {
@@ -69,6 +90,7 @@ spec fn after_step(notebook: Notebook, step: Step) -> Notebook {
 // A draft lasts until its own question is typed in, given up or answered.
 spec fn draft_after_step(notebook: Notebook, step: Step, key: (Probe, Question)) -> Text? {
   match step {
+    _ if is_refused(notebook, step) => notebook.drafts.get(key)
     :draft(probe, question, text) if key == (probe, question) => text
     :record(probe, answer, _) if key == (probe, answer.question) => none
     else => notebook.drafts.get(key)
@@ -131,7 +153,16 @@ fn Notebook.apply(edit self, step: Step) {
     :go_to(probe) => @at = probe
     :draft(probe, question, some(text)) => @drafts[(probe, question)] = text
     :draft(probe, question, none) => _ = @drafts.swap_remove((probe, question))
+    :record(probe, :had_to_leave, _) if @unrecorded_number(probe) is not none => {}
     :record(probe, answer, today) => {
+      prove every key: (Probe, Question) {
+        if shows_number(self, key.0, key.1) and not bears_on(step, key.0, key.1) {
+          is_on_form(with_answer(@round, probe, answer).report(), key.0, key.1)
+        }
+      } by {
+        a_number_stays_on_the_form(@round, probe, answer, key.0, key.1)
+      }
+
       _ = @drafts.swap_remove((probe, answer.question))
       @round.record(probe, answer)
       @add_day(today)
@@ -243,6 +274,8 @@ pub fn drafted_question(probe: Probe) -> Question? {
 }
 
 pub fn has_draft(probe: Probe) -> Bool { drafted_question(probe) is not none }
+
+pub fn unrecorded_number(probe: Probe) -> Question? { @open_notebook.unrecorded_number(probe) }
 
 pub fn set_draft(probe: Probe, question: Question, text: Str) {
   change(:draft(probe, question, Text(text)))

@@ -1,7 +1,7 @@
 // What the form asks next, and where it sends the technician after that.
 import ./entry { Answer, Question }
 import ./ring { Probe, probe_count, steps_clockwise }
-import ./round { Report, Round, is_high, is_valid_low, with_answer }
+import ./round { Report, Round, asks_and_reports_what_applies, is_high, is_valid_low, with_answer }
 
 pub fn next_question(report: Report, probe: Probe) -> Question? {
   claim (result is none) == every question: Question { not is_waiting(report, probe, question) }
@@ -18,7 +18,7 @@ pub fn is_on_form(report: Report, probe: Probe, question: Question) -> Bool {
     and (not entry.was_left or entry.answer(question) is not none)
 }
 
-fn is_waiting(report: Report, probe: Probe, question: Question) -> Bool {
+pub fn is_waiting(report: Report, probe: Probe, question: Question) -> Bool {
   is_on_form(report, probe, question) and report.entries[probe].answer(question) is none
 }
 
@@ -38,6 +38,29 @@ pub proof fn leaving_finishes_a_high_probe(round: Round, probe: Probe) {
   claim can_leave(round.report(), probe) == not is_finished(round.report(), probe)
   claim is_finished(after, probe) and is_high(after.entries[probe])
   claim if can_leave(round.report(), probe) { after.entries[probe].was_left }
+}
+
+// A number's question loses its line only to an answer that it hangs on, or to leaving it waiting.
+pub proof fn a_number_stays_on_the_form(
+  round: Round,
+  at: Probe,
+  answer: Answer,
+  probe: Probe,
+  question: Question,
+) {
+  spec after = with_answer(round, at, answer)
+  spec may_drop_it = at == probe
+    and (answer.question is (:access | :methane | :building)
+      or (answer == :had_to_leave and is_waiting(round.report(), probe, question)))
+
+  claim if question is (:methane | :repeat | :distance) and not may_drop_it {
+    is_on_form(after.report(), probe, question) or not is_on_form(round.report(), probe, question)
+  }
+
+  asks_and_reports_what_applies(round, probe, question)
+  asks_and_reports_what_applies(round, probe, :leaving)
+  asks_and_reports_what_applies(after, probe, question)
+  asks_and_reports_what_applies(after, probe, :leaving)
 }
 
 // Whether to offer "It's dry" and "It's flooded".
