@@ -15,6 +15,10 @@ fn offers(tab: BrowserTab) -> List<Text> { tab.texts(css(".offer")) }
 
 fn read_gas_at_gp2(tab: BrowserTab) {
   click(tab, "Go to GP2")
+  read_gas(tab)
+}
+
+fn read_gas(tab: BrowserTab) {
   click(tab, "Yes, sample it")
   enter(tab, "Methane", "3.0")
   enter(tab, "Repeat", "3.0")
@@ -169,6 +173,96 @@ test "neither a stray Enter nor a double click calls a probe dry" {
   click(tab, "Change Water")
   double_click(tab, "Not checked")
   expect tab.texts(css(".answered b")) == ["Sampled", "0.2%", "Healthy"]
+}
+
+fn left_out(tab: BrowserTab) -> List<Text> { tab.texts(css(".set-aside li")) }
+fn results(tab: BrowserTab) -> List<Text> { tab.texts(css(".report [data-label=Result]"))[..3] }
+
+fn correct_gp2(tab: BrowserTab, methane: Str) {
+  visit(tab, 2)
+  correct_methane(tab, methane)
+}
+
+test "a correction sets aside each Dry that its search asked for, and changing back restores them" {
+  set_time_limit(120s)
+  tab = open_tab("/")
+  visit(tab, 2)
+  read_gas(tab)
+  for (number, methane) in [(1, "0.2"), (3, "0.1")] {
+    click(tab, "Go to GP{number}")
+    read_low(tab, methane, water: "Dry")
+  }
+
+  correct_gp2(tab, "0.3")
+  for _ in 0..2 {
+    expect results(tab) == ["Low", "Low", "Low"]
+    for number in 1..=3 {
+      visit(tab, number)
+      expect left_out(tab).has("Water: Dry") and offers(tab) == both_offers
+    }
+
+    click(tab, "Download as CSV")
+    expect tab.downloads().last()?.text().replace("\"", "").lines()[1]
+      == "GP1,Low,0.2,,,,,Healthy,,"
+    tab.reload()
+  }
+
+  correct_gp2(tab, "3.0")
+  expect ["GP1: Low and dry", "GP2: High", "GP3: Low and dry"].all(name => tab.is_visible(name))
+  expect headlines(tab) == ["High methane is bounded between GP1 and GP3"]
+}
+
+// She finds GP1 dry unasked, and then a search from GP2 reaches it and GP3.
+fn dip_and_then_search() -> BrowserTab {
+  tab = open_tab("/")
+  read_low(tab, "0.2", water: "It's dry")
+  read_gas_at_gp2(tab)
+  click(tab, "Go to GP3")
+  read_low(tab, "0.1", water: "Dry")
+  tab
+}
+
+test "It's dry outlasts a correction, and brings back a Dry that was set aside" {
+  set_time_limit(120s)
+  tab = dip_and_then_search()
+  correct_gp2(tab, "0.3")
+  expect results(tab) == ["Low and dry", "Low", "Low"]
+  visit(tab, 3)
+  click(tab, "It's dry")
+  expect left_out(tab).is_empty()
+  tab.reload()
+  expect results(tab) == ["Low and dry", "Low", "Low and dry"]
+}
+
+test "a Dry becomes a follow-up if she gives it again during a search" {
+  set_time_limit(120s)
+  tab = dip_and_then_search()
+  visit(tab, 1)
+  for press in ["Change Water", "Dry"] { click(tab, press) }
+
+  correct_gp2(tab, "0.3")
+  expect results(tab) == ["Low", "Low", "Low"]
+}
+
+test "a Dry that an older build saved is a follow-up, which any search restores" {
+  tab = open_tab("/")
+  dry = `{"access":"sampled","methane":0.2,"water":"dry","ground":"healthy"}`
+  tab.store(:unsent, "probe-round", `{"round":{"typed":[` + dry + `,{}`.repeat(11) + "]}}")
+  tab.reload()
+  expect tab.is_visible("GP1: Low") and left_out(tab) == ["Water: Dry"]
+  read_gas_at_gp2(tab)
+  expect line(tab, 1) == "GP1|Low and dry|0.2||Dry|||Healthy|Closed end|"
+}
+
+test "the worked example's Dry answers are all follow-ups" {
+  tab = open_tab("/")
+  click(tab, "See a worked example")
+  for number in [4, 5] {
+    visit(tab, number)
+    correct_methane(tab, "0.3")
+  }
+
+  expect tab.texts(css(".report [data-label=Water] span")) == ["Flooded"]
 }
 
 // What she last said of a probe. `water` is "Dry", "Flooded" or blank.

@@ -76,7 +76,7 @@ test "a draft holds nothing up while its question doesn't apply, and is back whe
   click(tab, "Change Repeat")
   tab.type("Repeat", "5")
   correct_methane(tab, "0.4")
-  expect tab.is_visible("GP1: Low and dry") and tab.is_visible("Go to GP2")
+  expect tab.is_visible("GP1: Low") and tab.is_visible("Go to GP2")
   correct_methane(tab, "4.2")
   expect open_field(tab) == "Repeat" and tab.value("Repeat") == "5"
 }

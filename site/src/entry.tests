@@ -23,8 +23,8 @@ test "neither water nor a low repeat cancels a high reading" {
   expect Entry { access: :sampled, methane: 3.0, water: :flooded }.status() == :high
 }
 
-test "a corrected reading drops its follow-ups, but not what she found in the pipe" {
+test "a corrected reading drops its follow-ups, but not the news of a flood" {
   entry = Entry { access: :sampled, methane: 0.3, repeat: 3.1, water: :dry, building: :home }
-  expect entry.applicable(false) == Entry { access: :sampled, methane: 0.3, water: :dry }
+  expect entry.applicable(false) == Entry { access: :sampled, methane: 0.3 }
   expect Entry { ..entry, water: :flooded }.applicable(false).status() == :flooded
 }

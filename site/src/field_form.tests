@@ -66,8 +66,9 @@ test "a correction sets follow-ups aside, and changing back restores them, even 
   tab = open_tab("/")
   read_high(tab, "4.2", "4.0", meters_to_home: "30")
   correct_methane(tab, "0.4")
-  expect answers(tab) == ["Sampled", "0.4%", "Dry", "Dead grass"]
-  expect tab.texts(css(".set-aside li")) == ["Repeat: 4.0%", "Building: A home", "Distance: 30 m"]
+  expect answers(tab) == ["Sampled", "0.4%", "Dead grass"]
+  expect tab.texts(css(".set-aside li"))
+    == ["Repeat: 4.0%", "Water: Dry", "Building: A home", "Distance: 30 m"]
   tab.reload()
   correct_methane(tab, "4.2")
   expect answers(tab) == ["Sampled", "4.2%", "4.0%", "Dry", "A home", "30 m", "Dead grass"]

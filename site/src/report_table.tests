@@ -23,8 +23,8 @@ test "the report lists what applies, and drops the follow-ups of a corrected rea
 
   visit(tab, 1)
   correct_methane(tab, "0.4")
-  expect line(tab, 1) == "GP1|Low and dry|0.4||Dry|||Dead grass||"
-  expect line(tab, 12) == "GP12|Low and dry|0.3||Dry|||Healthy||"
+  expect line(tab, 1) == "GP1|Low|0.4|||||Dead grass||"
+  expect line(tab, 12) == "GP12|Low|0.3|||||Healthy||"
 }
 
 test "the downloaded file has the report's rows, and nothing that was set aside" {
@@ -37,7 +37,7 @@ test "the downloaded file has the report's rows, and nothing that was set aside"
   expect files[0].lines()[0]
     == "Probe,Result,Methane %,Repeat %,Water,Building,Meters,Ground,Stretch,Action"
   expect files[0].lines()[1] == "GP1,High,4.2,3.9,Dry,A home,30,Dead grass,Not bounded,"
-  expect files[1].lines()[1] == "GP1,Low and dry,0.4,,Dry,,,Dead grass,,"
+  expect files[1].lines()[1] == "GP1,Low,0.4,,,,,Dead grass,,"
   expect files[1].lines().size == 13
 }
 

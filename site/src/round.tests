@@ -1,16 +1,19 @@
 import ./sketches { sketched }
 
-test "correcting a high reading sets its follow-ups aside, but not Dry, there or next door" {
+test "correcting a high reading drops its follow-ups there and next door, and keeps them" {
   var round = sketched("..LHL")
   before = round.report()
   round.record(3, :methane(0.4))
 
   report = round.report()
   expect report.stretches.is_empty()
-  expect report.entries[3]
-    == Entry { access: :sampled, methane: 0.4, water: :dry, ground: :healthy }
+  expect report.entries[3] == Entry { access: :sampled, methane: 0.4, ground: :healthy }
+  expect report.entries[4].water is none
+  expect round.set_aside(3, report) == [:repeat(3.8), :water(:dry), :building(:nothing)]
+  expect round.set_aside(4, report) == [:water(:dry)]
+
+  // She found this one dry before there was a search.
   expect report.entries[2].water == :dry
-  expect round.set_aside(3, report) == [:repeat(3.8), :building(:nothing)]
   expect round.set_aside(2, report).is_empty()
 
   round.record(3, :methane(4.0))
