@@ -266,7 +266,7 @@ test "the worked example's Dry answers are all follow-ups" {
 }
 
 // What she last said of a probe. `water` is "Dry", "Flooded" or blank.
-data Said { is_high: Bool = false, water: Text = "" }
+data Said { is_high: Bool = false, water: Text = "", was_in_search: Bool = false }
 
 // Whether a high reading is at this probe, or has only floods between it and this probe.
 fn is_in_search(said: [Said], probe: Int) -> Bool {
@@ -278,17 +278,31 @@ fn is_in_search(said: [Said], probe: Int) -> Bool {
   })
 }
 
-test "while two tabs dip and correct, a probe's water is always what she last said" {
+fn reported_water(said: [Said], probe: Int) -> Text {
+  is_follow_up = said[probe].water == "Dry" and said[probe].was_in_search
+  if is_follow_up and not is_in_search(said, probe) { "" } else { said[probe].water }
+}
+
+test "while two tabs dip and correct, a probe's water is what she last said, if that applies" {
   set_time_limit(120s)
   var dice = random.new(each(1, 2))
-  tabs = [open_round(sketched("uuuuuuuuuuuu")), open_tab("/")]
   var said = List.filled(12, Said {}), has_volunteered_dry = false, has_closed_an_end = false
+
+  // GP3's Dry is from a search that a correction has ended.
+  var round = sketched("uuuuuuuuuuuu")
+  round.record(1, :methane(3.0))
+  round.record(2, :water(:dry))
+  round.record(1, :methane(0.2))
+  said[2] = Said { water: "Dry", was_in_search: true }
+  tabs = [open_round(round), open_tab("/")]
   for _ in 0..30 {
     (which, probe) = (dice.below(2), dice.below(6))
     (tab, other) = (tabs[which], tabs[1 - which])
     visit(tab, probe + 1)
-    is_offered = said[probe].water == "" and not is_in_search(said, probe)
-    is_asked = said[probe].water == "" and not is_offered and not said[probe].is_high
+    shown = reported_water(said, probe)
+    expect left_out(tab).has("Water: Dry") == (shown != said[probe].water)
+    is_offered = shown == "" and not is_in_search(said, probe)
+    is_asked = shown == "" and not is_offered and not said[probe].is_high
     expect (offers(tab) == both_offers) == is_offered
     expect tab.is_visible(water_question) == is_asked
 
@@ -305,6 +319,7 @@ test "while two tabs dip and correct, a probe's water is always what she last sa
     } else if is_offered or is_asked {
       click(tab, if is_offered { offer } else { water })
       said[probe].water = water
+      said[probe].was_in_search = is_asked
       if is_offered and water == "Dry" { has_volunteered_dry = true }
     } else if said[probe].water != "" {
       click(tab, "Change Water")
@@ -314,8 +329,8 @@ test "while two tabs dip and correct, a probe's water is always what she last sa
 
     for index, last in said[..7] {
       cells = other.texts(css(".report tbody tr:nth-child({index + 1}) > *"))
-      expect cells[4] == last.water
-      expect (cells[1] == "Low and dry") == (last.water == "Dry" and not last.is_high)
+      expect cells[4] == reported_water(said, index)
+      expect (cells[1] == "Low and dry") == (cells[4] == "Dry" and not last.is_high)
       expect (cells[8] == "Closed end") == (cells[1] == "Low and dry" and is_in_search(said, index))
       if cells[8] == "Closed end" { has_closed_an_end = true }
     }

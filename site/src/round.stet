@@ -185,6 +185,31 @@ pub proof fn no_stale_follow_ups(round: Round, probe: Probe) {
   }
 }
 
+spec fn with_answers(round: Round, answers: [(Probe, Answer)]) -> Round {
+  (probe, answer) = answers.last() else return round
+  with_answer(with_answers(round, answers[..answers.size - 1]), probe, answer)
+}
+
+spec fn is_high_or_reached(round: Round, probe: Probe) -> Bool {
+  is_high(round.typed[probe]) or is_reached(probe, round.report().stretches)
+}
+
+// She says Dry, and then gives any other answers, there or anywhere. If it was a follow-up, it's in
+// the report just while its probe is high or reached. Otherwise it only needs a reading.
+pub proof fn a_follow_up_dry_comes_and_goes_with_its_reason(
+  round: Round,
+  probe: Probe,
+  later: [(Probe, Answer)],
+) {
+  spec after = with_answers(with_answer(round, probe, :water(:dry)), later)
+  spec is_read = after.typed[probe].access == :sampled and after.typed[probe].methane is not none
+
+  require every given in later { given.0 != probe or given.1.question != :water }
+
+  claim (after.report().entries[probe].water == :dry)
+    == (is_read and (is_high_or_reached(after, probe) or not is_high_or_reached(round, probe)))
+}
+
 // Leaving a probe takes no answer out of the report, and changes no stretch.
 pub proof fn leaving_changes_nothing_else(round: Round, probe: Probe) {
   spec (before, after) = (round.report(), with_answer(round, probe, :had_to_leave).report())
