@@ -78,13 +78,6 @@ view ProbeSheet(probe: Probe) {
     focus_next_step()
   }
 
-  fn take_offer(answer: Answer) {
-    notebook.record(probe, answer)
-    holding = if answer == :had_to_leave { notebook.unrecorded_number(probe) } else { none }
-    change(holding)
-    @held_by = holding
-  }
-
   <h2>{heading(probe)} " " <small>{place(probe)}</small></h2>
   <ol class="steps">
     for question in @asked {
@@ -126,7 +119,15 @@ view ProbeSheet(probe: Probe) {
       </li>
     }
   </ol>
-  <Offers probe={probe} on.answer={take_offer(value)}/>
+  <Offers
+    probe={probe}
+    on.answer={
+      notebook.record(probe, value)
+      holding = if value == :had_to_leave { notebook.unrecorded_number(probe) } else { none }
+      change(holding)
+      @held_by = holding
+    }
+  />
   if notebook.report.status(probe) == :flooded and not notebook.report.is_traced(probe) {
     <p class="still-flooded">
       "The flood stays in the report, since a flooded probe never counts as low."
