@@ -16,8 +16,9 @@ It's written in Stet, whose pages are experimental. It has no server, and has be
 
 A *valid low* reading is at or below the trigger, from a probe that was sampled and found dry. A *stretch* is an unbroken run of high, flooded and skipped probes with a high one among them. It can run from GP12 on to GP1.
 
-- **A low probe that she has found dry is "Low and dry",** whether or not a search has reached it. It's marked as an end, in the Stretch column and on the map, only while it closes a stretch. A search that reaches it doesn't ask about water again.
-- **An answer about water still applies once the high reading that led to it is corrected.** "Dry" and "Flooded" both stay in the report, at that probe and at those that its search reached.
+- **A low probe is "Low and dry" while its Dry is in the report.** It's marked as an end, in the Stretch column and on the map, only while it closes a stretch. A search that reaches it doesn't ask about water again.
+- **A Dry is a follow-up if its probe was high, or reached by a search, when she last answered about its water.** It's in the report only while one of those is true. Otherwise it's listed as left out, and a low probe shows both offers. Any search that reaches the probe restores it unasked.
+- **Any other Dry, such as one from It's dry, stays in the report** with or without a search. So does every Flooded.
 - **Neither a low repeat nor water cancels a high reading.** The probe stays high, and the drawings show the higher of its readings. Correcting the first reading does drop the repeat, with a warning if that was high.
 - **She can leave a high probe that has a question waiting,** by **I had to leave**. Nothing more is asked there until she presses **Carry on here**. It counts as finished, its result is "High: left unfinished", and its stretch's paragraph says so. Leaving takes no answer out of the report, and changes no stretch, verdict or headline.
 - **She can't leave a number that's typed for a waiting question there.** The form shows that field, and says "Record this number, or clear it, before you leave." A blank field counts as cleared. A half-typed correction doesn't hold her.
@@ -55,6 +56,7 @@ A high probe is *urgent* when the higher of its reading and its repeat is 5.0% o
 
 - **Readings never expire.** Last month's lows can bound today's high reading.
 - **A round that was saved with just its first date** loads with that one, even if its answers took several days.
+- **A Dry that an older build saved counts as a follow-up,** even if it came from **It's dry**. So does every Dry once such a build has saved the round again. Outside a search, **It's dry** puts it back.
 - **Tabs share the current probe,** so a look at GP7 in one moves the form in the others.
 - **A second press counts if it's a second or more later, or over 20 pixels away on another button.** One that's ignored gives no sign, even if she meant it, and doesn't start the second again. Each tab goes by its own presses, and a reload forgets them.
   - The pixels are the window's, in a straight line, so scrolling doesn't move the spot. A key has no spot. Buttons with the same words are the same button.
@@ -78,9 +80,10 @@ These hold for any answers at all, with three gaps in common. The files are in s
 | A stretch is bounded exactly when valid low readings close both ends. | round.stet |
 | Every high reading is in a stretch, each stretch runs as far as it can, and no two overlap. | stretch.stet, round.stet |
 | A probe that was skipped, or found flooded, never counts as low. It's dry only if that's the last thing that she said about its water, and a new round has no answers. | entry.stet, round.stet |
-| Every probe is asked about access. A skipped one is asked why, and a sampled one its methane and its ground. A high one is asked for a repeat and a building, and a named building its distance. Once a probe is read, the question about water applies if it's high, a search has reached it, or she has found it dry or flooded. Leaving applies at a high probe that lacks one of these answers. Nothing else applies. | round.stet |
+| Every probe is asked about access. A skipped one is asked why, and a sampled one its methane and its ground. A high one is asked for a repeat and a building, and a named building its distance. Once a probe is read, the question about water applies if it's high, a search has reached it, or it has a Flooded or a Dry that isn't a follow-up. Leaving applies at a high probe that lacks one of these answers. Nothing else applies. | round.stet |
 | The report has exactly the answers to those questions. Every other answer is listed as set aside. | round.stet |
-| A correction erases no other answer, and changing it back puts the report's answers back as they were. | round.stet |
+| A follow-up Dry is in the report exactly while its probe has a reading, and is high or reached by a search, whatever she has answered since. Any other Dry needs only the reading. | round.stet |
+| A correction to an answer in the report erases no other answer, and changing it back puts the report's answers back as they were. | round.stet |
 | Leaving is offered at any high probe that has a question waiting, which is then finished and still high. Leaving takes no answer out of the report, and changes no stretch, verdict or headline. | route.stet, round.stet, story.stet |
 | A sampled probe with a reading gets either the question about water or the offers **It's dry** and **It's flooded**, and never both. | route.stet |
 | Once she has said that a probe is dry, it has no question waiting about water until she changes that answer, whatever else she answers there or elsewhere. If it's low and she has answered Ground too, it's never the next stop. | route.stet |
@@ -99,7 +102,7 @@ These hold for any answers at all, with three gaps in common. The files are in s
 | The paragraph ends by naming the probes that close the stretch, or just the ends that are open, or by saying that no probe is left. | story.stet |
 | The highest reading that the paragraph gives was taken in that stretch, and no reading or repeat there is higher. A tie goes to the lower probe number. The drawings' figure for a high probe is the higher of its two. | finding.stet, story.stet, annotations.stet |
 | An end is closed exactly when it has a valid low reading, and otherwise open: in the Stretch column, the map's bars and notes, the lengths of fence, and the bracket. A bracket's ends are in their own probes' columns. | report_rows.stet, annotations.stet, unrolling.stet |
-| Each probe's row has its own figures and its answer about water. Its result is "High" exactly when it has a high reading, with "left unfinished" added if she left it. It's "Low and dry" exactly when it has a valid low reading, in a search or not, and never low if it was flooded or skipped. The CSV's text has all twelve rows, with each cell under its heading. | report_rows.stet |
+| Each probe's row has its own figures and its answer about water. Its result is "High" exactly when it has a high reading, with "left unfinished" added if she left it. It's "Low and dry" exactly when it has a valid low reading whose Dry is in the report, and never low if it was flooded or skipped. The CSV's text has all twelve rows, with each cell under its heading. | report_rows.stet |
 
 These hold for any list of calls too.
 
@@ -128,7 +131,7 @@ The claims in app.stet cover every handler on the page, including any that's add
 
 - **What's drawn.** whole_page.tests reads back the paragraphs, the table, the downloaded file, the map and the cutaway on generated rounds, and compares them with a plain walk round the fence. test/open-or-bounded.py asks Chromium for the colors and dashes of the example's bracket, and the dashes of one length of fence, open and then bounded. No test looks at the other colors.
 - **Saving.** No claim says that an answer does get saved, or looks at what `save` and `erase` hand to the browser. Nor does one follow a number from its field to the notebook. notebook.tests compares what's stored with a plain list, while two tabs take turns, and checks the warning while storage fails.
-- **It's dry, It's flooded and Not checked on the form.** That they're drawn, and that each records its own answer, is tested in dipping.tests. It compares the offers and the report with a plain model while two tabs dip and correct, and checks that a double click or a stray Enter calls no probe dry.
+- **It's dry, It's flooded and Not checked on the form.** That they're drawn, and that each records its own answer, is tested in dipping.tests. It compares the offers and the report with a plain model while two tabs dip and correct, and checks that a double click or a stray Enter calls no probe dry, and that an older build's Dry is a follow-up.
 - **Double presses on the page.** double_press.tests presses drawn buttons twice, by finger, mouse and keyboard, and checks that the second press changes no answer or call. It also tries the edges of the second and the 20 pixels, typing, a miss and the dialog.
 - **A yes that comes late.** That the copy of her answers and calls is from when the dialog opened, and that the page says why nothing was erased, is tested in erasing.tests.
 - **Calls on the page.** calls.tests compares the alert, the Action column, the lines of Calls and the urgent headline with a plain model, while two tabs call, correct and take back. call_alert.tests and call_log.tests check that a press records what the alert showed, with her local time, that the alert is in sight, and that the form doesn't call the round complete. urgency.tests reads back the marks on the map and the paragraphs, and erasing.tests the dialog's warning.

@@ -62,6 +62,8 @@ pub data Entry {
   methane: Percent? = none,
   repeat: Percent? = none,
   water: Water? = none,
+  // She said Dry while the probe was neither high nor reached. Any other Dry is a follow-up.
+  is_dry_unprompted: Bool = false,
   building: Building? = none,
   distance: Meters? = none,
   ground: Ground? = none,
@@ -96,6 +98,8 @@ pub fn Entry.record(edit self, answer: Answer) {
   // A probe is dry only if that's the last thing that she said about its water.
   claim (@water == :dry)
     == if answer.question == :water { answer == :water(:dry) } else { old @water == :dry }
+
+  claim @is_dry_unprompted == old @is_dry_unprompted
 
   // These two have the same type, so nothing else stops one from being kept as the other.
   claim if answer is :methane(percent) { @methane == percent }
@@ -162,7 +166,7 @@ pub fn Entry.asks(self, question: Question, is_traced: Bool) -> Bool {
     :methane | :ground => @access == :sampled
     :repeat | :building => status == :high
     :distance => status == :high and @has_building()
-    :water => asks_about_water(status, is_traced)
+    :water => asks_about_water(status, is_traced, @is_dry_unprompted)
     :leaving => status == :high and @lacks_an_answer()
   }
 }
@@ -178,12 +182,13 @@ fn Entry.lacks_an_answer(self) -> Bool {
     or (@has_building() and @distance is none)
 }
 
-// What she has found in the pipe applies whether or not there's a reason to ask. Dropping it would
-// make a flooded probe look low, and a dry one unchecked.
-table asks_about_water(status: Status, is_traced: Bool) -> Bool {
-  :high or :flooded or :sound_low | _ => true
-  :unchecked                      | _ => is_traced
-  :unread or :skipped             | _ => false
+// Once water has been found, that answer applies even if the reason for asking goes away. Dropping
+// it would make a flooded probe look low.
+table asks_about_water(status: Status, is_traced: Bool, is_dry_unprompted: Bool) -> Bool {
+  :high or :flooded        | _ | _    => true
+  :sound_low               | _ | true => true
+  :unchecked or :sound_low | _ | _    => is_traced
+  :unread or :skipped      | _ | _    => false
 }
 
 // A copy with only the answers whose questions apply.
@@ -192,9 +197,15 @@ pub fn Entry.applicable(self, is_traced: Bool) -> Entry {
     result.answer(question) == if @asks(question, is_traced) { @answer(question) } else { none }
   }
 
-  claim result.status() == @status()
+  claim result.is_dry_unprompted == @is_dry_unprompted
+  claim result.status()
+    == if @status() == :sound_low and not (is_traced or @is_dry_unprompted) {
+      Status.unchecked
+    } else {
+      @status()
+    }
 
-  var kept = Entry {}
+  var kept = Entry { is_dry_unprompted: @is_dry_unprompted }
   for question in Question.all {
     if @asks(question, is_traced) and @answer(question) is some(answer) { kept.record(answer) }
   }

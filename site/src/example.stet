@@ -23,7 +23,9 @@ pub const example_probe: Probe = 6
 
 pub fn example_round() -> Round {
   var round = Round()
-  for probe, answers in answers_by_probe {
+
+  // The gas is recorded before GP2, so that its Dry is a follow-up.
+  for probe, answers in reverse answers_by_probe {
     for answer in answers { round.record(probe, answer) }
   }
 

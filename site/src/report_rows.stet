@@ -107,11 +107,13 @@ fn row_for(report: Report, calls: [Call], probe: Probe) -> Row {
   }
 }
 
-// This goes by what she typed, so no search can call a probe dry, or keep it from being called so.
+// This goes by what she typed. No search can call a probe dry, though a follow-up Dry needs one.
 pub proof fn called_dry_only_on_her_word(round: Round, calls: [Call], probe: Probe) {
   spec (typed, row) = (round.typed[probe], row_for(round.report(), calls, probe))
 
-  claim (row.status == "Low and dry") == is_valid_low(typed)
+  claim (row.status == "Low and dry")
+    == (is_valid_low(typed)
+      and (typed.is_dry_unprompted or is_reached(probe, round.report().stretches)))
   claim if row.water == "Dry" or row.stretch == "Closed end" { typed.water == :dry }
 }
 

@@ -29,7 +29,23 @@ pub fn Round.record(edit self, probe: Probe, answer: Answer) {
     }
   }
 
+  // Whether a Dry is a follow-up is settled when she answers about that probe's water.
+  claim every other: Probe {
+    @typed[other].is_dry_unprompted
+      == if other == probe and answer.question == :water {
+        answer == :water(:dry) and not is_high_or_reached(self, probe)
+      } else {
+        (old @typed)[other].is_dry_unprompted
+      }
+  }
+
   @typed[probe].record(answer)
+  if answer.question == :water {
+    statuses = statuses_of(@typed)
+    is_prompted = is_traced(probe, find_stretches(statuses))
+    @typed[probe].is_dry_unprompted = answer == :water(:dry) and not is_prompted
+    prove statuses_of(@typed) == statuses
+  }
 }
 
 pub proof fn changing_back_restores_the_round(
@@ -38,8 +54,43 @@ pub proof fn changing_back_restores_the_round(
   first: Answer,
   second: Answer,
 ) {
+  spec back = with_answer(with_answer(round, probe, second), probe, first)
+
   require round.typed[probe].answer(second.question) == first
-  claim with_answer(with_answer(round, probe, second), probe, first) == round
+
+  claim if first.question != :water { back == round }
+
+  // Answering about water settles afresh whether a Dry is a follow-up, and nothing else differs.
+  claim every other: Probe {
+    back.typed[other]
+      == Entry { ..round.typed[other], is_dry_unprompted: back.typed[other].is_dry_unprompted }
+  }
+}
+
+// If the answer that she changes back to was in the report, every answer there is as it was.
+pub proof fn changing_back_restores_the_report(
+  round: Round,
+  probe: Probe,
+  first: Answer,
+  second: Answer,
+  other: Probe,
+  question: Question,
+) {
+  spec back = with_answer(with_answer(round, probe, second), probe, first)
+
+  require round.report().entries[probe].answer(second.question) == first
+
+  claim back.report().entries[other].answer(question)
+    == round.report().entries[other].answer(question)
+
+  asks_and_reports_what_applies(round, probe, second.question)
+  changing_back_restores_the_round(round, probe, first, second)
+  if first.question == :water {
+    prove statuses_of(back.typed) == statuses_of(round.typed)
+    prove back.report().stretches == round.report().stretches
+    asks_and_reports_what_applies(round, other, question)
+    asks_and_reports_what_applies(back, other, question)
+  }
 }
 
 pub spec fn with_answer(round: Round, probe: Probe, answer: Answer) -> Round {
@@ -69,6 +120,11 @@ pub type Report { pub readonly entries: Entries, pub readonly stretches: List<St
   claim every entry in @entries { entry.repeat is none or is_high(entry) }
   claim every entry in @entries { not entry.was_left or is_high(entry) }
   claim every entry in @entries { entry.obstacle is none or entry.access == :skipped }
+  claim every probe: Probe {
+    if is_valid_low(@entries[probe]) {
+      @entries[probe].is_dry_unprompted or is_reached(probe, @stretches)
+    }
+  }
 
 fn is_traced(probe: Probe, stretches: [Stretch]) -> Bool {
   stretches.any(stretch => stretch.reaches(probe))
@@ -100,7 +156,10 @@ spec fn applies(question: Question, typed: Entry, is_in_search: Bool) -> Bool {
     :distance => is_high(typed) and typed.building is some(:home | :school | :workplace)
     :water => typed.access == :sampled
       and typed.methane is not none
-      and (is_high(typed) or is_in_search or typed.water is not none)
+      and (is_high(typed)
+        or is_in_search
+        or typed.water == :flooded
+        or (typed.water == :dry and typed.is_dry_unprompted))
     :leaving => is_high(typed)
       and not (typed.repeat is not none
         and typed.water is not none
@@ -129,8 +188,20 @@ pub fn Round.report(self) -> Report {
   claim every stretch in result.stretches { is_stretch(stretch, statuses_of(@typed)) }
   claim result.stretches == find_stretches(statuses_of(@typed))
 
-  // Dropping an answer changes no probe's status.
-  claim every probe: Probe { result.status(probe) == @typed[probe].status() }
+  claim every probe: Probe {
+    result.entries[probe].is_dry_unprompted == @typed[probe].is_dry_unprompted
+  }
+
+  // Dropping a follow-up Dry takes away a low reading's water check. No other status changes.
+  claim every probe: Probe {
+    result.status(probe)
+      == if is_valid_low(@typed[probe])
+          and not (@typed[probe].is_dry_unprompted or is_reached(probe, result.stretches)) {
+            Status.unchecked
+          } else {
+            @typed[probe].status()
+          }
+  }
 
   // No high reading goes missing.
   claim every probe: Probe {
@@ -149,9 +220,20 @@ pub fn Round.report(self) -> Report {
     entries[probe] = typed.applicable(is_traced(probe, stretches))
   }
 
-  prove statuses_of(entries) == statuses_of(@typed)
+  prove every stretch in stretches { is_stretch(stretch, statuses_of(entries)) } by {
+    dropping_answers_keeps_a_stretch(stretch, statuses_of(@typed), statuses_of(entries))
+  }
 
   Report { entries, stretches }
+}
+
+proof fn dropping_answers_keeps_a_stretch(stretch: Stretch, typed: Statuses, shown: Statuses) {
+  require is_stretch(stretch, typed)
+  require every probe: Probe {
+    shown[probe] == typed[probe] or (typed[probe] == :sound_low and shown[probe] == :unchecked)
+  }
+
+  claim is_stretch(stretch, shown)
 }
 
 // The form asks just the questions that apply, and the report has just their answers.
@@ -178,6 +260,10 @@ pub proof fn no_stale_follow_ups(round: Round, probe: Probe) {
   }
 
   claim if shown.building == :nothing { shown.distance is none }
+  claim if shown.water == :dry {
+    typed.is_dry_unprompted or is_reached(probe, report.stretches)
+  }
+
   claim if typed.access == :skipped {
     shown.methane is none and shown.water is none and shown.ground is none
   } else {
@@ -186,6 +272,13 @@ pub proof fn no_stale_follow_ups(round: Round, probe: Probe) {
 }
 
 spec fn with_answers(round: Round, answers: [(Probe, Answer)]) -> Round {
+  claim every probe: Probe {
+    if every given in answers { given.0 != probe or given.1.question != :water } {
+      result.typed[probe].water == round.typed[probe].water
+        and result.typed[probe].is_dry_unprompted == round.typed[probe].is_dry_unprompted
+    }
+  }
+
   (probe, answer) = answers.last() else return round
   with_answer(with_answers(round, answers[..answers.size - 1]), probe, answer)
 }
@@ -201,13 +294,14 @@ pub proof fn a_follow_up_dry_comes_and_goes_with_its_reason(
   probe: Probe,
   later: [(Probe, Answer)],
 ) {
-  spec after = with_answers(with_answer(round, probe, :water(:dry)), later)
+  spec dipped = with_answer(round, probe, :water(:dry))
+  spec after = with_answers(dipped, later)
   spec is_read = after.typed[probe].access == :sampled and after.typed[probe].methane is not none
 
   require every given in later { given.0 != probe or given.1.question != :water }
 
   claim (after.report().entries[probe].water == :dry)
-    == (is_read and (is_high_or_reached(after, probe) or not is_high_or_reached(round, probe)))
+    == (is_read and (is_high_or_reached(after, probe) or not is_high_or_reached(dipped, probe)))
 }
 
 // Leaving a probe takes no answer out of the report, and changes no stretch.
