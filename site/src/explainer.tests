@@ -1,5 +1,6 @@
 import test_tabs { BrowserTab, css, open_tab }
-import ./steps { click, enter, headlines, read_high, read_low, visit }
+import ./sketches { sketched }
+import ./steps { click, enter, headlines, open_round, read_high, read_low, skip, visit }
 
 with test_tabs
 
@@ -98,4 +99,37 @@ test "at equal distances, the headline takes the lower probe of those in open st
   correct_water(tab, 3, "Flooded")
   expect headline(tab)
     == "High methane 20 m from a home is not yet bounded, with 2 of 2 stretches still open"
+}
+
+fn after_paragraphs(tab: BrowserTab) -> List<Text> {
+  tab.texts(css(".summary:not(:has(.verdict))"))
+}
+
+test "a finding names the flooded and skipped probes that are in no stretch, on paper too" {
+  set_time_limit(120s)
+  tab = open_round(sketched("LHL"))
+  expect after_paragraphs(tab).is_empty()
+  visit(tab, 7)
+  read_low(tab, "0.2", water: "It's flooded")
+  for number in [9, 10] {
+    visit(tab, number)
+    skip(tab)
+  }
+
+  for is_printing in [true, false] {
+    tab.set_printing(is_printing)
+    expect headlines(tab) == ["High methane is bounded between GP1 and GP3"]
+    expect tab.texts(css(".summary"))[1..] == [
+      "Elsewhere, GP7 was flooded, and can't count as low. "
+        + "GP9 and GP10 were skipped, and can't count as low.",
+    ]
+  }
+
+  visit(tab, 8)
+  click(tab, "Yes, sample it")
+  enter(tab, "Methane", "2.0")
+  expect after_paragraphs(tab).is_empty()
+  expect tab.texts(css(".summary"))[1].contains(
+    "GP7 was flooded, and can't count as low. GP9 and GP10 were skipped, and can't count as low."
+  )
 }
