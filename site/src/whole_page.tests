@@ -75,6 +75,29 @@ fn check_paragraphs(tab: BrowserTab, sketch: Str, readings: [Readings]) {
   }
 }
 
+// Between them, the words under the headline name each flooded or skipped probe once, as what it
+// is.
+fn check_gaps(tab: BrowserTab, sketch: Str) {
+  summaries = tab.texts(css(".summary"))
+  sentences = summaries.join(" ").split_text(". ").list()
+  for (letter, words) in [("F", "flooded, and can't"), ("S", "skipped, and can't")] {
+    named = sentences
+      .filter(sentence => sentence.contains(words))
+      .flat_map(sentence => sentence.replace(",", "").words().list().filter_map(probe_named))
+    expect named.sorted()
+      == List.filled_by(12, probe => probe).filter(it => sketch[it] == letter[0])
+  }
+
+  runs = runs_in(sketch)
+  has_gap_elsewhere = List
+    .filled_by(12, probe => probe)
+    .any(probe => sketch[probe] is ('F' | 'S') and not runs.any(run => run.probes.has(probe)))
+  expect summaries.find_where(summary => summary.starts_with("Elsewhere, GP"))
+    == if has_gap_elsewhere and not runs.is_empty() { some(runs.size) } else { none }
+}
+
+fn probe_named(word: Str) -> Int? { (try (try word.strip_prefix("GP")).to_int()) - 1 }
+
 fn check_report(tab: BrowserTab, sketch: Str) {
   tab.click("Download as CSV")
   sheet = csv.rows(tab.downloads()[0].text(), ',')
@@ -145,6 +168,7 @@ fn check_page(sketch: Str, readings: [Readings]) {
   tab = open_tab("/")
   tab.store(:unsent, "probe-round", "\{\"round\":{json.encode(round)}}")
   check_paragraphs(tab, sketch, readings)
+  check_gaps(tab, sketch)
   check_report(tab, sketch)
   check_map(tab, sketch)
   check_cutaway(tab, sketch)
@@ -171,6 +195,7 @@ test "the whole page agrees with it on rounds that chance seldom makes" {
     "HLHLHLHLHLHL",
     "HuHLH.HLHLHu",
     "HSLLHL..uFHH",
+    "LHLSSSSSSSSS",
   )
   check_page(sketch, List.filled_by(12, probe => Readings {
     first: 11 + probe * 7 % 12,
