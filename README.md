@@ -27,6 +27,7 @@ A *valid low* reading is at or below the trigger, from a probe that was sampled 
 - **A low probe is asked about water only when a search reaches it.** Until then it offers **It's dry** and **It's flooded**, which are optional, and both go once she presses either. With no answer about water, it shows as "Low", and closes nothing. At any probe, Dry or Flooded can be changed to **Not checked**, which counts as no answer.
 - **One probe can close both ends,** if the stretch takes in the other eleven. The headline then says "bounded only by" it.
 - **The headline names the nearest building at the open stretches,** and none if they have none with a distance. Once every stretch is bounded, it names the nearest of all. At equal distances, the lower probe number wins, there and in a stretch's paragraph.
+- **The words under the headline name every flooded or skipped probe that isn't high.** After the stretches' paragraphs, a line that begins "Elsewhere," names any that are in no stretch.
 - **The cross-section goes through the probe that she's at if it's high,** or else the urgent headline's probe, or else the one whose building the headline names. If it names none, that's the probe nearest a building, or else the highest reading, or else the one that she's at.
 - **The report has the same answers on a phone, on a wide screen, on paper and in the CSV.** From 340 pixels up, it never scrolls sideways. Where a screen has no room for the table, each probe is a card that labels its answers and leaves out the blank ones. Paper always gets the table, and the whole cutaway however it's zoomed.
 - **A reading is refused if it has an exponent, or three or more digits after its decimal mark,** which may be a point or a comma.
@@ -100,6 +101,7 @@ These hold for any answers at all, with three gaps in common. The files are in s
 | Of any list of days, the dates chosen for a report are the earliest and the latest. It's one date only if they're all the same day. | days.stet |
 | A stretch's paragraph, its cells in the Stretch column and its bracket on the cutaway say "Bounded" if it is, and otherwise "Not bounded". | story.stet, report_rows.stet, unrolling.stet |
 | The paragraph ends by naming the probes that close the stretch, or just the ends that are open, or by saying that no probe is left. | story.stet |
+| There's an "Elsewhere" line exactly when there's a stretch, and a flooded or skipped probe that's in none. Which probes it names is only tested. | story.stet |
 | The highest reading that the paragraph gives was taken in that stretch, and no reading or repeat there is higher. A tie goes to the lower probe number. The drawings' figure for a high probe is the higher of its two. | finding.stet, story.stet, annotations.stet |
 | An end is closed exactly when it has a valid low reading, and otherwise open: in the Stretch column, the map's bars and notes, the lengths of fence, and the bracket. A bracket's ends are in their own probes' columns. | report_rows.stet, annotations.stet, unrolling.stet |
 | Each probe's row has its own figures and its answer about water. Its result is "High" exactly when it has a high reading, with "left unfinished" added if she left it. It's "Low and dry" exactly when it has a valid low reading whose Dry is in the report, and never low if it was flooded or skipped. The CSV's text has all twelve rows, with each cell under its heading. | report_rows.stet |
@@ -129,7 +131,7 @@ The claims in app.stet cover every handler on the page, including any that's add
 
 ## What's only tested
 
-- **What's drawn.** whole_page.tests reads back the paragraphs, the table, the downloaded file, the map and the cutaway on generated rounds, and compares them with a plain walk round the fence. test/open-or-bounded.py asks Chromium for the colors and dashes of the example's bracket, and the dashes of one length of fence, open and then bounded. No test looks at the other colors.
+- **What's drawn.** whole_page.tests reads back the paragraphs, the table, the downloaded file, the map and the cutaway on generated rounds, and compares them with a plain walk round the fence. That includes naming each flooded or skipped probe once under the headline. test/open-or-bounded.py asks Chromium for the colors and dashes of the example's bracket, and the dashes of one length of fence, open and then bounded. No test looks at the other colors.
 - **Saving.** No claim says that an answer does get saved, or looks at what `save` and `erase` hand to the browser. Nor does one follow a number from its field to the notebook. notebook.tests compares what's stored with a plain list, while two tabs take turns, and checks the warning while storage fails.
 - **It's dry, It's flooded and Not checked on the form.** That they're drawn, and that each records its own answer, is tested in dipping.tests. It compares the offers and the report with a plain model while two tabs dip and correct, and checks that a double click or a stray Enter calls no probe dry, and that an older build's Dry is a follow-up.
 - **Double presses on the page.** double_press.tests presses drawn buttons twice, by finger, mouse and keyboard, and checks that the second press changes no answer or call. It also tries the edges of the second and the 20 pixels, typing, a miss and the dialog.

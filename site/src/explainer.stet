@@ -38,6 +38,7 @@ pub view Explainer() {
           " {story.stretch_summary(@report, stretch)}"
         </p>
       }
+      if story.elsewhere_summary(@report) is some(summary) { <p class="summary">{summary}</p> }
     </header>
     <BoundaryMap report={@report} at={notebook.at} on.choose={open_probe(value)}/>
     <section class="panel">

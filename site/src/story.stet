@@ -205,6 +205,20 @@ pub fn stretch_summary(report: Report, stretch: Stretch) -> Text {
   sentences.join(" ")
 }
 
+// What follows the stretches' paragraphs, so that a gap outside them isn't taken for clear.
+pub fn elsewhere_summary(report: Report) -> Text? {
+  claim (result is not none)
+    == (not report.stretches.is_empty() and any probe: Probe {
+      report.status(probe) is (:flooded | :skipped)
+        and not report.stretches.any(stretch => stretch.has(probe))
+    })
+
+  outside = all_probes.filter(probe => not report.stretches.any(stretch => stretch.has(probe)))
+  sentences = gap_sentences(report, outside)
+  if report.stretches.is_empty() or sentences.is_empty() { return none }
+  "Elsewhere, {sentences.join(" ")}"
+}
+
 fn gap_sentences(report: Report, probes: [Probe]) -> List<Text> {
   [Status.flooded, Status.skipped].filter_map(status => {
     gaps = probes.filter(probe => report.status(probe) == status)
