@@ -1,10 +1,10 @@
 // Two presses in quick succession, by finger, mouse and keyboard.
 import json { Json }
 import random
-import test_tabs { BrowserTab, css, open_blank_tab, open_tab, wait }
+import test_tabs { BrowserTab, css, open_tab, wait }
 import ./calls { Call }
 import ./round { Round }
-import ./steps { alert, call_lines, click, enter, visit }
+import ./steps { alert, call_lines, click, enter, open_screen, visit }
 
 with test_tabs
 
@@ -32,14 +32,6 @@ fn Hand.press(self, tab: BrowserTab) {
     tab.pointer_down()
     tab.pointer_up()
   }
-}
-
-fn open_screen(width: Int, height: Int, is_touch: Bool) -> BrowserTab {
-  tab = open_blank_tab()
-  if is_touch { tab.add_touch_screen() }
-  tab.resize(width, height)
-  tab.visit("/")
-  tab
 }
 
 fn read_methane(tab: BrowserTab, methane: Str) {

@@ -1,7 +1,9 @@
 import test_tabs { BrowserTab, css, open_tab }
 import ./example { example_round }
 import ./sketches { school_round }
-import ./steps { click, correct_methane, enter, line, open_round, read_high, read_low, skip, visit }
+import ./steps {
+  click, correct_methane, enter, line, open_round, open_screen, read_high, read_low, skip, visit,
+}
 
 with test_tabs
 
@@ -151,5 +153,27 @@ test "Action is in the CSV, and in sight on each screen and on paper" {
     tab.set_printing(is_printing)
     expect (width, is_in_sight(tab)) == (width, true)
     expect line(tab, 5) == sheet[5].join("|")
+  }
+}
+
+test "a tablet shows the whole of Action" {
+  set_time_limit(120s)
+  tab = open_screen(834, 800, true)
+  click(tab, "Yes, sample it")
+  enter(tab, "Methane", "7.0")
+  enter(tab, "Repeat", "8.0")
+  for choice in ["Flooded", "A workplace"] { click(tab, choice) }
+
+  enter(tab, "Distance", "20")
+  for press in ["Healthy", "I reached them", "Go to GP12", "No, skip it", "Overgrown"] {
+    click(tab, press)
+  }
+
+  for width in [830, 834, 844, 880, 1260, 1280, 1300] {
+    tab.resize(width, 800)
+    expect (width, is_in_sight(tab)) == (width, true)
+    report = tab.bounding_box(css(".report"))
+    words = tab.bounding_boxes(css(".report [data-label=Action] b"))
+    expect words.size == 3 and words.all(word => word.x + word.width <= report.x + report.width)
   }
 }

@@ -1,6 +1,6 @@
 // What a technician does on the page, for the page tests to share.
 import json
-import test_tabs { BrowserTab, css, open_tab, wait }
+import test_tabs { BrowserTab, css, open_blank_tab, open_tab, wait }
 import ./round { Round }
 
 // Opens a round of March 1, as it was saved before there were calls.
@@ -8,6 +8,14 @@ pub fn open_round(round: Round) -> BrowserTab {
   tab = open_tab("/")
   tab.store(:unsent, "probe-round", `{"begun_on":"2027-03-01","round":` + json.encode(round) + "}")
   tab.reload()
+  tab
+}
+
+pub fn open_screen(width: Int, height: Int, is_touch: Bool) -> BrowserTab {
+  tab = open_blank_tab()
+  if is_touch { tab.add_touch_screen() }
+  tab.resize(width, height)
+  tab.visit("/")
   tab
 }
 
