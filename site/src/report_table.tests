@@ -1,4 +1,5 @@
 import test_tabs { BrowserTab, css, open_tab }
+import ./entry { Answer }
 import ./example { example_round }
 import ./sketches { school_round }
 import ./steps {
@@ -69,8 +70,13 @@ test "a phone shows all of each probe's answers" {
 
 // The worked example has every kind of row, and this adds each column's longest answer. It's
 // opened as her own round, so that its call has a time.
-fn open_widest_report() -> BrowserTab {
-  tab = open_round(example_round())
+fn open_widest_report(is_touch: Bool = false) -> BrowserTab {
+  var round = example_round()
+  for answer in [Answer.access(:sampled), :methane(2.0), :ground(:healthy)] {
+    round.record(11, answer)
+  }
+
+  tab = open_round(round, is_touch: is_touch)
   visit(tab, 7)
   enter(tab, "Methane", "100")
   enter(tab, "Repeat", "100")
@@ -98,13 +104,13 @@ fn download(tab: BrowserTab) -> List<List<Text>> {
 
 fn without_blanks(cells: [Text]) -> List<Text> { cells.filter(cell => not cell.is_empty()) }
 
-test "from 340 pixels up, every answer in the CSV is in sight" {
+test "from 340 pixels up, every answer in the CSV is in sight, by mouse and by touch" {
   set_time_limit(120s)
-  tab = open_widest_report()
+  tab = open_widest_report(is_touch: each(false, true))
   rows = download(tab)[1..].map(row => without_blanks(row).join(" "))
 
-  // The page stops growing at 1,472 pixels.
-  for width in 340..=1480 by 10 {
+  // The page stops growing at 1,472 pixels. The table is tightest where it takes over from cards.
+  for width in List.filled_by(115, step => 340 + 10 * step) + [829, 845, 846, 1258, 1259, 1275] {
     tab.resize(width, 800)
     expect (width, is_in_sight(tab)) == (width, true)
     expect tab.texts(css(".report tbody tr")) == rows
