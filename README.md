@@ -29,7 +29,7 @@ A *valid low* reading is at or below the trigger, from a probe that was sampled 
 - **The headline names the nearest building at the open stretches,** and none if they have none with a distance. Once every stretch is bounded, it names the nearest of all. At equal distances, the lower probe number wins, there and in a stretch's paragraph.
 - **The words under the headline name every flooded or skipped probe that isn't high.** After the stretches' paragraphs, a line that begins "Elsewhere," names any that are in no stretch.
 - **The cross-section goes through the probe that she's at if it's high,** or else the urgent headline's probe, or else the one whose building the headline names. If it names none, that's the probe nearest a building, or else the highest reading, or else the one that she's at.
-- **The report has the same answers on a phone, on a wide screen, on paper and in the CSV.** From 340 pixels up, it never scrolls sideways. Where a screen has no room for the table, each probe is a card that labels its answers and leaves out the blank ones. Paper always gets the table, and the whole cutaway however it's zoomed.
+- **The report has the same answers on a phone, on a wide screen, on paper and in the CSV.** From 340 pixels up, by touch as by mouse, it never scrolls sideways. Where a screen has no room for the table, each probe is a card that labels its answers and leaves out the blank ones. Paper always gets the table, and the whole cutaway however it's zoomed.
 - **A reading is refused if it has an exponent, or three or more digits after its decimal mark,** which may be a point or a comma.
 - **A half-typed number stays with its probe** while she looks at another. It's saved and erased with its round, so it outlasts a reload and is the same in every tab.
 - **A half-typed correction stays open until she records it or keeps the old answer.** Its probe is marked, and the form sends her back there before it ends the round. The explainer and the report go by recorded answers alone.

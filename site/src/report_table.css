@@ -9,6 +9,12 @@
 @media screen {
   .report :global(:is(th, td)) { padding-inline-end: 0 }
   .report :global(td) { white-space: normal }
+
+  /* A touch screen has larger text, which only the cards have room for. They end at this width. */
+  @container (min-width: 48rem) {
+    .report :global(td) { font-size: 0.875rem }
+    .report :global(th) { font-size: 0.8125rem }
+  }
 }
 
 @media print {
