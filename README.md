@@ -90,7 +90,7 @@ These hold for any answers at all, with three gaps in common. The files are in s
 | Once she has said that a probe is dry, it has no question waiting about water until she changes that answer, whatever else she answers there or elsewhere. If it's low and she has answered Ground too, it's never the next stop. | route.stet |
 | The form suggests a routine probe only when the search has nothing left to ask. | route.stet |
 | When no probe is left to visit, every question that applies is answered, except at probes that she left, and every stretch is bounded or goes right round the site. | route.stet |
-| A press is taken for a double exactly when it's less than a second after one that counted, and within 20 pixels of it, on the same button, or an Enter in a field after a key. Holding it back is only tested. | presses.stet |
+| A press is taken for a double exactly when it's less than a second after one that counted, and within 20 pixels of it, on the same button, or an Enter in a field after a key. Reading a press, holding it back, and starting afresh when she types are only tested. | presses.stet |
 | A typed number is refused or read at its exact value, and never rounded. A reading with an exponent or a third decimal place is refused. Every valid one is accepted when it's written as the form writes it, such as 0.4 or 25. | questions.stet |
 
 | What a reader is told | Where |

@@ -32,4 +32,4 @@ fn means_of(event: browser.PointerEvent) -> Means {
   if document.active_element?.matches("input") == true { :enter_in_field } else { :key }
 }
 
-fn whole(number: F64) -> Int { number.round().to_int() else panic("a point is finite") }
+fn whole(number: F64) -> i32 { i32(number.round().to_int() else panic("a point is finite")) }

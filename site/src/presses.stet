@@ -4,7 +4,7 @@ const double_press_time = 1s
 const double_press_pixels = 20
 
 // A finger or a mouse has a point in the window. Enter in a number's field presses Record.
-pub type Means = pointer(x: Int, y: Int) | key | enter_in_field
+pub type Means = pointer(x: i32, y: i32) | key | enter_in_field
 
 // A button is known by its words, since the form draws it afresh for each question.
 pub data Press { button: Text, means: Means, time: MonotonicTime }
@@ -14,7 +14,7 @@ fn Press.is_soon_after(self, first: Press) -> Bool { @time - first.time < double
 fn Press.is_in_place_of(self, first: Press) -> Bool {
   @button == first.button or match (first.means, @means) {
     (:pointer(x1, y1), :pointer(x2, y2)) =>
-      squared(x2 - x1) + squared(y2 - y1) <= squared(double_press_pixels)
+      squared_gap(x1, x2) + squared_gap(y1, y2) <= double_press_pixels * double_press_pixels
 
     // A press can move the focus to a field, which is then under her key.
     (:key | :enter_in_field, :enter_in_field) => true
@@ -22,7 +22,7 @@ fn Press.is_in_place_of(self, first: Press) -> Bool {
   }
 }
 
-fn squared(pixels: Int) -> Int { pixels * pixels }
+fn squared_gap(from: i128, to: i128) -> i128 { (to - from) * (to - from) }
 
 // The latest presses that counted.
 pub type Presses { counted: List<Press> }

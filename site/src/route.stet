@@ -142,6 +142,8 @@ pub proof fn never_stops_a_probe_short(round: Round, from: Probe) {
     report.is_bounded(stretch) or stretch.is_whole_ring()
   } by {
     the_search_settles_a_probe(report, stretch.before())
+
+    // The other end is settled in the same way.
     the_search_settles_a_probe(report, stretch.after())
   }
 }
