@@ -1,5 +1,5 @@
 import test_tabs { BrowserTab, css, open_tab }
-import ./steps { click, correct_methane, headlines, read_high, read_low, skip, visit }
+import ./steps { click, correct_methane, headlines, read_high, read_low, skip }
 
 with test_tabs
 

@@ -1,6 +1,7 @@
 import test_tabs { BrowserTab, css, open_tab, role, wait }
+import ./saves { open_round, pass_save }
 import ./sketches { school_round, tied_round }
-import ./steps { alert, click, correct_methane, enter, headlines, open_round, read_high, visit }
+import ./steps { alert, click, correct_methane, enter, headlines, read_high, visit }
 
 with test_tabs
 
@@ -95,11 +96,11 @@ test "one call reports every probe in the alert, and none that's urgent later" {
 test "a call is about what the alert showed, though another tab has just saved more" {
   (calling, other) = (open_tab("/"), open_tab("/", browser: "other"))
   read_high(other, "7", "7", meters_to_home: "20")
-  calling.store(:unsent, "probe-round", other.stored(:unsent, "probe-round"))
+  pass_save(other, calling)
   correct_methane(other, "9")
   visit(other, 3)
   read_high(other, "6", "6", meters_to_home: "20")
-  calling.store(:unsent, "probe-round", other.stored(:unsent, "probe-round"), is_heard: false)
+  pass_save(other, calling, is_heard: false)
 
   expect alert(calling) == ["7.0% methane at GP1, 20 m from a home"]
   click(calling, "I reached them")

@@ -1,10 +1,10 @@
 // The record of her calls. A test's clock starts at 09:00 UTC on March 1, 2027.
 import csv
 import test_tabs { BrowserTab, css, open_blank_tab, open_tab, wait }
+import ./saves { open_round, pass_save, saved_text }
 import ./sketches { school_round, tied_round }
 import ./steps {
-  alert, call_lines, click, correct_methane, double_click, enter, headlines, open_round, read_high,
-  visit,
+  alert, call_lines, click, correct_methane, double_click, enter, headlines, read_high, visit,
 }
 
 with test_tabs
@@ -100,12 +100,12 @@ test "a call has her own date and time, and each of its probes" {
 test "the worked example's calls have no time, and aren't hers" {
   tab = open_round(school_round())
   click(tab, "No answer")
-  hers = tab.stored(:unsent, "probe-round")
+  hers = saved_text(tab)
   click(tab, "See a worked example")
   expect alert(tab) == ["7.9% methane at GP4, 25 m from a home"] and call_lines(tab).is_empty()
   click(tab, "I reached them")
   expect actions(tab) == ["Reported"] and call_lines(tab) == ["Reached · GP4"]
-  expect tab.stored(:unsent, "probe-round") == hers
+  expect saved_text(tab) == hers
 
   click(tab, "Take back last call")
   expect actions(tab) == ["Call due"]
@@ -136,9 +136,9 @@ test "she can't take back a call that her tab hasn't shown" {
   (behind, other) = (open_tab("/"), open_tab("/", browser: "other"))
   read_high(other, "7", "7", meters_to_home: "20")
   click(other, "No answer")
-  behind.store(:unsent, "probe-round", other.stored(:unsent, "probe-round"))
+  pass_save(other, behind)
   click(other, "I reached them")
-  behind.store(:unsent, "probe-round", other.stored(:unsent, "probe-round"), is_heard: false)
+  pass_save(other, behind, is_heard: false)
 
   expect call_lines(behind).size == 1
   click(behind, "Take back last call")

@@ -1,8 +1,9 @@
 // Calls and corrections in any order, compared with a plain model of the ticket's words.
 import random
 import test_tabs { BrowserTab, css, open_tab, wait }
+import ./saves { open_round }
 import ./sketches { tied_round }
-import ./steps { alert, call_lines, click, enter, headlines, open_round, visit }
+import ./steps { alert, call_lines, click, enter, headlines, visit }
 
 with test_tabs
 

@@ -1,6 +1,7 @@
 // The dates that a report bears. A test's clock starts at 09:00 on March 1, 2027.
 import random
 import test_tabs { BrowserTab, css, open_blank_tab, open_tab, wait }
+import ./saves { open_save }
 import ./steps { click, correct_methane, enter, read_low, visit }
 
 with test_tabs
@@ -72,10 +73,8 @@ test "a page that was put away overnight has the notice as soon as it's back" {
 }
 
 test "a round that was saved with one date still loads, and gains a second" {
-  tab = open_tab("/")
   typed = `[{"access":"sampled","methane":0.2,"ground":"healthy"},{},{},{},{},{},{},{},{},{},{},{}]`
-  tab.store(:unsent, "probe-round", `{"begun_on":"2027-02-10","round":{"typed":` + typed + "}}")
-  tab.reload()
+  tab = open_save(`{"begun_on":"2027-02-10","round":{"typed":` + typed + "}}")
   expect tab.is_visible("GP1: Low") and file_name(tab) == "probe-round-2027-02-10.csv"
   expect masthead_dates(tab) == ["Feb 10, 2027"] and dateline(tab).is_empty()
   correct_methane(tab, "0.3")

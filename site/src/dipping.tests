@@ -1,10 +1,9 @@
 // Saying that a routine probe is dry, without being asked.
 import random
 import test_tabs { BrowserTab, css, open_tab, wait }
+import ./saves { open_round, open_save, saved_text }
 import ./sketches { sketched }
-import ./steps {
-  click, correct_methane, double_click, enter, headlines, line, open_round, read_low, visit,
-}
+import ./steps { click, correct_methane, double_click, enter, headlines, line, read_low, visit }
 
 with test_tabs
 
@@ -126,7 +125,7 @@ fn expect_half_dipped_round(tab: BrowserTab) {
 test "a dry probe in the worked example changes neither headline, nor her own round" {
   tab = open_tab("/")
   read_low(tab, "0.2")
-  saved = tab.stored(:unsent, "probe-round")
+  saved = saved_text(tab)
   click(tab, "See a worked example")
   before = headlines(tab)
   visit(tab, 1)
@@ -135,7 +134,7 @@ test "a dry probe in the worked example changes neither headline, nor her own ro
   expect before.size == 2 and headlines(tab) == before
   expect tab.count(css(".map .closure")) == 1
   click(tab, "Back to my round")
-  expect tab.is_visible("GP1: Low") and tab.stored(:unsent, "probe-round") == saved
+  expect tab.is_visible("GP1: Low") and saved_text(tab) == saved
 }
 
 test "saying that it's dry counts for the report's dates, and so does taking that back" {
@@ -245,10 +244,8 @@ test "a Dry becomes a follow-up if she gives it again during a search" {
 }
 
 test "a Dry that an older build saved is a follow-up, which any search restores" {
-  tab = open_tab("/")
   dry = `{"access":"sampled","methane":0.2,"water":"dry","ground":"healthy"}`
-  tab.store(:unsent, "probe-round", `{"round":{"typed":[` + dry + `,{}`.repeat(11) + "]}}")
-  tab.reload()
+  tab = open_save(`{"round":{"typed":[` + dry + `,{}`.repeat(11) + "]}}")
   expect tab.is_visible("GP1: Low") and left_out(tab) == ["Water: Dry"]
   read_gas_at_gp2(tab)
   expect line(tab, 1) == "GP1|Low and dry|0.2||Dry|||Healthy|Closed end|"

@@ -4,6 +4,7 @@ import random
 import test_tabs { BrowserTab, css, open_tab, wait }
 import ./calls { Call }
 import ./round { Round }
+import ./saves { saved_text }
 import ./steps { alert, call_lines, click, enter, open_screen, visit }
 
 with test_tabs
@@ -179,7 +180,7 @@ data Recorded { round: Round, calls: List<Call> }
 Recorded is Json
 
 fn recorded(tab: BrowserTab) -> Recorded? {
-  tab.stored(:unsent, "probe-round").map(text => json.decode<Recorded>(text))
+  saved_text(tab).map(text => json.decode<Recorded>(text))
 }
 
 // Buttons that change her round come up more often than those that only move the form.

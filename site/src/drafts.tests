@@ -1,6 +1,7 @@
 // A draft is a number that she has typed and not yet recorded.
 import random
 import test_tabs { BrowserTab, css, open_tab }
+import ./saves { put_save, saved_text }
 import ./steps { click, correct_methane, enter, read_high, read_low, skip, visit }
 
 with test_tabs
@@ -16,12 +17,12 @@ test "a draft outlasts a reload" {
 test "a draft doesn't turn up in a round that was begun the same day, while its tab was away" {
   tab = open_tab("/")
   click(tab, "Yes, sample it")
-  next_round = tab.stored(:unsent, "probe-round")
+  next_round = saved_text(tab)
   enter(tab, "Methane", "4.2")
   tab.type("Repeat", "0.2")
 
   // A tab that comes back from the browser's history hears only the latest save.
-  tab.store(:unsent, "probe-round", next_round)
+  put_save(tab, next_round)
   enter(tab, "Methane", "6")
   expect tab.value("Repeat") == ""
 }

@@ -1,7 +1,8 @@
 // Saying yes to a new round, after another tab has had time to act.
 import test_tabs { BrowserTab, css, open_tab, role, wait }
+import ./saves { open_round, pass_save, put_save, saved_text }
 import ./sketches { school_round }
-import ./steps { alert, call_lines, click, correct_methane, enter, open_round, read_low, visit }
+import ./steps { alert, call_lines, click, correct_methane, enter, read_low, visit }
 
 with test_tabs
 
@@ -84,15 +85,14 @@ test "a yes erases exactly when her answers are as they were, whether or not its
   click(other, "Yes, sample it")
   enter(other, "Methane", "14.0")
   click(other, "No answer")
-  asking.store(:unsent, "probe-round", other.stored(:unsent, "probe-round"))
+  pass_save(other, asking)
   click(asking, "New round")
   act(other, meanwhile)
-  latest = other.stored(:unsent, "probe-round")
-  asking.store(:unsent, "probe-round", latest, is_heard: is_heard)
+  pass_save(other, asking, is_heard: is_heard)
 
   click(asking, "Erase and start")
   if meanwhile.changes_answers {
-    expect asking.stored(:unsent, "probe-round") == latest
+    expect saved_text(asking) == saved_text(other)
     expect answers(asking) == answers(other) and says_why(asking)
   } else {
     expect not says_why(asking)
@@ -124,9 +124,8 @@ test "she can start a new round while her answers aren't being saved" {
 test "an old round loads with a call due, and a call in another tab stops a late yes" {
   old_tab = open_tab("/")
   urgent = `{"access":"sampled","methane":14.0,"building":"school","distance":20}`
-  old_tab.store(
-    :unsent,
-    "probe-round",
+  put_save(
+    old_tab,
     `{"begun_on":"2027-03-01","round":{"typed":[` + urgent + `,{}`.repeat(11) + "]}}",
   )
   old_tab.close()

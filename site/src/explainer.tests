@@ -1,6 +1,7 @@
 import test_tabs { BrowserTab, css, open_tab }
+import ./saves { open_round }
 import ./sketches { sketched }
-import ./steps { click, enter, headlines, open_round, read_high, read_low, skip, visit }
+import ./steps { click, enter, headlines, read_high, read_low, skip, visit }
 
 with test_tabs
 

@@ -1,6 +1,7 @@
 // Leaving a high probe before its questions are all answered.
 import csv
 import test_tabs { BrowserTab, css, open_tab, role, wait }
+import ./saves { pass_save }
 import ./steps {
   alert, click, correct_methane, double_click, enter, headlines, line, read_low, visit,
 }
@@ -166,10 +167,10 @@ test "a number that another tab has just typed holds her, and a refusal adds no 
   (leaving, other) = (open_tab("/"), open_tab("/", browser: "other"))
   click(other, "Yes, sample it")
   enter(other, "Methane", "2.0")
-  leaving.store(:unsent, "probe-round", other.stored(:unsent, "probe-round"))
+  pass_save(other, leaving)
   wait(24h)
   other.type("Repeat", "12")
-  leaving.store(:unsent, "probe-round", other.stored(:unsent, "probe-round"), is_heard: false)
+  pass_save(other, leaving, is_heard: false)
 
   expect leaving.value("Repeat") == ""
   click(leaving, "I had to leave")

@@ -2,6 +2,7 @@ import random
 import test_tabs { BrowserTab, css, open_tab, role }
 import ./entry { Tenths }
 import ./questions { choice_text, choices, prompt }
+import ./saves { put_save, saved_text }
 import ./steps { click, enter, read_low, visit }
 
 with test_tabs
@@ -10,8 +11,7 @@ with test_tabs
 data Model { answers: Map<(Int, Question), Answer> = Map(), at: Int = 0 }
 
 fn expect_saved(tab: BrowserTab, model: Model) {
-  saved = tab.stored(:unsent, "probe-round").map(text => json.decode<Notebook>(text))
-    else Notebook { round: Round() }
+  saved = saved_text(tab).map(text => json.decode<Notebook>(text)) else Notebook { round: Round() }
   expect saved.at == model.at
   for probe, entry in saved.round.typed {
     for question in Question.all {
@@ -113,7 +113,7 @@ test "two tabs, the example and new rounds leave saved just what a plain list ha
 // This is none if what's stored can't be read.
 fn saved_answers(tab: BrowserTab) -> Map<(Int, Question), Answer>? {
   var answers = Map<(Int, Question), Answer>()
-  text = tab.stored(:unsent, "probe-round") else return answers
+  text = saved_text(tab) else return answers
   for probe, entry in (try json.try_decode<Notebook>(text)).round.typed {
     for question in Question.all {
       if entry.answer(question) is some(answer) { answers[(probe, question)] = answer }
@@ -134,8 +134,8 @@ test "the page has a warning exactly while what's stored isn't what it shows" {
         tab.reload()
         shown = saved_answers(tab) else Map()
       }
-      1 => if tab.stored(:unsent, "probe-round") is some(text) {
-        tab.store(:unsent, "probe-round", text[..text.size / 2])
+      1 => if saved_text(tab) is some(text) {
+        put_save(tab, text[..text.size / 2])
         tab.reload()
         shown = Map()
       }
@@ -158,7 +158,7 @@ test "the page has a warning exactly while what's stored isn't what it shows" {
 test "an answer goes to the probe in sight, though another tab has just moved on and saved" {
   tab = open_tab("/")
   theirs = `{"round":{"typed":[{},{},{},{},{"access":"skipped"},{},{},{},{},{},{},{}]},"at":4}`
-  tab.store(:unsent, "probe-round", theirs, is_heard: false)
+  put_save(tab, theirs, is_heard: false)
   expect tab.texts(css(".field-form h2")) == ["GP1 at the main gate"]
   click(tab, "Yes, sample it")
 
@@ -205,8 +205,8 @@ test "she's still warned that answers aren't being saved, after she has dismisse
 test "she's told when her saved round can't be read" {
   tab = open_tab("/")
   read_low(tab, "0.2")
-  saved = tab.stored(:unsent, "probe-round") else panic("an answer is saved")
-  tab.store(:unsent, "probe-round", saved.replace("healthy", "boggy"))
+  saved = saved_text(tab) else panic("an answer is saved")
+  put_save(tab, saved.replace("healthy", "boggy"))
   tab.reload()
   expect tab.texts(role(:alert)).any(text => text.contains("can't be read"))
 }

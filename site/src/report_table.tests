@@ -1,9 +1,10 @@
 import test_tabs { BrowserTab, css, open_tab }
 import ./entry { Answer }
 import ./example { example_round }
+import ./saves { open_round }
 import ./sketches { school_round }
 import ./steps {
-  click, correct_methane, enter, line, open_round, open_screen, read_high, read_low, skip, visit,
+  click, correct_methane, enter, line, open_screen, read_high, read_low, skip, visit,
 }
 
 with test_tabs

@@ -1,15 +1,5 @@
 // What a technician does on the page, for the page tests to share.
-import json
 import test_tabs { BrowserTab, css, open_blank_tab, wait }
-import ./round { Round }
-
-// Opens a round of March 1, as it was saved before there were calls.
-pub fn open_round(round: Round, is_touch: Bool = false) -> BrowserTab {
-  tab = open_screen(1280, 800, is_touch)
-  tab.store(:unsent, "probe-round", `{"begun_on":"2027-03-01","round":` + json.encode(round) + "}")
-  tab.reload()
-  tab
-}
 
 pub fn open_screen(width: Int, height: Int, is_touch: Bool) -> BrowserTab {
   tab = open_blank_tab()

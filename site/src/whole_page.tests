@@ -4,6 +4,7 @@ import csv
 import json
 import test_tabs { BrowserTab, css, open_tab }
 import ./entry { Tenths }
+import ./saves { put_save }
 import ./sketches { Spot, sketched }
 
 with test_tabs
@@ -166,7 +167,7 @@ fn check_page(sketch: Str, readings: [Readings]) {
   }
 
   tab = open_tab("/")
-  tab.store(:unsent, "probe-round", "\{\"round\":{json.encode(round)}}")
+  put_save(tab, "\{\"round\":{json.encode(round)}}")
   check_paragraphs(tab, sketch, readings)
   check_gaps(tab, sketch)
   check_report(tab, sketch)
