@@ -1,6 +1,7 @@
 import random
 import test_tabs { BrowserTab, css, open_tab, wait }
-import ./steps { click, enter, headlines, read_low, visit }
+import ./read_back { headlines, masthead_dates }
+import ./steps { click, enter, read_low, read_methane, visit }
 
 with test_tabs
 
@@ -62,7 +63,7 @@ test "a round keeps the date of its first answer" {
   date = tab.texts(css("time"))
   wait(48h)
   enter(tab, "Methane", "0.2")
-  expect date.size == 1 and tab.texts(css(".masthead time")) == date + ["Mar 3, 2027"]
+  expect date.size == 1 and masthead_dates(tab) == date + ["Mar 3, 2027"]
 }
 
 test "no run of clicks and typing breaks the page" {
@@ -76,8 +77,7 @@ test "no run of clicks and typing breaks the page" {
 fn fill_with_worst_case(tab: BrowserTab) {
   for number in 1..=12 {
     visit(tab, number)
-    click(tab, "Yes, sample it")
-    enter(tab, "Methane", "{number * 8}")
+    read_methane(tab, "{number * 8}")
     enter(tab, "Repeat", "0.8")
     click(tab, "Flooded")
     click(tab, "A workplace")

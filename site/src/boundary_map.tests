@@ -1,5 +1,6 @@
 import test_tabs { BrowserTab, css, open_tab }
-import ./steps { click, correct_methane, headlines, read_high, read_low, skip }
+import ./read_back { headlines }
+import ./steps { click, correct_methane, read_high, read_low, skip }
 
 with test_tabs
 

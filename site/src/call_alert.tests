@@ -1,7 +1,8 @@
 import test_tabs { BrowserTab, css, open_tab, role, wait }
+import ./read_back { alert, headlines }
 import ./saves { open_round, pass_save }
 import ./sketches { school_round, tied_round }
-import ./steps { alert, click, correct_methane, enter, headlines, read_high, visit }
+import ./steps { click, correct_methane, enter, read_high, read_methane, visit }
 
 with test_tabs
 
@@ -46,8 +47,7 @@ test "a phone shows the alert at once, and naming a building calls for another c
   set_time_limit(120s)
   tab = open_tab("/")
   tab.resize(390, 800)
-  click(tab, "Yes, sample it")
-  enter(tab, "Methane", "40")
+  read_methane(tab, "40")
   expect_in_sight(tab)
   expect tab.bounding_box(css(".masthead")).y == 0.0 and tab.is_focused("Repeat")
   expect headlines(tab)[0] == "Urgent: 40.0% methane at GP1, with buildings not ruled out"
@@ -87,8 +87,7 @@ test "one call reports every probe in the alert, and none that's urgent later" {
     == ["8.0% methane at GP1, 30 m from a home", "8.0% methane at GP12, 10 m from a school"]
   click(tab, "I reached them")
   visit(tab, 6)
-  click(tab, "Yes, sample it")
-  enter(tab, "Methane", "6.0")
+  read_methane(tab, "6.0")
   expect alert(tab) == ["6.0% methane at GP6, with buildings not ruled out"]
   expect headlines(tab)[0] == "Urgent: 8.0% methane at GP1, 30 m from a home"
 }

@@ -1,16 +1,11 @@
 // The record of her calls. A test's clock starts at 09:00 UTC on March 1, 2027.
-import csv
 import test_tabs { BrowserTab, css, open_blank_tab, open_tab, wait }
+import ./read_back { actions, alert, call_lines, download, headlines, masthead_dates }
 import ./saves { open_round, pass_save, saved_text }
 import ./sketches { school_round, tied_round }
-import ./steps {
-  alert, call_lines, click, correct_methane, double_click, enter, headlines, read_high, visit,
-}
+import ./steps { click, correct_methane, double_click, enter, read_high, visit }
 
 with test_tabs
-
-// The cells of the Action column that aren't blank.
-fn actions(tab: BrowserTab) -> List<Text> { tab.texts(css(".report [data-label=Action] span")) }
 
 fn open_in(zone: Str) -> BrowserTab {
   tab = open_blank_tab()
@@ -43,8 +38,7 @@ test "calls keep their times on screen and on paper, after a reload in another t
   first.close()
 
   tab = open_in("Pacific/Pago_Pago")
-  click(tab, "Download as CSV")
-  expect csv.rows(tab.downloads()[0].text(), ',')[5][9] == reported
+  expect download(tab)[5][9] == reported
   for is_printing in [false, true] {
     tab.set_printing(is_printing)
     expect tab.is_visible("Calls") and call_lines(tab) == both_lines and actions(tab) == [reported]
@@ -116,9 +110,9 @@ test "the worked example's calls have no time, and aren't hers" {
 test "taking back a call counts for the report's dates" {
   tab = call_twice()
   wait(24h)
-  expect tab.texts(css(".masthead time")) == ["Mar 1, 2027"]
+  expect masthead_dates(tab) == ["Mar 1, 2027"]
   click(tab, "Take back last call")
-  expect tab.texts(css(".masthead time")) == ["Mar 1, 2027", "Mar 2, 2027"]
+  expect masthead_dates(tab) == ["Mar 1, 2027", "Mar 2, 2027"]
 }
 
 test "a double click records one call, or takes back one" {

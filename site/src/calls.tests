@@ -1,9 +1,10 @@
 // Calls and corrections in any order, compared with a plain model of the ticket's words.
 import random
 import test_tabs { BrowserTab, css, open_tab, wait }
+import ./read_back { actions, alert, call_lines, headlines }
 import ./saves { open_round }
 import ./sketches { tied_round }
-import ./steps { alert, call_lines, click, enter, headlines, visit }
+import ./steps { click, enter, visit }
 
 with test_tabs
 
@@ -46,8 +47,7 @@ fn line_for(call: Phoned, urgent: [Post]) -> Text {
 fn expect_shown(tab: BrowserTab, posts: [Post], log: [Phoned]) {
   urgent = posts.filter(post => post.is_urgent())
   expect alert(tab) == still_due(posts, log).map(post => post.words())
-  expect tab.texts(css(".report [data-label=Action] span"))
-    == urgent.map(post => action_for(post, log))
+  expect actions(tab) == urgent.map(post => action_for(post, log))
   expect call_lines(tab) == log.map(call => line_for(call, urgent))
   expect headlines(tab)[0].strip_prefix("Urgent: ")
     == urgent.sorted_by(post => -post.top()).first().map(post => post.words())

@@ -1,19 +1,14 @@
 // The dates that a report bears. A test's clock starts at 09:00 on March 1, 2027.
 import random
 import test_tabs { BrowserTab, css, open_blank_tab, open_tab, wait }
+import ./read_back { download_name, masthead_dates, offers }
 import ./saves { open_save }
-import ./steps { click, correct_methane, enter, read_low, visit }
+import ./steps { click, correct_methane, enter, read_low, read_methane, visit }
 
 with test_tabs
 
-fn masthead_dates(tab: BrowserTab) -> List<Text> { tab.texts(css(".masthead time")) }
 fn notice(tab: BrowserTab) -> List<Text> { tab.texts(css(".old-round b")) }
 fn dateline(tab: BrowserTab) -> List<Text> { tab.texts(css(":is(h1, .subhead) + .dateline")) }
-
-fn file_name(tab: BrowserTab) -> Text? {
-  click(tab, "Download as CSV")
-  tab.downloads().last()?.name
-}
 
 // GP1 was read on March 1, and she opens the page again on March 31.
 fn open_last_months_round() -> BrowserTab {
@@ -29,11 +24,11 @@ test "a report gives both dates once she answers on a later day, and not for a l
   visit(tab, 2)
   expect notice(tab) == ["This round was begun on Mar 1, 2027."]
   expect masthead_dates(tab) == ["Mar 1, 2027"] and dateline(tab).is_empty()
-  expect file_name(tab) == "probe-round-2027-03-01.csv"
+  expect download_name(tab) == "probe-round-2027-03-01.csv"
 
   click(tab, "Yes, sample it")
   for is_printing in [false, true] {
-    expect file_name(tab) == "probe-round-2027-03-01-to-2027-03-31.csv"
+    expect download_name(tab) == "probe-round-2027-03-01-to-2027-03-31.csv"
     expect notice(tab) == ["This round was begun on Mar 1, 2027."]
     tab.set_printing(is_printing)
     expect notice(tab).is_empty() == is_printing
@@ -75,7 +70,7 @@ test "a page that was put away overnight has the notice as soon as it's back" {
 test "a round that was saved with one date still loads, and gains a second" {
   typed = `[{"access":"sampled","methane":0.2,"ground":"healthy"},{},{},{},{},{},{},{},{},{},{},{}]`
   tab = open_save(`{"begun_on":"2027-02-10","round":{"typed":` + typed + "}}")
-  expect tab.is_visible("GP1: Low") and file_name(tab) == "probe-round-2027-02-10.csv"
+  expect tab.is_visible("GP1: Low") and download_name(tab) == "probe-round-2027-02-10.csv"
   expect masthead_dates(tab) == ["Feb 10, 2027"] and dateline(tab).is_empty()
   correct_methane(tab, "0.3")
   expect tab.has_text(css(".masthead"), "trigger 1.0% · Feb 10, 2027 to Mar 1, 2027")
@@ -113,8 +108,8 @@ fn act(tab: BrowserTab, pick: Int) -> Bool {
       click(tab, "Not checked")
     }
     else => {
-      offers = tab.texts(css(".offer"))
-      click(tab, offers[pick % offers.size])
+      offered = offers(tab)
+      click(tab, offered[pick % offered.size])
     }
   }
 
@@ -137,8 +132,7 @@ test "a report bears the earliest and latest days that she answered on, though t
   set_time_limit(120s)
   var dice = random.new(each(1, 2, 3, 4))
   first = open_tab("/")
-  click(first, "Yes, sample it")
-  enter(first, "Methane", "40")
+  read_methane(first, "40")
   visit(first, 5)
   read_low(first, "0.2")
   first.close()
@@ -162,7 +156,7 @@ test "a report bears the earliest and latest days that she answered on, though t
 
     days: List<Int> = if earliest == latest { [earliest] } else { [earliest, latest] }
     expect masthead_dates(tab) == days.map(as_shown)
-    expect file_name(tab) == "probe-round-{days.map(as_named).join("-to-")}.csv"
+    expect download_name(tab) == "probe-round-{days.map(as_named).join("-to-")}.csv"
     expect dateline(tab).size == days.size - 1
     expect dateline(tab).all(it => it.ends_with("from {as_shown(earliest)} to {as_shown(latest)}."))
     tab.close()

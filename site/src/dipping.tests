@@ -1,16 +1,15 @@
 // Saying that a routine probe is dry, without being asked.
 import random
 import test_tabs { BrowserTab, css, open_tab, wait }
+import ./read_back { answers, download, headlines, left_out, line, masthead_dates, offers }
 import ./saves { open_round, open_save, saved_text }
 import ./sketches { sketched }
-import ./steps { click, correct_methane, double_click, enter, headlines, line, read_low, visit }
+import ./steps { click, correct_methane, double_click, enter, read_low, read_methane, visit }
 
 with test_tabs
 
 const both_offers: List<Text> = ["It's dry", "It's flooded"]
 const water_question = "Has water flooded the probe?"
-
-fn offers(tab: BrowserTab) -> List<Text> { tab.texts(css(".offer")) }
 
 fn read_gas_at_gp2(tab: BrowserTab) {
   click(tab, "Go to GP2")
@@ -18,8 +17,7 @@ fn read_gas_at_gp2(tab: BrowserTab) {
 }
 
 fn read_gas(tab: BrowserTab) {
-  click(tab, "Yes, sample it")
-  enter(tab, "Methane", "3.0")
+  read_methane(tab, "3.0")
   enter(tab, "Repeat", "3.0")
   for choice in ["Dry", "No building", "Healthy"] { click(tab, choice) }
 }
@@ -35,9 +33,7 @@ test "she can say that a low probe is dry, once it has a reading" {
   expect offers(tab).is_empty() and tab.count(css(".set-aside")) == 0
   expect tab.is_focused("Go to GP2")
   expect headlines(tab) == ["No high methane so far, with 11 probes still to read"]
-  click(tab, "Download as CSV")
-  expect tab.downloads()[0].text().replace("\"", "").lines()[1]
-    == "GP1,Low and dry,0.2,,Dry,,,Healthy,,"
+  expect download(tab)[1].join(",") == "GP1,Low and dry,0.2,,Dry,,,Healthy,,"
 }
 
 test "a probe that she found dry closes its end at once, until she takes that back" {
@@ -47,8 +43,7 @@ test "a probe that she found dry closes its end at once, until she takes that ba
   read_gas_at_gp2(tab)
   expect line(tab, 1) == "GP1|Low and dry|0.2||Dry|||Healthy|Closed end|"
   click(tab, "Go to GP3")
-  click(tab, "Yes, sample it")
-  enter(tab, "Methane", "0.1")
+  read_methane(tab, "0.1")
   expect tab.is_visible(water_question) and offers(tab).is_empty()
   click(tab, "Dry")
   click(tab, "Healthy")
@@ -76,8 +71,7 @@ test "a probe where she pressed neither offer is finished, until a search reache
 test "a flood can be changed to Dry and then to Not checked, and both offers fit a phone" {
   tab = open_tab("/")
   visit(tab, 8)
-  click(tab, "Yes, sample it")
-  enter(tab, "Methane", "1.0")
+  read_methane(tab, "1.0")
   for press in ["It's flooded", "Change Water", "Dry"] { click(tab, press) }
 
   expect line(tab, 8) == "GP8|Low and dry|1.0||Dry|||||"
@@ -143,20 +137,19 @@ test "saying that it's dry counts for the report's dates, and so does taking tha
   wait(24h)
   click(first, "It's dry")
   expect second.is_visible("GP1: Low and dry") and offers(second).is_empty()
-  expect second.texts(css(".masthead time")) == ["Mar 1, 2027", "Mar 2, 2027"]
+  expect masthead_dates(second) == ["Mar 1, 2027", "Mar 2, 2027"]
   wait(24h)
   click(second, "Change Water")
   click(second, "Not checked")
   expect first.is_visible("GP1: Low") and offers(first) == both_offers
-  expect first.texts(css(".masthead time")) == ["Mar 1, 2027", "Mar 3, 2027"]
+  expect masthead_dates(first) == ["Mar 1, 2027", "Mar 3, 2027"]
 }
 
 test "neither a stray Enter nor a double click calls a probe dry" {
   set_time_limit(120s)
   tab = open_tab("/")
   tab.resize(each(340, 1280), 800)
-  click(tab, "Yes, sample it")
-  enter(tab, "Methane", "0.2")
+  read_methane(tab, "0.2")
   tab.press("enter")
 
   // It's dry takes the place of this corner of Healthy.
@@ -166,15 +159,14 @@ test "neither a stray Enter nor a double click calls a probe dry" {
   dry = tab.bounding_box("It's dry")
   expect dry.x < healthy.x + 10.0 < dry.x + dry.width
   expect dry.y < healthy.y + 10.0 < dry.y + dry.height
-  expect tab.texts(css(".answered b")) == ["Sampled", "0.2%", "Healthy"]
+  expect answers(tab) == ["Sampled", "0.2%", "Healthy"]
   double_click(tab, "It's dry")
-  expect tab.texts(css(".answered b")) == ["Sampled", "0.2%", "Dry", "Healthy"]
+  expect answers(tab) == ["Sampled", "0.2%", "Dry", "Healthy"]
   click(tab, "Change Water")
   double_click(tab, "Not checked")
-  expect tab.texts(css(".answered b")) == ["Sampled", "0.2%", "Healthy"]
+  expect answers(tab) == ["Sampled", "0.2%", "Healthy"]
 }
 
-fn left_out(tab: BrowserTab) -> List<Text> { tab.texts(css(".set-aside li")) }
 fn results(tab: BrowserTab) -> List<Text> { tab.texts(css(".report [data-label=Result]"))[..3] }
 
 fn correct_gp2(tab: BrowserTab, methane: Str) {
@@ -200,9 +192,7 @@ test "a correction sets aside each Dry that its search asked for, and changing b
       expect left_out(tab).has("Water: Dry") and offers(tab) == both_offers
     }
 
-    click(tab, "Download as CSV")
-    expect tab.downloads().last()?.text().replace("\"", "").lines()[1]
-      == "GP1,Low,0.2,,,,,Healthy,,"
+    expect download(tab)[1].join(",") == "GP1,Low,0.2,,,,,Healthy,,"
     tab.reload()
   }
 

@@ -3,9 +3,10 @@ import json { Json }
 import random
 import test_tabs { BrowserTab, css, open_tab, wait }
 import ./calls { Call }
+import ./read_back { alert, answers, call_lines }
 import ./round { Round }
 import ./saves { saved_text }
-import ./steps { alert, call_lines, click, enter, open_screen, visit }
+import ./steps { click, enter, open_screen, read_methane, visit }
 
 with test_tabs
 
@@ -35,14 +36,6 @@ fn Hand.press(self, tab: BrowserTab) {
   }
 }
 
-fn read_methane(tab: BrowserTab, methane: Str) {
-  click(tab, "Yes, sample it")
-  enter(tab, "Methane", methane)
-  wait(1s)
-}
-
-fn answers(tab: BrowserTab) -> List<Text> { tab.texts(css(".answered b")) }
-
 test "a second press on Dry doesn't call off the alert, and a later one counts" {
   (width, height, is_touch) = each((360, 640, true), (1280, 720, false))
   tab = open_screen(width, height, is_touch)
@@ -64,6 +57,7 @@ test "a second press on Dry doesn't call off the alert, and a later one counts" 
 test "a second tap on Healthy says nothing about water" {
   tab = open_screen(each(340, 390), 640, true)
   read_methane(tab, "0.2")
+  wait(1s)
   hand = hand_over(tab, "Healthy", true)
   hand.press(tab)
   wait(600ms)
@@ -98,6 +92,7 @@ test "a press counts once it's a second later, or over 20 pixels away on another
   (pause, apart, calls) = each((999ms, 20.0, 1), (1s, 20.0, 2), (0s, 22.0, 2))
   tab = open_tab("/")
   read_methane(tab, "7.0")
+  wait(1s)
   box = tab.bounding_box("No answer")
   hand = Hand { x: box.x.round() + 4.0, y: box.y + 20.0, is_finger: false }
   hand.press(tab)
@@ -109,6 +104,7 @@ test "a press counts once it's a second later, or over 20 pixels away on another
 test "a key on another button counts at once, and doesn't free the first" {
   tab = open_tab("/")
   read_methane(tab, "7.0")
+  wait(1s)
   tab.press_in("No answer", "enter")
   tab.press_in("Take back last call", "enter")
   tab.press_in("No answer", "enter")
@@ -120,6 +116,7 @@ test "a key on another button counts at once, and doesn't free the first" {
 test "a press counts at once after typing, or after a press that missed" {
   tab = open_tab("/")
   read_methane(tab, "7.0")
+  wait(1s)
   box = tab.bounding_box("No answer")
   for across in [-4.0, 4.0] {
     Hand { x: box.x + across, y: box.y + 20.0, is_finger: false }.press(tab)

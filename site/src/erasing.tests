@@ -1,12 +1,11 @@
 // Saying yes to a new round, after another tab has had time to act.
 import test_tabs { BrowserTab, css, open_tab, role, wait }
+import ./read_back { alert, answers, call_lines, download_name }
 import ./saves { open_round, pass_save, put_save, saved_text }
 import ./sketches { school_round }
-import ./steps { alert, call_lines, click, correct_methane, enter, read_low, visit }
+import ./steps { click, correct_methane, enter, read_low, read_methane, visit }
 
 with test_tabs
-
-fn answers(tab: BrowserTab) -> List<Text> { tab.texts(css(".answered b")) }
 
 fn says_why(tab: BrowserTab) -> Bool {
   tab.texts(role(:alert))
@@ -23,8 +22,7 @@ test "a yes that was left waiting doesn't erase the round that another tab has s
   read_low(first, "0.2")
   click(first, "New round")
   erase_round(second)
-  click(second, "Yes, sample it")
-  enter(second, "Methane", "3.0")
+  read_methane(second, "3.0")
 
   click(first, "Erase and start")
   for tab in [first, second] { expect answers(tab) == ["Sampled", "3.0%"] }
@@ -82,8 +80,7 @@ test "a yes erases exactly when her answers are as they were, whether or not its
 
   // The other tab has a browser of its own, so that the test decides how its saves arrive.
   (asking, other) = (open_tab("/"), open_tab("/", browser: "other"))
-  click(other, "Yes, sample it")
-  enter(other, "Methane", "14.0")
+  read_methane(other, "14.0")
   click(other, "No answer")
   pass_save(other, asking)
   click(asking, "New round")
@@ -143,8 +140,7 @@ test "an old round loads with a call due, and a call in another tab stops a late
     expect call_lines(tab) == ["2027-03-02 09:00 · No answer · GP1"]
   }
 
-  click(first, "Download as CSV")
-  expect first.downloads()[0].name == "probe-round-2027-03-01-to-2027-03-02.csv"
+  expect download_name(first) == "probe-round-2027-03-01-to-2027-03-02.csv"
 
   erase_round(first)
   for tab in [first, second] { expect call_lines(tab).is_empty() and alert(tab).is_empty() }

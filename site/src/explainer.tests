@@ -1,7 +1,8 @@
 import test_tabs { BrowserTab, css, open_tab }
+import ./read_back { headlines }
 import ./saves { open_round }
 import ./sketches { sketched }
-import ./steps { click, enter, headlines, read_high, read_low, skip, visit }
+import ./steps { click, enter, read_high, read_low, read_methane, skip, visit }
 
 with test_tabs
 
@@ -127,8 +128,7 @@ test "a finding names the flooded and skipped probes that are in no stretch, on 
   }
 
   visit(tab, 8)
-  click(tab, "Yes, sample it")
-  enter(tab, "Methane", "2.0")
+  read_methane(tab, "2.0")
   expect after_paragraphs(tab).is_empty()
   expect tab.texts(css(".summary"))[1].contains(
     "GP7 was flooded, and can't count as low. GP9 and GP10 were skipped, and can't count as low."

@@ -1,11 +1,10 @@
 import test_tabs { BrowserTab, css, open_tab, role }
+import ./read_back { answers, left_out, line }
 import ./steps {
-  click, correct_methane, double_click, enter, line, read_high, read_low, skip, visit,
+  click, correct_methane, double_click, enter, read_high, read_low, read_methane, skip, visit,
 }
 
 with test_tabs
-
-fn answers(tab: BrowserTab) -> List<Text> { tab.texts(css(".answered b")) }
 
 test "a low probe takes three answers, and the round moves on" {
   tab = open_tab("/")
@@ -67,8 +66,7 @@ test "a correction sets follow-ups aside, and changing back restores them, even 
   read_high(tab, "4.2", "4.0", meters_to_home: "30")
   correct_methane(tab, "0.4")
   expect answers(tab) == ["Sampled", "0.4%", "Dead grass"]
-  expect tab.texts(css(".set-aside li"))
-    == ["Repeat: 4.0%", "Water: Dry", "Building: A home", "Distance: 30 m"]
+  expect left_out(tab) == ["Repeat: 4.0%", "Water: Dry", "Building: A home", "Distance: 30 m"]
   tab.reload()
   correct_methane(tab, "4.2")
   expect answers(tab) == ["Sampled", "4.2%", "4.0%", "Dry", "A home", "30 m", "Dead grass"]
@@ -77,8 +75,7 @@ test "a correction sets follow-ups aside, and changing back restores them, even 
 
 test "a number that can't be read is refused, and stays in its field" {
   tab = open_tab("/")
-  click(tab, "Yes, sample it")
-  enter(tab, "Methane", "420")
+  read_methane(tab, "420")
   expect tab.has_text(role(:alert), "from 0 to 100") and tab.value("Methane") == "420"
   expect answers(tab) == ["Sampled"]
 }
@@ -137,8 +134,7 @@ test "the form warns when a correction sets aside a high repeat" {
 test "the form warns when a skip sets aside a high reading, and still does once it has a reason" {
   (methane, warnings) = each(("1.1", 1), ("1.0", 0))
   tab = open_tab("/")
-  click(tab, "Yes, sample it")
-  enter(tab, "Methane", methane)
+  read_methane(tab, methane)
   click(tab, "Change Access")
   skip(tab)
   expect tab.is_visible("GP1: Skipped") and tab.count(css(".caution")) == warnings
@@ -146,8 +142,7 @@ test "the form warns when a skip sets aside a high reading, and still does once 
 
 test "a double click answers only one question" {
   tab = open_tab("/")
-  click(tab, "Yes, sample it")
-  enter(tab, "Methane", "4")
+  read_methane(tab, "4")
   enter(tab, "Repeat", "4")
   double_click(tab, "Dry")
   expect answers(tab) == ["Sampled", "4.0%", "4.0%", "Dry"]

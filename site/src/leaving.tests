@@ -1,10 +1,8 @@
 // Leaving a high probe before its questions are all answered.
-import csv
 import test_tabs { BrowserTab, css, open_tab, role, wait }
+import ./read_back { alert, download, headlines, left_out, line, masthead_dates }
 import ./saves { pass_save }
-import ./steps {
-  alert, click, correct_methane, double_click, enter, headlines, line, read_low, visit,
-}
+import ./steps { click, correct_methane, double_click, enter, read_low, read_methane, visit }
 
 with test_tabs
 
@@ -12,8 +10,7 @@ const urgent = "Urgent: 40.0% methane at GP1, with buildings not ruled out"
 
 fn read_forty() -> BrowserTab {
   tab = open_tab("/")
-  click(tab, "Yes, sample it")
-  enter(tab, "Methane", "40")
+  read_methane(tab, "40")
   tab
 }
 
@@ -35,8 +32,7 @@ test "a high reading that she had to leave stays in the report, and the search g
   click(tab, "I had to leave")
   expect tab.count(css(".question, .waiting, .set-aside")) == 0 and tab.is_focused("Go to GP12")
   expect line(tab, 1) == "GP1|High: left unfinished|40.0||||||Not bounded|Call due"
-  click(tab, "Download as CSV")
-  expect csv.rows(tab.downloads()[0].text(), ',')[1].join("|") == line(tab, 1)
+  expect download(tab)[1].join("|") == line(tab, 1)
   expect headlines(tab) == [urgent, "High methane has not yet been traced to its edges"]
 
   read_the_rest_low(tab)
@@ -57,7 +53,7 @@ test "a correction sets the leaving aside, changing back restores it, and she ca
 
   correct_methane(tab, "0.4")
   expect line(tab, 1) == "GP1|Low|0.4|||||||"
-  expect tab.texts(css(".set-aside li")) == ["Leaving: Left unfinished"]
+  expect left_out(tab) == ["Leaving: Left unfinished"]
   expect tab.is_visible("How does the ground look?") and not tab.is_visible("Carry on here")
   expect tab.texts(css(".kicker")) == ["Round in progress · 11 of 12 probes finished"]
   tab.reload()
@@ -66,7 +62,7 @@ test "a correction sets the leaving aside, changing back restores it, and she ca
 
   click(tab, "Change Access")
   click(tab, "No, skip it")
-  expect tab.texts(css(".set-aside li")) == ["Methane: 40.0%", "Leaving: Left unfinished"]
+  expect left_out(tab) == ["Methane: 40.0%", "Leaving: Left unfinished"]
   expect tab.texts(css(".caution")) == [
     "A high reading of 40.0% is being left out. To keep it, change Access to “Yes, sample it”. "
       + "If you can't finish here, then press “I had to leave”.",
@@ -82,8 +78,7 @@ test "a correction sets the leaving aside, changing back restores it, and she ca
 
 test "she can leave exactly while a high probe has a question waiting" {
   tab = open_tab("/")
-  click(tab, "Yes, sample it")
-  enter(tab, "Methane", "1.0")
+  read_methane(tab, "1.0")
   expect not tab.is_visible("I had to leave")
   correct_methane(tab, "1.1")
   expect tab.is_visible("I had to leave")
@@ -106,7 +101,7 @@ test "a probe isn't called unfinished once a correction has left it nothing to a
   }
 
   expect line(tab, 1) == "GP1|High|40.0|41.0|Dry|No building||Healthy|Not bounded|"
-  expect tab.texts(css(".set-aside li")) == ["Leaving: Left unfinished"]
+  expect left_out(tab) == ["Leaving: Left unfinished"]
   click(tab, "Change Building")
   click(tab, "A home")
   expect line(tab, 1)
@@ -118,8 +113,7 @@ const record_or_clear = "Record this number, or clear it, before you leave."
 // GP1 is 2.0, and she tries to leave with 12 in the field for its repeat.
 fn try_to_leave_twelve() -> BrowserTab {
   tab = open_tab("/")
-  click(tab, "Yes, sample it")
-  enter(tab, "Methane", "2.0")
+  read_methane(tab, "2.0")
   tab.type("Repeat", "12")
   expect not tab.is_visible(record_or_clear)
   click(tab, "I had to leave")
@@ -165,8 +159,7 @@ test "a half-typed distance holds her too, and is shown though another question 
 
 test "a number that another tab has just typed holds her, and a refusal adds no date" {
   (leaving, other) = (open_tab("/"), open_tab("/", browser: "other"))
-  click(other, "Yes, sample it")
-  enter(other, "Methane", "2.0")
+  read_methane(other, "2.0")
   pass_save(other, leaving)
   wait(24h)
   other.type("Repeat", "12")
@@ -175,7 +168,7 @@ test "a number that another tab has just typed holds her, and a refusal adds no 
   expect leaving.value("Repeat") == ""
   click(leaving, "I had to leave")
   expect leaving.value("Repeat") == "12" and leaving.is_visible(record_or_clear)
-  expect leaving.texts(css(".masthead time")) == ["Mar 1, 2027"]
+  expect masthead_dates(leaving) == ["Mar 1, 2027"]
 }
 
 test "a half-typed correction stays open at a probe that she has left" {

@@ -2,6 +2,7 @@ import random
 import test_tabs { BrowserTab, css, open_tab, role }
 import ./entry { Tenths }
 import ./questions { choice_text, choices, prompt }
+import ./read_back { offers }
 import ./saves { put_save, saved_text }
 import ./steps { click, enter, read_low, visit }
 
@@ -47,8 +48,8 @@ fn answer_open_question(tab: BrowserTab, pick: Int) -> Answer? {
 }
 
 fn take_offer(tab: BrowserTab, edit model: Model, pick: Int) {
-  offers = tab.texts(css(".offer"))
-  offer = offers[pick % offers.size]
+  offered = offers(tab)
+  offer = offered[pick % offered.size]
   click(tab, offer)
   match offer {
     "It's dry" => model.answers[(model.at, :water)] = :water(:dry)

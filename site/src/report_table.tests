@@ -1,10 +1,11 @@
 import test_tabs { BrowserTab, css, open_tab }
 import ./entry { Answer }
 import ./example { example_round }
+import ./read_back { download, download_name, line }
 import ./saves { open_round }
 import ./sketches { school_round }
 import ./steps {
-  click, correct_methane, enter, line, open_screen, read_high, read_low, skip, visit,
+  click, correct_methane, enter, open_screen, read_high, read_low, read_methane, skip, visit,
 }
 
 with test_tabs
@@ -34,25 +35,22 @@ test "the report lists what applies, and drops the follow-ups of a corrected rea
 test "the downloaded file has the report's rows, and nothing that was set aside" {
   tab = open_tab("/")
   read_high(tab, "4.2", "3.9", meters_to_home: "30")
-  click(tab, "Download as CSV")
+  before = download(tab)
   correct_methane(tab, "0.4")
-  click(tab, "Download as CSV")
-  files = tab.downloads().map(file => file.text().replace("\"", "").replace("\r", ""))
-  expect files[0].lines()[0]
+  after = download(tab)
+  expect before[0].join(",")
     == "Probe,Result,Methane %,Repeat %,Water,Building,Meters,Ground,Stretch,Action"
-  expect files[0].lines()[1] == "GP1,High,4.2,3.9,Dry,A home,30,Dead grass,Not bounded,"
-  expect files[1].lines()[1] == "GP1,Low,0.4,,,,,Dead grass,,"
-  expect files[1].lines().size == 13
+  expect before[1].join(",") == "GP1,High,4.2,3.9,Dry,A home,30,Dead grass,Not bounded,"
+  expect after[1].join(",") == "GP1,Low,0.4,,,,,Dead grass,,"
+  expect after.size == 13
 }
 
 test "a downloaded example can't be taken for a real round" {
   tab = open_tab("/")
   read_low(tab, "0.1")
-  click(tab, "Download as CSV")
+  expect download_name(tab) == "probe-round-2027-03-01.csv"
   click(tab, "See a worked example")
-  click(tab, "Download as CSV")
-  names = tab.downloads().map(file => file.name)
-  expect names[0].starts_with("probe-round-20") and names[1] == "probe-round-example.csv"
+  expect download_name(tab) == "probe-round-example.csv"
 }
 
 // Whether all of the report can be read without scrolling it, or the page, sideways.
@@ -90,17 +88,9 @@ fn open_widest_report(is_touch: Bool = false) -> BrowserTab {
   click(tab, "No, skip it")
   click(tab, "Unsafe to reach")
   click(tab, "Go to GP9")
-  click(tab, "Yes, sample it")
-  enter(tab, "Methane", "100")
+  read_methane(tab, "100")
   click(tab, "I had to leave")
   tab
-}
-
-// The file's cells, with its headings first.
-fn download(tab: BrowserTab) -> List<List<Text>> {
-  click(tab, "Download as CSV")
-  text = tab.downloads()[0].text().replace("\"", "")
-  text.lines().map(row => row.split(',').list().map(cell => Text(cell)))
 }
 
 fn without_blanks(cells: [Text]) -> List<Text> { cells.filter(cell => not cell.is_empty()) }
@@ -166,8 +156,7 @@ test "Action is in the CSV, and in sight on each screen and on paper" {
 test "a tablet shows the whole of Action" {
   set_time_limit(120s)
   tab = open_screen(834, 800, true)
-  click(tab, "Yes, sample it")
-  enter(tab, "Methane", "7.0")
+  read_methane(tab, "7.0")
   enter(tab, "Repeat", "8.0")
   for choice in ["Flooded", "A workplace"] { click(tab, choice) }
 

@@ -28,16 +28,19 @@ pub fn enter(tab: BrowserTab, field: Str, text: Str) {
 // Opens a probe by the number on its post, whatever the form suggests.
 pub fn visit(tab: BrowserTab, number: Int) { click(tab, css(".strip button:nth-child({number})")) }
 
-pub fn read_low(tab: BrowserTab, methane: Str, water: Str? = none) {
+pub fn read_methane(tab: BrowserTab, methane: Str) {
   click(tab, "Yes, sample it")
   enter(tab, "Methane", methane)
+}
+
+pub fn read_low(tab: BrowserTab, methane: Str, water: Str? = none) {
+  read_methane(tab, methane)
   if water is some(choice) { click(tab, choice) }
   click(tab, "Healthy")
 }
 
 pub fn read_high(tab: BrowserTab, methane: Str, repeat: Str, meters_to_home: Str? = none) {
-  click(tab, "Yes, sample it")
-  enter(tab, "Methane", methane)
+  read_methane(tab, methane)
   enter(tab, "Repeat", repeat)
   click(tab, "Dry")
   if meters_to_home is some(meters) {
@@ -59,16 +62,3 @@ pub fn correct_methane(tab: BrowserTab, methane: Str) {
   click(tab, "Change Methane")
   enter(tab, "Methane", methane)
 }
-
-// A probe's row of the report.
-pub fn line(tab: BrowserTab, number: Int) -> Text {
-  tab.texts(css(".report tbody tr:nth-child({number}) > *")).join("|")
-}
-
-// The headline, and then the finding if that stands beneath an urgent one.
-pub fn headlines(tab: BrowserTab) -> List<Text> { tab.texts(css("h1, h1 + .subhead")) }
-
-// What the alert tells her to phone in.
-pub fn alert(tab: BrowserTab) -> List<Text> { tab.texts(css(".call-alert li")) }
-
-pub fn call_lines(tab: BrowserTab) -> List<Text> { tab.texts(css(".calls li")) }

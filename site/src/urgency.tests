@@ -1,9 +1,10 @@
 import test_tabs { css, open_tab }
 import ./entry { Answer }
+import ./read_back { headlines }
 import ./round { Round }
 import ./saves { open_round }
 import ./sketches { school_round, tied_round }
-import ./steps { click, correct_methane, headlines, visit }
+import ./steps { click, correct_methane, visit }
 import ./story
 
 // The headline once GP1, with a home at 0 m, has had these answers.

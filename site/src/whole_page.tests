@@ -1,9 +1,9 @@
 // No claim says what a view draws. So these read back each place that tells a reader whether a
 // stretch is bounded, and compare it with a plain walk round the sketch.
-import csv
 import json
 import test_tabs { BrowserTab, css, open_tab }
 import ./entry { Tenths }
+import ./read_back { download }
 import ./saves { put_save }
 import ./sketches { Spot, sketched }
 
@@ -100,8 +100,7 @@ fn check_gaps(tab: BrowserTab, sketch: Str) {
 fn probe_named(word: Str) -> Int? { (try (try word.strip_prefix("GP")).to_int()) - 1 }
 
 fn check_report(tab: BrowserTab, sketch: Str) {
-  tab.click("Download as CSV")
-  sheet = csv.rows(tab.downloads()[0].text(), ',')
+  sheet = download(tab)
   expect sheet[1..].map(row => row[8]) == List.filled_by(12, probe => part_of(sketch, probe))
   for probe, row in sheet[1..] {
     expect (row[1] == "Low and dry") == (sketch[probe] == 'L')
