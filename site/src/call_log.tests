@@ -3,7 +3,7 @@ import test_tabs { BrowserTab, css, open_blank_tab, open_tab, wait }
 import ./read_back { actions, alert, call_lines, download, headlines, masthead_dates }
 import ./saves { open_round, pass_save, saved_text }
 import ./sketches { school_round, tied_round }
-import ./steps { click, correct_methane, double_click, enter, read_high, visit }
+import ./steps { click, correct_methane, enter, read_high, visit }
 
 with test_tabs
 
@@ -113,17 +113,6 @@ test "taking back a call counts for the report's dates" {
   expect masthead_dates(tab) == ["Mar 1, 2027"]
   click(tab, "Take back last call")
   expect masthead_dates(tab) == ["Mar 1, 2027", "Mar 2, 2027"]
-}
-
-test "a double click records one call, or takes back one" {
-  set_time_limit(120s)
-  tab = open_round(school_round())
-  double_click(tab, "No answer")
-  expect call_lines(tab).size == 1
-  double_click(tab, "I reached them")
-  expect call_lines(tab).size == 2
-  double_click(tab, "Take back last call")
-  expect call_lines(tab) == ["2027-03-01 09:00 · No answer · GP5"]
 }
 
 test "she can't take back a call that her tab hasn't shown" {

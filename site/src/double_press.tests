@@ -5,10 +5,67 @@ import test_tabs { BrowserTab, css, open_tab, wait }
 import ./calls { Call }
 import ./read_back { alert, answers, call_lines }
 import ./round { Round }
-import ./saves { saved_text }
+import ./saves { open_round, saved_text }
+import ./sketches { school_round }
 import ./steps { click, enter, open_screen, read_methane, visit }
 
 with test_tabs
+
+fn double_click(tab: BrowserTab, target: Str) {
+  wait(1s)
+  tab.double_click(target)
+}
+
+test "a double click answers only one question" {
+  tab = open_tab("/")
+  read_methane(tab, "4")
+  enter(tab, "Repeat", "4")
+  double_click(tab, "Dry")
+  expect answers(tab) == ["Sampled", "4.0%", "4.0%", "Dry"]
+  double_click(tab, "No building")
+  expect answers(tab) == ["Sampled", "4.0%", "4.0%", "Dry", "No building"]
+}
+
+test "neither a stray Enter nor a double click calls a probe dry" {
+  set_time_limit(120s)
+  tab = open_tab("/")
+  tab.resize(each(340, 1280), 800)
+  read_methane(tab, "0.2")
+  tab.press("enter")
+
+  // It's dry takes the place of this corner of Healthy.
+  healthy = tab.bounding_box("Healthy")
+  tab.point_at("Healthy", 10.0, 10.0)
+  double_click(tab, "Healthy")
+  dry = tab.bounding_box("It's dry")
+  expect dry.x < healthy.x + 10.0 < dry.x + dry.width
+  expect dry.y < healthy.y + 10.0 < dry.y + dry.height
+  expect answers(tab) == ["Sampled", "0.2%", "Healthy"]
+  double_click(tab, "It's dry")
+  expect answers(tab) == ["Sampled", "0.2%", "Dry", "Healthy"]
+  click(tab, "Change Water")
+  double_click(tab, "Not checked")
+  expect answers(tab) == ["Sampled", "0.2%", "Healthy"]
+}
+
+test "a double click on leaving doesn't carry on" {
+  tab = open_tab("/")
+  read_methane(tab, "40")
+  enter(tab, "Repeat", "41")
+  double_click(tab, "I had to leave")
+  expect tab.is_visible("Carry on here")
+}
+
+test "a double click records one call, or takes back one" {
+  set_time_limit(120s)
+  tab = open_round(school_round())
+  double_click(tab, "No answer")
+  expect call_lines(tab).size == 1
+  double_click(tab, "I reached them")
+  expect call_lines(tab).size == 2
+  double_click(tab, "Take back last call")
+  expect call_lines(tab) == ["2027-03-01 09:00 · No answer · GP5"]
+}
 
 // A point in the window, which stays where it is whatever the page moves there.
 data Hand { x: F64, y: F64, is_finger: Bool }

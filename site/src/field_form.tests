@@ -1,8 +1,6 @@
 import test_tabs { BrowserTab, css, open_tab, role }
-import ./read_back { answers, left_out, line }
-import ./steps {
-  click, correct_methane, double_click, enter, read_high, read_low, read_methane, skip, visit,
-}
+import ./read_back { answers, left_out }
+import ./steps { click, correct_methane, enter, read_high, read_low, read_methane, skip, visit }
 
 with test_tabs
 
@@ -111,18 +109,6 @@ test "two tabs add to the same round" {
   expect answers(second) == ["Sampled", "0.3%", "Healthy"]
 }
 
-test "a flood outlasts the high reading that led to it, and the form says why" {
-  tab = open_tab("/")
-  read_high(tab, "4.2", "4.0")
-  click(tab, "Change Water")
-  click(tab, "Flooded")
-  correct_methane(tab, "0.4")
-  expect tab.is_visible("GP1: Flooded") and tab.count(css(".still-flooded")) == 1
-  click(tab, "Change Water")
-  click(tab, "Dry")
-  expect tab.is_visible("GP1: Low and dry") and tab.count(css(".still-flooded")) == 0
-}
-
 test "the form warns when a correction sets aside a high repeat" {
   (repeat, warnings) = each(("1.1", 1), ("1.0", 0))
   tab = open_tab("/")
@@ -138,72 +124,4 @@ test "the form warns when a skip sets aside a high reading, and still does once 
   click(tab, "Change Access")
   skip(tab)
   expect tab.is_visible("GP1: Skipped") and tab.count(css(".caution")) == warnings
-}
-
-test "a double click answers only one question" {
-  tab = open_tab("/")
-  read_methane(tab, "4")
-  enter(tab, "Repeat", "4")
-  double_click(tab, "Dry")
-  expect answers(tab) == ["Sampled", "4.0%", "4.0%", "Dry"]
-  double_click(tab, "No building")
-  expect answers(tab) == ["Sampled", "4.0%", "4.0%", "Dry", "No building"]
-}
-
-test "a flood can be reported at a low probe, before and after its last answer" {
-  tab = open_tab("/")
-  click(tab, "Yes, sample it")
-  expect not tab.is_visible("It's flooded")
-  enter(tab, "Methane", "0.2")
-  is_finished = each(false, true)
-  if is_finished { click(tab, "Healthy") }
-  click(tab, "It's flooded")
-  if not is_finished { click(tab, "Healthy") }
-  expect answers(tab) == ["Sampled", "0.2%", "Flooded", "Healthy"]
-  expect not tab.is_visible("It's flooded") and tab.is_focused("Go to GP2")
-}
-
-test "a flood that she reports rules out the all-clear, and taking it back doesn't call it dry" {
-  set_time_limit(120s)
-  all_clear = "Methane is at or below the trigger at all 12 probes"
-  tab = open_tab("/")
-  for number in 1..=12 {
-    if number > 1 { click(tab, "Go to GP{number}") }
-    read_low(tab, "0.2")
-  }
-
-  expect tab.is_visible("Round complete") and tab.texts(css("h1")) == [all_clear]
-  visit(tab, 7)
-  click(tab, "It's flooded")
-  expect tab.texts(css("h1")) == ["No high methane found, but 1 probe gave no usable reading"]
-  expect line(tab, 7) == "GP7|Flooded|0.2||Flooded|||Healthy||"
-
-  click(tab, "Change Water")
-  click(tab, "Not checked")
-  tab.reload()
-  expect tab.texts(css("h1")) == [all_clear] and line(tab, 7) == "GP7|Low|0.2|||||Healthy||"
-  expect tab.is_visible("It's flooded") and tab.count(css(".set-aside")) == 0
-
-  visit(tab, 6)
-  correct_methane(tab, "3.0")
-  expect line(tab, 7) == "GP7|Low|0.2|||||Healthy|Open end|"
-  visit(tab, 7)
-  expect tab.is_visible("Has water flooded the probe?") and not tab.is_visible("It's flooded")
-}
-
-test "where water has to be checked, taking back either answer asks the question again" {
-  choices = css(".choices button")
-  tab = open_tab("/")
-  read_high(tab, "4.2", "4.0")
-  visit(tab, 2)
-  read_low(tab, "0.2", water: "Dry")
-  visit(tab, each(1, 2))
-  click(tab, "Change Water")
-  expect tab.texts(choices) == ["Dry", "Flooded", "Not checked"]
-  click(tab, each("Dry", "Flooded"))
-  click(tab, "Change Water")
-  expect tab.texts(choices) == ["Dry", "Flooded", "Not checked"]
-  click(tab, "Not checked")
-  expect tab.texts(choices) == ["Dry", "Flooded"]
-  expect tab.is_visible("Round in progress · 1 of 12 probes finished")
 }

@@ -2,7 +2,7 @@
 import test_tabs { BrowserTab, css, open_tab, role, wait }
 import ./read_back { alert, download, headlines, left_out, line, masthead_dates }
 import ./saves { pass_save }
-import ./steps { click, correct_methane, double_click, enter, read_low, read_methane, visit }
+import ./steps { click, correct_methane, enter, read_low, read_methane, visit }
 
 with test_tabs
 
@@ -177,11 +177,4 @@ test "a half-typed correction stays open at a probe that she has left" {
   tab.type("Methane", "60")
   click(tab, "I had to leave")
   expect tab.value("Methane") == "60" and tab.is_visible("GP1: High, questions waiting")
-}
-
-test "a double click on leaving doesn't carry on" {
-  tab = read_forty()
-  enter(tab, "Repeat", "41")
-  double_click(tab, "I had to leave")
-  expect tab.is_visible("Carry on here")
 }

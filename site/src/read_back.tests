@@ -3,6 +3,9 @@ import csv
 import test_tabs { BrowserTab, css }
 import ./steps { click }
 
+pub const both_offers: List<Text> = ["It's dry", "It's flooded"]
+pub const water_question = "Has water flooded the probe?"
+
 // The answers on the form, at the probe that she's at.
 pub fn answers(tab: BrowserTab) -> List<Text> { tab.texts(css(".answered b")) }
 

@@ -15,11 +15,6 @@ pub fn click(tab: BrowserTab, target: Str) {
   tab.click(target)
 }
 
-pub fn double_click(tab: BrowserTab, target: Str) {
-  wait(1s)
-  tab.double_click(target)
-}
-
 pub fn enter(tab: BrowserTab, field: Str, text: Str) {
   tab.type(field, text)
   click(tab, "Record")
