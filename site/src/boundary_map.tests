@@ -1,6 +1,6 @@
 import test_tabs { BrowserTab, css, open_tab }
 import ./read_back { headlines }
-import ./steps { click, correct_methane, read_high, read_low, skip }
+import ./steps { click, correct_methane, enter, read_high, read_low, read_methane, skip, visit }
 
 with test_tabs
 
@@ -89,5 +89,29 @@ test "the map says that its buildings aren't placed to scale, on a phone and on 
     tab.resize(width, 800)
     tab.set_printing(is_printing)
     expect tab.has_text(css(".map"), "Buildings aren't placed to scale.")
+  }
+}
+
+// Every probe gets the longest note that there is.
+fn fill_with_worst_case(tab: BrowserTab) {
+  for number in 1..=12 {
+    visit(tab, number)
+    read_methane(tab, "{number * 8}")
+    enter(tab, "Repeat", "0.8")
+    click(tab, "Flooded")
+    click(tab, "A workplace")
+    enter(tab, "Distance", "50")
+  }
+}
+
+test "the map's notes don't overlap, even at their longest" {
+  set_time_limit(120s)
+  tab = open_tab("/")
+  tab.resize(1280, 800)
+  fill_with_worst_case(tab)
+  for number in 1..6 {
+    upper = tab.bounding_box(css(".notes li:nth-child({number})"))
+    lower = tab.bounding_box(css(".notes li:nth-child({number + 1})"))
+    expect upper.y + upper.height <= lower.y
   }
 }

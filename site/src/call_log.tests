@@ -1,6 +1,6 @@
 // The record of her calls. A test's clock starts at 09:00 UTC on March 1, 2027.
 import test_tabs { BrowserTab, css, open_blank_tab, open_tab, wait }
-import ./read_back { actions, alert, call_lines, download, headlines, masthead_dates }
+import ./read_back { actions, alert, call_lines, download, headlines }
 import ./saves { open_round, pass_save, saved_text }
 import ./sketches { school_round, tied_round }
 import ./steps { click, correct_methane, enter, read_high, visit }
@@ -105,14 +105,6 @@ test "the worked example's calls have no time, and aren't hers" {
   expect actions(tab) == ["Call due"]
   click(tab, "Back to my round")
   expect call_lines(tab) == ["2027-03-01 09:00 · No answer · GP5"]
-}
-
-test "taking back a call counts for the report's dates" {
-  tab = call_twice()
-  wait(24h)
-  expect masthead_dates(tab) == ["Mar 1, 2027"]
-  click(tab, "Take back last call")
-  expect masthead_dates(tab) == ["Mar 1, 2027", "Mar 2, 2027"]
 }
 
 test "she can't take back a call that her tab hasn't shown" {

@@ -1,8 +1,9 @@
 // The dates that a report bears. A test's clock starts at 09:00 on March 1, 2027.
 import random
 import test_tabs { BrowserTab, css, open_blank_tab, open_tab, wait }
-import ./read_back { download_name, masthead_dates, offers }
-import ./saves { open_save }
+import ./read_back { both_offers, download_name, masthead_dates, offers }
+import ./saves { open_round, open_save }
+import ./sketches { school_round }
 import ./steps { click, correct_methane, enter, read_low, read_methane, visit }
 
 with test_tabs
@@ -17,6 +18,15 @@ fn open_last_months_round() -> BrowserTab {
   tab.close()
   wait(24h * 30)
   open_tab("/")
+}
+
+test "a round keeps the date of its first answer" {
+  tab = open_tab("/")
+  click(tab, "Yes, sample it")
+  date = tab.texts(css("time"))
+  wait(48h)
+  enter(tab, "Methane", "0.2")
+  expect date.size == 1 and masthead_dates(tab) == date + ["Mar 3, 2027"]
 }
 
 test "a report gives both dates once she answers on a later day, and not for a look" {
@@ -45,6 +55,30 @@ test "a report gives both dates once she answers on a later day, and not for a l
   click(tab, "Yes, sample it")
   expect masthead_dates(tab) == ["Mar 31, 2027"]
   expect notice(tab).is_empty() and dateline(tab).is_empty()
+}
+
+test "saying that it's dry counts for the report's dates, and so does taking that back" {
+  (first, second) = (open_tab("/"), open_tab("/"))
+  read_low(first, "0.2")
+  wait(24h)
+  click(first, "It's dry")
+  expect second.is_visible("GP1: Low and dry") and offers(second).is_empty()
+  expect masthead_dates(second) == ["Mar 1, 2027", "Mar 2, 2027"]
+  wait(24h)
+  click(second, "Change Water")
+  click(second, "Not checked")
+  expect first.is_visible("GP1: Low") and offers(first) == both_offers
+  expect masthead_dates(first) == ["Mar 1, 2027", "Mar 3, 2027"]
+}
+
+test "taking back a call counts for the report's dates" {
+  tab = open_round(school_round())
+  for press in ["No answer", "I reached them"] { click(tab, press) }
+
+  wait(24h)
+  expect masthead_dates(tab) == ["Mar 1, 2027"]
+  click(tab, "Take back last call")
+  expect masthead_dates(tab) == ["Mar 1, 2027", "Mar 2, 2027"]
 }
 
 test "a page that's left open has the notice once it's past her own midnight" {

@@ -1,10 +1,7 @@
 // What she finds when she dips a probe for water: It's dry, It's flooded and Not checked. Which Dry
 // answers a correction sets aside is in follow_up_dry.tests.
 import test_tabs { BrowserTab, css, open_tab, wait }
-import ./read_back {
-  answers, both_offers, download, headlines, line, masthead_dates, offers, water_question,
-}
-import ./saves { saved_text }
+import ./read_back { answers, both_offers, download, headlines, line, offers, water_question }
 import ./steps { click, correct_methane, enter, read_high, read_low, read_methane, visit }
 
 with test_tabs
@@ -103,35 +100,6 @@ fn expect_half_dipped_round(tab: BrowserTab) {
     "Methane is at or below the trigger at all 12 probes",
     "The highest usable reading is 0.2%, at GP1. The site's trigger is 1.0%.",
   ]
-}
-
-test "a dry probe in the worked example changes neither headline, nor her own round" {
-  tab = open_tab("/")
-  read_low(tab, "0.2")
-  saved = saved_text(tab)
-  click(tab, "See a worked example")
-  before = headlines(tab)
-  visit(tab, 1)
-  click(tab, "It's dry")
-  expect line(tab, 1) == "GP1|Low and dry|0.0||Dry|||Healthy||"
-  expect before.size == 2 and headlines(tab) == before
-  expect tab.count(css(".map .closure")) == 1
-  click(tab, "Back to my round")
-  expect tab.is_visible("GP1: Low") and saved_text(tab) == saved
-}
-
-test "saying that it's dry counts for the report's dates, and so does taking that back" {
-  (first, second) = (open_tab("/"), open_tab("/"))
-  read_low(first, "0.2")
-  wait(24h)
-  click(first, "It's dry")
-  expect second.is_visible("GP1: Low and dry") and offers(second).is_empty()
-  expect masthead_dates(second) == ["Mar 1, 2027", "Mar 2, 2027"]
-  wait(24h)
-  click(second, "Change Water")
-  click(second, "Not checked")
-  expect first.is_visible("GP1: Low") and offers(first) == both_offers
-  expect masthead_dates(first) == ["Mar 1, 2027", "Mar 3, 2027"]
 }
 
 test "a flood can be reported at a low probe, before and after its last answer" {

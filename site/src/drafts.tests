@@ -6,12 +6,34 @@ import ./steps { click, correct_methane, enter, read_high, read_low, skip, visit
 
 with test_tabs
 
+test "a half-typed number stays with its own probe" {
+  tab = open_tab("/")
+  click(tab, "Yes, sample it")
+  tab.type("Methane", "2.")
+  visit(tab, 2)
+  click(tab, "Yes, sample it")
+  expect tab.value("Methane") == ""
+  visit(tab, 1)
+  expect tab.value("Methane") == "2."
+}
+
 test "a draft outlasts a reload" {
   tab = open_tab("/")
   click(tab, "Yes, sample it")
   tab.type("Methane", "4.2")
   tab.reload()
   expect tab.value("Methane") == "4.2"
+}
+
+test "a number that was half typed in an erased round doesn't turn up in the next" {
+  (first, second) = (open_tab("/"), open_tab("/"))
+  click(first, "Yes, sample it")
+  first.type("Methane", "0.2")
+  eraser = each(first, second)
+  click(eraser, "New round")
+  click(eraser, "Erase and start")
+  click(first, "Yes, sample it")
+  expect first.value("Methane") == ""
 }
 
 test "a draft doesn't turn up in a round that was begun the same day, while its tab was away" {

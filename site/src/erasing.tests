@@ -1,4 +1,4 @@
-// Saying yes to a new round, after another tab has had time to act.
+// Starting a new round, which erases hers, even if another tab acts while she is being asked.
 import test_tabs { BrowserTab, css, open_tab, role, wait }
 import ./read_back { alert, answers, call_lines, download_name }
 import ./saves { open_round, pass_save, put_save, saved_text }
@@ -15,6 +15,29 @@ fn says_why(tab: BrowserTab) -> Bool {
 fn erase_round(tab: BrowserTab) {
   click(tab, "New round")
   click(tab, "Erase and start")
+}
+
+test "a new round asks first, and then erases everything" {
+  tab = open_tab("/")
+  read_low(tab, "0.2")
+  click(tab, "New round")
+  click(tab, "Cancel")
+  expect tab.is_visible("GP1: Low")
+  click(tab, "Change Ground")
+  click(tab, "New round")
+  click(tab, "Erase and start")
+  expect tab.is_visible("GP1: Not read") and tab.count(css("time")) == 0
+  click(tab, "Yes, sample it")
+  expect tab.value("Methane") == "" and tab.is_focused(css("input"))
+}
+
+test "neither Escape nor a stray Enter says yes to erasing" {
+  tab = open_tab("/")
+  read_low(tab, "0.2")
+  click(tab, "New round")
+  expect tab.is_visible("Erase and start")
+  tab.press(each("escape", "enter"))
+  expect not tab.is_visible("Erase and start") and tab.is_visible("GP1: Low")
 }
 
 test "a yes that was left waiting doesn't erase the round that another tab has since begun" {

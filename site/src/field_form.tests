@@ -1,6 +1,6 @@
 import test_tabs { BrowserTab, css, open_tab, role }
 import ./read_back { answers, left_out }
-import ./steps { click, correct_methane, enter, read_high, read_low, read_methane, skip, visit }
+import ./steps { click, correct_methane, enter, read_high, read_low, read_methane, skip }
 
 with test_tabs
 
@@ -76,17 +76,6 @@ test "a number that can't be read is refused, and stays in its field" {
   read_methane(tab, "420")
   expect tab.has_text(role(:alert), "from 0 to 100") and tab.value("Methane") == "420"
   expect answers(tab) == ["Sampled"]
-}
-
-test "a half-typed number stays with its own probe" {
-  tab = open_tab("/")
-  click(tab, "Yes, sample it")
-  tab.type("Methane", "2.")
-  visit(tab, 2)
-  click(tab, "Yes, sample it")
-  expect tab.value("Methane") == ""
-  visit(tab, 1)
-  expect tab.value("Methane") == "2."
 }
 
 test "a change can be abandoned" {

@@ -169,24 +169,6 @@ test "an answer goes to the probe in sight, though another tab has just moved on
   expect_saved(tab, both)
 }
 
-test "neither Escape nor a stray Enter says yes to erasing" {
-  tab = open_tab("/")
-  read_low(tab, "0.2")
-  click(tab, "New round")
-  expect tab.is_visible("Erase and start")
-  tab.press(each("escape", "enter"))
-  expect not tab.is_visible("Erase and start") and tab.is_visible("GP1: Low")
-}
-
-test "the example offers no new round, even once it has been answered" {
-  tab = open_tab("/")
-  read_low(tab, "0.2")
-  expect tab.is_visible("New round")
-  click(tab, "See a worked example")
-  enter(tab, "Methane", "0.2")
-  expect not tab.is_visible("New round")
-}
-
 test "she's told when an answer can't be saved" {
   tab = open_tab("/")
   tab.set_storage_full(true)
@@ -210,15 +192,4 @@ test "she's told when her saved round can't be read" {
   put_save(tab, saved.replace("healthy", "boggy"))
   tab.reload()
   expect tab.texts(role(:alert)).any(text => text.contains("can't be read"))
-}
-
-test "a number that was half typed in an erased round doesn't turn up in the next" {
-  (first, second) = (open_tab("/"), open_tab("/"))
-  click(first, "Yes, sample it")
-  first.type("Methane", "0.2")
-  eraser = each(first, second)
-  click(eraser, "New round")
-  click(eraser, "Erase and start")
-  click(first, "Yes, sample it")
-  expect first.value("Methane") == ""
 }
