@@ -1,5 +1,5 @@
 import test_tabs { BrowserTab, css, open_tab }
-import ./read_back { headlines }
+import ./read_back { headlines, map_notes }
 import ./steps { click, correct_methane, enter, read_high, read_low, read_methane, skip, visit }
 
 with test_tabs
@@ -25,7 +25,7 @@ test "the map shows each reading, and an end that stays open until it's closed" 
   tab = open_tab("/")
   chase(tab)
   expect tab.texts(css(".map .figure")) == ["5.5%", "2.0%", "0.3%"]
-  expect tab.texts(css(".map .notes li")) == [
+  expect map_notes(tab) == [
     "Urgent: GP1 · 5.5% High on both readings. A home stands 30 m away.",
     "GP2 · 2.0% The repeat fell to 0.8%.",
     "GP3 · skipped Gate locked, so it can't count as low.",

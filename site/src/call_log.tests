@@ -107,6 +107,14 @@ test "the worked example's calls have no time, and aren't hers" {
   expect call_lines(tab) == ["2027-03-01 09:00 · No answer · GP5"]
 }
 
+test "a call that gets no answer in the worked example has no time either, and is still due" {
+  tab = open_tab("/")
+  click(tab, "See a worked example")
+  click(tab, "No answer")
+  expect tab.texts(css(".unanswered")) == ["Nobody answered."]
+  expect call_lines(tab) == ["No answer · GP4"] and actions(tab) == ["Call due"]
+}
+
 test "she can't take back a call that her tab hasn't shown" {
   (behind, other) = (open_tab("/"), open_tab("/", browser: "other"))
   read_high(other, "7", "7", meters_to_home: "20")

@@ -1,5 +1,6 @@
 import test_tabs { css, open_tab }
-import ./steps { click, correct_methane, read_high, read_low, visit }
+import ./read_back { cross_section_says, line, map_notes }
+import ./steps { click, correct_methane, read_high, read_low, read_methane, visit }
 
 with test_tabs
 
@@ -10,11 +11,11 @@ test "the cross-section shows the high probe she's at, or else the one nearest a
   visit(tab, 2)
   read_high(tab, "9.0", "9.5")
   expect tab.texts(labels) == ["GP2", "9.5%"]
-  expect tab.has_text(css(".cross-section"), "It reached 9.5%, against a trigger of 1.0%.")
-  expect tab.has_text(css(".cross-section"), "No building stands within 50 m")
+  expect cross_section_says(tab, "It reached 9.5%, against a trigger of 1.0%.")
+  expect cross_section_says(tab, "No building stands within 50 m")
   visit(tab, 3)
   expect tab.texts(labels) == ["GP1", "4.2%", "30 m"]
-  expect tab.has_text(css(".cross-section"), "A home stands 30 m away.")
+  expect cross_section_says(tab, "A home stands 30 m away.")
 }
 
 test "gas and a building are drawn only while the reading is high" {
@@ -24,7 +25,7 @@ test "gas and a building are drawn only while the reading is high" {
   expect tab.count(drawn) == 2
   correct_methane(tab, "0.4")
   expect tab.count(drawn) == 0
-  expect tab.has_text(css(".cross-section"), "It read 0.4%, which is not above the 1.0% trigger.")
+  expect cross_section_says(tab, "It read 0.4%, which is not above the 1.0% trigger.")
 }
 
 test "with no building about, it shows the highest reading" {
@@ -59,7 +60,7 @@ test "away from a high probe, the cross-section shows the building that the head
   expect tab.has_text(css("h1"), "45 m from a workplace is not yet bounded")
   visit(tab, 5)
   expect tab.is_visible("Across the fence at GP6")
-  expect tab.has_text(css(".cross-section"), "A workplace stands 45 m away.")
+  expect cross_section_says(tab, "A workplace stands 45 m away.")
   visit(tab, 12)
   expect tab.is_visible("Across the fence at GP12")
 
@@ -69,4 +70,25 @@ test "away from a high probe, the cross-section shows the building that the head
   click(tab, "No building")
   visit(tab, 5)
   expect tab.is_visible("Across the fence at GP1")
+}
+
+test "it says why nothing is known at a probe that's unread, skipped or flooded" {
+  tab = open_tab("/")
+  expect cross_section_says(
+    tab,
+    "Its slots let in the air from the gravel. It has not been read yet.",
+  )
+
+  click(tab, "No, skip it")
+  expect line(tab, 1) == "GP1|Skipped||||||||"
+  expect map_notes(tab) == ["GP1 · skipped Not sampled, so it can't count as low."]
+  expect cross_section_says(tab, "It was skipped, so nothing is known about the soil here.")
+
+  visit(tab, 2)
+  read_methane(tab, "0.2")
+  click(tab, "It's flooded")
+  expect cross_section_says(
+    tab,
+    "Water covers its slots, so its reading says nothing about the soil.",
+  )
 }

@@ -134,3 +134,21 @@ test "a finding names the flooded and skipped probes that are in no stretch, on 
     "GP7 was flooded, and can't count as low. GP9 and GP10 were skipped, and can't count as low."
   )
 }
+
+test "a round can be complete with a stretch that no probe is left to close" {
+  set_time_limit(120s)
+  tab = open_tab("/")
+  read_methane(tab, "2.0")
+  enter(tab, "Repeat", "2.0")
+  for choice in ["Dry", "No building", "Healthy"] { click(tab, choice) }
+
+  for number in 2..=12 {
+    visit(tab, number)
+    for choice in ["No, skip it", "Overgrown"] { click(tab, choice) }
+  }
+
+  expect tab.texts(css(".kicker, h1, .verdict"))
+    == ["Round complete", "High methane may run right round the site", "Not bounded"]
+  expect tab.texts(css(".summary"))[0].ends_with("No probe is left that could close it.")
+  expect after_paragraphs(tab).is_empty()
+}

@@ -1,5 +1,5 @@
 import test_tabs { BrowserTab, css, open_tab, role }
-import ./read_back { answers, left_out }
+import ./read_back { answers, cross_section_says, left_out, map_notes }
 import ./steps { click, correct_methane, enter, read_high, read_low, read_methane, skip }
 
 with test_tabs
@@ -76,6 +76,38 @@ test "a number that can't be read is refused, and stays in its field" {
   read_methane(tab, "420")
   expect tab.has_text(role(:alert), "from 0 to 100") and tab.value("Methane") == "420"
   expect answers(tab) == ["Sampled"]
+}
+
+test "the notes and the form follow a high probe as it's answered, and refuse a bad distance" {
+  set_time_limit(120s)
+  tab = open_tab("/")
+  read_low(tab, "0.2")
+  click(tab, "Go to GP2")
+  read_methane(tab, "2.0")
+  expect map_notes(tab)[..2] == [
+    "GP1 · 0.2% Low, but it closes nothing until it's checked for water.",
+    "GP2 · 2.0% High, and yet to be repeated.",
+  ]
+
+  enter(tab, "Repeat", "2.0")
+  for choice in ["Flooded", "A school"] { click(tab, choice) }
+
+  expect map_notes(tab)[1] == "GP2 · 2.0% High on both readings. Flooded. A school stands nearby."
+  expect cross_section_says(
+    tab,
+    "A school stands nearby. A probe can't tell whether any gas has reached it.",
+  )
+
+  for distance in ["51", "2.5"] {
+    enter(tab, "Distance", distance)
+    expect tab.value("Distance") == distance and tab.is_visible("Enter whole meters, from 0 to 50.")
+  }
+
+  enter(tab, "Distance", "50")
+  click(tab, "Healthy")
+  expect tab.texts(css(".next-stop p")) == [
+    "Go back to GP1, at the main gate. Its low reading can close that side only if the probe is dry.",
+  ]
 }
 
 test "a change can be abandoned" {

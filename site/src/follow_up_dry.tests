@@ -1,14 +1,14 @@
 // A Dry that she gave at a high probe, or one that a search had reached, comes and goes with that.
 import random
 import test_tabs { BrowserTab, css, open_tab }
-import ./read_back { both_offers, download, headlines, left_out, line, offers, water_question }
+import ./read_back {
+  both_offers, download, headlines, left_out, line, offers, results, water_question,
+}
 import ./saves { open_round, open_save }
 import ./sketches { sketched }
 import ./steps { click, correct_methane, read_high, read_low, visit }
 
 with test_tabs
-
-fn results(tab: BrowserTab) -> List<Text> { tab.texts(css(".report [data-label=Result]"))[..3] }
 
 fn correct_gp2(tab: BrowserTab, methane: Str) {
   visit(tab, 2)
@@ -27,7 +27,7 @@ test "a correction sets aside each Dry that its search asked for, and changing b
 
   correct_gp2(tab, "0.3")
   for _ in 0..2 {
-    expect results(tab) == ["Low", "Low", "Low"]
+    expect results(tab)[..3] == ["Low", "Low", "Low"]
     for number in 1..=3 {
       visit(tab, number)
       expect left_out(tab).has("Water: Dry") and offers(tab) == both_offers
@@ -57,12 +57,12 @@ test "It's dry outlasts a correction, and brings back a Dry that was set aside" 
   set_time_limit(120s)
   tab = dip_and_then_search()
   correct_gp2(tab, "0.3")
-  expect results(tab) == ["Low and dry", "Low", "Low"]
+  expect results(tab)[..3] == ["Low and dry", "Low", "Low"]
   visit(tab, 3)
   click(tab, "It's dry")
   expect left_out(tab).is_empty()
   tab.reload()
-  expect results(tab) == ["Low and dry", "Low", "Low and dry"]
+  expect results(tab)[..3] == ["Low and dry", "Low", "Low and dry"]
 }
 
 test "a Dry becomes a follow-up if she gives it again during a search" {
@@ -72,7 +72,7 @@ test "a Dry becomes a follow-up if she gives it again during a search" {
   for press in ["Change Water", "Dry"] { click(tab, press) }
 
   correct_gp2(tab, "0.3")
-  expect results(tab) == ["Low", "Low", "Low"]
+  expect results(tab)[..3] == ["Low", "Low", "Low"]
 }
 
 test "a Dry that an older build saved is a follow-up, which any search restores" {

@@ -141,6 +141,19 @@ test "she can leave once she has cleared it" {
   expect alert(tab).is_empty() and tab.is_visible("GP1: High")
 }
 
+test "after a look at another probe or a reload, the number is there and holds her again" {
+  tab = try_to_leave_twelve()
+  if each(true, false) {
+    for number in [2, 1] { visit(tab, number) }
+  } else {
+    tab.reload()
+  }
+
+  expect tab.value("Repeat") == "12" and not tab.is_visible(record_or_clear)
+  click(tab, "I had to leave")
+  expect tab.is_visible(record_or_clear) and line(tab, 1) == "GP1|High|2.0||||||Not bounded|"
+}
+
 test "a half-typed distance holds her too, and is shown though another question was open" {
   tab = read_forty()
   enter(tab, "Repeat", "41")

@@ -2,9 +2,9 @@ import random
 import test_tabs { BrowserTab, css, open_tab, role }
 import ./entry { Tenths }
 import ./questions { choice_text, choices, prompt }
-import ./read_back { offers }
-import ./saves { put_save, saved_text }
-import ./steps { click, enter, read_low, visit }
+import ./read_back { actions, call_lines, masthead_dates, offers, results }
+import ./saves { open_save, put_save, saved_text }
+import ./steps { click, correct_methane, enter, read_low, visit }
 
 with test_tabs
 
@@ -192,4 +192,27 @@ test "she's told when her saved round can't be read" {
   put_save(tab, saved.replace("healthy", "boggy"))
   tab.reload()
   expect tab.texts(role(:alert)).any(text => text.contains("can't be read"))
+}
+
+test "a saved round opens with its place, dates, draft, calls and both kinds of Dry" {
+  tab = open_save("""
+    \{"round":\{"typed":[
+      \{"access":"sampled","methane":0.2,"water":"dry","is_dry_unprompted":true,"ground":"healthy"},
+      \{"access":"sampled","methane":7.0,"building":"home","distance":20,"was_left":true},
+      \{"access":"sampled","methane":0.2,"water":"dry","ground":"healthy"},
+      \{"access":"sampled"},\{},\{},\{},\{},\{},\{},\{},\{}]},
+     "at":3,"begun_on":"2027-01-07","other_days":["2027-01-08"],"drafts":[[[3,"methane"],"0."]],
+     "calls":[\{"outcome":"reached",
+       "about":[\{"probe":1,"percent":7.0,"building":"home","distance":20}],
+       "made_at":\{"day":"2027-01-08","hour":9,"minute":5}}]}
+    """)
+  expect tab.has_text(css(".field-form h2"), "GP4 ") and tab.value("Methane") == "0."
+  expect masthead_dates(tab) == ["Jan 7, 2027", "Jan 8, 2027"]
+  expect results(tab)[..3] == ["Low and dry", "High: left unfinished", "Low and dry"]
+  expect actions(tab) == ["Reported 2027-01-08 09:05"]
+
+  visit(tab, 2)
+  correct_methane(tab, "0.3")
+  expect results(tab)[..3] == ["Low and dry", "Low", "Low"]
+  expect call_lines(tab) == ["2027-01-08 09:05 · Reached · GP2 (no longer urgent)"]
 }

@@ -16,6 +16,9 @@ pub fn offers(tab: BrowserTab) -> List<Text> { tab.texts(css(".offer")) }
 
 pub fn masthead_dates(tab: BrowserTab) -> List<Text> { tab.texts(css(".masthead time")) }
 
+// The report's Result column.
+pub fn results(tab: BrowserTab) -> List<Text> { tab.texts(css(".report [data-label=Result]")) }
+
 // The cells of the Action column that aren't blank.
 pub fn actions(tab: BrowserTab) -> List<Text> { tab.texts(css(".report [data-label=Action] span")) }
 
@@ -42,4 +45,12 @@ pub fn download(tab: BrowserTab) -> List<List<Text>> {
 pub fn download_name(tab: BrowserTab) -> Text? {
   click(tab, "Download as CSV")
   tab.downloads().last()?.name
+}
+
+// What the map's margins say, from GP1 on.
+pub fn map_notes(tab: BrowserTab) -> List<Text> { tab.texts(css(".map .notes li")) }
+
+// Whether one of the cross-section's captions has these words.
+pub fn cross_section_says(tab: BrowserTab, words: Str) -> Bool {
+  tab.has_text(css(".cross-section"), words)
 }

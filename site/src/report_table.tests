@@ -45,6 +45,13 @@ test "the downloaded file has the report's rows, and nothing that was set aside"
   expect after.size == 13
 }
 
+test "before any answer, the file has no date and twelve unread probes" {
+  tab = open_tab("/")
+  expect download_name(tab) == "probe-round.csv"
+  expect download(tab)[1..].map(row => row.join(","))
+    == List.filled_by(12, probe => "GP{probe + 1},Not read,,,,,,,,")
+}
+
 test "a downloaded example can't be taken for a real round" {
   tab = open_tab("/")
   read_low(tab, "0.1")
