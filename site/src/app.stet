@@ -12,41 +12,42 @@ import ./landfill { site_name }
 import ./notebook
 import ./press_guard { guard_presses }
 import ./round
+import ./state
 
 // Her round is erased only after she says yes.
-claim before notebook.erase(_) { dialog.confirm returned true }
+claim before state.erase(_) { dialog.confirm returned true }
 
 // Only these two write to it, and neither can be called while the worked example is open.
-claim never uses Storage.set except [notebook.save, notebook.erase]
+claim never uses Storage.set except [state.save, state.erase]
 
 // An answer goes to the probe that headed the form when she gave it.
 claim before notebook.Notebook.apply(_, step) {
   if step is :record(probe, _, _) { field_form.heading(probe) called }
 }
 
-claim never uses notebook.record except [field_form.ProbeSheet]
+claim never uses state.record except [field_form.ProbeSheet]
 claim never uses round.Round.record except [notebook.Notebook.apply, example.example_round]
 
 view Page() {
   <div class="page light" on.mount={guard_presses()}>
     <Masthead/>
-    if notebook.is_example {
+    if state.is_example {
       <p class="example-notice">
         <b>"This is a worked example, and nothing in it is saved."</b>
         " Give GP7 a low reading to close the stretch, or a high one to go on."
       </p>
-    } else if notebook.is_unsaved {
+    } else if state.is_unsaved {
       <p class="storage-warning screen-only" role="alert">
         <b>"This browser isn't saving your answers."</b>
         " Download or print the report before you leave the page."
       </p>
-    } else if notebook.is_unreadable {
+    } else if state.is_unreadable {
       <p class="storage-warning screen-only" role="alert">
         <b>"The round that's saved in this browser can't be read."</b>
         " If you use the form, a new round takes its place."
       </p>
     }
-    if notebook.was_erase_refused and not notebook.is_example {
+    if state.was_erase_refused and not state.is_example {
       <p class="not-erased screen-only" role="alert">
         <b>"Nothing was erased."</b>
         " Your answers or calls changed in another tab while the question was open. Look them over before you start a new round."
@@ -55,7 +56,7 @@ view Page() {
     <OldRoundNotice/>
     <main>
       // The key stops a correction that was begun in one round from carrying over to another.
-      <FieldForm key={(notebook.is_example, notebook.begun_on is none)}/>
+      <FieldForm key={(state.is_example, state.begun_on is none)}/>
       <Explainer/>
     </main>
     <dialog.ConfirmDialog/>
@@ -68,7 +69,7 @@ view Masthead() {
       "Gas Probe Round "
       <small>
         "{site_name} closed landfill · trigger {trigger}%"
-        for i, day in notebook.dates key i {
+        for i, day in state.dates key i {
           if i == 0 { " · " } else { " to " }
           <time>{locale.date(day)}</time>
         }
@@ -77,13 +78,11 @@ view Masthead() {
     <div class="row screen-only" data-records-nothing="">
       <button
         type="button"
-        on.click={
-          if notebook.is_example { notebook.close_example() } else { notebook.open_example() }
-        }
+        on.click={if state.is_example { state.close_example() } else { state.open_example() }}
       >
-        if notebook.is_example { "Back to my round" } else { "See a worked example" }
+        if state.is_example { "Back to my round" } else { "See a worked example" }
       </button>
-      if notebook.begun_on is not none {
+      if state.begun_on is not none {
         <button type="button" class="ghost" on.click={offer_new_round()}>"New round"</button>
       }
     </div>
@@ -97,7 +96,7 @@ view OldRoundNotice() {
   // whenever she comes back to the page, moves or answers.
   task follow_the_date {
     run while tab.visible
-    restart on notebook.at, notebook.recorded
+    restart on state.at, state.recorded
 
     loop {
       @today = read_today()
@@ -105,7 +104,7 @@ view OldRoundNotice() {
     }
   }
 
-  if notebook.begun_on is some(day) and day < @today {
+  if state.begun_on is some(day) and day < @today {
     <div class="old-round row screen-only" role="status" data-records-nothing="">
       <p>
         <b>"This round was begun on {locale.date(day)}."</b>
@@ -119,8 +118,8 @@ view OldRoundNotice() {
 action offer_new_round() {
   skip if running
 
-  seen = notebook.recorded
-  warning = if notebook.is_call_due {
+  seen = state.recorded
+  warning = if state.is_call_due {
     "A call is due: the duty officer has yet to be told of an urgent reading. "
   } else {
     ""
@@ -134,6 +133,6 @@ action offer_new_round() {
     accept: "Erase and start",
     is_destructive: true,
   ) {
-    notebook.start_new_round(seen)
+    state.start_new_round(seen)
   }
 }

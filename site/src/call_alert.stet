@@ -1,6 +1,6 @@
 // Tells her to phone the duty officer, for as long as a call is due.
 import icons { Icon }
-import ./notebook
+import ./state
 import ./urgency { Hazard, hazard_text }
 
 // `due` is a parameter, so that a press records what was last drawn.
@@ -16,15 +16,15 @@ pub view CallAlert(due: [Hazard], on.reached) {
       <button
         type="button"
         on.click={
-          notebook.record_call(:reached, due)
+          state.record_call(:reached, due)
           on.reached()
         }
       >
         "I reached them"
       </button>
-      <button type="button" on.click={notebook.record_call(:no_answer, due)}>"No answer"</button>
+      <button type="button" on.click={state.record_call(:no_answer, due)}>"No answer"</button>
     </div>
-    if notebook.current_calls.last() is some(call) and call.outcome == :no_answer {
+    if state.current_calls.last() is some(call) and call.outcome == :no_answer {
       <p class="unanswered">
         "Nobody answered{call.made_at.map(it => " at {it.text()}") else ""}."
       </p>

@@ -1,6 +1,6 @@
 // A round that stops in the middle of a search, with one end closed and the other still to find.
 import ./entry { Answer }
-import ./ring { Probe }
+import ./notebook { Notebook }
 import ./round { Round }
 
 const answers_by_probe: List<List<Answer>> = [
@@ -19,8 +19,6 @@ const answers_by_probe: List<List<Answer>> = [
   [:access(:sampled)],
 ]
 
-pub const example_probe: Probe = 6
-
 pub fn example_round() -> Round {
   var round = Round()
 
@@ -31,3 +29,6 @@ pub fn example_round() -> Round {
 
   round
 }
+
+// It opens at GP7, which is waiting for its reading.
+pub fn example_notebook() -> Notebook { Notebook(example_round(), at: 6) }

@@ -7,23 +7,24 @@ import ./cross_section { CrossSection }
 import ./fence_cutaway { FenceCutaway }
 import ./field_form { open_probe }
 import ./landfill { place }
-import ./notebook
+import ./report_rows { csv_name }
 import ./report_table { ReportTable }
 import ./ring { label }
+import ./state
 import ./story
 import ./urgency { has_urgent_probe }
 
 pub view Explainer() {
-  live report = notebook.report
+  live report = state.report
 
   <article class="explainer">
     <header>
-      <p class="kicker">{story.progress(@report, notebook.current_calls)}</p>
+      <p class="kicker">{story.progress(@report, state.current_calls)}</p>
       <h1 aria-live="polite">{story.headline(@report)}</h1>
       if story.subhead(@report) is some(subhead) {
         <p class="subhead" aria-live="polite">{subhead}</p>
       }
-      if notebook.dates is [earliest, latest] {
+      if state.dates is [earliest, latest] {
         <p class="dateline">
           "These answers were recorded on different days, from {locale.date(earliest)} to {locale.date(latest)}."
         </p>
@@ -40,7 +41,7 @@ pub view Explainer() {
       }
       if story.elsewhere_summary(@report) is some(summary) { <p class="summary">{summary}</p> }
     </header>
-    <BoundaryMap report={@report} at={notebook.at} on.choose={open_probe(value)}/>
+    <BoundaryMap report={@report} at={state.at} on.choose={open_probe(value)}/>
     <section class="panel">
       <h2>"Under the fence"</h2>
       <p>
@@ -49,7 +50,7 @@ pub view Explainer() {
       <FenceCutaway report={@report}/>
     </section>
     <section class="panel">
-      featured = featured_probe(@report, notebook.at)
+      featured = featured_probe(@report, state.at)
       <h2>"Across the fence at {label(featured)}"</h2>
       <p>"A cut through the ground {place(featured)}. It is not to scale."</p>
       <CrossSection probe={featured} entry={@report.entries[featured]}/>
@@ -57,12 +58,16 @@ pub view Explainer() {
     <section class="panel">
       <h2>"The report"</h2>
       <p>"Every answer that applies. A correction drops the follow-ups that no longer do."</p>
-      <ReportTable report={@report} calls={notebook.current_calls} file_name={notebook.file_name}/>
+      <ReportTable
+        report={@report}
+        calls={state.current_calls}
+        file_name={csv_name(state.dates, state.is_example)}
+      />
     </section>
-    if not notebook.current_calls.is_empty() {
+    if not state.current_calls.is_empty() {
       <section class="panel">
         <h2>"Calls"</h2>
-        <CallLog report={@report} calls={notebook.current_calls}/>
+        <CallLog report={@report} calls={state.current_calls}/>
       </section>
     }
   </article>

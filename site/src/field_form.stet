@@ -3,14 +3,14 @@ import icons { Icon }
 import ./call_alert { CallAlert }
 import ./entry { Answer, Question, trigger }
 import ./landfill { place }
-import ./notebook
 import ./question_card { QuestionCard }
 import ./questions { answer_text, choice_text, status_text, topic }
 import ./ring { Probe, all_probes, label, probe_count }
 import ./route
+import ./state
 
 pub fn open_probe(probe: Probe) {
-  notebook.go_to(probe)
+  state.go_to(probe)
   focus_next_step()
 }
 
@@ -18,7 +18,7 @@ fn focus_next_step() {
   Window.focus("next-step")
 
   // The alert may be above the top of the screen. If there isn't room for both, her question wins.
-  if notebook.is_call_due {
+  if state.is_call_due {
     Window.scroll_into_view("call-alert")
     Window.scroll_into_view("next-step")
   }
@@ -26,10 +26,10 @@ fn focus_next_step() {
 
 pub view FieldForm() {
   <div class="clipboard screen-only">
-    <CallAlert due={notebook.due} on.reached={focus_next_step()}/>
+    <CallAlert due={state.due} on.reached={focus_next_step()}/>
     <section class="field-form" aria-label="Field form">
       <ProbeStrip/>
-      <ProbeSheet key={notebook.at} probe={notebook.at}/>
+      <ProbeSheet key={state.at} probe={state.at}/>
     </section>
   </div>
 }
@@ -37,16 +37,16 @@ pub view FieldForm() {
 view ProbeStrip() {
   <nav class="strip" aria-label="Probes" data-records-nothing="">
     for probe in 0..probe_count {
-      status = notebook.report.status(probe)
-      is_due = notebook.has_draft(probe)
-        or (not route.is_finished(notebook.report, probe)
-          and (status != :unread or notebook.report.is_traced(probe)))
+      status = state.report.status(probe)
+      is_due = state.has_draft(probe)
+        or (not route.is_finished(state.report, probe)
+          and (status != :unread or state.report.is_traced(probe)))
       <button
         type="button"
         class="plain"
         class.due={is_due}
         data-status={status}
-        aria-current={if probe == notebook.at { "step" }}
+        aria-current={if probe == state.at { "step" }}
         aria-label="{label(probe)}: {status_text(status)}{if is_due { ", questions waiting" } else { "" }}"
         on.click={open_probe(probe)}
       >
@@ -65,11 +65,11 @@ view ProbeSheet(probe: Probe) {
   // Her last press was I had to leave, and this question's number kept her here.
   var held_by: Question? = none
 
-  live asked = Question.all.filter(question => route.is_on_form(notebook.report, probe, question))
+  live asked = Question.all.filter(question => route.is_on_form(state.report, probe, question))
   live open_question = if @changing is some(question) and @asked.has(question) {
     some(question)
   } else {
-    notebook.drafted_question(probe) else route.next_question(notebook.report, probe)
+    state.drafted_question(probe) else route.next_question(state.report, probe)
   }
 
   fn change(question: Question?) {
@@ -81,7 +81,7 @@ view ProbeSheet(probe: Probe) {
   <h2>{heading(probe)} " " <small>{place(probe)}</small></h2>
   <ol class="steps">
     for question in @asked {
-      given = notebook.report.entries[probe].answer(question)
+      given = state.report.entries[probe].answer(question)
       <li class.follow-up={question is (:repeat | :water | :building | :distance)}>
         if @open_question == question {
           <QuestionCard
@@ -89,15 +89,15 @@ view ProbeSheet(probe: Probe) {
             question={question}
             given={given}
             on.answer={
-              notebook.record(probe, value)
+              state.record(probe, value)
               change(none)
             }
             on.keep={
-              notebook.discard_draft(probe, question)
+              state.discard_draft(probe, question)
               change(none)
             }
           />
-          if @held_by == question and notebook.unrecorded_number(probe) == question {
+          if @held_by == question and state.unrecorded_number(probe) == question {
             <p class="held" role="alert">"Record this number, or clear it, before you leave."</p>
           }
         } else if given is some(answer) {
@@ -122,36 +122,36 @@ view ProbeSheet(probe: Probe) {
   <Offers
     probe={probe}
     on.answer={
-      notebook.record(probe, value)
-      holding = if value == :had_to_leave { notebook.unrecorded_number(probe) } else { none }
+      state.record(probe, value)
+      holding = if value == :had_to_leave { state.unrecorded_number(probe) } else { none }
       change(holding)
       @held_by = holding
     }
   />
-  if notebook.report.status(probe) == :flooded and not notebook.report.is_traced(probe) {
+  if state.report.status(probe) == :flooded and not state.report.is_traced(probe) {
     <p class="still-flooded">
       "The flood stays in the report, since a flooded probe never counts as low."
     </p>
   }
-  <SetAside answers={notebook.current_round.set_aside(probe, notebook.report)}/>
+  <SetAside answers={state.current_round.set_aside(probe, state.report)}/>
   if @open_question is none { <NextStop from={probe}/> }
 }
 
 // What she may say without being asked.
 view Offers(probe: Probe, on.answer: Answer) {
-  if route.can_leave(notebook.report, probe) {
+  if route.can_leave(state.report, probe) {
     <p class="leaving">"{questions.prompt(:leaving)} {questions.hint(:leaving)}"</p>
     <button type="button" class="offer" on.click={on.answer(:had_to_leave)}>
       {choice_text(:had_to_leave)}
     </button>
   }
-  if notebook.report.entries[probe].was_left {
+  if state.report.entries[probe].was_left {
     <p class="leaving">"You had to leave. {questions.hint(:leaving)}"</p>
     <button type="button" class="offer" on.click={on.answer(:carried_on)}>
       {choice_text(:carried_on)}
     </button>
   }
-  if route.can_report_water(notebook.report, probe) {
+  if route.can_report_water(state.report, probe) {
     <div class="row">
       <button type="button" class="offer" on.click={on.answer(:water(:dry))}>"It's dry"</button>
       <button type="button" class="offer" on.click={on.answer(:water(:flooded))}>
@@ -187,19 +187,19 @@ view SetAside(answers: [Answer]) {
 }
 
 view NextStop(from: Probe) {
-  stop = route.next_stop(notebook.report, from) else all_probes.first_where(notebook.has_draft)
+  stop = route.next_stop(state.report, from) else all_probes.first_where(state.has_draft)
 
   if stop is some(probe) {
-    is_search = notebook.report.is_traced(probe)
+    is_search = state.report.is_traced(probe)
     <div class="next-stop" class.search={is_search} data-records-nothing="">
-      <p>{questions.directions(probe, notebook.report.status(probe), is_search)}</p>
+      <p>{questions.directions(probe, state.report.status(probe), is_search)}</p>
       <button type="button" id="next-step" class="primary" on.click={open_probe(probe)}>
         "Go to {label(probe)}" <Icon name={icons.arrow_right}/>
       </button>
     </div>
   } else {
     <div class="next-stop" id="next-step" tabindex="-1">
-      if notebook.is_call_due {
+      if state.is_call_due {
         <p>"No probe has a question waiting, but a call to the duty officer is still due."</p>
       } else {
         <p>"The round is complete. No probe has a question waiting."</p>

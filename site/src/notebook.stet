@@ -1,36 +1,34 @@
-// The page's state: the round that's being walked, which is saved in the browser at every answer.
+// All that's saved of a round, and the steps that change it. state.stet keeps one in the browser.
 import json { Json }
-import storage
 import time
-import ./calls { Call, Outcome, unreported }
-import ./days { date_range, read_local_time, read_today }
+import ./calls { Call }
 import ./entry { Answer, Question }
-import ./example { example_probe, example_round }
 import ./ring { Probe }
 import ./round { Round, with_answer }
 import ./route { a_number_stays_on_the_form, is_on_form, is_waiting }
-import ./urgency { Hazard }
 
-data Notebook {
-  round: Round,
-  at: Probe = 0,
-  begun_on: time.Date? = none,
+pub type Notebook {
+  pub readonly round: Round,
+  pub readonly at: Probe = 0,
+  pub readonly begun_on: time.Date? = none,
   // The days besides `begun_on` on which she recorded or corrected an answer.
-  other_days: List<time.Date> = [],
+  pub readonly other_days: List<time.Date> = [],
   // Numbers that were typed and not yet recorded.
-  drafts: Map<(Probe, Question), Text> = Map(),
+  pub readonly drafts: Map<(Probe, Question), Text> = Map(),
   // These are in the order recorded, whatever her clock said.
-  calls: List<Call> = [],
+  pub readonly calls: List<Call> = [],
 }
 
-Notebook is Json
+pub Notebook is Json
 
-fn Notebook.days(self) -> List<time.Date> {
+pub fn Notebook.new(round: Round, at: Probe = 0) -> Notebook { Notebook { round, at } }
+
+pub fn Notebook.days(self) -> List<time.Date> {
   if @begun_on is some(day) { @other_days + [day] } else { @other_days }
 }
 
 // The first waiting question at this probe that has a number in its field.
-fn Notebook.unrecorded_number(self, probe: Probe) -> Question? {
+pub fn Notebook.unrecorded_number(self, probe: Probe) -> Question? {
   shown = @round.report()
   Question.all.first_where(
     question => is_waiting(shown, probe, question)
@@ -114,7 +112,7 @@ spec fn bears_on(step: Step, probe: Probe, question: Question) -> Bool {
   }
 }
 
-fn Notebook.apply(edit self, step: Step) {
+pub fn Notebook.apply(edit self, step: Step) {
   claim self == Notebook {
     ..after_step(old self, step),
     drafts: @drafts,
@@ -184,118 +182,11 @@ fn Notebook.add_day(edit self, today: time.Date) {
 }
 
 // `seen` is her round as it was when she was asked. Returns false if it has changed since.
-fn Notebook.erase_if_unchanged(edit self, seen: Recorded) -> Bool {
+pub fn Notebook.erase_if_unchanged(edit self, seen: Recorded) -> Bool {
   claim result == (old @round == seen.round and old @calls == seen.calls)
   claim if result { self == Notebook { round: Round() } } else { identical(self, old self) }
 
   if @round != seen.round or @calls != seen.calls { return false }
   self = Notebook { round: Round() }
   true
-}
-
-live store = storage.slot("probe-round", Notebook { round: Round() }, area: :unsent)
-
-// While the example is open, it stands in for her own round, and nothing is saved.
-var example: Notebook? = none
-
-// Her last yes to a new round erased nothing. This lasts until her next answer.
-pub var was_erase_refused = false
-
-live open_notebook = @example else @store.value
-
-pub live is_example = @example is not none
-pub live current_round = @open_notebook.round
-pub live report = @current_round.report()
-pub live current_calls = @open_notebook.calls
-pub live recorded = Recorded { round: @current_round, calls: @current_calls }
-
-// What she has yet to tell the duty officer.
-pub live due = unreported(@report, @current_calls)
-pub live is_call_due = not @due.is_empty()
-
-// While either of these is true, her round as the page has it isn't what's saved.
-pub live is_unsaved = @store.has_failed
-pub live is_unreadable = @store.is_unreadable
-
-// Her round has no date until its first answer, and the example never has one.
-pub live begun_on = if @is_example { none } else { @store.value.begun_on }
-pub live dates: List<time.Date> = if @is_example { [] } else { date_range(@store.value.days()) }
-
-// The probe that the form is showing.
-pub live at = @open_notebook.at
-
-pub live file_name = match @dates {
-  _ if @is_example => "probe-round-example.csv"
-  [day] => "probe-round-{day}.csv"
-  [earliest, latest] => "probe-round-{earliest}-to-{latest}.csv"
-  else => "probe-round.csv"
-}
-
-fn change(step: Step) {
-  if edit @example is some(notebook) { notebook.apply(step) } else { save(step) }
-}
-
-fn save(step: Step) {
-  // The worked example never writes to her round.
-  proved require @example is none
-
-  @store.change(it => it.apply(step))
-}
-
-pub fn go_to(probe: Probe) { change(:go_to(probe)) }
-
-pub fn record(probe: Probe, answer: Answer) {
-  @was_erase_refused = false
-  change(:record(probe, answer, read_today()))
-}
-
-pub fn record_call(outcome: Outcome, about: [Hazard]) {
-  @was_erase_refused = false
-  now = read_local_time()
-  made_at = if @is_example { none } else { some(now) }
-  change(:call(Call { outcome, about, made_at }, now.day))
-}
-
-// `seen` is the list that she was looking at, which another tab may since have changed.
-pub fn take_back_call(seen: [Call]) {
-  @was_erase_refused = false
-  change(:take_back(seen, read_today()))
-}
-
-pub fn draft(probe: Probe, question: Question) -> Text? {
-  @open_notebook.drafts.get((probe, question))
-}
-
-// The first question on this probe's form that has a draft.
-pub fn drafted_question(probe: Probe) -> Question? {
-  Question.all.first_where(
-    question => is_on_form(@report, probe, question) and draft(probe, question) is not none
-  )
-}
-
-pub fn has_draft(probe: Probe) -> Bool { drafted_question(probe) is not none }
-
-pub fn unrecorded_number(probe: Probe) -> Question? { @open_notebook.unrecorded_number(probe) }
-
-pub fn set_draft(probe: Probe, question: Question, text: Str) {
-  change(:draft(probe, question, Text(text)))
-}
-
-pub fn discard_draft(probe: Probe, question: Question) { change(:draft(probe, question, none)) }
-
-pub fn open_example() {
-  @example = Notebook { round: example_round(), at: example_probe }
-}
-
-pub fn close_example() { @example = none }
-
-pub fn start_new_round(seen: Recorded) {
-  if @example is none { erase(seen) }
-}
-
-fn erase(seen: Recorded) {
-  proved require @example is none
-
-  // `change` goes by what's saved now, even if this tab hasn't heard of it yet.
-  @was_erase_refused = not @store.change(it => it.erase_if_unchanged(seen))
 }

@@ -1,8 +1,8 @@
 // The one question that the form is asking.
 import ./entry { Answer, Question }
-import ./notebook
 import ./questions
 import ./ring { Probe }
+import ./state
 
 pub view QuestionCard(
   probe: Probe,
@@ -45,7 +45,7 @@ pub view QuestionCard(
 
 view NumberField(probe: Probe, question: Question, given: Answer?, on.answer: Answer) {
   var is_refused = false
-  live text = notebook.draft(probe, question) else questions.field_text(given)
+  live text = state.draft(probe, question) else questions.field_text(given)
 
   fn submit() {
     if questions.parse_answer(question, @text) is some(answer) {
@@ -67,7 +67,7 @@ view NumberField(probe: Probe, question: Question, given: Answer?, on.answer: An
         autocomplete="off"
         value={@text}
         on.input={
-          notebook.set_draft(probe, question, value)
+          state.set_draft(probe, question, value)
           @is_refused = false
         }
       />

@@ -1,6 +1,7 @@
 // The report as rows, which the table and the downloaded file share.
 import csv
 import fields
+import time
 import ./calls { Call, action_text }
 import ./questions { answer_text, field_text, status_text }
 import ./ring { Probe, all_probes, label, probe_count }
@@ -188,4 +189,14 @@ pub fn report_csv(report: Report, calls: [Call]) -> Text {
   }
 
   writer.take_text()
+}
+
+// `dates` is the report's one day, or its earliest and latest, or empty before her first answer.
+pub fn csv_name(dates: [time.Date], is_example: Bool) -> Text {
+  match dates {
+    _ if is_example => "probe-round-example.csv"
+    [day] => "probe-round-{day}.csv"
+    [earliest, latest] => "probe-round-{earliest}-to-{latest}.csv"
+    else => "probe-round.csv"
+  }
 }

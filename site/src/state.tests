@@ -1,3 +1,5 @@
+// What's saved in the browser, and what the page says when saving fails.
+import json
 import random
 import test_tabs { BrowserTab, css, open_tab, role }
 import ./entry { Tenths }
@@ -12,7 +14,7 @@ with test_tabs
 data Model { answers: Map<(Int, Question), Answer> = Map(), at: Int = 0 }
 
 fn expect_saved(tab: BrowserTab, model: Model) {
-  saved = saved_text(tab).map(text => json.decode<Notebook>(text)) else Notebook { round: Round() }
+  saved = saved_text(tab).map(text => json.decode<Notebook>(text)) else Notebook(Round())
   expect saved.at == model.at
   for probe, entry in saved.round.typed {
     for question in Question.all {
