@@ -73,6 +73,14 @@ test "a half-typed correction is still open after a look at another probe" {
   expect open_field(tab) == "Methane" and tab.value("Methane") == "4.0"
 }
 
+test "a correction stays open though she has emptied its field" {
+  tab = begin_correction()
+  tab.type("Methane", "")
+  for number in [2, 1] { visit(tab, number) }
+
+  expect open_field(tab) == "Methane" and tab.value("Methane") == ""
+}
+
 test "a half-typed correction comes back after another answer has been corrected" {
   tab = begin_correction()
   click(tab, "Change Ground")

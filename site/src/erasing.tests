@@ -121,14 +121,19 @@ test "a yes erases exactly when her answers are as they were, whether or not its
   }
 }
 
-test "the page stops saying why once she goes on with her round" {
+test "the page stops saying why once she goes on with her round, and not for a look or typing" {
+  set_time_limit(120s)
   (first, second) = (open_tab("/"), open_tab("/"))
-  click(first, "Yes, sample it")
+  read_methane(first, "14.0")
   click(first, "New round")
-  enter(second, "Methane", "0.2")
+  click(second, "No answer")
   click(first, "Erase and start")
   expect says_why(first)
-  click(first, "Healthy")
+  for next in [Meanwhile.half_type, :look] { act(first, next) }
+
+  visit(first, 1)
+  expect says_why(first)
+  act(first, each(Meanwhile.answer, Meanwhile.reach_them, Meanwhile.take_back_a_call))
   expect not says_why(first)
 }
 

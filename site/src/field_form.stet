@@ -69,7 +69,7 @@ view ProbeSheet(probe: Probe) {
   live open_question = if @changing is some(question) and @asked.has(question) {
     some(question)
   } else {
-    state.drafted_question(probe) else route.next_question(state.report, probe)
+    state.question_being_typed(probe) else route.next_question(state.report, probe)
   }
 
   fn change(question: Question?) {
@@ -97,7 +97,7 @@ view ProbeSheet(probe: Probe) {
               change(none)
             }
           />
-          if @held_by == question and state.unrecorded_number(probe) == question {
+          if @held_by == question and state.question_holding_her(probe) == question {
             <p class="held" role="alert">"Record this number, or clear it, before you leave."</p>
           }
         } else if given is some(answer) {
@@ -123,7 +123,7 @@ view ProbeSheet(probe: Probe) {
     probe={probe}
     on.answer={
       state.record(probe, value)
-      holding = if value == :had_to_leave { state.unrecorded_number(probe) } else { none }
+      holding = if value == :had_to_leave { state.question_holding_her(probe) } else { none }
       change(holding)
       @held_by = holding
     }

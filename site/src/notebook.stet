@@ -4,7 +4,7 @@ import time
 import ./calls { Call }
 import ./entry { Answer, Question }
 import ./ring { Probe }
-import ./round { Round, with_answer }
+import ./round { Report, Round, with_answer }
 import ./route { a_number_stays_on_the_form, is_on_form, is_waiting }
 
 pub type Notebook {
@@ -13,7 +13,7 @@ pub type Notebook {
   pub readonly begun_on: time.Date? = none,
   // The days besides `begun_on` on which she recorded or corrected an answer.
   pub readonly other_days: List<time.Date> = [],
-  // Numbers that were typed and not yet recorded.
+  // A draft is what she has typed in a number's field, and hasn't yet recorded or given up.
   pub readonly drafts: Map<(Probe, Question), Text> = Map(),
   // These are in the order recorded, whatever her clock said.
   pub readonly calls: List<Call> = [],
@@ -27,11 +27,20 @@ pub fn Notebook.days(self) -> List<time.Date> {
   if @begun_on is some(day) { @other_days + [day] } else { @other_days }
 }
 
-// The first waiting question at this probe that has a number in its field.
-pub fn Notebook.unrecorded_number(self, probe: Probe) -> Question? {
-  shown = @round.report()
+// The first question on this probe's form that has a draft, which keeps it open. A blank draft
+// counts, or a correction would close as she emptied its field. `report` is this round's.
+pub fn Notebook.question_being_typed(self, report: Report, probe: Probe) -> Question? {
   Question.all.first_where(
-    question => is_waiting(shown, probe, question)
+    question => is_on_form(report, probe, question) and @drafts.has((probe, question))
+  )
+}
+
+// The first question whose draft stops her from leaving this probe. Leaving takes the waiting
+// questions off the form, which would hide a number in one. A blank draft has nothing to hide.
+pub fn Notebook.question_holding_her(self, probe: Probe) -> Question? {
+  report = @round.report()
+  Question.all.first_where(
+    question => is_waiting(report, probe, question)
       and @drafts.get((probe, question)) is some(text)
       and not text.is_blank()
   )
@@ -49,7 +58,7 @@ pub type Step =
   | take_back(seen: List<Call>, today: time.Date)
 
 // She can't leave while a waiting question's field has anything in it.
-spec fn is_refused(notebook: Notebook, step: Step) -> Bool {
+spec fn is_held_from_leaving(notebook: Notebook, step: Step) -> Bool {
   step is :record(probe, :had_to_leave, _) and any question: Question {
     is_waiting(notebook.round.report(), probe, question)
       and notebook.drafts.get((probe, question)) is some(text)
@@ -60,7 +69,7 @@ spec fn is_refused(notebook: Notebook, step: Step) -> Bool {
 // The day that a step adds to the report's dates, if it counts as an answer.
 spec fn day_of(notebook: Notebook, step: Step) -> time.Date? {
   match step {
-    _ if is_refused(notebook, step) => none
+    _ if is_held_from_leaving(notebook, step) => none
     :record(_, _, today) | :call(_, today) => today
     :take_back(seen, today) if seen == notebook.calls and not seen.is_empty() => today
     else => none
@@ -70,7 +79,7 @@ spec fn day_of(notebook: Notebook, step: Step) -> time.Date? {
 // This leaves out the drafts, the other days and the calls, which have claims of their own.
 spec fn after_step(notebook: Notebook, step: Step) -> Notebook {
   match step {
-    _ if is_refused(notebook, step) => notebook
+    _ if is_held_from_leaving(notebook, step) => notebook
     :go_to(probe) => Notebook { ..notebook, at: probe }
     :draft(_, _, _) => notebook
     :record(probe, answer, today) => Notebook {
@@ -88,7 +97,7 @@ spec fn after_step(notebook: Notebook, step: Step) -> Notebook {
 // A draft lasts until its own question is typed in, given up or answered.
 spec fn draft_after_step(notebook: Notebook, step: Step, key: (Probe, Question)) -> Text? {
   match step {
-    _ if is_refused(notebook, step) => notebook.drafts.get(key)
+    _ if is_held_from_leaving(notebook, step) => notebook.drafts.get(key)
     :draft(probe, question, text) if key == (probe, question) => text
     :record(probe, answer, _) if key == (probe, answer.question) => none
     else => notebook.drafts.get(key)
@@ -151,7 +160,7 @@ pub fn Notebook.apply(edit self, step: Step) {
     :go_to(probe) => @at = probe
     :draft(probe, question, some(text)) => @drafts[(probe, question)] = text
     :draft(probe, question, none) => _ = @drafts.swap_remove((probe, question))
-    :record(probe, :had_to_leave, _) if @unrecorded_number(probe) is not none => {}
+    :record(probe, :had_to_leave, _) if @question_holding_her(probe) is not none => {}
     :record(probe, answer, today) => {
       prove every key: (Probe, Question) {
         if shows_number(self, key.0, key.1) and not bears_on(step, key.0, key.1) {

@@ -44,14 +44,14 @@ pub view QuestionCard(
 }
 
 view NumberField(probe: Probe, question: Question, given: Answer?, on.answer: Answer) {
-  var is_refused = false
+  var is_invalid = false
   live text = state.draft(probe, question) else questions.field_text(given)
 
   fn submit() {
     if questions.parse_answer(question, @text) is some(answer) {
       on.answer(answer)
     } else {
-      @is_refused = true
+      @is_invalid = true
       Window.focus("next-step")
     }
   }
@@ -62,20 +62,20 @@ view NumberField(probe: Probe, question: Question, given: Answer?, on.answer: An
         id="next-step"
         aria-label={questions.topic(question)}
         aria-describedby="prompt"
-        aria-invalid={@is_refused}
+        aria-invalid={@is_invalid}
         inputmode="decimal"
         autocomplete="off"
         value={@text}
         on.input={
           state.set_draft(probe, question, value)
-          @is_refused = false
+          @is_invalid = false
         }
       />
       <span>{questions.unit(question)}</span>
     </span>
     <button class="primary">"Record"</button>
   </form>
-  if @is_refused {
+  if @is_invalid {
     <p class="complaint" role="alert">{questions.complaint(question)}</p>
   }
 }

@@ -17,7 +17,7 @@ live store = storage.slot("probe-round", Notebook(Round()), area: :unsent)
 // While the example is open, it stands in for her own round, and nothing is saved.
 var example: Notebook? = none
 
-// Her last yes to a new round erased nothing. This lasts until her next answer.
+// Her last yes to a new round erased nothing. This lasts until she next records something.
 pub var was_erase_refused = false
 
 live open_notebook = @example else @store.value
@@ -44,6 +44,7 @@ pub live dates: List<time.Date> = if @is_example { [] } else { date_range(@store
 pub live at = @open_notebook.at
 
 fn change(step: Step) {
+  if step is (:record(_, _, _) | :call(_, _) | :take_back(_, _)) { @was_erase_refused = false }
   if edit @example is some(notebook) { notebook.apply(step) } else { save(step) }
 }
 
@@ -56,38 +57,30 @@ fn save(step: Step) {
 
 pub fn go_to(probe: Probe) { change(:go_to(probe)) }
 
-pub fn record(probe: Probe, answer: Answer) {
-  @was_erase_refused = false
-  change(:record(probe, answer, read_today()))
-}
+pub fn record(probe: Probe, answer: Answer) { change(:record(probe, answer, read_today())) }
 
 pub fn record_call(outcome: Outcome, about: [Hazard]) {
-  @was_erase_refused = false
   now = read_local_time()
   made_at = if @is_example { none } else { some(now) }
   change(:call(Call { outcome, about, made_at }, now.day))
 }
 
 // `seen` is the list that she was looking at, which another tab may since have changed.
-pub fn take_back_call(seen: [Call]) {
-  @was_erase_refused = false
-  change(:take_back(seen, read_today()))
-}
+pub fn take_back_call(seen: [Call]) { change(:take_back(seen, read_today())) }
 
 pub fn draft(probe: Probe, question: Question) -> Text? {
   @open_notebook.drafts.get((probe, question))
 }
 
-// The first question on this probe's form that has a draft.
-pub fn drafted_question(probe: Probe) -> Question? {
-  Question.all.first_where(
-    question => is_on_form(@report, probe, question) and draft(probe, question) is not none
-  )
+pub fn question_being_typed(probe: Probe) -> Question? {
+  @open_notebook.question_being_typed(@report, probe)
 }
 
-pub fn has_draft(probe: Probe) -> Bool { drafted_question(probe) is not none }
+pub fn has_draft(probe: Probe) -> Bool { question_being_typed(probe) is not none }
 
-pub fn unrecorded_number(probe: Probe) -> Question? { @open_notebook.unrecorded_number(probe) }
+pub fn question_holding_her(probe: Probe) -> Question? {
+  @open_notebook.question_holding_her(probe)
+}
 
 pub fn set_draft(probe: Probe, question: Question, text: Str) {
   change(:draft(probe, question, Text(text)))
