@@ -41,7 +41,7 @@ spec fn is_end(report: Report, probe: Probe) -> Bool {
 pub fn is_closed_end(report: Report, probe: Probe) -> Bool {
   claim result == (is_end(report, probe) and is_valid_low(report.entries[probe]))
 
-  report.status(probe) == :sound_low and report.is_traced(probe)
+  report.status(probe) == :sound_low and report.is_reached(probe)
 }
 
 // A flooded probe's reading means nothing, so the drawings leave it out.
@@ -69,7 +69,7 @@ pub fn note_for(report: Report, probe: Probe) -> Note? {
   if finding(report) == :not_started { return opening_note(probe) }
   entry = report.entries[probe]
   status = entry.status()
-  if not report.is_traced(probe) and status is not (:flooded | :skipped) { return none }
+  if not report.is_reached(probe) and status is not (:flooded | :skipped) { return none }
 
   figure = reading_text(entry) else if status == :unread { "not read" } else { status.name }
   mark = if hazard_at(report, probe) is none { "" } else { "Urgent: " }

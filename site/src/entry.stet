@@ -150,8 +150,8 @@ pub fn Entry.highest(self) -> Percent? {
 }
 
 // Whether the question applies, which leaving the probe doesn't change.
-// `is_traced` says whether the search outward from a high reading has reached this probe.
-pub fn Entry.asks(self, question: Question, is_traced: Bool) -> Bool {
+// `is_reached` says whether the search outward from a high reading has reached this probe.
+pub fn Entry.asks(self, question: Question, is_reached: Bool) -> Bool {
   claim if @status() == :high and question is (:repeat | :water | :building) { result }
   claim if @status() != :high and question is (:repeat | :building | :distance | :leaving) {
     not result
@@ -166,7 +166,7 @@ pub fn Entry.asks(self, question: Question, is_traced: Bool) -> Bool {
     :methane | :ground => @access == :sampled
     :repeat | :building => status == :high
     :distance => status == :high and @has_building()
-    :water => asks_about_water(status, is_traced, @is_dry_unprompted)
+    :water => asks_about_water(status, is_reached, @is_dry_unprompted)
     :leaving => status == :high and @lacks_an_answer()
   }
 }
@@ -184,22 +184,22 @@ fn Entry.lacks_an_answer(self) -> Bool {
 
 // Once water has been found, that answer applies even if the reason for asking goes away. Dropping
 // it would make a flooded probe look low.
-table asks_about_water(status: Status, is_traced: Bool, is_dry_unprompted: Bool) -> Bool {
+table asks_about_water(status: Status, is_reached: Bool, is_dry_unprompted: Bool) -> Bool {
   :high or :flooded        | _ | _    => true
   :sound_low               | _ | true => true
-  :unchecked or :sound_low | _ | _    => is_traced
+  :unchecked or :sound_low | _ | _    => is_reached
   :unread or :skipped      | _ | _    => false
 }
 
 // A copy with only the answers whose questions apply.
-pub fn Entry.applicable(self, is_traced: Bool) -> Entry {
+pub fn Entry.applicable(self, is_reached: Bool) -> Entry {
   claim every question: Question {
-    result.answer(question) == if @asks(question, is_traced) { @answer(question) } else { none }
+    result.answer(question) == if @asks(question, is_reached) { @answer(question) } else { none }
   }
 
   claim result.is_dry_unprompted == @is_dry_unprompted
   claim result.status()
-    == if @status() == :sound_low and not (is_traced or @is_dry_unprompted) {
+    == if @status() == :sound_low and not (is_reached or @is_dry_unprompted) {
       Status.unchecked
     } else {
       @status()
@@ -207,7 +207,7 @@ pub fn Entry.applicable(self, is_traced: Bool) -> Entry {
 
   var kept = Entry { is_dry_unprompted: @is_dry_unprompted }
   for question in Question.all {
-    if @asks(question, is_traced) and @answer(question) is some(answer) { kept.record(answer) }
+    if @asks(question, is_reached) and @answer(question) is some(answer) { kept.record(answer) }
   }
 
   kept

@@ -1,5 +1,5 @@
-fn asked(entry: Entry, is_traced: Bool = false) -> List<Question> {
-  Question.all.filter(question => entry.asks(question, is_traced))
+fn asked(entry: Entry, is_reached: Bool = false) -> List<Question> {
+  Question.all.filter(question => entry.asks(question, is_reached))
 }
 
 test "a reading at the trigger is routine, and one just above it grows the form" {
@@ -15,7 +15,7 @@ test "the distance is asked only when there is a building" {
 
 test "a low probe is asked about water once the search reaches it" {
   entry = Entry { access: :sampled, methane: 0.2 }
-  expect asked(entry, is_traced: true) == [:access, :methane, :water, :ground]
+  expect asked(entry, is_reached: true) == [:access, :methane, :water, :ground]
 }
 
 test "neither water nor a low repeat cancels a high reading" {

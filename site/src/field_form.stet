@@ -40,7 +40,7 @@ view ProbeStrip() {
       status = state.report.status(probe)
       is_due = state.has_draft(probe)
         or (not route.is_finished(state.report, probe)
-          and (status != :unread or state.report.is_traced(probe)))
+          and (status != :unread or state.report.is_reached(probe)))
       <button
         type="button"
         class="plain"
@@ -128,7 +128,7 @@ view ProbeSheet(probe: Probe) {
       @held_by = holding
     }
   />
-  if state.report.status(probe) == :flooded and not state.report.is_traced(probe) {
+  if state.report.status(probe) == :flooded and not state.report.is_reached(probe) {
     <p class="still-flooded">
       "The flood stays in the report, since a flooded probe never counts as low."
     </p>
@@ -190,9 +190,9 @@ view NextStop(from: Probe) {
   stop = route.next_stop(state.report, from) else all_probes.first_where(state.has_draft)
 
   if stop is some(probe) {
-    is_search = state.report.is_traced(probe)
-    <div class="next-stop" class.search={is_search} data-records-nothing="">
-      <p>{questions.directions(probe, state.report.status(probe), is_search)}</p>
+    is_reached = state.report.is_reached(probe)
+    <div class="next-stop" class.search={is_reached} data-records-nothing="">
+      <p>{questions.directions(probe, state.report.status(probe), is_reached)}</p>
       <button type="button" id="next-step" class="primary" on.click={open_probe(probe)}>
         "Go to {label(probe)}" <Icon name={icons.arrow_right}/>
       </button>

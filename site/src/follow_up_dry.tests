@@ -96,10 +96,10 @@ test "the worked example's Dry answers are all follow-ups" {
 }
 
 // What she last said of a probe. `water` is "Dry", "Flooded" or blank.
-data Said { is_high: Bool = false, water: Text = "", was_in_search: Bool = false }
+data Said { is_high: Bool = false, water: Text = "", was_reached: Bool = false }
 
 // Whether a high reading is at this probe, or has only floods between it and this probe.
-fn is_in_search(said: [Said], probe: Int) -> Bool {
+fn is_reached(said: [Said], probe: Int) -> Bool {
   said[probe].is_high or [1, 11].any(step => {
     var at = (probe + step) % 12
     while not said[at].is_high and said[at].water == "Flooded" { at = (at + step) % 12 }
@@ -109,8 +109,8 @@ fn is_in_search(said: [Said], probe: Int) -> Bool {
 }
 
 fn reported_water(said: [Said], probe: Int) -> Text {
-  is_follow_up = said[probe].water == "Dry" and said[probe].was_in_search
-  if is_follow_up and not is_in_search(said, probe) { "" } else { said[probe].water }
+  is_follow_up = said[probe].water == "Dry" and said[probe].was_reached
+  if is_follow_up and not is_reached(said, probe) { "" } else { said[probe].water }
 }
 
 test "while two tabs dip and correct, a probe's water is what she last said, if that applies" {
@@ -123,7 +123,7 @@ test "while two tabs dip and correct, a probe's water is what she last said, if 
   round.record(1, :methane(3.0))
   round.record(2, :water(:dry))
   round.record(1, :methane(0.2))
-  said[2] = Said { water: "Dry", was_in_search: true }
+  said[2] = Said { water: "Dry", was_reached: true }
   tabs = [open_round(round), open_tab("/")]
   for _ in 0..30 {
     (which, probe) = (dice.below(2), dice.below(6))
@@ -131,7 +131,7 @@ test "while two tabs dip and correct, a probe's water is what she last said, if 
     visit(tab, probe + 1)
     shown = reported_water(said, probe)
     expect left_out(tab).has("Water: Dry") == (shown != said[probe].water)
-    is_offered = shown == "" and not is_in_search(said, probe)
+    is_offered = shown == "" and not is_reached(said, probe)
     is_asked = shown == "" and not is_offered and not said[probe].is_high
     expect (offers(tab) == both_offers) == is_offered
     expect tab.is_visible(water_question) == is_asked
@@ -149,7 +149,7 @@ test "while two tabs dip and correct, a probe's water is what she last said, if 
     } else if is_offered or is_asked {
       click(tab, if is_offered { offer } else { water })
       said[probe].water = water
-      said[probe].was_in_search = is_asked
+      said[probe].was_reached = is_asked
       if is_offered and water == "Dry" { has_volunteered_dry = true }
     } else if said[probe].water != "" {
       click(tab, "Change Water")
@@ -161,7 +161,7 @@ test "while two tabs dip and correct, a probe's water is what she last said, if 
       cells = other.texts(css(".report tbody tr:nth-child({index + 1}) > *"))
       expect cells[4] == reported_water(said, index)
       expect (cells[1] == "Low and dry") == (cells[4] == "Dry" and not last.is_high)
-      expect (cells[8] == "Closed end") == (cells[1] == "Low and dry" and is_in_search(said, index))
+      expect (cells[8] == "Closed end") == (cells[1] == "Low and dry" and is_reached(said, index))
       if cells[8] == "Closed end" { has_closed_an_end = true }
     }
   }

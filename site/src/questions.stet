@@ -177,9 +177,9 @@ pub fn complaint(question: Question) -> Text {
 }
 
 // Why the form is sending her to this probe.
-pub fn directions(probe: Probe, status: Status, is_traced: Bool) -> Text {
+pub fn directions(probe: Probe, status: Status, is_reached: Bool) -> Text {
   name = "{label(probe)}, {place(probe)}"
-  match (status, is_traced) {
+  match (status, is_reached) {
     (:unread, true) => "Work outward to {name}. The gas has no known edge on that side."
     (:unread, false) => "Next on the round is {name}."
     (:unchecked, true) =>

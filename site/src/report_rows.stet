@@ -5,8 +5,9 @@ import time
 import ./calls { Call, action_text }
 import ./questions { answer_text, field_text, status_text }
 import ./ring { Probe, all_probes, label, probe_count }
-import ./round { Report, Round, is_high, is_reached, is_valid_low }
+import ./round { Report, Round, is_high, is_valid_low }
 import ./story { verdict }
+import ./stretch { is_reached }
 
 pub data Row {
   probe: Text,
@@ -123,7 +124,7 @@ fn part_in_stretch(report: Report, probe: Probe) -> Text {
     return verdict(report, stretch)
   }
 
-  if not report.is_traced(probe) { return "" }
+  if not report.is_reached(probe) { return "" }
   if report.status(probe) == :sound_low { "Closed end" } else { "Open end" }
 }
 

@@ -2,7 +2,9 @@
 import json { Json }
 import ./entry { Answer, Entry, Question, Status }
 import ./ring { Probe, probe_count }
-import ./stretch { Statuses, Stretch, are_apart, find_stretches, is_stretch }
+import ./stretch {
+  Statuses, Stretch, any_reaches, are_apart, find_stretches, is_reached, is_stretch,
+}
 
 pub type Entries = [Entry; probe_count]
 
@@ -42,8 +44,8 @@ pub fn Round.record(edit self, probe: Probe, answer: Answer) {
   @typed[probe].record(answer)
   if answer.question == :water {
     statuses = statuses_of(@typed)
-    is_prompted = is_traced(probe, find_stretches(statuses))
-    @typed[probe].is_dry_unprompted = answer == :water(:dry) and not is_prompted
+    was_reached = any_reaches(find_stretches(statuses), probe)
+    @typed[probe].is_dry_unprompted = answer == :water(:dry) and not was_reached
     prove statuses_of(@typed) == statuses
   }
 }
@@ -126,10 +128,6 @@ pub type Report { pub readonly entries: Entries, pub readonly stretches: List<St
     }
   }
 
-fn is_traced(probe: Probe, stretches: [Stretch]) -> Bool {
-  stretches.any(stretch => stretch.reaches(probe))
-}
-
 // These say again what the brief means, without any of the code that decides it.
 pub spec fn is_valid_low(entry: Entry) -> Bool {
   entry.access == :sampled
@@ -142,12 +140,7 @@ pub spec fn is_high(entry: Entry) -> Bool {
   entry.access == :sampled and entry.methane is some(percent) and percent > 1.0
 }
 
-// A search reaches each probe in a stretch, and the two next to it.
-pub spec fn is_reached(probe: Probe, stretches: [Stretch]) -> Bool {
-  stretches.any(it => it.has(probe) or it.before() == probe or it.after() == probe)
-}
-
-spec fn applies(question: Question, typed: Entry, is_in_search: Bool) -> Bool {
+spec fn applies(question: Question, typed: Entry, was_reached: Bool) -> Bool {
   match question {
     :access => true
     :obstacle => typed.access == :skipped
@@ -157,7 +150,7 @@ spec fn applies(question: Question, typed: Entry, is_in_search: Bool) -> Bool {
     :water => typed.access == :sampled
       and typed.methane is not none
       and (is_high(typed)
-        or is_in_search
+        or was_reached
         or typed.water == :flooded
         or (typed.water == :dry and typed.is_dry_unprompted))
     :leaving => is_high(typed)
@@ -214,10 +207,10 @@ pub fn Round.report(self) -> Report {
   var entries = [Entry {}; probe_count]
   for probe, typed in @typed {
     invariant every done in 0..probe {
-      entries[done] == @typed[done].applicable(is_traced(done, stretches))
+      entries[done] == @typed[done].applicable(any_reaches(stretches, done))
     }
 
-    entries[probe] = typed.applicable(is_traced(probe, stretches))
+    entries[probe] = typed.applicable(any_reaches(stretches, probe))
   }
 
   prove every stretch in stretches { is_stretch(stretch, statuses_of(entries)) } by {
@@ -239,10 +232,11 @@ proof fn dropping_answers_keeps_a_stretch(stretch: Stretch, typed: Statuses, sho
 // The form asks just the questions that apply, and the report has just their answers.
 pub proof fn asks_and_reports_what_applies(round: Round, probe: Probe, question: Question) {
   spec (report, typed) = (round.report(), round.typed[probe])
-  spec is_due = applies(question, typed, is_reached(probe, report.stretches))
+  spec is_asked = applies(question, typed, is_reached(probe, report.stretches))
 
-  claim report.asks(probe, question) == is_due
-  claim report.entries[probe].answer(question) == if is_due { typed.answer(question) } else { none }
+  claim report.asks(probe, question) == is_asked
+  claim report.entries[probe].answer(question)
+    == if is_asked { typed.answer(question) } else { none }
 }
 
 // This says which follow-ups may be in a report, without going by the code that asks them.
@@ -322,10 +316,10 @@ pub proof fn leaving_changes_nothing_else(round: Round, probe: Probe) {
 pub fn Report.status(self, probe: Probe) -> Status { @entries[probe].status() }
 
 // Whether the search outward from some high reading has reached this probe.
-pub fn Report.is_traced(self, probe: Probe) -> Bool { is_traced(probe, @stretches) }
+pub fn Report.is_reached(self, probe: Probe) -> Bool { any_reaches(@stretches, probe) }
 
 pub fn Report.asks(self, probe: Probe, question: Question) -> Bool {
-  @entries[probe].asks(question, @is_traced(probe))
+  @entries[probe].asks(question, @is_reached(probe))
 }
 
 pub spec fn Report.closes_both_ends(self, stretch: Stretch) -> Bool {

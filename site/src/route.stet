@@ -72,7 +72,7 @@ pub fn can_report_water(report: Report, probe: Probe) -> Bool {
     == (entry.access == :sampled and entry.methane is not none)
   claim not (result and report.asks(probe, :water))
 
-  report.status(probe) == :unchecked and not report.is_traced(probe)
+  report.status(probe) == :unchecked and not report.is_reached(probe)
 }
 
 // Once she has said that a probe is dry, only her next word on its water changes that. Whatever
@@ -99,9 +99,9 @@ pub fn next_stop(report: Report, from: Probe) -> Probe? {
   claim if result is some(stop) { not is_finished(report, stop) }
 
   // The routine round waits until the search has nothing left to ask.
-  claim if result is some(stop) and not report.is_traced(stop) {
+  claim if result is some(stop) and not report.is_reached(stop) {
     every probe: Probe {
-      if report.is_traced(probe) { is_finished(report, probe) }
+      if report.is_reached(probe) { is_finished(report, probe) }
     }
   }
 
@@ -119,7 +119,7 @@ pub fn next_stop(report: Report, from: Probe) -> Probe? {
 // behind her, so that she ends up ahead, where the round goes on clockwise.
 fn rank(report: Report, from: Probe, probe: Probe) -> Int {
   (ahead, behind) = (steps_clockwise(from, probe), steps_clockwise(probe, from))
-  if report.is_traced(probe) { min(2 * behind, 2 * ahead + 1) } else { 2 * probe_count + ahead }
+  if report.is_reached(probe) { min(2 * behind, 2 * ahead + 1) } else { 2 * probe_count + ahead }
 }
 
 // When the form says that the round is over, every high reading has had its follow-ups or is
@@ -149,7 +149,7 @@ pub proof fn never_stops_a_probe_short(round: Round, from: Probe) {
 }
 
 proof fn the_search_settles_a_probe(report: Report, probe: Probe) {
-  require report.is_traced(probe), is_finished(report, probe)
+  require report.is_reached(probe), is_finished(report, probe)
   claim report.status(probe) is not (:unread | :unchecked)
 }
 

@@ -27,13 +27,18 @@ pub fn Stretch.ends(self) -> List<Probe> {
   if @before() == @after() { [@before()] } else { [@before(), @after()] }
 }
 
-// Whether the probe is in the stretch or at one of its ends.
+// The search that found a stretch has reached its probes, and its two ends.
 pub fn Stretch.reaches(self, probe: Probe) -> Bool {
   @has(probe) or probe == @before() or probe == @after()
 }
 
 pub fn Stretch.is_bounded(self, statuses: Statuses) -> Bool {
   statuses[@before()] == :sound_low and statuses[@after()] == :sound_low
+}
+
+// Whether the search outward from any high reading has reached this probe.
+pub fn any_reaches(stretches: [Stretch], probe: Probe) -> Bool {
+  stretches.any(stretch => stretch.reaches(probe))
 }
 
 // The other claims rest on these methods, so this ties them to plain counting round the ring.
@@ -65,6 +70,12 @@ pub spec fn are_apart(stretches: [Stretch]) -> Bool {
       one == other or every probe: Probe { not (one.has(probe) and other.has(probe)) }
     }
   }
+}
+
+// A search reaches each probe in a stretch, and the two next to it. Claims go by this, and code
+// by `any_reaches`.
+pub spec fn is_reached(probe: Probe, stretches: [Stretch]) -> Bool {
+  stretches.any(it => it.has(probe) or it.before() == probe or it.after() == probe)
 }
 
 fn stretch_around(high: Probe, statuses: Statuses) -> Stretch {
