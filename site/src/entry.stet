@@ -88,7 +88,9 @@ pub fn Entry.answer(self, question: Question) -> Answer? {
   }
 }
 
-pub fn Entry.record(edit self, answer: Answer) {
+// `is_reached` says whether the search outward from a high reading has reached this probe, as it
+// has every high one.
+pub fn Entry.record(edit self, answer: Answer, is_reached: Bool) {
   // A correction replaces one answer and erases no other.
   claim every question: Question {
     @answer(question)
@@ -99,7 +101,13 @@ pub fn Entry.record(edit self, answer: Answer) {
   claim (@water == :dry)
     == if answer.question == :water { answer == :water(:dry) } else { old @water == :dry }
 
-  claim @is_dry_unprompted == old @is_dry_unprompted
+  // Each answer about water settles afresh whether there's a Dry that isn't a follow-up.
+  claim @is_dry_unprompted
+    == if answer.question == :water {
+      answer == :water(:dry) and not is_reached
+    } else {
+      old @is_dry_unprompted
+    }
 
   // These two have the same type, so nothing else stops one from being kept as the other.
   claim if answer is :methane(percent) { @methane == percent }
@@ -110,8 +118,8 @@ pub fn Entry.record(edit self, answer: Answer) {
     :obstacle(obstacle) => @obstacle = obstacle
     :methane(percent) => @methane = percent
     :repeat(percent) => @repeat = percent
-    :water(water) => @water = water
-    :not_checked => @water = none
+    :water(water) => (@water, @is_dry_unprompted) = (water, water == :dry and not is_reached)
+    :not_checked => (@water, @is_dry_unprompted) = (none, false)
     :building(building) => @building = building
     :distance(meters) => @distance = meters
     :ground(ground) => @ground = ground
@@ -150,7 +158,6 @@ pub fn Entry.highest(self) -> Percent? {
 }
 
 // Whether the question applies, which leaving the probe doesn't change.
-// `is_reached` says whether the search outward from a high reading has reached this probe.
 pub fn Entry.asks(self, question: Question, is_reached: Bool) -> Bool {
   claim if @status() == :high and question is (:repeat | :water | :building) { result }
   claim if @status() != :high and question is (:repeat | :building | :distance | :leaving) {
@@ -182,8 +189,9 @@ fn Entry.lacks_an_answer(self) -> Bool {
     or (@has_building() and @distance is none)
 }
 
-// Once water has been found, that answer applies even if the reason for asking goes away. Dropping
-// it would make a flooded probe look low.
+// Water is asked about wherever a search has reached, and a follow-up Dry goes when the search
+// does. Two answers apply without one. A Dry that she gave unprompted never hung on a search, and
+// dropping a Flooded would make its probe look low.
 table asks_about_water(status: Status, is_reached: Bool, is_dry_unprompted: Bool) -> Bool {
   :high or :flooded        | _ | _    => true
   :sound_low               | _ | true => true
@@ -205,10 +213,24 @@ pub fn Entry.applicable(self, is_reached: Bool) -> Entry {
       @status()
     }
 
-  var kept = Entry { is_dry_unprompted: @is_dry_unprompted }
+  var kept = self
   for question in Question.all {
-    if @asks(question, is_reached) and @answer(question) is some(answer) { kept.record(answer) }
+    if not @asks(question, is_reached) { kept.leave_out(question) }
   }
 
   kept
+}
+
+fn Entry.leave_out(edit self, question: Question) {
+  match question {
+    :access => @access = none
+    :obstacle => @obstacle = none
+    :methane => @methane = none
+    :repeat => @repeat = none
+    :water => @water = none
+    :building => @building = none
+    :distance => @distance = none
+    :ground => @ground = none
+    :leaving => @was_left = false
+  }
 }

@@ -41,13 +41,19 @@ pub fn Round.record(edit self, probe: Probe, answer: Answer) {
       }
   }
 
-  @typed[probe].record(answer)
-  if answer.question == :water {
-    statuses = statuses_of(@typed)
-    was_reached = any_reaches(find_stretches(statuses), probe)
-    @typed[probe].is_dry_unprompted = answer == :water(:dry) and not was_reached
-    prove statuses_of(@typed) == statuses
+  spec before = statuses_of(@typed)
+  @typed[probe].record(answer, any_reaches(find_stretches(statuses_of(@typed)), probe))
+  proof if answer.question == :water {
+    its_own_water_moves_no_search(before, statuses_of(@typed), probe)
   }
+}
+
+// A search comes to a probe from a high reading, over other probes. So it makes no difference
+// whether `Round.record` looks before an answer about water, or after it.
+proof fn its_own_water_moves_no_search(before: Statuses, after: Statuses, probe: Probe) {
+  require every other: Probe { other == probe or after[other] == before[other] }
+  require (after[probe] == :high) == (before[probe] == :high)
+  claim is_reached(probe, find_stretches(after)) == is_reached(probe, find_stretches(before))
 }
 
 pub proof fn changing_back_restores_the_round(
