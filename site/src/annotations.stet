@@ -1,9 +1,9 @@
 // What the drawings say about each probe, and about each length of fence.
-import ./entry { Building, Entry, Meters, Percent, trigger }
+import ./entry { Building, Entry, Meters, Percent, is_high, is_valid_low, trigger }
 import ./finding { finding, read_above, was_read }
 import ./questions { answer_text }
 import ./ring { Probe, label, next }
-import ./round { Report, is_high, is_valid_low }
+import ./round { Report }
 import ./urgency { hazard_at, is_urgent }
 
 // The fence from a probe to the next one clockwise is `gas` between two high readings, `open` where

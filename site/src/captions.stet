@@ -1,9 +1,9 @@
 // Which probe the cross-section is cut through, and its three captions.
 import ./annotations { Note, building_sentence }
-import ./entry { Entry, nearby_meters, trigger }
+import ./entry { Entry, is_high, nearby_meters, trigger }
 import ./finding { headline_building, nearest_building, peak, probes_with }
 import ./ring { Probe, all_probes }
-import ./round { Report, is_high }
+import ./round { Report }
 import ./urgency { worst_hazard }
 
 // The probe that she's at if it's high, or else the one that most needs attention.

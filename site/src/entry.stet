@@ -1,6 +1,7 @@
 // What the technician can say about one probe, which questions apply there, and what her answers
 // amount to.
 import json { Json }
+import ./stretch { is_reached }
 
 pub type Tenths = Decimal(1)
 
@@ -233,4 +234,16 @@ fn Entry.leave_out(edit self, question: Question) {
     :ground => @ground = none
     :leaving => @was_left = false
   }
+}
+
+// These say again what the brief means, without any of the code that decides it.
+pub spec fn is_valid_low(entry: Entry) -> Bool {
+  entry.access == :sampled
+    and entry.water == :dry
+    and entry.methane is some(percent)
+    and percent <= 1.0
+}
+
+pub spec fn is_high(entry: Entry) -> Bool {
+  entry.access == :sampled and entry.methane is some(percent) and percent > 1.0
 }

@@ -3,6 +3,7 @@ import icons { Icon }
 import ./call_alert { CallAlert }
 import ./entry { Answer, Question, trigger }
 import ./landfill { place }
+import ./leaving
 import ./question_card { QuestionCard }
 import ./questions { answer_text, choice_text, status_text, topic }
 import ./ring { Probe, all_probes, label, probe_count }
@@ -139,7 +140,7 @@ view ProbeSheet(probe: Probe) {
 
 // What she may say without being asked.
 view Offers(probe: Probe, on.answer: Answer) {
-  if route.can_leave(state.report, probe) {
+  if leaving.can_leave(state.report, probe) {
     <p class="leaving">"{questions.prompt(:leaving)} {questions.hint(:leaving)}"</p>
     <button type="button" class="offer" on.click={on.answer(:had_to_leave)}>
       {choice_text(:had_to_leave)}

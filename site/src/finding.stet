@@ -1,7 +1,7 @@
 // What a report amounts to. The headline is chosen by this.
-import ./entry { Building, Entry, Meters, Percent, Status }
+import ./entry { Building, Entry, Meters, Percent, Status, is_high, is_valid_low }
 import ./ring { Probe, all_probes }
-import ./round { Report, Round, is_high, is_valid_low }
+import ./round { Report, Round }
 import ./stretch { Stretch }
 
 pub type Finding = not_started | quiet_so_far | quiet_with_gaps | all_clear | unbounded | bounded

@@ -99,7 +99,7 @@ test "the worked example's Dry answers are all follow-ups" {
 data Said { is_high: Bool = false, water: Text = "", was_reached: Bool = false }
 
 // Whether a high reading is at this probe, or has only floods between it and this probe.
-fn is_reached(said: [Said], probe: Int) -> Bool {
+fn search_reaches(said: [Said], probe: Int) -> Bool {
   said[probe].is_high or [1, 11].any(step => {
     var at = (probe + step) % 12
     while not said[at].is_high and said[at].water == "Flooded" { at = (at + step) % 12 }
@@ -110,7 +110,7 @@ fn is_reached(said: [Said], probe: Int) -> Bool {
 
 fn reported_water(said: [Said], probe: Int) -> Text {
   is_follow_up = said[probe].water == "Dry" and said[probe].was_reached
-  if is_follow_up and not is_reached(said, probe) { "" } else { said[probe].water }
+  if is_follow_up and not search_reaches(said, probe) { "" } else { said[probe].water }
 }
 
 test "while two tabs dip and correct, a probe's water is what she last said, if that applies" {
@@ -131,7 +131,7 @@ test "while two tabs dip and correct, a probe's water is what she last said, if 
     visit(tab, probe + 1)
     shown = reported_water(said, probe)
     expect left_out(tab).has("Water: Dry") == (shown != said[probe].water)
-    is_offered = shown == "" and not is_reached(said, probe)
+    is_offered = shown == "" and not search_reaches(said, probe)
     is_asked = shown == "" and not is_offered and not said[probe].is_high
     expect (offers(tab) == both_offers) == is_offered
     expect tab.is_visible(water_question) == is_asked
@@ -161,7 +161,8 @@ test "while two tabs dip and correct, a probe's water is what she last said, if 
       cells = other.texts(css(".report tbody tr:nth-child({index + 1}) > *"))
       expect cells[4] == reported_water(said, index)
       expect (cells[1] == "Low and dry") == (cells[4] == "Dry" and not last.is_high)
-      expect (cells[8] == "Closed end") == (cells[1] == "Low and dry" and is_reached(said, index))
+      expect (cells[8] == "Closed end")
+        == (cells[1] == "Low and dry" and search_reaches(said, index))
       if cells[8] == "Closed end" { has_closed_an_end = true }
     }
   }

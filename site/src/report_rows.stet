@@ -3,9 +3,10 @@ import csv
 import fields
 import time
 import ./calls { Call, action_text }
+import ./entry { is_high, is_valid_low }
 import ./questions { answer_text, field_text, status_text }
 import ./ring { Probe, all_probes, label, probe_count }
-import ./round { Report, Round, is_high, is_valid_low }
+import ./round { Report, Round }
 import ./story { verdict }
 import ./stretch { is_reached }
 

@@ -1,7 +1,8 @@
 // What the form asks next, and where it sends the technician after that.
-import ./entry { Answer, Question }
+import ./entry { Answer, Question, is_high, is_valid_low }
+import ./follow_ups { asks_and_reports_what_applies }
 import ./ring { Probe, probe_count, steps_clockwise }
-import ./round { Report, Round, asks_and_reports_what_applies, is_high, is_valid_low, with_answer }
+import ./round { Report, Round, with_answer }
 
 pub fn next_question(report: Report, probe: Probe) -> Question? {
   claim (result is none) == every question: Question { not is_waiting(report, probe, question) }
@@ -23,22 +24,6 @@ pub fn is_waiting(report: Report, probe: Probe, question: Question) -> Bool {
 }
 
 pub fn is_finished(report: Report, probe: Probe) -> Bool { next_question(report, probe) is none }
-
-// Whether to offer "I had to leave".
-pub fn can_leave(report: Report, probe: Probe) -> Bool {
-  report.status(probe) == :high and not is_finished(report, probe)
-}
-
-// She's never held at a high probe, and never has to give up its reading to get away.
-pub proof fn leaving_finishes_a_high_probe(round: Round, probe: Probe) {
-  spec after = with_answer(round, probe, :had_to_leave).report()
-
-  require is_high(round.typed[probe])
-
-  claim can_leave(round.report(), probe) == not is_finished(round.report(), probe)
-  claim is_finished(after, probe) and is_high(after.entries[probe])
-  claim if can_leave(round.report(), probe) { after.entries[probe].was_left }
-}
 
 // A number's question loses its line only to an answer that it hangs on, or to leaving it waiting.
 pub proof fn a_number_stays_on_the_form(

@@ -5,6 +5,9 @@ import ./round { Round }
 
 // A sketch has a letter for each probe from GP1 on: High, Low and dry, low but unchecked, Flooded,
 // Skipped, or a dot if it's unread.
+//
+// The probes are recorded in that order, so an L's Dry is a follow-up only if the search from an
+// earlier H has reached it. That search passes any F or S, and can come back round to GP12.
 pub fn sketched(sketch: Str) -> Round {
   var round = Round()
   for probe, letter in sketch.bytes {
@@ -12,6 +15,12 @@ pub fn sketched(sketch: Str) -> Round {
   }
 
   round
+}
+
+test "an L is a follow-up if the letters before it bring a search there" {
+  typed = sketched("LHFLL").typed
+  expect [0, 3, 4].map(probe => typed[probe].is_dry_unprompted) == [true, false, true]
+  expect not sketched("SH.........L").typed[11].is_dry_unprompted
 }
 
 fn answers_for(letter: u8) -> List<Answer> {

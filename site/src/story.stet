@@ -1,12 +1,13 @@
 // The explainer's headline, and the sentences under it.
 import ./calls { Call, needs_a_call, unreported }
-import ./entry { Percent, Status, trigger }
+import ./entry { Percent, Status, is_high, is_valid_low, trigger }
 import ./finding {
   finding, headline_building, nearest_building, peak, probes_with, stretch_peak, was_read,
 }
 import ./landfill { meters_to_next, site_name }
+import ./leaving { leaving_changes_nothing_else }
 import ./ring { Probe, all_probes, label, probe_count }
-import ./round { Report, Round, is_high, is_valid_low, leaving_changes_nothing_else, with_answer }
+import ./round { Report, Round, with_answer }
 import ./route { is_finished }
 import ./stretch { Stretch }
 import ./urgency { hazard_at, hazard_text, is_urgent, worst_hazard }

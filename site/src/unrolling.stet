@@ -1,7 +1,8 @@
 // Laying the ring out in a line. The probe where it's cut stands at both ends.
 import ./annotations { is_closed_end }
+import ./entry { is_valid_low }
 import ./ring { Probe, all_probes, probe_count, steps_clockwise }
-import ./round { Report, is_valid_low }
+import ./round { Report }
 import ./story { fence_meters }
 import ./stretch { Stretch }
 

@@ -1,9 +1,9 @@
 // Which probes have gas that could ignite, where there may be a building.
 import json { Json }
-import ./entry { Building, Entry, Meters, Percent }
+import ./entry { Building, Entry, Meters, Percent, is_high }
 import ./finding { read_above, was_read }
 import ./ring { Probe, all_probes, label }
-import ./round { Report, is_high }
+import ./round { Report }
 import ./stretch { Stretch }
 
 // A reading is urgent at this level, and not only above it.
