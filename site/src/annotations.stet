@@ -1,10 +1,13 @@
 // What the drawings say about each probe, and about each length of fence.
-import ./entry { Building, Entry, Meters, Percent, is_high, is_valid_low, trigger }
-import ./finding { finding, read_above, was_read }
+import ./entry {
+  Building, Entry, Meters, Percent, is_high, is_valid_low, read_above, trigger, was_read,
+}
+import ./finding { finding }
 import ./questions { answer_text }
 import ./ring { Probe, label, next }
 import ./round { Report }
 import ./urgency { hazard_at, is_urgent }
+import ./verdict { is_closed_end, is_end }
 
 // The fence from a probe to the next one clockwise is `gas` between two high readings, `open` where
 // a stretch runs out toward an end that isn't closed, and `possible` elsewhere in a stretch.
@@ -29,19 +32,6 @@ pub fn span_after(report: Report, probe: Probe) -> Span {
     (:unread | :unchecked, _) | (_, :unread | :unchecked) => :open
     else => :possible
   }
-}
-
-spec fn is_end(report: Report, probe: Probe) -> Bool {
-  any stretch in report.stretches {
-    not stretch.is_whole_ring() and (stretch.before() == probe or stretch.after() == probe)
-  }
-}
-
-// The map and the cutaway both draw a bar at a closed end.
-pub fn is_closed_end(report: Report, probe: Probe) -> Bool {
-  claim result == (is_end(report, probe) and is_valid_low(report.entries[probe]))
-
-  report.status(probe) == :sound_low and report.is_reached(probe)
 }
 
 // A flooded probe's reading means nothing, so the drawings leave it out.

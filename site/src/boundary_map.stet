@@ -1,5 +1,5 @@
 // The map of the boundary, with a note in the margin for each probe that matters.
-import ./annotations { is_closed_end, note_for, reading_text, span_after }
+import ./annotations { note_for, reading_text, span_after }
 import ./entry { Entry, Status }
 import ./landfill { posts, site_name }
 import ./questions { status_text }
@@ -8,6 +8,7 @@ import ./round { Report }
 import ./symbols { BuildingSymbol, cloud_size }
 import ./terrain { Terrain, center_x, center_y, map_height, map_width }
 import ./urgency { hazard_at }
+import ./verdict { is_closed_end }
 
 const margin_width = 182.0
 

@@ -1,7 +1,7 @@
 // Her calls to the duty officer, and which urgent probes they cover.
 import json { Json }
 import ./days { LocalTime }
-import ./finding { read_above }
+import ./entry { read_above }
 import ./ring { Probe, all_probes, label }
 import ./round { Report }
 import ./urgency { Hazard, hazard_at, is_urgent }

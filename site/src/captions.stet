@@ -1,7 +1,8 @@
 // Which probe the cross-section is cut through, and its three captions.
 import ./annotations { Note, building_sentence }
+import ./buildings { headline_building, nearest_building }
 import ./entry { Entry, is_high, nearby_meters, trigger }
-import ./finding { headline_building, nearest_building, peak, probes_with }
+import ./peaks { peak }
 import ./ring { Probe, all_probes }
 import ./round { Report }
 import ./urgency { worst_hazard }
@@ -21,7 +22,7 @@ pub fn featured_probe(report: Report, at: Probe) -> Probe {
   if worst_hazard(report) is some(worst) { return worst.probe }
   if headline_building(report) is some(neighbor) { return neighbor.probe }
   if nearest_building(report, all_probes) is some(neighbor) { return neighbor.probe }
-  peak(report, probes_with(report, :high))?.probe else at
+  peak(report, report.probes_with(:high))?.probe else at
 }
 
 pub fn captions(entry: Entry) -> List<Note> {

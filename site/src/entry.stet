@@ -247,3 +247,13 @@ pub spec fn is_valid_low(entry: Entry) -> Bool {
 pub spec fn is_high(entry: Entry) -> Bool {
   entry.access == :sampled and entry.methane is some(percent) and percent > 1.0
 }
+
+// These two count a repeat as well as the first reading.
+pub spec fn was_read(entry: Entry, percent: Percent) -> Bool {
+  entry.methane == percent or entry.repeat == percent
+}
+
+pub spec fn read_above(entry: Entry, percent: Percent) -> Bool {
+  (entry.methane is some(first) and first > percent)
+    or (entry.repeat is some(repeat) and repeat > percent)
+}

@@ -13,6 +13,7 @@ import ./ring { label }
 import ./state
 import ./story
 import ./urgency { has_urgent_probe }
+import ./verdict { verdict }
 
 pub view Explainer() {
   live report = state.report
@@ -34,7 +35,7 @@ pub view Explainer() {
         <p class="summary">
           if has_urgent_probe(@report, stretch) { <b class="urgent">"Urgent"</b> " " }
           <b class="verdict" class.bounded={@report.is_bounded(stretch)}>
-            {story.verdict(@report, stretch)}
+            {verdict(@report, stretch)}
           </b>
           " {story.stretch_summary(@report, stretch)}"
         </p>

@@ -7,8 +7,8 @@ import ./entry { is_high, is_valid_low }
 import ./questions { answer_text, field_text, status_text }
 import ./ring { Probe, all_probes, label, probe_count }
 import ./round { Report, Round }
-import ./story { verdict }
 import ./stretch { is_reached }
+import ./verdict { is_closed_end, verdict }
 
 pub data Row {
   probe: Text,
@@ -125,8 +125,8 @@ fn part_in_stretch(report: Report, probe: Probe) -> Text {
     return verdict(report, stretch)
   }
 
-  if not report.is_reached(probe) { return "" }
-  if report.status(probe) == :sound_low { "Closed end" } else { "Open end" }
+  if is_closed_end(report, probe) { return "Closed end" }
+  if report.is_reached(probe) { "Open end" } else { "" }
 }
 
 // The file's cells, with its headings first.

@@ -2,7 +2,7 @@
 import json { Json }
 import ./entry { Answer, Entry, Question, Status, is_high, is_valid_low }
 import ./follow_up_dry { is_high_or_reached, its_own_water_moves_no_search }
-import ./ring { Probe, probe_count }
+import ./ring { Probe, all_probes, probe_count }
 import ./stretch {
   Statuses, Stretch, any_reaches, are_apart, find_stretches, is_reached, is_stretch,
 }
@@ -167,6 +167,10 @@ pub type Report { pub readonly entries: Entries, pub readonly stretches: List<St
   }
 
 pub fn Report.status(self, probe: Probe) -> Status { @entries[probe].status() }
+
+pub fn Report.probes_with(self, status: Status) -> List<Probe> {
+  all_probes.filter(probe => @status(probe) == status)
+}
 
 // Whether the search outward from some high reading has reached this probe.
 pub fn Report.is_reached(self, probe: Probe) -> Bool { any_reaches(@stretches, probe) }

@@ -1,16 +1,17 @@
 // The explainer's headline, and the sentences under it.
+import ./buildings { headline_building, nearest_building }
 import ./calls { Call, needs_a_call, unreported }
-import ./entry { Percent, Status, is_high, is_valid_low, trigger }
-import ./finding {
-  finding, headline_building, nearest_building, peak, probes_with, stretch_peak, was_read,
-}
+import ./entry { Percent, Status, is_high, is_valid_low, trigger, was_read }
+import ./finding { finding }
 import ./landfill { meters_to_next, site_name }
 import ./leaving { leaving_changes_nothing_else }
+import ./peaks { peak, stretch_peak }
 import ./ring { Probe, all_probes, label, probe_count }
 import ./round { Report, Round, with_answer }
 import ./route { is_finished }
 import ./stretch { Stretch }
 import ./urgency { hazard_at, hazard_text, is_urgent, worst_hazard }
+import ./verdict { verdict }
 
 // A stretch can be bounded while other probes are still unread, so this goes above the headline.
 pub fn progress(report: Report, calls: [Call]) -> Text {
@@ -88,9 +89,9 @@ fn finding_headline(report: Report) -> Text {
 
   match finding(report) {
     :not_started => "Is gas escaping from {site_name}? No probe has been read yet"
-    :quiet_so_far => "No high methane so far, with {probes_with(report, :unread).size.with_noun("probe", "probes")} still to read"
+    :quiet_so_far => "No high methane so far, with {report.probes_with(:unread).size.with_noun("probe", "probes")} still to read"
     :quiet_with_gaps =>
-      gaps_headline(probes_with(report, :flooded).size + probes_with(report, :skipped).size)
+      gaps_headline(report.probes_with(:flooded).size + report.probes_with(:skipped).size)
     :all_clear => "Methane is at or below the trigger at all {probe_count} probes"
     :unbounded => unbounded_headline(report)
     :bounded => bounded_headline(report)
@@ -136,7 +137,7 @@ pub fn quiet_summary(report: Report) -> Text {
   }
 
   var sentences = gap_sentences(report, all_probes)
-  lows = probes_with(report, :unchecked) + probes_with(report, :sound_low)
+  lows = report.probes_with(:unchecked) + report.probes_with(:sound_low)
   if peak(report, lows) is some(top) {
     sentences.insert(
       0,
@@ -145,13 +146,6 @@ pub fn quiet_summary(report: Report) -> Text {
   }
 
   sentences.join(" ")
-}
-
-// What stands before a stretch's paragraph.
-pub fn verdict(report: Report, stretch: Stretch) -> Text {
-  claim result == if report.closes_both_ends(stretch) { "Bounded" } else { "Not bounded" }
-
-  if report.is_bounded(stretch) { "Bounded" } else { "Not bounded" }
 }
 
 pub proof fn leaving_changes_no_verdict_or_headline(round: Round, probe: Probe) {
@@ -178,7 +172,7 @@ proof fn the_headline_ignores_leaving(before: Report, after: Report) {
   prove every stretch: Stretch { after.is_bounded(stretch) == before.is_bounded(stretch) }
   prove finding(after) == finding(before)
   prove headline_building(after) == headline_building(before)
-  prove every status: Status { probes_with(after, status) == probes_with(before, status) }
+  prove every status: Status { after.probes_with(status) == before.probes_with(status) }
 }
 
 pub fn stretch_summary(report: Report, stretch: Stretch) -> Text {

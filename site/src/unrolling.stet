@@ -1,10 +1,10 @@
 // Laying the ring out in a line. The probe where it's cut stands at both ends.
-import ./annotations { is_closed_end }
 import ./entry { is_valid_low }
 import ./ring { Probe, all_probes, probe_count, steps_clockwise }
 import ./round { Report }
 import ./story { fence_meters }
 import ./stretch { Stretch }
+import ./verdict { is_closed_end, verdict }
 
 // The ring is cut outside every stretch if it can be, so that each is drawn in one piece.
 pub fn cut_point(stretches: [Stretch]) -> Probe {
@@ -45,14 +45,11 @@ pub fn extent(report: Report, stretch: Stretch) -> Extent {
   }
 
   (left, right) = end_columns(stretch, cut_point(report.stretches))
+  length = if report.is_bounded(stretch) { ", {fence_meters(stretch)} m" } else { "" }
   Extent {
     left: End { column: left, is_closed: is_closed_end(report, stretch.before()) },
     right: End { column: right, is_closed: is_closed_end(report, stretch.after()) },
-    caption: if report.is_bounded(stretch) {
-      "Bounded, {fence_meters(stretch)} m"
-    } else {
-      "Not bounded"
-    },
+    caption: "{verdict(report, stretch)}{length}",
   }
 }
 

@@ -1,7 +1,6 @@
 // Which probes have gas that could ignite, where there may be a building.
 import json { Json }
-import ./entry { Building, Entry, Meters, Percent, is_high }
-import ./finding { read_above, was_read }
+import ./entry { Building, Entry, Meters, Percent, is_high, read_above, was_read }
 import ./ring { Probe, all_probes, label }
 import ./round { Report }
 import ./stretch { Stretch }
