@@ -1,6 +1,6 @@
 // Calls and corrections in any order, compared with a plain model of the ticket's words.
 import random
-import test_tabs { BrowserTab, css, open_tab, wait }
+import test_tabs { BrowserTab, open_tab, wait }
 import ./read_back { actions, alert, call_lines, headlines }
 import ./saves { open_round }
 import ./sketches { tied_round }

@@ -1,6 +1,6 @@
 // What she finds when she dips a probe for water: It's dry, It's flooded and Not checked. Which Dry
 // answers a correction sets aside is in follow_up_dry.tests.
-import test_tabs { BrowserTab, css, open_tab, wait }
+import test_tabs { BrowserTab, css, open_tab }
 import ./read_back { answers, both_offers, download, headlines, line, offers, water_question }
 import ./steps { click, correct_methane, enter, read_high, read_low, read_methane, visit }
 

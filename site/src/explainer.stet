@@ -6,12 +6,14 @@ import ./captions { featured_probe }
 import ./cross_section { CrossSection }
 import ./fence_cutaway { FenceCutaway }
 import ./field_form { open_probe }
+import ./headline { headline, subhead }
 import ./landfill { place }
+import ./paragraphs { elsewhere_summary, quiet_summary, stretch_summary }
+import ./progress { progress }
 import ./report_rows { csv_name }
 import ./report_table { ReportTable }
 import ./ring { label }
 import ./state
-import ./story
 import ./urgency { has_urgent_probe }
 import ./verdict { verdict }
 
@@ -20,27 +22,27 @@ pub view Explainer() {
 
   <article class="explainer">
     <header>
-      <p class="kicker">{story.progress(@report, state.current_calls)}</p>
-      <h1 aria-live="polite">{story.headline(@report)}</h1>
-      if story.subhead(@report) is some(subhead) {
-        <p class="subhead" aria-live="polite">{subhead}</p>
+      <p class="kicker">{progress(@report, state.current_calls)}</p>
+      <h1 aria-live="polite">{headline(@report)}</h1>
+      if subhead(@report) is some(ordinary) {
+        <p class="subhead" aria-live="polite">{ordinary}</p>
       }
       if state.dates is [earliest, latest] {
         <p class="dateline">
           "These answers were recorded on different days, from {locale.date(earliest)} to {locale.date(latest)}."
         </p>
       }
-      if @report.stretches.is_empty() { <p class="summary">{story.quiet_summary(@report)}</p> }
+      if @report.stretches.is_empty() { <p class="summary">{quiet_summary(@report)}</p> }
       for stretch in @report.stretches key stretch.first {
         <p class="summary">
           if has_urgent_probe(@report, stretch) { <b class="urgent">"Urgent"</b> " " }
           <b class="verdict" class.bounded={@report.is_bounded(stretch)}>
             {verdict(@report, stretch)}
           </b>
-          " {story.stretch_summary(@report, stretch)}"
+          " {stretch_summary(@report, stretch)}"
         </p>
       }
-      if story.elsewhere_summary(@report) is some(summary) { <p class="summary">{summary}</p> }
+      if elsewhere_summary(@report) is some(summary) { <p class="summary">{summary}</p> }
     </header>
     <BoundaryMap report={@report} at={state.at} on.choose={open_probe(value)}/>
     <section class="panel">

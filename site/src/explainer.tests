@@ -7,7 +7,7 @@ import ./steps { click, enter, read_high, read_low, read_methane, skip, visit }
 with test_tabs
 
 // GP2 is urgent throughout, so the headline that gives the finding is the second.
-fn headline(tab: BrowserTab) -> Text {
+fn ordinary_headline(tab: BrowserTab) -> Text {
   shown = headlines(tab)
   expect shown[0] == "Urgent: 6.2% methane at GP2, 20 m from a home"
   shown[1..].join("|")
@@ -37,7 +37,7 @@ fn open_two_stretches() -> BrowserTab {
   read_low(tab, "0.2", water: "Dry")
   click(tab, "Go to GP4")
   read_low(tab, "0.0")
-  expect headline(tab) == "High methane 20 m from a home is bounded between GP1 and GP3"
+  expect ordinary_headline(tab) == "High methane 20 m from a home is bounded between GP1 and GP3"
   click(tab, "Go to GP5")
   read_high(tab, "1.5", "1.4")
   tab
@@ -54,7 +54,8 @@ fn open_with_workplace() -> BrowserTab {
 
 test "the headline leaves out a home by a bounded stretch while another is open" {
   tab = open_two_stretches()
-  expect headline(tab) == "High methane is not yet bounded, with 1 of 2 stretches still open"
+  expect ordinary_headline(tab)
+    == "High methane is not yet bounded, with 1 of 2 stretches still open"
   expect tab.has_text(css(".summary:has(.bounded)"), "A home stands 20 m from GP2.")
 }
 
@@ -62,9 +63,10 @@ test "the headline names a building by the open stretch once it has a distance" 
   tab = open_two_stretches()
   click(tab, "Change Building")
   click(tab, "A workplace")
-  expect headline(tab) == "High methane is not yet bounded, with 1 of 2 stretches still open"
+  expect ordinary_headline(tab)
+    == "High methane is not yet bounded, with 1 of 2 stretches still open"
   enter(tab, "Distance", "40")
-  expect headline(tab)
+  expect ordinary_headline(tab)
     == "High methane 40 m from a workplace is not yet bounded, with 1 of 2 stretches still open"
 }
 
@@ -74,32 +76,34 @@ test "the headline names the nearest of all only while every stretch is bounded"
   click(tab, "Dry")
   click(tab, "Go to GP6")
   read_low(tab, "0.3", water: "Dry")
-  expect headline(tab) == "High methane 20 m from a home is bounded, in 2 separate stretches"
+  expect ordinary_headline(tab)
+    == "High methane 20 m from a home is bounded, in 2 separate stretches"
 
   correct_distance(tab, 5, "5")
-  expect headline(tab) == "High methane 5 m from a workplace is bounded, in 2 separate stretches"
+  expect ordinary_headline(tab)
+    == "High methane 5 m from a workplace is bounded, in 2 separate stretches"
   correct_water(tab, 1, "Flooded")
-  expect headline(tab)
+  expect ordinary_headline(tab)
     == "High methane 20 m from a home is not yet bounded, with 1 of 2 stretches still open"
 }
 
 test "the headline follows a stretch that's reopened and closed again" {
   tab = open_with_workplace()
   correct_water(tab, 3, "Flooded")
-  expect headline(tab)
+  expect ordinary_headline(tab)
     == "High methane 20 m from a home is not yet bounded, with 2 of 2 stretches still open"
   correct_water(tab, 3, "Dry")
-  expect headline(tab)
+  expect ordinary_headline(tab)
     == "High methane 40 m from a workplace is not yet bounded, with 1 of 2 stretches still open"
 }
 
 test "at equal distances, the headline takes the lower probe of those in open stretches" {
   tab = open_with_workplace()
   correct_distance(tab, 5, "20")
-  expect headline(tab)
+  expect ordinary_headline(tab)
     == "High methane 20 m from a workplace is not yet bounded, with 1 of 2 stretches still open"
   correct_water(tab, 3, "Flooded")
-  expect headline(tab)
+  expect ordinary_headline(tab)
     == "High methane 20 m from a home is not yet bounded, with 2 of 2 stretches still open"
 }
 

@@ -1,4 +1,4 @@
-import test_tabs { BrowserTab, css, open_tab, role }
+import test_tabs { css, open_tab, role }
 import ./read_back { answers, cross_section_says, left_out, map_notes }
 import ./steps { click, correct_methane, enter, read_high, read_low, read_methane, skip }
 

@@ -1,5 +1,6 @@
 // The made-up site that the round is walked on.
 import ./ring { Probe, next, probe_count }
+import ./stretch { Stretch }
 
 pub const site_name = "Hollin Pit"
 
@@ -24,7 +25,13 @@ pub const posts: [Post; probe_count] = [
 pub fn place(probe: Probe) -> Text { posts[probe].place }
 
 // The length of fence from this probe to the next one clockwise.
-pub fn meters_to_next(probe: Probe) -> F64 {
+fn meters_to_next(probe: Probe) -> F64 {
   (from, to) = (posts[probe], posts[next(probe)])
   (to.x - from.x).hypot(to.y - from.y)
+}
+
+// The length of fence from one end of a stretch to the other, to the nearest ten meters.
+pub fn fence_meters(stretch: Stretch) -> Int {
+  meters = meters_to_next(stretch.before()) + stretch.probes().sum(meters_to_next)
+  10 * ((meters / 10.0).round().to_int() else panic("a fence has a finite length"))
 }

@@ -1,8 +1,14 @@
 // Leaving a high probe before its questions are all answered.
-import ./entry { Question, is_high }
+import ./buildings { headline_building }
+import ./entry { Question, Status, is_high }
+import ./finding { finding }
+import ./headline { finding_headline, headline, subhead }
 import ./ring { Probe }
 import ./round { Report, Round, statuses_of, with_answer }
 import ./route { is_finished }
+import ./stretch { Stretch }
+import ./urgency { hazard_at }
+import ./verdict { verdict }
 
 // Whether to offer "I had to leave".
 pub fn can_leave(report: Report, probe: Probe) -> Bool {
@@ -33,4 +39,31 @@ pub proof fn leaving_changes_nothing_else(round: Round, probe: Probe) {
   }
 
   prove statuses_of(with_answer(round, probe, :had_to_leave).typed) == statuses_of(round.typed)
+}
+
+pub proof fn leaving_changes_no_verdict_or_headline(round: Round, probe: Probe) {
+  spec (before, after) = (round.report(), with_answer(round, probe, :had_to_leave).report())
+
+  claim every stretch in before.stretches { verdict(after, stretch) == verdict(before, stretch) }
+  claim headline(after) == headline(before) and subhead(after) == subhead(before)
+
+  leaving_changes_nothing_else(round, probe)
+  the_headline_ignores_leaving(before, after)
+  prove every other: Probe { hazard_at(after, other) == hazard_at(before, other) }
+}
+
+proof fn the_headline_ignores_leaving(before: Report, after: Report) {
+  require after.stretches == before.stretches
+  require every probe: Probe {
+    after.status(probe) == before.status(probe)
+      and after.entries[probe].building == before.entries[probe].building
+      and after.entries[probe].distance == before.entries[probe].distance
+  }
+
+  claim finding_headline(after) == finding_headline(before)
+
+  prove every stretch: Stretch { after.is_bounded(stretch) == before.is_bounded(stretch) }
+  prove finding(after) == finding(before)
+  prove headline_building(after) == headline_building(before)
+  prove every status: Status { after.probes_with(status) == before.probes_with(status) }
 }

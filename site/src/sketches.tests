@@ -47,6 +47,10 @@ pub table Spot | letter: Str {
   unread       | "."
 }
 
+// With so few distances, ties are common.
+type Paces = Int where 0 <= it <= 2
+pub data Stop { spot: Spot, building: Building, meters: Paces?, was_left: Bool }
+
 fn record_gas(
   edit round: Round,
   probe: Probe,

@@ -9,7 +9,6 @@ import ./example { example_notebook }
 import ./notebook { Notebook, Recorded, Step }
 import ./ring { Probe }
 import ./round { Round }
-import ./route { is_on_form }
 import ./urgency { Hazard }
 
 live store = storage.slot("probe-round", Notebook(Round()), area: :unsent)

@@ -1,8 +1,8 @@
 // Laying the ring out in a line. The probe where it's cut stands at both ends.
 import ./entry { is_valid_low }
+import ./landfill { fence_meters }
 import ./ring { Probe, all_probes, probe_count, steps_clockwise }
 import ./round { Report }
-import ./story { fence_meters }
 import ./stretch { Stretch }
 import ./verdict { is_closed_end, verdict }
 

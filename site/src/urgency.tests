@@ -1,11 +1,11 @@
 import test_tabs { css, open_tab }
 import ./entry { Answer }
+import ./headline { headline }
 import ./read_back { headlines }
 import ./round { Round }
 import ./saves { open_round }
 import ./sketches { school_round, tied_round }
 import ./steps { click, correct_methane, visit }
-import ./story
 
 // The headline once GP1, with a home at 0 m, has had these answers.
 fn headline_after(answers: [Answer]) -> Text {
@@ -16,7 +16,7 @@ fn headline_after(answers: [Answer]) -> Text {
 
   for answer in answers { round.record(0, answer) }
 
-  story.headline(round.report())
+  headline(round.report())
 }
 
 test "a probe is urgent from 5.0%, counting its repeat" {
