@@ -28,7 +28,7 @@
 
 .strip button[aria-current] { box-shadow: 0 0 0 2px #fff, 0 0 0 4px var(--ink) }
 
-.strip .due::after {
+.strip .has-question::after {
   content: "?";
   position: absolute;
   inset: -0.4rem -0.25rem auto auto;

@@ -5,7 +5,7 @@ import ./entry { Answer, Question, trigger }
 import ./landfill { place }
 import ./leaving
 import ./question_card { QuestionCard }
-import ./questions { answer_text, choice_text, status_text, topic }
+import ./questions { Offer, answer_text, choice_text, status_text, topic }
 import ./ring { Probe, all_probes, label, probe_count }
 import ./route
 import ./state
@@ -39,16 +39,16 @@ view ProbeStrip() {
   <nav class="strip" aria-label="Probes" data-records-nothing="">
     for probe in 0..probe_count {
       status = state.report.status(probe)
-      is_due = state.has_draft(probe)
+      has_question = state.has_draft(probe)
         or (not route.is_finished(state.report, probe)
           and (status != :unread or state.report.is_reached(probe)))
       <button
         type="button"
         class="plain"
-        class.due={is_due}
+        class.has-question={has_question}
         data-status={status}
         aria-current={if probe == state.at { "step" }}
-        aria-label="{label(probe)}: {status_text(status)}{if is_due { ", questions waiting" } else { "" }}"
+        aria-label="{label(probe)}: {status_text(status)}{if has_question { ", questions waiting" } else { "" }}"
         on.click={open_probe(probe)}
       >
         "{probe + 1}"
@@ -60,22 +60,35 @@ view ProbeStrip() {
 // The page's claims go by this to tell which probe the form shows.
 fn heading(probe: Probe) -> Text { label(probe) }
 
-view ProbeSheet(probe: Probe) {
-  var changing: Question? = none
+// A question that her last press opened. She asked to change its answer, or else she tried to leave
+// and the number in its field held her.
+data Opened { question: Question, is_holding_her: Bool = false }
 
-  // Her last press was I had to leave, and this question's number kept her here.
-  var held_by: Question? = none
+view ProbeSheet(probe: Probe) {
+  var opened: Opened? = none
 
   live asked = Question.all.filter(question => route.is_on_form(state.report, probe, question))
-  live open_question = if @changing is some(question) and @asked.has(question) {
-    some(question)
+
+  // One question is open at a time. The one that her last press opened comes first. Then comes one
+  // with a draft, so that she doesn't lose sight of it, and then the first that's waiting.
+  live open_question = if @opened is some(it) and @asked.has(it.question) {
+    some(it.question)
   } else {
     state.question_being_typed(probe) else route.next_question(state.report, probe)
   }
 
-  fn change(question: Question?) {
-    @changing = question
-    @held_by = none
+  // This goes as soon as she clears the number.
+  live held_by = if @opened is some(it)
+      and it.is_holding_her
+      and state.question_holding_her(probe) == it.question {
+    some(it.question)
+  } else {
+    none
+  }
+
+  // Every press on the sheet ends with this.
+  fn go_on(next: Opened? = none) {
+    @opened = next
     focus_next_step()
   }
 
@@ -91,14 +104,14 @@ view ProbeSheet(probe: Probe) {
             given={given}
             on.answer={
               state.record(probe, value)
-              change(none)
+              go_on()
             }
             on.keep={
               state.discard_draft(probe, question)
-              change(none)
+              go_on()
             }
           />
-          if @held_by == question and state.question_holding_her(probe) == question {
+          if @held_by == question {
             <p class="held" role="alert">"Record this number, or clear it, before you leave."</p>
           }
         } else if given is some(answer) {
@@ -108,7 +121,7 @@ view ProbeSheet(probe: Probe) {
             aria-label="Change {topic(question)}"
             aria-describedby="answer-{question.name}"
             data-records-nothing=""
-            on.click={change(question)}
+            on.click={go_on(Opened { question })}
           >
             <span>{topic(question)}</span>
             <b id="answer-{question.name}">{answer_text(answer)}</b>
@@ -124,9 +137,13 @@ view ProbeSheet(probe: Probe) {
     probe={probe}
     on.answer={
       state.record(probe, value)
-      holding = if value == :had_to_leave { state.question_holding_her(probe) } else { none }
-      change(holding)
-      @held_by = holding
+      go_on()
+    }
+    on.leave={
+      // The notebook refuses this if a number holds her, even one that this tab hasn't yet shown.
+      state.record(probe, :had_to_leave)
+      holding = state.question_holding_her(probe)
+      go_on(holding.map(question => Opened { question, is_holding_her: true }))
     }
   />
   if state.report.status(probe) == :flooded and not state.report.is_reached(probe) {
@@ -138,28 +155,25 @@ view ProbeSheet(probe: Probe) {
   if @open_question is none { <NextStop from={probe}/> }
 }
 
-// What she may say without being asked.
-view Offers(probe: Probe, on.answer: Answer) {
+view Offers(probe: Probe, on.answer: Answer, on.leave) {
   if leaving.can_leave(state.report, probe) {
-    <p class="leaving">"{questions.prompt(:leaving)} {questions.hint(:leaving)}"</p>
-    <button type="button" class="offer" on.click={on.answer(:had_to_leave)}>
-      {choice_text(:had_to_leave)}
-    </button>
+    <p class="leaving">{questions.before_leaving}</p>
+    <OfferButton offer={:leave} on.press={on.leave()}/>
   }
   if state.report.entries[probe].was_left {
-    <p class="leaving">"You had to leave. {questions.hint(:leaving)}"</p>
-    <button type="button" class="offer" on.click={on.answer(:carried_on)}>
-      {choice_text(:carried_on)}
-    </button>
+    <p class="leaving">{questions.after_leaving}</p>
+    <OfferButton offer={:carry_on} on.press={on.answer(value)}/>
   }
   if route.can_report_water(state.report, probe) {
     <div class="row">
-      <button type="button" class="offer" on.click={on.answer(:water(:dry))}>"It's dry"</button>
-      <button type="button" class="offer" on.click={on.answer(:water(:flooded))}>
-        "It's flooded"
-      </button>
+      <OfferButton offer={:dry} on.press={on.answer(value)}/>
+      <OfferButton offer={:flooded} on.press={on.answer(value)}/>
     </div>
   }
+}
+
+view OfferButton(offer: Offer, on.press: Answer) {
+  <button type="button" class="offer" on.click={on.press(offer.answer)}>{offer.text}</button>
 }
 
 view SetAside(answers: [Answer]) {
@@ -177,7 +191,7 @@ view SetAside(answers: [Answer]) {
       if answer is :methane(percent) and percent > trigger {
         <p class="caution" role="alert">
           <b>"A high reading of {percent}% is being left out."</b>
-          " To keep it, change Access to “{choice_text(:access(:sampled))}”. If you can't finish here, then press “{choice_text(:had_to_leave)}”."
+          " To keep it, change Access to “{choice_text(:access(:sampled))}”. If you can't finish here, then press “{Offer.leave.text}”."
         </p>
       }
     }

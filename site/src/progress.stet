@@ -8,10 +8,10 @@ import ./route { is_finished }
 // A stretch can be bounded while other probes are still unread, so this goes above the headline.
 pub fn progress(report: Report, calls: [Call]) -> Text {
   spec is_walked = every probe: Probe { is_finished(report, probe) }
-  spec is_due = any probe: Probe { needs_a_call(report, calls, probe) }
+  spec is_call_due = any probe: Probe { needs_a_call(report, calls, probe) }
 
-  claim (result == "Round complete") == (is_walked and not is_due)
-  claim (result == "All 12 probes finished · call still due") == (is_walked and is_due)
+  claim (result == "Round complete") == (is_walked and not is_call_due)
+  claim (result == "All 12 probes finished · call still due") == (is_walked and is_call_due)
   claim result.starts_with("Round in progress") == not is_walked
 
   finished = finished_count(report)

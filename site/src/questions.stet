@@ -43,7 +43,7 @@ pub table hint(question: Question) -> Text {
   :leaving  => "Your answers stay in the report, and the probe is still high."
 }
 
-// A question with no choices takes a number.
+// A question with no choices takes a number, apart from leaving, which is only ever an `Offer`.
 pub fn choices(question: Question) -> List<Answer> {
   match question {
     :access => [:access(:sampled), :access(:skipped)]
@@ -51,8 +51,7 @@ pub fn choices(question: Question) -> List<Answer> {
     :water => [:water(:dry), :water(:flooded)]
     :building => Building.all.map(building => Answer.building(building))
     :ground => Ground.all.map(ground => Answer.ground(ground))
-    :leaving => [:had_to_leave, :carried_on]
-    :methane | :repeat | :distance => []
+    :methane | :repeat | :distance | :leaving => []
   }
 }
 
@@ -88,11 +87,21 @@ pub fn choice_text(answer: Answer) -> Text {
   match answer {
     :access(:sampled) => "Yes, sample it"
     :access(:skipped) => "No, skip it"
-    :had_to_leave => "I had to leave"
-    :carried_on => "Carry on here"
     else => answer_text(answer)
   }
 }
+
+// What she may say without being asked.
+pub table Offer | answer: Answer   | text: Str {
+  leave         | :had_to_leave    | "I had to leave"
+  carry_on      | :carried_on      | "Carry on here"
+  dry           | :water(:dry)     | "It's dry"
+  flooded       | :water(:flooded) | "It's flooded"
+}
+
+// These stand above the offers to leave and to carry on.
+pub const before_leaving = "{prompt(:leaving)} {hint(:leaving)}"
+pub const after_leaving = "You had to leave. {hint(:leaving)}"
 
 pub table status_text(status: Status) -> Str {
   :unread    => "Not read"

@@ -22,7 +22,12 @@ test "a distance is whole meters within the nearby limit" {
 
 test "every question can be answered, and only with an answer of its own" (question: Question) {
   expect choices(question).all(answer => answer.question == question)
-  expect choices(question).is_empty() == (parse_answer(question, "5") is not none)
+  takes_a_number = parse_answer(question, "5") is not none
+  if question == :leaving {
+    expect Offer.all.any(offer => offer.answer.question == question) and not takes_a_number
+  } else {
+    expect choices(question).is_empty() == takes_a_number
+  }
 }
 
 test "each reading up to 100% is taken at its value in every spelling, and none above" {
@@ -73,8 +78,13 @@ test "each button gives the answer that it names" {
     ("Healthy", :ground(:healthy)),
     ("Dead grass", :ground(:dead_grass)),
     ("Cracked soil", :ground(:cracked)),
+  ]
+
+  expect Offer.all.map(offer => (Text(offer.text), offer.answer)) == [
     ("I had to leave", :had_to_leave),
     ("Carry on here", :carried_on),
+    ("It's dry", :water(:dry)),
+    ("It's flooded", :water(:flooded)),
   ]
 }
 
