@@ -1,7 +1,6 @@
 .sheet { position: relative }
 .frame { overflow: hidden }
 svg { display: block; width: 100% }
-stop { stop-color: var(--gas) }
 text { text-anchor: middle }
 
 .span { stroke-width: 9 }

@@ -1,16 +1,19 @@
 // The map of the boundary, with a note in the margin for each probe that matters.
 import ./annotations { note_for, reading_text, span_after }
-import ./entry { Entry, Status }
+import ./entry { Entry, Status, nearby_meters }
 import ./landfill { posts, site_name }
 import ./questions { status_text }
 import ./ring { Probe, all_probes, next, probe_count }
 import ./round { Report }
-import ./symbols { BuildingSymbol, cloud_size }
+import ./symbols { BuildingSymbol, CloudGradient, cloud_size }
 import ./terrain { Terrain, center_x, center_y, map_height, map_width }
 import ./urgency { hazard_at }
 import ./verdict { is_closed_end }
 
 const margin_width = 182.0
+
+// Until a building has been paced out, it's drawn halfway to the farthest that it could be.
+const unpaced_meters = nearby_meters / 2
 
 // The point that's this far from a probe, straight out from the middle of the tip.
 fn outward(probe: Probe, distance: F64) -> (F64, F64) {
@@ -37,10 +40,7 @@ pub view BoundaryMap(report: Report, at: Probe, on.choose: Probe) {
           role="img"
           aria-label="Map of the probes round {site_name}"
         >
-          <radialGradient id="cloud">
-            <stop offset="0.15" stop-opacity="0.7"/>
-            <stop offset="1" stop-opacity="0"/>
-          </radialGradient>
+          <CloudGradient id="map-cloud"/>
           <Terrain/>
           for probe in all_probes { <Traces report={report} probe={probe}/> }
           for probe in all_probes {
@@ -65,14 +65,8 @@ pub view BoundaryMap(report: Report, at: Probe, on.choose: Probe) {
 view Traces(report: Report, probe: Probe) {
   (post, onward, entry) = (posts[probe], posts[next(probe)], report.entries[probe])
 
-  if entry.status() == :high and entry.highest() is some(percent) {
-    <circle
-      class="cloud"
-      cx={post.x}
-      cy={post.y}
-      r={40.0 + 70.0 * cloud_size(percent)}
-      fill="url(#cloud)"
-    />
+  if cloud_size(entry) is some(size) {
+    <circle class="cloud" cx={post.x} cy={post.y} r={40.0 + 70.0 * size} fill="url(#map-cloud)"/>
   }
   <line
     class="span"
@@ -113,7 +107,7 @@ view Marker(
       <line class="closure" x1={x1} y1={y1} x2={x2} y2={y2}/>
     }
     if entry.building is some(building) {
-      (x, y) = outward(probe, 50.0 + 0.6 * F64(entry.distance else 25))
+      (x, y) = outward(probe, 50.0 + 0.6 * F64(entry.distance else unpaced_meters))
       <g transform="translate({x} {y + 11.0})"><BuildingSymbol building={building}/></g>
     }
     <g transform="translate({post.x} {post.y})">

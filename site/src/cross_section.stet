@@ -1,10 +1,10 @@
 // A cut from the waste, out through one probe, to whatever stands beyond the fence.
 import ./annotations { reading_text }
 import ./captions { captions }
-import ./entry { Building, Entry, Meters, Percent, nearby_meters }
+import ./entry { Building, Entry, Meters, nearby_meters }
 import ./ring { Probe, label }
 import ./soil { Borehole, Strata, cutaway_width, gravel_depth }
-import ./symbols { BuildingSymbol, cloud_size }
+import ./symbols { BuildingSymbol, CloudGradient, cloud_size }
 
 const probe_x = 500.0
 
@@ -15,9 +15,10 @@ pub view CrossSection(probe: Probe, entry: Entry) {
       role="img"
       aria-label="Cross-section through {label(probe)}"
     >
+      <CloudGradient id="section-cloud"/>
       <Strata/>
       <Waste/>
-      if entry.status() == :high and entry.highest() is some(percent) { <Plume percent={percent}/> }
+      if cloud_size(entry) is some(size) { <Plume size={size}/> }
       <path class="fence" d="M410-3v-34m16 34v-34m16 34v-34m-36 8h40m-40 13h40"/>
       <g transform="translate({probe_x})" data-status={entry.status()}>
         <Borehole entry={entry}/>
@@ -54,16 +55,14 @@ view Waste() {
 }
 
 // The arrows stop at the probe, since nothing was measured beyond it.
-view Plume(percent: Percent) {
-  size = cloud_size(percent)
-
+view Plume(size: F64) {
   <ellipse
     class="cloud"
     cx={probe_x - 90.0}
     cy={gravel_depth}
     rx={190.0 + 130.0 * size}
     ry={42.0 + 26.0 * size}
-    fill="url(#cloud)"
+    fill="url(#section-cloud)"
   />
   for lane in 0..3 {
     <g transform="translate({probe_x - 20.0 - F64(lane % 2) * 22.0} {gravel_depth + F64(lane - 1) * 19.0})">

@@ -156,3 +156,11 @@ test "a round can be complete with a stretch that no probe is left to close" {
   expect tab.texts(css(".summary"))[0].ends_with("No probe is left that could close it.")
   expect after_paragraphs(tab).is_empty()
 }
+
+test "each drawing defines the fill of its own clouds" {
+  tab = open_round(sketched("LHL"))
+  for drawing in [".map", ".fence-cutaway", ".cross-section"] {
+    id = tab.attribute(css("{drawing} radialGradient"), "id") else panic("a gradient has an id")
+    expect tab.attribute(css("{drawing} .cloud"), "fill") == "url(#{id})"
+  }
+}

@@ -6,7 +6,7 @@ import ./ring { Probe, label, probe_count }
 import ./round { Report }
 import ./soil { Borehole, Strata, cutaway_width, gravel_depth }
 import ./stretch { Stretch }
-import ./symbols { BuildingSymbol, cloud_size }
+import ./symbols { BuildingSymbol, CloudGradient, cloud_size }
 import ./unrolling { cut_point, extent }
 
 const column_width = 70.0
@@ -33,6 +33,7 @@ pub view FenceCutaway(report: Report) {
       >
         <rect width="2.5" height="7" fill="#ee9550"/>
       </pattern>
+      <CloudGradient id="fence-cloud"/>
       <Strata/>
       for column, probe in probes[..probe_count] key column {
         <rect
@@ -61,14 +62,13 @@ view Column(probe: Probe, entry: Entry) {
   status = entry.status()
 
   <g data-probe={probe + 1} data-status={status}>
-    if status == :high and entry.highest() is some(percent) {
-      size = cloud_size(percent)
+    if cloud_size(entry) is some(size) {
       <ellipse
         class="cloud"
         cy={gravel_depth}
         rx={50.0 + 40.0 * size}
         ry={36.0 + 36.0 * size}
-        fill="url(#cloud)"
+        fill="url(#fence-cloud)"
       />
     }
     if entry.building is some(building) {

@@ -1,9 +1,20 @@
 // The small pictures that the map and the cutaways share.
-import ./entry { Building, Percent }
+import ./entry { Building, Entry }
 
-// How large to draw a cloud of gas, from 0 to 1. The scale is logarithmic, so that 2% and 5% can be
-// told apart while 100% still fits.
-pub fn cloud_size(percent: Percent) -> F64 { (1.0 + F64(percent)).ln() / 101.0.ln() }
+// How large to draw a probe's cloud of gas, from 0 to 1. Only a high probe has one. The scale is
+// logarithmic, so that 2% and 5% can be told apart while 100% still fits.
+pub fn cloud_size(entry: Entry) -> F64? {
+  if entry.status() != :high { return none }
+  (1.0 + F64(try entry.highest())).ln() / 101.0.ln()
+}
+
+// What a cloud is filled with. The whole page shares its ids, so each drawing gives it its own.
+pub view CloudGradient(id: Literal) {
+  <radialGradient id={id}>
+    <stop offset="0.15" stop-opacity="0.7"/>
+    <stop offset="1" stop-opacity="0"/>
+  </radialGradient>
+}
 
 // A building's front, standing on the origin.
 pub view BuildingSymbol(building: Building) {
