@@ -12,7 +12,8 @@ pub type Outcome = reached | no_answer
 pub data Call { outcome: Outcome, about: List<Hazard>, made_at: LocalTime? }
 pub Call is Json
 
-// These say again what the ticket means, without any of the code that decides it.
+// These say again README.md's rules for when a call covers a probe, and when one is due, without
+// any of the code that decides them.
 pub spec fn covers(call: Call, report: Report, probe: Probe) -> Bool {
   call.outcome == :reached and any told in call.about {
     told.probe == probe

@@ -1,4 +1,4 @@
-// Calls and corrections in any order, compared with a plain model of the ticket's words.
+// Calls and corrections in any order, compared with a plain model of README.md's rules.
 import random
 import test_tabs { BrowserTab, open_tab, wait }
 import ./read_back { actions, alert, call_lines, headlines }

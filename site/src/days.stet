@@ -3,17 +3,14 @@ import json { Json }
 import locale
 import time { Date }
 
-// An answer always has a date, so a device that doesn't know its own time zone goes by UTC.
-pub fn read_today() -> Date {
-  now = Clock.now()
-  locale.local_date(now) else time.date(now)
-}
-
-// This moment, moved so that in UTC it reads as her own clock does.
+// This moment, moved so that in UTC it reads as her own clock does. Every date and time comes
+// from this. An answer always has a date, so a device that doesn't know its time zone goes by UTC.
 fn read_local_clock() -> Moment {
   now = Clock.now()
   now + (locale.utc_offset(now) else 0s)
 }
+
+pub fn read_today() -> Date { time.date(read_local_clock()) }
 
 // What her clock showed. It has no zone, so it reads the same wherever the round is opened.
 pub data LocalTime { day: Date, hour: time.Hour, minute: time.MinuteOrSecond }

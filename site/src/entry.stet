@@ -248,7 +248,7 @@ pub spec fn is_high(entry: Entry) -> Bool {
   entry.access == :sampled and entry.methane is some(percent) and percent > 1.0
 }
 
-// These two count a repeat as well as the first reading.
+// These three count a repeat as well as the first reading.
 pub spec fn was_read(entry: Entry, percent: Percent) -> Bool {
   entry.methane == percent or entry.repeat == percent
 }
@@ -256,4 +256,8 @@ pub spec fn was_read(entry: Entry, percent: Percent) -> Bool {
 pub spec fn read_above(entry: Entry, percent: Percent) -> Bool {
   (entry.methane is some(first) and first > percent)
     or (entry.repeat is some(repeat) and repeat > percent)
+}
+
+pub spec fn read_at_least(entry: Entry, percent: Percent) -> Bool {
+  was_read(entry, percent) or read_above(entry, percent)
 }

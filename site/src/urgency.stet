@@ -1,6 +1,6 @@
 // Which probes have gas that could ignite, where there may be a building.
 import json { Json }
-import ./entry { Building, Entry, Meters, Percent, is_high, read_above, was_read }
+import ./entry { Building, Entry, Meters, Percent, is_high, read_above, read_at_least, was_read }
 import ./ring { Probe, all_probes, label }
 import ./round { Report }
 import ./stretch { Stretch }
@@ -12,9 +12,9 @@ const urgent_level: Percent = 5.0
 pub data Hazard { probe: Probe, percent: Percent, building: Building?, distance: Meters? }
 pub Hazard is Json
 
-// This says again what the ticket means, without any of the code that decides it.
+// This says again what README.md means by urgent, without any of the code that decides it.
 pub spec fn is_urgent(entry: Entry) -> Bool {
-  is_high(entry) and read_above(entry, 4.9) and entry.building != :nothing
+  is_high(entry) and read_at_least(entry, 5.0) and entry.building != :nothing
 }
 
 // This is none unless the probe is urgent.
