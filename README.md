@@ -55,7 +55,7 @@ A high probe is *urgent* when the higher of its reading and its repeat is 5.0% o
 
 ## Limits
 
-- **Readings never expire.** Last month's lows can bound today's high reading.
+- **Readings never expire.** Last month's lows can bound today's high reading, and the report doesn't say which readings are old.
 - **A round that was saved with just its first date** loads with that one, even if its answers took several days.
 - **A Dry that an older build saved counts as a follow-up,** even if it came from **It's dry**. So does every Dry once such a build has saved the round again. Outside a search, **It's dry** puts it back.
 - **Tabs share the current probe,** so a look at GP7 in one moves the form in the others.
@@ -67,6 +67,14 @@ A high probe is *urgent* when the higher of its reading and its repeat is 5.0% o
 - **A build from before there were calls drops them when it saves,** as after a rollback, or in a tab that hasn't been reloaded. The call is then due again.
 - **A number can still wait unseen at a probe that she has left,** until she carries on there. That's so if she left before there was a rule against it, or if it's a distance whose building she names only afterward.
 - **A reload needs a signal.** The page works without one once it's loaded, and the round is kept either way.
+- **A correction can hide an urgent reading.** If you skip its probe, or correct the first reading to a low one despite a high repeat, the alert goes with no call made. Only that probe's form warns of it, and the form isn't printed.
+- **A half-typed correction doesn't hold back the all-clear** or "Round complete" in the explainer, though the form sends you back to it.
+- **Changing the building keeps the old one's distance,** and you aren't asked to pace it out again.
+- **A building with no distance gives way to any that has one,** in the ordinary headline and the paragraphs, even if it's nearer.
+- **"Bounded between GP2 and GP1" runs clockwise,** so it means nearly the whole fence. The paragraph gives the length.
+- **"Nobody answered" can be about another probe,** since it goes by your last call.
+- **A tab whose save failed can be cut off from the round,** if another tab saves in the meantime. It goes on warning that it isn't saving, but not that its report lacks the other's answers.
+- **On a phone, the notices above the form scroll out of sight.** You can then miss that nothing is being saved, or take the worked example for your own round. While the example is open, your own due call isn't shown.
 
 ## What's proved
 
