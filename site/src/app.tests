@@ -1,9 +1,24 @@
-// The page as a whole: random use, a phone and paper.
+// The page as a whole: a first round, random use, a phone and paper.
 import random
 import test_tabs { BrowserTab, css, open_tab, wait }
-import ./steps { click }
+import ./read_back { headlines }
+import ./steps { click, read_high, read_low }
 
 with test_tabs
+
+test "the round in README.md goes as it says" {
+  set_time_limit(120s)
+  tab = open_tab("/")
+  read_low(tab, "0.2")
+  click(tab, "Go to GP2")
+  read_high(tab, "3.0", "3.2", meters_to_home: "20")
+  expect headlines(tab) == ["High methane 20 m from a home has not yet been traced to its edges"]
+  for press in ["Go to GP1", "Dry", "Go to GP3"] { click(tab, press) }
+
+  read_low(tab, "0.1", water: "Dry")
+  expect headlines(tab) == ["High methane 20 m from a home is bounded between GP1 and GP3"]
+  expect tab.is_visible("Go to GP4")
+}
 
 test "no run of clicks and typing breaks the page" {
   set_time_limit(120s)
