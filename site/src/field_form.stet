@@ -77,7 +77,7 @@ view ProbeSheet(probe: Probe) {
     state.question_being_typed(probe) else route.next_question(state.report, probe)
   }
 
-  // This goes as soon as she clears the number.
+  // Where to say why she can't leave, until she clears the number.
   live held_by = if @opened is some(it)
       and it.is_holding_her
       and state.question_holding_her(probe) == it.question {
@@ -86,7 +86,7 @@ view ProbeSheet(probe: Probe) {
     none
   }
 
-  // Every press on the sheet ends with this.
+  // Opens `next`, or else whichever question comes first in that order.
   fn go_on(next: Opened? = none) {
     @opened = next
     focus_next_step()
